@@ -1,0 +1,20 @@
+test "samples are counted, in one summary or in several" {
+  var first = Summary.new(), second = Summary.new()
+  first.add(`{"a": [1, null]}`)
+  second.add(`{"a": [2.5], "b": true}`)
+  second.add("7")
+  first.merge(second)
+  expect first.sample_count() == 3
+}
+
+test "a sample that's refused changes nothing" {
+  var summary = Summary.new()
+  summary.add(`{"a": 1}`)
+  before = copy summary
+  expect summary.add(`{"a": 1, "b": `) fails json.Error { cause: :not_json, .. }
+  expect summary.add("") fails json.Error { cause: :not_json, .. }
+  expect summary.add(`{"a": 1, "\u0061": 2}`) fails json.Error { cause: :duplicate_name, .. }
+  expect summary.add(`{"\ud800": 1, "\ud801": 2}`) fails json.Error { cause: :duplicate_name, .. }
+  expect summary.add("[".repeat(101) + "]".repeat(101)) fails json.Error { cause: :too_deep, .. }
+  expect summary == before
+}
