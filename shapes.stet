@@ -3,7 +3,18 @@
 pub module
 
 import json
+import ./core/counts
+import ./core/infer
+import ./core/schema
 import ./core/tally { Tally }
+
+pub type Counts = counts.Counts
+pub type Kind = counts.Kind
+pub type Schema = schema.Schema
+pub type Object = schema.Object
+pub type Layout = schema.Layout
+pub type Record = schema.Record
+pub type Field = schema.Field
 
 // The counts of keys and types at every position of some samples.
 pub type Summary { root: Tally }
@@ -21,3 +32,6 @@ pub fn Summary.add(edit self, sample: [u8]) fails json.Error {
 
 // Adds all the samples that another summary has counted.
 pub fn Summary.merge(edit self, take other: Summary) { @root.merge(take other.root) }
+
+// Returns the schema of the samples so far. More can be added afterward.
+pub fn Summary.infer(self) -> Schema { infer.infer(copy @root) }

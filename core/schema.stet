@@ -1,0 +1,37 @@
+// The schema that's inferred, with the counts that it rests on.
+
+import ./counts { Counts }
+
+// What may be at one position. It allows the types that were seen there, so a position that no
+// sample reached allows nothing.
+pub data Schema {
+  counts: Counts,
+  items: Box<Schema>? = none,   // This is none if no list here had an item.
+  object: Box<Object>? = none,  // This is none if there was no object here.
+}
+
+// What the objects at one position are.
+pub data Object { layout: Layout }
+
+pub type Layout = record(Record)
+
+// Objects with fixed fields, which are sorted by name. `count` is the number of objects.
+pub data Record { count: Size, fields: List<Field> }
+
+// `absent` counts the record's objects that lack the field. Those that have a null in it are
+// counted by `schema.counts.nulls`.
+pub data Field { name: Text, absent: Size, schema: Schema }
+
+pub fn Field.is_required(self) -> Bool { @absent == 0 }
+
+pub fn Field.is_nullable(self) -> Bool { @schema.counts.nulls > 0 }
+
+pub fn Record.field(self, name: Str) -> read Field? {
+  field = try @fields.get(@fields.partition_point(each => each.name < name))
+  if field.name == name { field } else { none }
+}
+
+// Returns the record, if the objects at this position are records.
+pub fn Schema.record(self) -> read Record? {
+  if (try @object).layout is :record(record) { record } else { none }
+}
