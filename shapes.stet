@@ -15,6 +15,8 @@ pub type Object = schema.Object
 pub type Layout = schema.Layout
 pub type Record = schema.Record
 pub type Field = schema.Field
+pub type Mismatch = schema.Mismatch
+pub type Problem = schema.Problem
 
 // The counts of keys and types at every position of some samples.
 pub type Summary { root: Tally }

@@ -1,6 +1,10 @@
 // The schema that's inferred, with the counts that it rests on.
 
-import ./counts { Counts }
+part checking
+
+import json
+import ./counts { Counts, Kind, kind_of }
+import ./paths
 
 // What may be at one position. It allows the types that were seen there, so a position that no
 // sample reached allows nothing.

@@ -7,3 +7,9 @@ pub fn summary_of(samples: [Text]) -> Summary {
 }
 
 pub fn schema_of(samples: [Text]) -> Schema { summary_of(samples).infer() }
+
+// Returns "valid", or else what's wrong with the document.
+pub fn verdict(schema: Schema, document: Str) -> Text {
+  schema.check(document) catch e { return "{e}" }
+  "valid"
+}

@@ -1,0 +1,78 @@
+// Checks a document against a schema.
+
+part of schema
+
+// The first place where a document departs from a schema.
+pub data Mismatch { path: Text, problem: Problem }
+
+pub type Problem = unexpected_type(Kind) | missing_field | unknown_field
+
+Mismatch is Shown {
+  fn text(self) -> Text {
+    match @problem {
+      :unexpected_type(kind) => "{@path} was never {kind.name} in the samples"
+      :missing_field => "{@path} is missing"
+      :unknown_field => "{@path} wasn't in the samples"
+    }
+  }
+}
+
+// Fails with a Mismatch if the document isn't valid under this schema, or with a json.Error if it
+// can't be read.
+pub fn Schema.check(self, document: [u8]) fails json.Error | Mismatch {
+  parsed = json.parse_with(document, json.Options {})
+  @check_value(parsed.root()) catch Mismatch(mismatch) { fail mismatch.under(paths.root) }
+}
+
+// An integer is also allowed where only floats were seen, since many writers print 2.0 as 2.
+pub fn Schema.allows(self, kind: Kind) -> Bool {
+  @counts.count(kind) > 0 or (kind == :integer and @counts.floats > 0)
+}
+
+fn Schema.check_value(self, node: json.Node) fails Mismatch {
+  value = node.value()
+  kind = kind_of(value)
+  if not @allows(kind) { fail Mismatch { path: "", problem: :unexpected_type(kind) } }
+
+  if value is :list(items) {
+    var index = 0
+    for item in items {
+      @check_item(item) catch mismatch { fail mismatch.under("[{index}]") }
+      index += 1
+    }
+  } else if value is :object(members) {
+    object = @object else fail Mismatch { path: "", problem: :unexpected_type(kind) }
+    match object.layout {
+      :record(record) => record.check_members(members)
+    }
+  }
+}
+
+fn Schema.check_item(self, item: json.Node) fails Mismatch {
+  items = @items else fail Mismatch { path: "", problem: :unexpected_type(kind_of(item.value())) }
+  items.check_value(item)
+}
+
+fn Schema.check_member(self, member: json.Member) fails Mismatch {
+  @check_value(member.value) catch mismatch { fail mismatch.under(paths.key_step(member.name)) }
+}
+
+fn Record.check_members(self, members: json.Members) fails Mismatch {
+  var seen = Set<Str>()
+  for member in members {
+    field = @field(member.name) else fail at_key(member.name, :unknown_field)
+    field.schema.check_member(member)
+    seen.add(member.name)
+  }
+
+  if @fields.first_where(field => field.is_required() and not seen.has(field.name)) is some(field) {
+    fail at_key(field.name, :missing_field)
+  }
+}
+
+fn at_key(name: Str, take problem: Problem) -> Mismatch {
+  Mismatch { path: paths.key_step(name), problem }
+}
+
+// A path is put together as the failure passes up, so a valid document pays nothing for it.
+fn Mismatch.under(self, step: Str) -> Mismatch { Mismatch { ..self, path: "{step}{@path}" } }
