@@ -5,9 +5,14 @@ pub module
 import json
 import ./core/counts
 import ./core/infer
+import ./core/keys
 import ./core/schema
+import ./core/settings
 import ./core/tally { Tally }
 
+pub type Percent = settings.Percent
+
+pub type Thresholds = settings.Thresholds
 pub type Counts = counts.Counts
 pub type Kind = counts.Kind
 pub type Schema = schema.Schema
@@ -15,6 +20,9 @@ pub type Object = schema.Object
 pub type Layout = schema.Layout
 pub type Record = schema.Record
 pub type Field = schema.Field
+pub type KeyEvidence = schema.KeyEvidence
+pub type KeyReason = keys.KeyReason
+pub type KeyCounts = keys.KeyCounts
 pub type Mismatch = schema.Mismatch
 pub type Problem = schema.Problem
 
@@ -36,4 +44,6 @@ pub fn Summary.add(edit self, sample: [u8]) fails json.Error {
 pub fn Summary.merge(edit self, take other: Summary) { @root.merge(take other.root) }
 
 // Returns the schema of the samples so far. More can be added afterward.
-pub fn Summary.infer(self) -> Schema { infer.infer(copy @root) }
+pub fn Summary.infer(self, thresholds: Thresholds = Thresholds {}) -> Schema {
+  infer.infer(copy @root, thresholds)
+}

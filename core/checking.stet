@@ -44,6 +44,7 @@ fn Schema.check_value(self, node: json.Node) fails Mismatch {
     object = @object else fail Mismatch { path: "", problem: :unexpected_type(kind) }
     match object.layout {
       :record(record) => record.check_members(members)
+      :dictionary(values) => for member in members { values.check_member(member) }
     }
   }
 }

@@ -4,6 +4,7 @@ part checking
 
 import json
 import ./counts { Counts, Kind, kind_of }
+import ./keys { KeyCounts, KeyReason }
 import ./paths
 
 // What may be at one position. It allows the types that were seen there, so a position that no
@@ -14,10 +15,13 @@ pub data Schema {
   object: Box<Object>? = none,  // This is none if there was no object here.
 }
 
-// What the objects at one position are.
-pub data Object { layout: Layout }
+// What the objects at one position are, and why.
+pub data Object { layout: Layout, keys: KeyEvidence }
 
-pub type Layout = record(Record)
+// A dictionary has any keys, and one schema for all its values.
+pub type Layout = record(Record) | dictionary(Schema)
+
+pub data KeyEvidence { reason: KeyReason, counts: KeyCounts }
 
 // Objects with fixed fields, which are sorted by name. `count` is the number of objects.
 pub data Record { count: Size, fields: List<Field> }
@@ -38,4 +42,9 @@ pub fn Record.field(self, name: Str) -> read Field? {
 // Returns the record, if the objects at this position are records.
 pub fn Schema.record(self) -> read Record? {
   if (try @object).layout is :record(record) { record } else { none }
+}
+
+// Returns the schema of the values, if the objects at this position are dictionaries.
+pub fn Schema.dictionary(self) -> read Schema? {
+  if (try @object).layout is :dictionary(values) { values } else { none }
 }

@@ -10,6 +10,7 @@ import ./counts { Counts, kind_of }
 pub data Tally {
   counts: Counts = Counts {},
   items: Box<Tally>? = none,
+  filled_objects: Size = 0,  // The objects that aren't empty.
   fields: Map<Text, Tally> = Map(),
 }
 
@@ -19,6 +20,7 @@ pub fn Tally.add(edit self, node: json.Node) {
   if value is :list(items) {
     for item in items { @item_tally().add(item) }
   } else if value is :object(members) {
+    if members.count() > 0 { @filled_objects += 1 }
     for member in members {
       @fields.get_or_insert(member.name, Tally {}).add(member.value)
     }
@@ -26,9 +28,10 @@ pub fn Tally.add(edit self, node: json.Node) {
 }
 
 pub fn Tally.merge(edit self, take other: Tally) {
-  Tally { counts, items, fields } = take other
+  Tally { counts, items, filled_objects, fields } = take other
   @counts.merge(counts)
   if take items is some(theirs) { @item_tally().merge(take theirs.value) }
+  @filled_objects += filled_objects
   for (name, field) in fields.into_list() { @fields.get_or_insert(name, Tally {}).merge(field) }
 }
 

@@ -1,0 +1,93 @@
+// Decides whether the objects at a position have fixed fields or arbitrary keys.
+
+import ./counts { Counts }
+import ./settings { Thresholds }
+
+// Why objects were taken for records or for dictionaries. The first row that applies is the reason.
+pub table KeyReason | is_dictionary: Bool | explanation: Str {
+  same_keys         | false               | "every object has the same keys"
+  data_keys         | true                | "every key looks like an id, a date or an address"
+  one_object        | false               | "there's only one object to judge by"
+  few_keys          | false               | "there are few keys"
+  changing_keys     | true                | "most keys are never seen again"
+  common_keys       | false               | "the same keys keep coming back"
+  rare_keys         | true                | "most keys are rare, and the values are of one type"
+  mixed_values      | false               | "most keys are rare, but the values are of several types"
+}
+
+// The evidence for that decision. An entry is one key in one object. An empty object would suit
+// either answer, so it isn't counted.
+pub data KeyCounts {
+  objects: Size,
+  keys: Size,       // The number of distinct keys.
+  data_keys: Size,  // How many of those look like data and not like names.
+  entries: Size,
+  rare_entries: Size,    // Entries whose key is rare.
+  unique_entries: Size,  // Entries whose key is in no other object.
+  value_types: Size,     // Integers and floats are one type here, and null is none.
+}
+
+// `objects` is the number of objects that aren't empty, and `by_key` counts each key's values.
+pub fn count_keys(objects: Size, by_key: Map<Text, Counts>, thresholds: Thresholds) -> KeyCounts {
+  var values = Counts {}, data_keys = 0, rare_entries = 0, unique_entries = 0
+  for name, counts in by_key {
+    values.merge(counts)
+    holders = counts.total()
+    if looks_like_data(name) { data_keys += 1 }
+    if is_rare(holders, objects, thresholds) { rare_entries += holders }
+    if holders == 1 { unique_entries += 1 }
+  }
+
+  numbers = values.integers + values.floats
+  by_type = [values.booleans, numbers, values.texts, values.lists, values.objects]
+  KeyCounts {
+    objects,
+    keys: by_key.size,
+    data_keys,
+    entries: values.total(),
+    rare_entries,
+    unique_entries,
+    value_types: by_type.count(count => count > 0),
+  }
+}
+
+// Entries are weighed, and not keys, so that a long tail of optional fields doesn't outvote the
+// fields that every object has.
+pub fn judge_keys(counts: KeyCounts, thresholds: Thresholds) -> KeyReason {
+  has_same_keys = counts.entries == i128(counts.keys) * counts.objects
+  if counts.objects >= 2 and has_same_keys { return :same_keys }
+  if counts.keys > 0 and counts.data_keys == counts.keys { return :data_keys }
+  if counts.objects == 1 { return :one_object }
+  if counts.keys == 0 or counts.keys < thresholds.min_dictionary_keys { return :few_keys }
+
+  has_enough_objects = counts.objects >= thresholds.min_changing_objects
+  if has_enough_objects and 2 * counts.unique_entries > counts.entries { return :changing_keys }
+  if 2 * counts.rare_entries <= counts.entries { return :common_keys }
+  if counts.value_types <= 1 { :rare_keys } else { :mixed_values }
+}
+
+fn is_rare(holders: Int, objects: Size, thresholds: Thresholds) -> Bool {
+  holders == 1 or holders <= objects * thresholds.rare_key_percent / 100
+}
+
+// Three digits are still common in a name, as in sha256. An @ at the start marks a name in JSON-LD
+// and in converted XML.
+fn looks_like_data(key: Str) -> Bool {
+  first = key.bytes.first() else return false
+  first.is_digit()
+    or key.bytes.count(c => c.is_digit()) >= 4
+    or key.has('/')
+    or (first != '@' and key.has('@'))
+}
+
+test looks_like_data {
+  "17"              => true
+  "2027-01-06"      => true
+  "f81d4fae-7dec"   => true
+  "ann@example.com" => true
+  "/users/me"       => true
+  "sha256"          => false
+  "address_line_2"  => false
+  "@context"        => false
+  ""                => false
+}

@@ -1,0 +1,14 @@
+// What a caller can adjust.
+
+pub type Percent = Int where 0 <= it <= 100
+
+// How much evidence each decision takes. These only matter when a schema is inferred, so one
+// summary can be tried with several. Every sample is valid under its schema, whatever they are.
+pub data Thresholds {
+  // With fewer distinct keys than this, objects are records unless their keys look like data.
+  min_dictionary_keys: Size = 8,
+  // A key is rare if no more than this share of the objects have it, or only one does.
+  rare_key_percent: Percent = 25,
+  // It takes this many objects to conclude that new keys will keep coming.
+  min_changing_objects: Size = 8,
+}
