@@ -4,7 +4,7 @@ pub module
 
 import json
 import ./core/counts
-import ./core/infer
+import ./core/infer { Inference }
 import ./core/keys
 import ./core/schema
 import ./core/settings
@@ -12,6 +12,8 @@ import ./core/tally { Tally }
 
 pub type Percent = settings.Percent
 
+pub type Limits = settings.Limits
+pub type Depth = settings.Depth
 pub type Thresholds = settings.Thresholds
 pub type Counts = counts.Counts
 pub type Kind = counts.Kind
@@ -27,23 +29,33 @@ pub type Mismatch = schema.Mismatch
 pub type Problem = schema.Problem
 
 // The counts of keys and types at every position of some samples.
-pub type Summary { root: Tally }
+pub type Summary { pub readonly limits: Limits, root: Tally }
 
-pub fn Summary.new() -> Summary { Summary { root: Tally {} } }
+// Summaries with different limits have dropped different details, so they can't be merged.
+pub data LimitsDiffer {}
+
+LimitsDiffer is Shown {
+  fn text(self) -> Text { "summaries can only be merged if they have the same limits" }
+}
+
+pub fn Summary.new(limits: Limits = Limits {}) -> Summary { Summary { limits, root: Tally {} } }
 
 pub fn Summary.sample_count(self) -> Int { @root.counts.total() }
 
 // Adds one JSON document. It fails, and changes nothing, if the document isn't JSON or is nested
 // too deeply, or if an object repeats a key, since nothing says which of its values is meant.
 pub fn Summary.add(edit self, sample: [u8]) fails json.Error {
-  document = json.parse_with(sample, json.Options {})
-  @root.add(document.root())
+  document = json.parse_with(sample, json.Options { max_depth: @limits.max_depth })
+  @root.add(document.root(), @limits)
 }
 
 // Adds all the samples that another summary has counted.
-pub fn Summary.merge(edit self, take other: Summary) { @root.merge(take other.root) }
+pub fn Summary.merge(edit self, take other: Summary) fails LimitsDiffer {
+  if other.limits != @limits { fail LimitsDiffer {} }
+  @root.merge(take other.root, @limits)
+}
 
 // Returns the schema of the samples so far. More can be added afterward.
 pub fn Summary.infer(self, thresholds: Thresholds = Thresholds {}) -> Schema {
-  infer.infer(copy @root, thresholds)
+  Inference { limits: @limits, thresholds }.schema(copy @root)
 }

@@ -18,3 +18,19 @@ test "a sample that's refused changes nothing" {
   expect summary.add("[".repeat(101) + "]".repeat(101)) fails json.Error { cause: :too_deep, .. }
   expect summary == before
 }
+
+test "summaries with different limits aren't merged" {
+  var summary = Summary.new(), other = Summary.new(Limits { max_keys: 5 })
+  other.add("1")
+  expect summary.merge(other) fails LimitsDiffer {}
+  expect summary.sample_count() == 0
+}
+
+test "the deepest sample that can be allowed is valid under its schema" {
+  (open, close) = each(("[", "]"), (`{"a":`, "}"))
+  sample = open.repeat(1000) + "1" + close.repeat(1000)
+  var summary = Summary.new(Limits { max_depth: 1000 })
+  summary.add(sample)
+  summary.merge(copy summary)
+  expect summary.infer().check(sample) succeeds
+}

@@ -20,7 +20,7 @@ Mismatch is Shown {
 // Fails with a Mismatch if the document isn't valid under this schema, or with a json.Error if it
 // can't be read.
 pub fn Schema.check(self, document: [u8]) fails json.Error | Mismatch {
-  parsed = json.parse_with(document, json.Options {})
+  parsed = json.parse_with(document, json.Options { max_depth: settings.deepest })
   @check_value(parsed.root()) catch Mismatch(mismatch) { fail mismatch.under(paths.root) }
 }
 

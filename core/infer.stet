@@ -2,43 +2,46 @@
 
 import ./keys { count_keys, judge_keys }
 import ./schema { Field, KeyEvidence, Object, Record, Schema }
-import ./settings { Thresholds }
-import ./tally { Tally }
+import ./settings { Limits, Thresholds }
+import ./tally { Members, Objects, Tally }
 
-pub fn infer(take tally: Tally, thresholds: Thresholds) -> Schema {
-  Tally { counts, items, filled_objects, fields } = take tally
+pub data Inference { limits: Limits, thresholds: Thresholds }
+
+pub fn Inference.schema(self, take tally: Tally) -> Schema {
+  Tally { counts, lists, objects } = take tally
   var schema = Schema { counts }
-  if take items is some(boxed) { schema.items = Box.of(infer(take boxed.value, thresholds)) }
-  if counts.objects > 0 {
-    schema.object = Box.of(infer_object(counts.objects, filled_objects, fields, thresholds))
+  if take lists is some(boxed) { schema.items = Box.of(@schema(take boxed.value.items)) }
+  if take objects is some(boxed) {
+    schema.object = Box.of(@object(counts.objects, take boxed.value))
   }
 
   schema
 }
 
-fn infer_object(
-  count: Size,
-  filled: Size,
-  take fields: Map<Text, Tally>,
-  thresholds: Thresholds,
-) -> Object {
-  by_key = Map.of_pairs(fields.map((name, field) => (copy name, field.counts)))
-  counts = count_keys(filled, by_key, thresholds)
-  keys = KeyEvidence { reason: judge_keys(counts, thresholds), counts }
-  if not keys.reason.is_dictionary {
-    return Object { layout: :record(infer_record(count, fields, thresholds)), keys }
-  }
+fn Inference.object(self, count: Size, take objects: Objects) -> Object {
+  Objects { filled, members } = take objects
+  match take members {
+    :pooled(values) => {
+      keys = KeyEvidence { reason: :too_many_keys, counts: none }
+      Object { layout: :dictionary(@schema(values)), keys }
+    }
+    :by_key(fields) => {
+      by_key = Map.of_pairs(fields.map((name, field) => (copy name, field.counts)))
+      counts = count_keys(filled, by_key, @thresholds)
+      keys = KeyEvidence { reason: judge_keys(counts, @thresholds), counts }
+      if not keys.reason.is_dictionary {
+        return Object { layout: :record(@record(count, fields)), keys }
+      }
 
-  var values = Tally {}
-  for (_, field) in fields.into_list() { values.merge(field) }
-  Object { layout: :dictionary(infer(values, thresholds)), keys }
+      Object { layout: :dictionary(@schema(Members.by_key(fields).into_values(@limits))), keys }
+    }
+  }
 }
 
-fn infer_record(count: Size, take tallies: Map<Text, Tally>, thresholds: Thresholds) -> Record {
+fn Inference.record(self, count: Size, take tallies: Map<Text, Tally>) -> Record {
   var fields = List<Field>()
   for (name, tally) in tallies.into_list() {
-    absent = count - tally.counts.total()
-    fields.push(Field { name, absent, schema: infer(tally, thresholds) })
+    fields.push(Field { name, absent: count - tally.counts.total(), schema: @schema(tally) })
   }
 
   fields.sort_by(field => field.name[..])

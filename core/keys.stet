@@ -5,6 +5,7 @@ import ./settings { Thresholds }
 
 // Why objects were taken for records or for dictionaries. The first row that applies is the reason.
 pub table KeyReason | is_dictionary: Bool | explanation: Str {
+  too_many_keys     | true                | "there are more keys than max_keys"
   same_keys         | false               | "every object has the same keys"
   data_keys         | true                | "every key looks like an id, a date or an address"
   one_object        | false               | "there's only one object to judge by"

@@ -6,6 +6,7 @@ import json
 import ./counts { Counts, Kind, kind_of }
 import ./keys { KeyCounts, KeyReason }
 import ./paths
+import ./settings
 
 // What may be at one position. It allows the types that were seen there, so a position that no
 // sample reached allows nothing.
@@ -21,7 +22,8 @@ pub data Object { layout: Layout, keys: KeyEvidence }
 // A dictionary has any keys, and one schema for all its values.
 pub type Layout = record(Record) | dictionary(Schema)
 
-pub data KeyEvidence { reason: KeyReason, counts: KeyCounts }
+// `counts` is none if there were too many keys to keep.
+pub data KeyEvidence { reason: KeyReason, counts: KeyCounts? }
 
 // Objects with fixed fields, which are sorted by name. `count` is the number of objects.
 pub data Record { count: Size, fields: List<Field> }

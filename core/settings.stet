@@ -2,6 +2,20 @@
 
 pub type Percent = Int where 0 <= it <= 100
 
+// Documents are walked by recursion, and this many levels fit on a native stack.
+pub const deepest = 1000
+
+pub type Depth = Int where 1 <= it <= deepest
+
+// How much detail a summary keeps. These apply as samples are added.
+pub data Limits {
+  // Objects with more distinct keys than this at one position are dictionaries, and their keys are
+  // forgotten.
+  max_keys: Size = 1000,
+  // A sample with more levels of lists and objects than this is refused.
+  max_depth: Depth = 100,
+}
+
 // How much evidence each decision takes. These only matter when a schema is inferred, so one
 // summary can be tried with several. Every sample is valid under its schema, whatever they are.
 pub data Thresholds {

@@ -2,41 +2,125 @@
 //
 // A Tally depends only on which values it was given, and not on their order or batching. Only the
 // order of the entries in its Maps does, so nothing that reads a Tally may depend on that.
+//
+// Detail is dropped when a limit is passed. Each limit is one that more values can never bring a
+// Tally back under, so the same detail is dropped whichever way the values arrive.
 
 import json
 import ./counts { Counts, kind_of }
+import ./settings { Limits }
 
 // The values at one position. An empty list or object shows only in `counts`.
 pub data Tally {
   counts: Counts = Counts {},
-  items: Box<Tally>? = none,
-  filled_objects: Size = 0,  // The objects that aren't empty.
-  fields: Map<Text, Tally> = Map(),
+  lists: Box<Lists>? = none,
+  objects: Box<Objects>? = none,
 }
 
-pub fn Tally.add(edit self, node: json.Node) {
+// `filled` counts those that aren't empty.
+pub data Lists { filled: Size = 0, items: Tally = Tally {} }
+pub data Objects { filled: Size = 0, members: Members = :by_key(Map()) }
+
+// Once there are more than `max_keys` keys, they're forgotten, and their values are pooled.
+pub type Members = by_key(Map<Text, Tally>) | pooled(Tally)
+
+pub fn Tally.add(edit self, node: json.Node, limits: Limits) {
   value = node.value()
   @counts.add(kind_of(value))
-  if value is :list(items) {
-    for item in items { @item_tally().add(item) }
+  if value is :list(items) and items.count() > 0 {
+    edit lists = @ensure_lists()
+    lists.filled += 1
+    for item in items { lists.items.add(item, limits) }
   } else if value is :object(members) {
-    if members.count() > 0 { @filled_objects += 1 }
-    for member in members {
-      @fields.get_or_insert(member.name, Tally {}).add(member.value)
+    @ensure_objects().add(members, limits)
+  }
+}
+
+pub fn Tally.merge(edit self, take other: Tally, limits: Limits) {
+  Tally { counts, lists, objects } = take other
+  @counts.merge(counts)
+  if take lists is some(theirs) {
+    if edit @lists is some(ours) {
+      ours.filled += theirs.filled
+      ours.items.merge(take theirs.value.items, limits)
+    } else {
+      @lists = theirs
+    }
+  }
+
+  if take objects is some(theirs) {
+    if edit @objects is some(ours) {
+      ours.merge(take theirs.value, limits)
+    } else {
+      @objects = theirs
     }
   }
 }
 
-pub fn Tally.merge(edit self, take other: Tally) {
-  Tally { counts, items, filled_objects, fields } = take other
-  @counts.merge(counts)
-  if take items is some(theirs) { @item_tally().merge(take theirs.value) }
-  @filled_objects += filled_objects
-  for (name, field) in fields.into_list() { @fields.get_or_insert(name, Tally {}).merge(field) }
+fn Tally.ensure_lists(edit self) -> edit Lists {
+  if @lists is none { @lists = Box.of(Lists {}) }
+  edit lists = @lists else panic("it was just set")
+  lists.value
 }
 
-fn Tally.item_tally(edit self) -> edit Tally {
-  if @items is none { @items = Box.of(Tally {}) }
-  edit items = @items else panic("it was just set")
-  items.value
+fn Tally.ensure_objects(edit self) -> edit Objects {
+  if @objects is none { @objects = Box.of(Objects {}) }
+  edit objects = @objects else panic("it was just set")
+  objects.value
+}
+
+fn Objects.add(edit self, members: json.Members, limits: Limits) {
+  if members.count() > 0 { @filled += 1 }
+
+  // The keys are noted first, so that one huge dictionary isn't counted key by key.
+  if edit @members is :by_key(fields) {
+    for member in members {
+      _ = fields.get_or_insert(member.name, Tally {})
+      if fields.size > limits.max_keys { break }
+    }
+  }
+
+  @pool_if_over(limits)
+  match edit @members {
+    :by_key(fields) => for member in members { fields[member.name].add(member.value, limits) }
+    :pooled(values) => for member in members { values.add(member.value, limits) }
+  }
+}
+
+fn Objects.merge(edit self, take other: Objects, limits: Limits) {
+  @filled += other.filled
+  if edit @members is :by_key(ours) and other.members is :by_key(_) {
+    :by_key(theirs) = take other.members else panic("it was just tested")
+    for (name, field) in theirs.into_list() {
+      ours.get_or_insert(name, Tally {}).merge(field, limits)
+    }
+
+    @pool_if_over(limits)
+  } else {
+    var values = @take_values(limits)
+    values.merge(other.members.into_values(limits), limits)
+    @members = :pooled(values)
+  }
+}
+
+fn Objects.pool_if_over(edit self, limits: Limits) {
+  if @members is :by_key(fields) and fields.size > limits.max_keys {
+    @members = :pooled(@take_values(limits))
+  }
+}
+
+fn Objects.take_values(edit self, limits: Limits) -> Tally {
+  replace(edit @members, :pooled(Tally {})).into_values(limits)
+}
+
+// Pools the values of all the keys.
+pub fn Members.into_values(take self, limits: Limits) -> Tally {
+  match take self {
+    :pooled(values) => values
+    :by_key(fields) => {
+      var values = Tally {}
+      for (_, field) in fields.into_list() { values.merge(field, limits) }
+      values
+    }
+  }
 }

@@ -1,4 +1,4 @@
-import shapes { KeyCounts, KeyReason, Thresholds }
+import shapes { KeyCounts, KeyReason, Limits, Thresholds }
 import ./helpers { schema_of, summary_of, verdict }
 
 // Returns an object with a key for each letter, all with the same value.
@@ -68,4 +68,18 @@ test "one summary can be tried with several thresholds" {
   summary = summary_of([lettered("ab"), lettered("cd")])
   expect summary.infer().record() is not none
   expect summary.infer(Thresholds { min_dictionary_keys: 4 }).dictionary() is not none
+}
+
+test "past max_keys, the keys are forgotten, however the samples are batched" {
+  limits = Limits { max_keys: 3 }
+  samples = [lettered("abc"), lettered("abc", "[1]"), lettered("d", "null"), lettered("a")]
+  expect summary_of(samples[..2], limits).infer().record() is not none
+
+  split = each(0..=4)
+  var summary = summary_of(samples[..split], limits)
+  summary.merge(summary_of(samples[split..], limits))
+  schema = summary.infer()
+  expect (try schema.object).keys.reason == :too_many_keys
+  expect (try schema.dictionary()).counts.total() == 8
+  expect schema == summary_of(samples, limits).infer()
 }

@@ -1,7 +1,7 @@
-import shapes { Schema, Summary }
+import shapes { Limits, Schema, Summary }
 
-pub fn summary_of(samples: [Text]) -> Summary {
-  var summary = Summary.new()
+pub fn summary_of(samples: [Text], limits: Limits = Limits {}) -> Summary {
+  var summary = Summary.new(limits)
   for sample in samples { summary.add(sample) }
   summary
 }
