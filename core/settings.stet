@@ -12,6 +12,11 @@ pub data Limits {
   // Objects with more distinct keys than this at one position are dictionaries, and their keys are
   // forgotten.
   max_keys: Size = 1000,
+  // A field with more distinct values than this isn't a tag. With 0, no text from a sample is kept,
+  // apart from its keys.
+  max_tag_values: Size = 100,
+  // Nor is a field that holds a longer text than this.
+  max_tag_bytes: Size = 200,
   // A sample with more levels of lists and objects than this is refused.
   max_depth: Depth = 100,
 }

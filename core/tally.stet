@@ -6,6 +6,8 @@
 // Detail is dropped when a limit is passed. Each limit is one that more values can never bring a
 // Tally back under, so the same detail is dropped whichever way the values arrive.
 
+part groups
+
 import json
 import ./counts { Counts, kind_of }
 import ./settings { Limits }
@@ -19,10 +21,10 @@ pub data Tally {
 
 // `filled` counts those that aren't empty.
 pub data Lists { filled: Size = 0, items: Tally = Tally {} }
-pub data Objects { filled: Size = 0, members: Members = :by_key(Map()) }
+pub data Objects { filled: Size = 0, members: Members = :by_key(Groups {}) }
 
 // Once there are more than `max_keys` keys, they're forgotten, and their values are pooled.
-pub type Members = by_key(Map<Text, Tally>) | pooled(Tally)
+pub type Members = by_key(Groups) | pooled(Tally)
 
 pub fn Tally.add(edit self, node: json.Node, limits: Limits) {
   value = node.value()
@@ -73,16 +75,16 @@ fn Objects.add(edit self, members: json.Members, limits: Limits) {
   if members.count() > 0 { @filled += 1 }
 
   // The keys are noted first, so that one huge dictionary isn't counted key by key.
-  if edit @members is :by_key(fields) {
+  if edit @members is :by_key(groups) {
     for member in members {
-      _ = fields.get_or_insert(member.name, Tally {})
-      if fields.size > limits.max_keys { break }
+      groups.keys.add(member.name)
+      if groups.keys.size > limits.max_keys { break }
     }
   }
 
   @pool_if_over(limits)
   match edit @members {
-    :by_key(fields) => for member in members { fields[member.name].add(member.value, limits) }
+    :by_key(groups) => groups.add(members, limits)
     :pooled(values) => for member in members { values.add(member.value, limits) }
   }
 }
@@ -91,10 +93,7 @@ fn Objects.merge(edit self, take other: Objects, limits: Limits) {
   @filled += other.filled
   if edit @members is :by_key(ours) and other.members is :by_key(_) {
     :by_key(theirs) = take other.members else panic("it was just tested")
-    for (name, field) in theirs.into_list() {
-      ours.get_or_insert(name, Tally {}).merge(field, limits)
-    }
-
+    ours.merge(theirs, limits)
     @pool_if_over(limits)
   } else {
     var values = @take_values(limits)
@@ -104,7 +103,7 @@ fn Objects.merge(edit self, take other: Objects, limits: Limits) {
 }
 
 fn Objects.pool_if_over(edit self, limits: Limits) {
-  if @members is :by_key(fields) and fields.size > limits.max_keys {
+  if @members is :by_key(groups) and groups.keys.size > limits.max_keys {
     @members = :pooled(@take_values(limits))
   }
 }
@@ -114,13 +113,9 @@ fn Objects.take_values(edit self, limits: Limits) -> Tally {
 }
 
 // Pools the values of all the keys.
-pub fn Members.into_values(take self, limits: Limits) -> Tally {
+fn Members.into_values(take self, limits: Limits) -> Tally {
   match take self {
     :pooled(values) => values
-    :by_key(fields) => {
-      var values = Tally {}
-      for (_, field) in fields.into_list() { values.merge(field, limits) }
-      values
-    }
+    :by_key(groups) => groups.into_one(limits).into_values(limits)
   }
 }

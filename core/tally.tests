@@ -1,0 +1,52 @@
+const small = Limits { max_tag_values: 2, max_tag_bytes: 3 }
+
+fn tally_of(samples: [Str]) -> Tally {
+  var tally = Tally {}
+  for sample in samples { tally.add(json.parse(sample).root(), small) }
+  tally
+}
+
+// Lists each group's candidates with their values, its other fields and its count.
+fn groups_of(tally: Tally) -> List<Text> {
+  objects = tally.objects else return []
+  :by_key(groups) = objects.members else return []
+  groups.by_label
+    .map((label, group) => {
+      var words = group.fields.keys()
+      for at, position in label {
+        words.push(
+          "{groups.candidates.key_at(at)}={groups.candidates.value_at(at).key_at(position)}"
+        )
+      }
+
+      "{words.sorted().join(" ")}: {group.count}"
+    })
+    .sorted()
+}
+
+test "objects are grouped by the fields that are still candidates, in any two batches" {
+  start: List<Str> = [
+    `{"a": "x", "b": "p"}`,
+    `{"b": "q", "a": "x"}`,
+    `{"a": "y", "b": "q", "n": 1}`,
+  ]
+  by_a = "a=x b: 3, a=y b n: 1"
+  (last, expected) = each(
+    (`{"b": "q", "a": "x"}`, "a=x b=p: 1, a=x b=q: 2, a=y b=q n: 1"),
+    (`{"a": "x", "b": "r"}`, by_a),
+    (`{"a": "x", "b": null}`, by_a),
+    (`{"a": "x"}`, by_a),
+    (`{}`, "a b n: 4"),
+  )
+
+  samples = start + [last]
+  split = each(0..=4)
+  var tally = tally_of(samples[split..])
+  tally.merge(tally_of(samples[..split]), small)
+  expect groups_of(tally).join(", ") == expected
+}
+
+test "a field that holds a long text isn't a candidate" {
+  expect groups_of(tally_of([`{"a": "xyz", "b": "x"}`, `{"a": "x", "b": "long"}`]))
+    == ["a=x b: 1", "a=xyz b: 1"]
+}
