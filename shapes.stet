@@ -3,11 +3,14 @@
 pub module
 
 import json
+import ./core/bits
 import ./core/counts
+import ./core/features
 import ./core/infer { Inference }
 import ./core/keys
 import ./core/schema
 import ./core/settings
+import ./core/tags
 import ./core/tally { Tally }
 
 pub type Percent = settings.Percent
@@ -22,9 +25,17 @@ pub type Object = schema.Object
 pub type Layout = schema.Layout
 pub type Record = schema.Record
 pub type Field = schema.Field
+pub type Union = schema.Union
+pub type Variant = schema.Variant
 pub type KeyEvidence = schema.KeyEvidence
 pub type KeyReason = keys.KeyReason
 pub type KeyCounts = keys.KeyCounts
+pub type TagEvidence = tags.TagEvidence
+pub type TagVerdict = tags.TagVerdict
+pub type TagScore = tags.TagScore
+pub type Feature = features.Feature
+pub type Question = features.Question
+pub type Cost = bits.Cost
 pub type Mismatch = schema.Mismatch
 pub type Problem = schema.Problem
 

@@ -5,7 +5,7 @@ part of schema
 // The first place where a document departs from a schema.
 pub data Mismatch { path: Text, problem: Problem }
 
-pub type Problem = unexpected_type(Kind) | missing_field | unknown_field
+pub type Problem = unexpected_type(Kind) | missing_field | unknown_field | unknown_variant(Text)
 
 Mismatch is Shown {
   fn text(self) -> Text {
@@ -13,6 +13,7 @@ Mismatch is Shown {
       :unexpected_type(kind) => "{@path} was never {kind.name} in the samples"
       :missing_field => "{@path} is missing"
       :unknown_field => "{@path} wasn't in the samples"
+      :unknown_variant(value) => "{@path} was never {json.quote(value)} in the samples"
     }
   }
 }
@@ -45,6 +46,7 @@ fn Schema.check_value(self, node: json.Node) fails Mismatch {
     match object.layout {
       :record(record) => record.check_members(members)
       :dictionary(values) => for member in members { values.check_member(member) }
+      :union(union) => union.check_members(members)
     }
   }
 }
@@ -58,9 +60,18 @@ fn Schema.check_member(self, member: json.Member) fails Mismatch {
   @check_value(member.value) catch mismatch { fail mismatch.under(paths.key_step(member.name)) }
 }
 
-fn Record.check_members(self, members: json.Members) fails Mismatch {
+fn Union.check_members(self, members: json.Members) fails Mismatch {
+  tag = members.list().first_where(member => member.name == @tag)?.value
+    else fail at_key(@tag, :missing_field)
+  value = tag.as_text() else fail at_key(@tag, :unexpected_type(kind_of(tag.value())))
+  record = @variant(value) else fail at_key(@tag, :unknown_variant(value))
+  record.check_members(members, @tag)
+}
+
+fn Record.check_members(self, members: json.Members, tag: Str? = none) fails Mismatch {
   var seen = Set<Str>()
   for member in members {
+    if member.name == tag { continue }
     field = @field(member.name) else fail at_key(member.name, :unknown_field)
     field.schema.check_member(member)
     seen.add(member.name)

@@ -119,10 +119,10 @@ fn Group.merge(edit self, take other: Group, limits: Limits) {
   }
 }
 
-// Returns all the objects as one group.
+// Returns all the objects as one group. There are none yet if the first had too many keys.
 pub fn Groups.into_one(take self, limits: Limits) -> Group {
   @keep_candidates(List.filled(@candidates.size, false), limits)
-  @by_label.swap_remove(List<Int>()) else panic("Groups are only made to count an object")
+  @by_label.swap_remove(List<Int>()) else Group {}
 }
 
 // Pools the values of all the fields.
@@ -130,4 +130,25 @@ pub fn Group.into_values(take self, limits: Limits) -> Tally {
   var values = Tally {}
   for (_, field) in (take @fields).into_list() { values.merge(field, limits) }
   values
+}
+
+// Returns the objects for each value of a candidate, sorted by that value. The candidate itself
+// isn't among their fields.
+pub fn Groups.into_variants(take self, tag: Str, limits: Limits) -> List<(Text, Group)> {
+  require @candidates.has(tag)
+
+  @keep_candidates(@candidates.map((name, _) => name == tag), limits)
+  values = @candidates[tag].keys()
+  var variants = List<(Text, Group)>()
+  for (label, group) in (take @by_label).into_list() { variants.push((values[label[0]], group)) }
+  variants.sort_by(((value, _)) => value[..])
+  variants
+}
+
+// Returns the fields that are text in every object, and that a limit has ruled out as candidates.
+pub fn Groups.former_candidates(self) -> List<Text> {
+  @keys.filter_map(name => {
+    is_text = @by_label.all((_, group) => group.fields.get(name)?.counts.texts == group.count)
+    if is_text { some(copy name) } else { none }
+  })
 }

@@ -1,9 +1,10 @@
 // Turns the counts at each position into a schema.
 
 import ./keys { count_keys, judge_keys }
-import ./schema { Field, KeyEvidence, Object, Record, Schema }
+import ./schema { Field, KeyEvidence, Object, Record, Schema, Union, Variant }
 import ./settings { Limits, Thresholds }
-import ./tally { Group, Objects, Tally }
+import ./tags { TagEvidence, judge_tags }
+import ./tally { Group, Groups, Objects, Tally }
 
 pub data Inference { limits: Limits, thresholds: Thresholds }
 
@@ -21,18 +22,44 @@ fn Inference.object(self, take objects: Objects) -> Object {
   match take members {
     :pooled(values) => {
       keys = KeyEvidence { reason: :too_many_keys, counts: none }
-      Object { layout: :dictionary(@schema(values)), keys }
+      Object { layout: :dictionary(@schema(values)), keys, tags: [] }
     }
     :by_key(groups) => {
-      group = groups.into_one(@limits)
-      by_key = Map.of_pairs(group.fields.map((name, field) => (copy name, field.counts)))
-      counts = count_keys(filled, by_key, @thresholds)
-      keys = KeyEvidence { reason: judge_keys(counts, @thresholds), counts }
-      if not keys.reason.is_dictionary { return Object { layout: :record(@record(group)), keys } }
+      // A tag is looked for first, since the keys of many variants together look like a
+      // dictionary's.
+      tags = judge_tags(groups, @limits, @thresholds)
+      if tags.first_where(tag => tag.verdict == :chosen) is some(tag) {
+        return Object { layout: :union(@union(tag.name, groups)), keys: none, tags }
+      }
 
-      Object { layout: :dictionary(@schema(group.into_values(@limits))), keys }
+      @untagged(filled, groups.into_one(@limits), tags)
     }
   }
+}
+
+fn Inference.untagged(
+  self,
+  filled: Size,
+  take group: Group,
+  take tags: List<TagEvidence>,
+) -> Object {
+  counts =
+    count_keys(filled, group.fields.map((name, field) => (name[..], field.counts)), @thresholds)
+  keys = KeyEvidence { reason: judge_keys(counts, @thresholds), counts }
+  if keys.reason.is_dictionary {
+    Object { layout: :dictionary(@schema(group.into_values(@limits))), keys, tags }
+  } else {
+    Object { layout: :record(@record(group)), keys, tags }
+  }
+}
+
+fn Inference.union(self, tag: Str, take groups: Groups) -> Union {
+  var variants = List<Variant>()
+  for (value, group) in groups.into_variants(tag, @limits) {
+    variants.push(Variant { value, record: @record(group) })
+  }
+
+  Union { tag, variants }
 }
 
 fn Inference.record(self, take group: Group) -> Record {

@@ -29,9 +29,9 @@ pub data KeyCounts {
 }
 
 // `objects` is the number of objects that aren't empty, and `by_key` counts each key's values.
-pub fn count_keys(objects: Size, by_key: Map<Text, Counts>, thresholds: Thresholds) -> KeyCounts {
+pub fn count_keys(objects: Size, by_key: [(Str, Counts)], thresholds: Thresholds) -> KeyCounts {
   var values = Counts {}, data_keys = 0, rare_entries = 0, unique_entries = 0
-  for name, counts in by_key {
+  for (name, counts) in by_key {
     values.merge(counts)
     holders = counts.total()
     if looks_like_data(name) { data_keys += 1 }

@@ -7,6 +7,7 @@ import ./counts { Counts, Kind, kind_of }
 import ./keys { KeyCounts, KeyReason }
 import ./paths
 import ./settings
+import ./tags { TagEvidence }
 
 // What may be at one position. It allows the types that were seen there, so a position that no
 // sample reached allows nothing.
@@ -17,10 +18,20 @@ pub data Schema {
 }
 
 // What the objects at one position are, and why.
-pub data Object { layout: Layout, keys: KeyEvidence }
+pub data Object {
+  layout: Layout,
+  keys: KeyEvidence?,       // This is none for a union, whose variants are always records.
+  tags: List<TagEvidence>,  // Each field that is text in every object, sorted by name.
+}
 
 // A dictionary has any keys, and one schema for all its values.
-pub type Layout = record(Record) | dictionary(Schema)
+pub type Layout = record(Record) | dictionary(Schema) | union(Union)
+
+// Objects whose field `tag` says which record they are. The variants are sorted by value.
+pub data Union { tag: Text, variants: List<Variant> }
+
+// The tag isn't among the record's fields.
+pub data Variant { value: Text, record: Record }
 
 // `counts` is none if there were too many keys to keep.
 pub data KeyEvidence { reason: KeyReason, counts: KeyCounts? }
@@ -41,6 +52,11 @@ pub fn Record.field(self, name: Str) -> read Field? {
   if field.name == name { field } else { none }
 }
 
+pub fn Union.variant(self, value: Str) -> read Record? {
+  variant = try @variants.get(@variants.partition_point(each => each.value < value))
+  if variant.value == value { variant.record } else { none }
+}
+
 // Returns the record, if the objects at this position are records.
 pub fn Schema.record(self) -> read Record? {
   if (try @object).layout is :record(record) { record } else { none }
@@ -49,4 +65,9 @@ pub fn Schema.record(self) -> read Record? {
 // Returns the schema of the values, if the objects at this position are dictionaries.
 pub fn Schema.dictionary(self) -> read Schema? {
   if (try @object).layout is :dictionary(values) { values } else { none }
+}
+
+// Returns the union, if the objects at this position have a tag.
+pub fn Schema.union(self) -> read Union? {
+  if (try @object).layout is :union(union) { union } else { none }
 }

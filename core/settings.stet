@@ -30,4 +30,8 @@ pub data Thresholds {
   rare_key_percent: Percent = 25,
   // It takes this many objects to conclude that new keys will keep coming.
   min_changing_objects: Size = 8,
+  // A field predicts a feature if it saves this share of the bits that say which objects have it.
+  min_saved_percent: Percent = 50,
+  // A tag has to save this many bits in all. Each one roughly halves the odds of a coincidence.
+  min_tag_bits: Size = 4,
 }

@@ -7,7 +7,7 @@ fn lettered(letters: Str, value: Str = "1") -> Text {
   "\{{members.join(", ")}}"
 }
 
-fn reason_for(samples: [Text]) -> KeyReason? { (try schema_of(samples).object).keys.reason }
+fn reason_for(samples: [Text]) -> KeyReason? { (try schema_of(samples).object).keys?.reason }
 
 fn reason_for_letters(objects: Str) -> KeyReason? {
   reason_for(objects.split(' ').map(letters => lettered(letters)))
@@ -50,7 +50,7 @@ test "a dictionary's values share one schema, and the evidence has the counts" {
   expect values.counts.objects == 3 and values.counts.nulls == 1
   expect (try values.record()).fields.map(field => (field.name, field.absent))
     == [("age", 2), ("name", 0)]
-  expect (try schema.object).keys.counts == KeyCounts {
+  expect (try schema.object).keys?.counts == KeyCounts {
     objects: 2,
     keys: 3,
     data_keys: 3,
@@ -79,7 +79,12 @@ test "past max_keys, the keys are forgotten, however the samples are batched" {
   var summary = summary_of(samples[..split], limits)
   summary.merge(summary_of(samples[split..], limits))
   schema = summary.infer()
-  expect (try schema.object).keys.reason == :too_many_keys
+  expect (try schema.object).keys?.reason == :too_many_keys
   expect (try schema.dictionary()).counts.total() == 8
   expect schema == summary_of(samples, limits).infer()
+}
+
+test "the very first object may have more than max_keys" {
+  schema = summary_of([lettered("abcde")], Limits { max_keys: 3 }).infer()
+  expect (try schema.dictionary()).counts.integers == 5
 }

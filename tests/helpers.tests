@@ -13,3 +13,8 @@ pub fn verdict(schema: Schema, document: Str) -> Text {
   schema.check(document) catch e { return "{e}" }
   "valid"
 }
+
+// Returns `count` copies of each sample, in which every # is replaced by a new number.
+pub fn numbered(count: Size, samples: [Str]) -> List<Text> {
+  List.filled_by(count * samples.size, n => samples[n % samples.size].replace("#", "{n}"))
+}

@@ -1,0 +1,52 @@
+// Measures how well a tag predicts one yes-or-no feature of some objects, such as having a key.
+//
+// The measure is the number of bits that it takes to say which objects have the feature. Without
+// the tag, they could be any of that many. With it, we say which of the tag's values always, never
+// and sometimes have the feature, and then pick out objects only among the last of those. So a tag
+// gains nothing from a mere tendency, which a schema couldn't express. Nor does an id, since
+// listing its values costs as much as listing the objects.
+
+// Of the `size` objects with one value of the tag, `having` have the feature.
+pub data Share { size: Size, having: Size } where 0 < size and having <= size
+
+pub data Cost { without_tag: F64, with_tag: F64 }
+
+// Returns none if there's nothing to predict. That's so if the tag has one value here, or if at
+// most one object differs from the rest, since one object isn't a pattern.
+pub fn cost_of(shares: [Share]) -> Cost? {
+  size = shares.sum(share => share.size)
+  having = shares.sum(share => share.having)
+  if shares.size < 2 or having < 2 or size - having < 2 { return none }
+
+  mixed = shares.filter(share => 0 < share.having < share.size)
+  always = shares.count(share => share.having == share.size)
+  to_sort_values = to_choose(shares.size, mixed.size) + to_choose(shares.size - mixed.size, always)
+  to_pick_objects = to_choose(mixed.sum(share => share.size), mixed.sum(share => share.having))
+  Cost { without_tag: to_choose(size, having), with_tag: to_sort_values + to_pick_objects }
+}
+
+// Returns the number of bits that it takes to name k out of n things.
+pub fn to_choose(n: Int, k: Int) -> F64 {
+  require 0 <= k <= n
+
+  if k == 0 or k == n { return 0.0 }
+  (ln_factorial(n) - (ln_factorial(k) + ln_factorial(n - k))) / 2.0.ln()
+}
+
+fn ln_factorial(n: Int) -> F64 { (F64(n) + 1.0).ln_gamma() }
+
+// Scales a share down to the number of independent observations behind it. A thousand items of one
+// list say no more about the tag than the one object that holds the list. Returns none if the share
+// is mixed, and too small to show that.
+pub fn Share.among(self, owners: Size) -> Share? {
+  require owners > 0
+
+  if @size <= owners { return self }
+  if @having == 0 { return Share { size: owners, having: 0 } }
+  if @having == @size { return Share { size: owners, having: owners } }
+  if owners == 1 { return none }
+
+  // This is rounded down, so only its low end can stop the share from being mixed.
+  scaled = owners.mul_div(@having, @size, :floor) else panic("it's at most `owners`")
+  Share { size: owners, having: max(scaled, 1) }
+}

@@ -1,0 +1,48 @@
+// Takes shares such as "3/3 0/3", and returns the bits without the tag and with it.
+fn costs(written: Str) -> Text {
+  shares = written.split(' ').map(word => {
+    (having, size) = word.cut('/')
+    Share {
+      having: having.to_int() else panic("not a number"),
+      size: (size else "").to_int() else panic("not a number"),
+    }
+  })
+
+  cost = cost_of(shares) else return "nothing to predict"
+  "{cost.without_tag.to_fixed(2)} to {cost.with_tag.to_fixed(2)}"
+}
+
+// These were worked out from the binomials, such as 20 ways against 2 in the first row.
+test costs {
+  "3/3 0/3"         => "4.32 to 1.00"
+  "4/5 0/5"         => "7.71 to 3.32"
+  "2/2 0/2 1/2"     => "4.32 to 3.58"
+  "9/10 1/10"       => "17.50 to 17.50"
+  "1/1 0/1 1/1 0/1" => "2.58 to 2.58"
+  "1/1 0/999"       => "nothing to predict"
+  "0/1 999/999"     => "nothing to predict"
+  "5/10"            => "nothing to predict"
+}
+
+test "a field with a new value in every object saves nothing" (flags: List<Bool>) {
+  if cost_of(flags.map(has => Share { size: 1, having: Int(has) })) is some(cost) {
+    expect cost.with_tag == cost.without_tag
+  }
+}
+
+test "to_choose agrees with Pascal's triangle" {
+  var row: List<F64> = [1.0]
+  for n in 0..200 {
+    for k, ways in row { expect (to_choose(n, k) - ways.log2()).abs() < 1e-9 }
+    row = List.filled_by(n + 2, k => (row.get(k - 1) else 0.0) + (row.get(k) else 0.0))
+  }
+}
+
+test "a share that's scaled down stays never, sometimes or always" {
+  expect Share { size: 1000, having: 0 }.among(3) == Share { size: 3, having: 0 }
+  expect Share { size: 1000, having: each(1, 500) }.among(3) == Share { size: 3, having: 1 }
+  expect Share { size: 1000, having: 999 }.among(3) == Share { size: 3, having: 2 }
+  expect Share { size: 1000, having: 1000 }.among(3) == Share { size: 3, having: 3 }
+  expect Share { size: 1000, having: 500 }.among(1) is none
+  expect Share { size: 2, having: 1 }.among(3) == Share { size: 2, having: 1 }
+}

@@ -1,0 +1,181 @@
+// Finds the features of some objects, at any depth, that differ from one object to another, and
+// measures how well a candidate for their tag predicts each.
+
+import ./bits { Cost, Share, cost_of }
+import ./counts { Counts }
+import ./keys { count_keys, judge_keys }
+import ./paths
+import ./settings { Limits, Thresholds }
+import ./tally { Groups, Tally }
+
+// What's asked of a position. Each type is only asked of the values that aren't of an earlier one,
+// so that no difference is counted twice. A value that's none of them is an object.
+pub type Question = present | null | boolean | number | text | list
+
+// The path starts at the object that holds the tag. In it, [*] stands for any item of a list, and
+// .* for any value of a dictionary.
+pub data Feature { path: Text, question: Question, cost: Cost }
+
+// The values at one position, in the objects that have one value of the candidate. They're spread
+// over many groups, and are borrowed since merging them for each candidate would copy them all.
+data Column { counts: Counts = Counts {}, nested: List<read Tally> = [] }
+
+// A column that's at or below a list may have many values from one tagged object. `owners` is the
+// most tagged objects that its values can have come from.
+data Side { column: Column, owners: Size }
+
+// The same, for the fields of `count` objects.
+data Row { count: Size, owners: Size, fields: Map<Str, Column> }
+
+type Search { limits: Limits, thresholds: Thresholds, found: List<Feature> = [] }
+
+// Returns the features in order of their paths. `at` is the candidate's position in `groups`. The
+// other candidates are text in every object, so they have nothing to predict.
+pub fn find_features(
+  groups: Groups,
+  at: Size,
+  limits: Limits,
+  thresholds: Thresholds,
+) -> List<Feature> {
+  var rows =
+    List.filled(groups.candidates.value_at(at).size, Row { count: 0, owners: 0, fields: Map() })
+  for label, group in groups.by_label {
+    edit row = rows[label[at]]
+    row.count += group.count
+    row.owners += group.count
+    for name, field in group.fields { row.fields.get_or_insert(name, Column {}).add(field) }
+  }
+
+  var search = Search { limits, thresholds }
+  search.compare_fields("", rows)
+  search.found.sort_by(feature => (feature.path[..], Int(feature.question)))
+  take search.found
+}
+
+fn Column.add(edit self, tally: read Tally) {
+  from tally
+
+  @counts.merge(tally.counts)
+  if tally.lists is not none or tally.objects is not none { @nested.push(tally) }
+}
+
+fn Search.compare_fields(edit self, path: Str, rows: [Row]) {
+  if rows.size < 2 { return }
+
+  var names = Set<Str>()
+  for row in rows {
+    for name, _ in row.fields { names.add(name) }
+  }
+
+  for name in names {
+    var shares = List<Share>(), columns = List<Side>()
+    for row in rows {
+      having = row.fields.get(name)?.counts.total() else 0
+      if Share { size: row.count, having }.among(row.owners) is some(share) { shares.push(share) }
+      if row.fields.get(name) is some(column) { columns.push(Side { column, owners: row.owners }) }
+    }
+
+    field_path = "{path}{paths.key_step(name)}"
+    @note(field_path, :present, shares)
+    @compare_values(field_path, columns)
+  }
+}
+
+fn Search.compare_values(edit self, path: Str, columns: [Side]) {
+  if columns.size < 2 { return }
+
+  for question in [Question.null, :boolean, :number, :text, :list] {
+    @note(
+      path,
+      question,
+      columns.filter_map(each => share_of(each.column.counts, question)?.among(each.owners)),
+    )
+  }
+
+  @compare_values("{path}[*]", columns.filter_map(items_of))
+
+  // A dictionary's keys are data and not shape, so only its values are compared.
+  var records = List<Row>(), dictionaries = List<Side>()
+  for each in columns {
+    match @objects_of(each) {
+      :none_at_all => {}
+      :records(row) => records.push(row)
+      :dictionaries(values) => dictionaries.push(values)
+    }
+  }
+
+  @compare_fields(path, records)
+  @compare_values("{path}.*", dictionaries)
+}
+
+fn Search.note(edit self, path: Str, question: Question, shares: [Share]) {
+  if cost_of(shares) is some(cost) { @found.push(Feature { path, question, cost }) }
+}
+
+// Returns none if every value is of an earlier type.
+fn share_of(counts: Counts, question: Question) -> Share? {
+  numbers = counts.integers + counts.floats
+  (having, later) = match question {
+    :present => (counts.total(), 0)
+    :null => (counts.nulls, counts.total() - counts.nulls)
+    :boolean => (counts.booleans, numbers + counts.texts + counts.lists + counts.objects)
+    :number => (numbers, counts.texts + counts.lists + counts.objects)
+    :text => (counts.texts, counts.lists + counts.objects)
+    :list => (counts.lists, counts.objects)
+  }
+
+  if having + later == 0 { none } else { Share { size: having + later, having } }
+}
+
+fn items_of(side: Side) -> Side? {
+  var items = Column {}, filled = 0
+  for tally in side.column.nested {
+    if tally.lists is some(lists) {
+      items.add(lists.items)
+      filled += lists.filled
+    }
+  }
+
+  if filled == 0 { none } else { Side { column: items, owners: min(side.owners, filled) } }
+}
+
+type Seen = none_at_all | records(Row) | dictionaries(Side)
+
+fn Search.objects_of(self, side: Side) -> Seen {
+  from side
+
+  count = side.column.counts.objects
+  if count == 0 { return :none_at_all }
+
+  var fields = Map<Str, Column>(), values = Column {}, filled = 0
+  for tally in side.column.nested {
+    objects = tally.objects else continue
+    filled += objects.filled
+    match objects.members {
+      :pooled(pooled) => values.add(pooled)
+      :by_key(groups) => {
+        for name, _ in groups.candidates {
+          fields.get_or_insert(name, Column {}).counts.texts += tally.counts.objects
+        }
+
+        for _, group in groups.by_label {
+          for name, field in group.fields { fields.get_or_insert(name, Column {}).add(field) }
+        }
+      }
+    }
+  }
+
+  if values.counts.total() == 0 and fields.size <= @limits.max_keys {
+    counts = count_keys(filled, fields.map((name, column) => (name, column.counts)), @thresholds)
+    if not judge_keys(counts, @thresholds).is_dictionary {
+      return :records(Row { count, owners: side.owners, fields })
+    }
+  }
+
+  for _, column in fields {
+    values.counts.merge(column.counts)
+    values.nested.extend(column.nested)
+  }
+
+  :dictionaries(Side { column: values, owners: min(side.owners, filled) })
+}

@@ -1,0 +1,74 @@
+// Decides whether some text field tells variants apart, and which.
+
+import ./bits { to_choose }
+import ./features { Feature, find_features }
+import ./settings { Limits, Thresholds }
+import ./tally { Groups }
+
+pub table TagVerdict | explanation: Str {
+  chosen             | "predicts the shape best"
+  outdone            | "another field predicts the shape at least as well"
+  too_weak           | "doesn't predict enough of the shape"
+  one_value          | "always has the same value"
+  over_limits        | "passes max_tag_values or max_tag_bytes"
+}
+
+// The evidence about one field that is text in every object. `score` is none if it wasn't scored,
+// which its verdict explains.
+pub data TagEvidence { name: Text, verdict: TagVerdict, score: TagScore? = none }
+
+pub data TagScore {
+  values: Size,  // The number of distinct values.
+  features: Size,  // The number of features that differ between the objects.
+  predicted: List<Feature>,  // Those that the field predicts.
+  bits: F64,  // What those save in all, less an allowance for having searched for them.
+}
+
+// Returns the evidence about each field that is text in all the objects, sorted by name.
+pub fn judge_tags(groups: Groups, limits: Limits, thresholds: Thresholds) -> List<TagEvidence> {
+  var tags = groups.former_candidates().map(name => TagEvidence { name, verdict: :over_limits })
+  rivals = groups.candidates.count((_, values) => values.size > 1)
+  for at in 0..groups.candidates.size {
+    name = groups.candidates.key_at(at)
+    values = groups.candidates.value_at(at).size
+    if values == 1 {
+      tags.push(TagEvidence { name, verdict: :one_value })
+      continue
+    }
+
+    score = score_of(values, find_features(groups, at, limits, thresholds), rivals, thresholds)
+    is_enough = not score.predicted.is_empty() and score.bits >= F64(thresholds.min_tag_bits)
+    tags.push(TagEvidence { name, verdict: if is_enough { :outdone } else { :too_weak }, score })
+  }
+
+  tags.sort_by(tag => tag.name[..])
+  if find_best(tags) is some(at) { tags[at].verdict = :chosen }
+  tags
+}
+
+// With enough features and enough fields to try, some will agree by chance. So a field is charged
+// for saying which field it is, and which features it predicts.
+fn score_of(values: Size, features: [Feature], rivals: Int, thresholds: Thresholds) -> TagScore {
+  predicted = features.filter(feature => is_predicted(feature, thresholds))
+  var bits = -to_choose(rivals, 1) - to_choose(features.size, predicted.size)
+  for feature in predicted { bits += feature.cost.without_tag - feature.cost.with_tag }
+  TagScore { values, features: features.size, predicted, bits }
+}
+
+fn is_predicted(feature: Feature, thresholds: Thresholds) -> Bool {
+  saved = feature.cost.without_tag - feature.cost.with_tag
+  saved > 0.0 and saved * 100.0 >= feature.cost.without_tag * F64(thresholds.min_saved_percent)
+}
+
+// Returns the field with the most bits, of those that have enough. A tie goes to the first.
+fn find_best(tags: [TagEvidence]) -> Size? {
+  var best: Size? = none, most = -F64.infinity()
+  for at, tag in tags {
+    if tag.verdict == :outdone and tag.score is some(score) and score.bits > most {
+      best = at
+      most = score.bits
+    }
+  }
+
+  best
+}

@@ -1,0 +1,95 @@
+import shapes { Limits, Schema, TagVerdict, Thresholds }
+import ./helpers { numbered, schema_of, summary_of, verdict }
+
+const figures: List<Str> = [
+  `{"id": "f#", "kind": "circle", "unit": "cm", "radius": 1}`,
+  `{"id": "f#", "kind": "box", "unit": "cm", "width": 1, "height": 2}`,
+]
+
+fn verdicts(schema: Schema) -> Text {
+  object = schema.object else return ""
+  object.tags.map(tag => "{tag.name} {tag.verdict.name}").join(", ")
+}
+
+test "a field that predicts the other fields is the tag, and an id isn't" {
+  schema = schema_of(numbered(3, figures))
+  expect verdicts(schema) == "id too_weak, kind chosen, unit one_value"
+
+  union = try schema.union()
+  expect union.tag == "kind" and union.variants.map(each => each.value) == ["box", "circle"]
+  circle = try union.variant("circle")
+  expect circle.count == 3 and circle.fields.all(field => field.is_required())
+  expect circle.fields.map(field => field.name) == ["id", "radius", "unit"]
+
+  score = try (try schema.object).tags[1].score
+  expect score.values == 2 and score.features == 3
+  expect score.predicted.map(feature => feature.path) == [".height", ".radius", ".width"]
+
+  // This is three times log2(20 / 2), less 1 for the rival.
+  expect score.bits.to_fixed(2) == "8.97"
+}
+
+fn figure_verdict(document: Str) -> Text { verdict(schema_of(numbered(3, figures)), document) }
+
+test figure_verdict {
+  `{"id": "a", "unit": "m", "radius": 5, "kind": "circle"}` => "valid"
+  `{"id": "a", "unit": "m", "radius": 5, "kind": "box"}` => "$.radius wasn't in the samples"
+  `{"id": "a", "unit": "m", "kind": "circle"}` => "$.radius is missing"
+  `{"kind": "star"}`                           => `$.kind was never "star" in the samples`
+  `{"kind": null}`                             => "$.kind was never null in the samples"
+  `{}`                                         => "$.kind is missing"
+}
+
+test "too few samples aren't evidence, unless the caller says so" {
+  summary = summary_of(numbered(2, figures))
+  expect summary.infer().union() is none
+  expect summary.infer(Thresholds { min_tag_bits: 3 }).union()?.tag == "kind"
+  expect summary_of(numbered(1, figures)).infer(Thresholds { min_tag_bits: 0 }).union() is none
+}
+
+fn tag_of(samples: [Str]) -> Text { schema_of(numbered(10, samples)).union()?.tag else "" }
+
+test tag_of {
+  // A tag may predict a type, a null, or the items of a list.
+  [`{"t": "a", "v": 1}`, `{"t": "b", "v": "x#"}`]                           => "t"
+  [`{"t": "open", "end": null}`, `{"t": "done", "end": 5}`]                 => "t"
+  [`{"t": "Point", "at": [1, 2]}`, `{"t": "Line", "at": [[1, 2], [3, 4]]}`] => "t"
+  // It has to predict something, and be text in every object.
+  [`{"t": "a", "v": 1}`, `{"t": "b", "v": 2.5}`]                            => ""
+  [`{"t": "a", "v": 1}`, `{"t": "a"}`, `{"t": "b", "v": 1}`, `{"t": "b"}`]  => ""
+  [`{"t": "a", "x": 1}`, `{"t": "b", "y": 1}`, `{"z": 1}`]                  => ""
+  [`{"t": 1, "x": 1}`, `{"t": 2, "y": 1}`]                                  => ""
+  // The field that predicts more wins, and a tie goes by name.
+  [`{"c": "p", "t": "a", "x": 1}`, `{"c": "p", "t": "b", "y": 1}`, `{"c": "q", "t": "c"}`] => "t"
+  [`{"u": "A", "t": "a", "x": 1}`, `{"u": "B", "t": "b"}`]                  => "t"
+}
+
+test "the many items of one object's list don't make its id a tag" {
+  ones = "1,".repeat(99)
+  nulls = "null,".repeat(99)
+  samples =
+    numbered(5, ["\{\"id\": \"#\", \"v\": [{ones}1]}", "\{\"id\": \"#\", \"v\": [{nulls}null]}"])
+  expect verdicts(schema_of(samples)) == "id too_weak"
+}
+
+test "each variant has its own nested shapes, and its own nested tags" {
+  schema = schema_of(numbered(10, [
+    `{"type": "push", "body": {"ref": "r#", "size": 1}}`,
+    `{"type": "issue", "body": {"action": "opened", "title": "t#"}}`,
+    `{"type": "issue", "body": {"action": "closed", "reason": "r#"}}`,
+  ]))
+
+  events = try schema.union()
+  push = try (try (try events.variant("push")).field("body")).schema.record()
+  expect push.fields.map(field => (field.name, field.absent)) == [("ref", 0), ("size", 0)]
+  issue = try (try (try events.variant("issue")).field("body")).schema.union()
+  expect issue.tag == "action" and (try issue.variant("closed")).count == 10
+}
+
+test "a field that's over a limit is named in the evidence" {
+  samples = numbered(3, figures)
+  expect verdicts(summary_of(samples, Limits { max_tag_values: 2 }).infer())
+    == "id over_limits, kind chosen, unit one_value"
+  expect verdicts(summary_of(samples, Limits { max_tag_bytes: 5 }).infer())
+    == "id too_weak, kind over_limits, unit one_value"
+}
