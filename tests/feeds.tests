@@ -1,0 +1,61 @@
+// Makes up feeds for the generated tests. They use few keys and values, so that these overlap, and
+// an object's "t" usually decides its other keys, so that there are tags to find at every depth.
+
+import random { Rng }
+import shapes { Limits, Thresholds }
+
+pub data Feed { samples: List<Text>, limits: Limits, thresholds: Thresholds }
+
+const keys: List<Str> = ["a", "b", "c", "1", "2", ""]
+const scalars: List<Str> = ["null", "true", "1", "2.5", `"x"`, `"x"`, `"y"`, `"long"`]
+
+// The limits are often low enough to be passed partway through the feed.
+pub fn feed(seed: u64) -> Feed {
+  var rng = random.new(seed)
+  limits = Limits {
+    max_keys: [2, 5, 7, 1000, 1000][rng.below(5)],
+    max_tag_values: [0, 2, 3, 100, 100][rng.below(5)],
+    max_tag_bytes: [1, 200, 200][rng.below(3)],
+  }
+
+  thresholds = Thresholds {
+    min_dictionary_keys: rng.below(9),
+    min_changing_objects: rng.below(9),
+    min_tag_bits: rng.below(5),
+  }
+
+  noise = [0, 0, 2, 10, 60][rng.below(5)]
+  var samples = List<Text>()
+  for _ in 0..rng.below(40) { samples.push(object(edit rng, 3, noise)) }
+  Feed { samples, limits, thresholds }
+}
+
+// `noise` is the chance in a hundred that each choice departs from the pattern.
+fn object(edit rng: Rng, levels: Int, noise: Int) -> Text {
+  variant = rng.below(3)
+  var members = List<Text>()
+  if rng.below(100) >= noise { members.push("\"t\":\"{variant}\"") }
+  if rng.below(100) >= noise { members.push("\"u\":\"{rng.below(4).pow(2)}\"") }
+  for at, key in keys {
+    if (at % 3 == variant) != (rng.below(100) < noise) {
+      kind = if rng.below(100) < noise { rng.below(6) } else { at }
+      members.push("\"{key}\":{value(edit rng, kind, levels - 1, noise)}")
+    }
+  }
+
+  rng.shuffle(edit members)
+  "\{{members.join(",")}}"
+}
+
+fn value(edit rng: Rng, kind: Int, levels: Int, noise: Int) -> Text {
+  if levels == 0 or kind > 2 { return scalars[rng.below(scalars.size)] }
+  if kind == 0 { return object(edit rng, levels, noise) }
+
+  var parts = List<Text>()
+  for at in 0..rng.below(3) {
+    part = value(edit rng, if rng.below(100) < noise { rng.below(6) } else { 0 }, levels, noise)
+    parts.push(if kind == 1 { part } else { "\"{at}{rng.below(4)}\":{part}" })
+  }
+
+  if kind == 1 { "[{parts.join(",")}]" } else { "\{{parts.join(",")}}" }
+}
