@@ -1,0 +1,45 @@
+// Counts how often a tag is found in random feeds. The seeds are fixed, so the counts are too.
+
+import random { Rng }
+import ./helpers { schema_of }
+
+const trials = 100
+
+// Each object has an id, three text fields with few values, and ten optional fields that have
+// nothing to do with those. If `has_variants`, the text field "t1" also decides two more keys.
+fn noisy_feed(edit rng: Rng, size: Size, has_variants: Bool) -> List<Text> {
+  var samples = List<Text>()
+  for id in 0..size {
+    variant = rng.below(2)
+    var sample = "\{\"id\":\"{id}\",\"t1\":\"{variant}\""
+    sample += ",\"t2\":\"{rng.below(3)}\",\"t3\":\"{rng.below(1 + rng.below(12))}\""
+    for at, percent in [2, 5, 10, 20, 30, 50, 50, 70, 90, 98] {
+      if rng.below(100) < percent { sample += ",\"optional{at}\":1" }
+    }
+
+    if has_variants { sample += ",\"only{variant}\":1" }
+    samples.push(sample + "}")
+  }
+
+  samples
+}
+
+fn tags_found(size: Size, has_variants: Bool) -> List<Text> {
+  var rng = random.new(u64(size)), tags = List<Text>()
+  for _ in 0..trials {
+    if schema_of(noisy_feed(edit rng, size, has_variants)).union() is some(union) {
+      tags.push(union.tag)
+    }
+  }
+
+  tags
+}
+
+test "by default, fewer than one feed in sixteen gets a tag by coincidence" {
+  found = tags_found(each(4, 6, 10, 20, 60), has_variants: false)
+  expect found.size * 16 < trials and not found.has("id")
+}
+
+test "twenty samples are enough to find a real tag among the noise" {
+  expect tags_found(20, has_variants: true) == List.filled(trials, "t1")
+}
