@@ -16,6 +16,8 @@ pub type Question = present | null | boolean | number | text | list
 // .* for any value of a dictionary.
 pub data Feature { path: Text, question: Question, cost: Cost }
 
+pub fn Feature.saved_bits(self) -> F64 { @cost.without_tag - @cost.with_tag }
+
 // The values at one position, in the objects that have one value of the candidate. They're spread
 // over many groups, and are borrowed since merging them for each candidate would copy them all.
 data Column { counts: Counts = Counts {}, nested: List<read Tally> = [] }

@@ -1,6 +1,6 @@
 // The schema that's inferred, with the counts that it rests on.
 
-part checking
+part checking, describing, exporting
 
 import json
 import ./counts { Counts, Kind, kind_of }

@@ -6,11 +6,11 @@ import ./settings { Limits, Thresholds }
 import ./tally { Groups }
 
 pub table TagVerdict | explanation: Str {
-  chosen             | "predicts the shape best"
-  outdone            | "another field predicts the shape at least as well"
-  too_weak           | "doesn't predict enough of the shape"
-  one_value          | "always has the same value"
-  over_limits        | "passes max_tag_values or max_tag_bytes"
+  chosen             | "it predicts the shape best"
+  outdone            | "another field predicts at least as much"
+  too_weak           | "it predicts too little"
+  one_value          | "it always has the same value"
+  over_limits        | "it passes max_tag_values or max_tag_bytes"
 }
 
 // The evidence about one field that is text in every object. `score` is none if it wasn't scored,
@@ -51,12 +51,12 @@ pub fn judge_tags(groups: Groups, limits: Limits, thresholds: Thresholds) -> Lis
 fn score_of(values: Size, features: [Feature], rivals: Int, thresholds: Thresholds) -> TagScore {
   predicted = features.filter(feature => is_predicted(feature, thresholds))
   var bits = -to_choose(rivals, 1) - to_choose(features.size, predicted.size)
-  for feature in predicted { bits += feature.cost.without_tag - feature.cost.with_tag }
+  for feature in predicted { bits += feature.saved_bits() }
   TagScore { values, features: features.size, predicted, bits }
 }
 
 fn is_predicted(feature: Feature, thresholds: Thresholds) -> Bool {
-  saved = feature.cost.without_tag - feature.cost.with_tag
+  saved = feature.saved_bits()
   saved > 0.0 and saved * 100.0 >= feature.cost.without_tag * F64(thresholds.min_saved_percent)
 }
 
