@@ -66,7 +66,8 @@ pub fn Summary.merge(edit self, take other: Summary) fails LimitsDiffer {
   @root.merge(take other.root, @limits)
 }
 
-// Returns the schema of the samples so far. More can be added afterward.
-pub fn Summary.infer(self, thresholds: Thresholds = Thresholds {}) -> Schema {
-  Inference { limits: @limits, thresholds }.schema(copy @root)
+// Returns the schema of the samples so far. More can be added afterward, but then inferring has to
+// work on a copy of the summary.
+pub fn Summary.infer(take self, thresholds: Thresholds = Thresholds {}) -> Schema {
+  Inference { limits: @limits, thresholds }.schema(take @root)
 }

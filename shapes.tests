@@ -34,3 +34,11 @@ test "the deepest sample that can be allowed is valid under its schema" {
   summary.merge(copy summary)
   expect summary.infer().check(sample) succeeds
 }
+
+test "inferring leaves a summary as it was" {
+  var summary = Summary.new()
+  summary.add(`{"a": "x"}`)
+  expect summary.infer().record()?.count == 1
+  summary.add(`{"a": "y"}`)
+  expect summary.infer().record()?.count == 2
+}

@@ -21,7 +21,8 @@ pub data Group { count: Size = 0, fields: Map<Text, Tally> = Map() }
 fn Groups.add(edit self, members: json.Members, limits: Limits) {
   if @by_label.is_empty() {
     for member in members {
-      if tag_value(member, limits) is not none { @candidates[member.name] = Set() }
+      is_allowed = limits.tag_names?.has(member.name) else true
+      if is_allowed and tag_value(member, limits) is not none { @candidates[member.name] = Set() }
     }
   }
 

@@ -17,6 +17,9 @@ pub data Limits {
   max_tag_values: Size = 100,
   // Nor is a field that holds a longer text than this.
   max_tag_bytes: Size = 200,
+  // If this is given, no other field is a tag. A summary counts objects apart for each combination
+  // of values in the fields that may be tags, so this saves memory if there are many such fields.
+  tag_names: Set<Text>? = none,
   // A sample with more levels of lists and objects than this is refused.
   max_depth: Depth = 100,
 }

@@ -10,7 +10,7 @@ pub table TagVerdict | explanation: Str {
   outdone            | "another field predicts at least as much"
   too_weak           | "it predicts too little"
   one_value          | "it always has the same value"
-  over_limits        | "it passes max_tag_values or max_tag_bytes"
+  over_limits        | "max_tag_values, max_tag_bytes or tag_names rules it out"
 }
 
 // The evidence about one field that is text in every object. `score` is none if it wasn't scored,

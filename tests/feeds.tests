@@ -16,6 +16,7 @@ pub fn feed(seed: u64) -> Feed {
     max_keys: [2, 5, 7, 1000, 1000][rng.below(5)],
     max_tag_values: [0, 2, 3, 100, 100][rng.below(5)],
     max_tag_bytes: [1, 200, 200][rng.below(3)],
+    tag_names: if rng.below(5) == 0 { Set<Text>.of(["t", "b"]) } else { none },
   }
 
   thresholds = Thresholds {

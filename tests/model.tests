@@ -80,8 +80,9 @@ fn audit_evidence(object: Object, objects: [Node], limits: Limits) fails json.Er
   expect object.tags.map(tag => tag.name) == always_text
   for tag in object.tags {
     texts = texts_at(tag.name, objects)
-    is_over =
-      texts.size > limits.max_tag_values or texts.any(text => text.size > limits.max_tag_bytes)
+    is_over = texts.size > limits.max_tag_values
+      or texts.any(text => text.size > limits.max_tag_bytes)
+      or (limits.tag_names is some(names) and not names.has(tag.name))
     expect (tag.verdict == :over_limits) == is_over
     expect (tag.verdict == :chosen) == (object.layout is :union(union) and union.tag == tag.name)
     if not is_over { expect (tag.score?.values else 1) == texts.size }

@@ -93,3 +93,11 @@ test "a field that's over a limit is named in the evidence" {
   expect verdicts(summary_of(samples, Limits { max_tag_bytes: 5 }).infer())
     == "id too_weak, kind over_limits, unit one_value"
 }
+
+test "tag_names rules out the other fields, but a field that it names still needs evidence" {
+  samples = numbered(3, figures)
+  expect verdicts(summary_of(samples, Limits { tag_names: Set<Text>.of(["kind"]) }).infer())
+    == "id over_limits, kind chosen, unit over_limits"
+  expect verdicts(summary_of(samples, Limits { tag_names: Set<Text>.of(["id"]) }).infer())
+    == "id too_weak, kind over_limits, unit over_limits"
+}
