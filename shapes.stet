@@ -49,19 +49,36 @@ LimitsDiffer is Shown {
   fn text(self) -> Text { "summaries can only be merged if they have the same limits" }
 }
 
-pub fn Summary.new(limits: Limits = Limits {}) -> Summary { Summary { limits, root: Tally {} } }
+pub fn Summary.new(limits: Limits = Limits {}) -> Summary {
+  claim result.sample_count() == 0
+
+  Summary { limits, root: Tally {} }
+}
 
 pub fn Summary.sample_count(self) -> Int { @root.counts.total() }
 
 // Adds one JSON document. It fails, and changes nothing, if the document isn't JSON or is nested
 // too deeply, or if an object repeats a key, since nothing says which of its values is meant.
 pub fn Summary.add(edit self, sample: [u8]) fails json.Error {
+  claim if succeeds {
+    @sample_count() == (old self).sample_count() + 1
+  } else {
+    identical(self, old self)
+  }
+
   document = json.parse_with(sample, json.Options { max_depth: @limits.max_depth })
   @root.add(document.root(), @limits)
 }
 
 // Adds all the samples that another summary has counted.
 pub fn Summary.merge(edit self, take other: Summary) fails LimitsDiffer {
+  claim fails == ((old other).limits != old @limits)
+  claim if succeeds {
+    @sample_count() == (old self).sample_count() + (old other).sample_count()
+  } else {
+    identical(self, old self)
+  }
+
   if other.limits != @limits { fail LimitsDiffer {} }
   @root.merge(take other.root, @limits)
 }
@@ -69,5 +86,7 @@ pub fn Summary.merge(edit self, take other: Summary) fails LimitsDiffer {
 // Returns the schema of the samples so far. More can be added afterward, but then inferring has to
 // work on a copy of the summary.
 pub fn Summary.infer(take self, thresholds: Thresholds = Thresholds {}) -> Schema {
+  claim result.counts.total() == (old self).sample_count()
+
   Inference { limits: @limits, thresholds }.schema(take @root)
 }

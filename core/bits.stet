@@ -40,6 +40,13 @@ fn ln_factorial(n: Int) -> F64 { (F64(n) + 1.0).ln_gamma() }
 // is mixed, and too small to show that.
 pub fn Share.among(self, owners: Size) -> Share? {
   require owners > 0
+  claim if result is some(scaled) {
+    scaled.size == min(@size, owners)
+      and (scaled.having == 0) == (@having == 0)
+      and (scaled.having == scaled.size) == (@having == @size)
+  } else {
+    owners == 1 and 0 < @having < @size
+  }
 
   if @size <= owners { return self }
   if @having == 0 { return Share { size: owners, having: 0 } }
@@ -47,6 +54,6 @@ pub fn Share.among(self, owners: Size) -> Share? {
   if owners == 1 { return none }
 
   // This is rounded down, so only its low end can stop the share from being mixed.
-  scaled = owners.mul_div(@having, @size, :floor) else panic("it's at most `owners`")
-  Share { size: owners, having: max(scaled, 1) }
+  having = owners.mul_div(@having, @size, :floor) else panic("it's at most `owners`")
+  Share { size: owners, having: max(having, 1) }
 }

@@ -45,6 +45,12 @@ pub fn Counts.total(self) -> Int {
 }
 
 internal fn Counts.add(edit self, kind: Kind) {
+  claim every each: Kind {
+    @count(each) == (old self).count(each) + if each == kind { 1 } else { 0 }
+  }
+
+  claim @total() == (old self).total() + 1
+
   match kind {
     :null => @nulls += 1
     :boolean => @booleans += 1
@@ -57,6 +63,9 @@ internal fn Counts.add(edit self, kind: Kind) {
 }
 
 internal fn Counts.merge(edit self, other: Counts) {
+  claim every kind: Kind { @count(kind) == (old self).count(kind) + other.count(kind) }
+  claim @total() == (old self).total() + other.total()
+
   @nulls += other.nulls
   @booleans += other.booleans
   @integers += other.integers

@@ -1,7 +1,7 @@
 // Turns the counts at each position into a schema.
 
 import ./keys { count_keys, judge_keys }
-import ./schema { Field, KeyEvidence, Object, Record, Schema, Union, Variant }
+import ./schema { KeyEvidence, Object, Record, Schema, Union, Variant }
 import ./settings { Limits, Thresholds }
 import ./tags { TagEvidence, judge_tags }
 import ./tally { Group, Groups, Objects, Tally }
@@ -9,6 +9,8 @@ import ./tally { Group, Groups, Objects, Tally }
 pub data Inference { limits: Limits, thresholds: Thresholds }
 
 pub fn Inference.schema(self, take tally: Tally) -> Schema {
+  claim result.counts == old tally.counts
+
   Tally { counts, lists, objects } = take tally
   var schema = Schema { counts }
   if take lists is some(boxed) { schema.items = Box.of(@schema(take boxed.value.items)) }
@@ -63,12 +65,8 @@ fn Inference.union(self, tag: Str, take groups: Groups) -> Union {
 }
 
 fn Inference.record(self, take group: Group) -> Record {
-  Group { count, fields: tallies } = take group
-  var fields = List<Field>()
-  for (name, tally) in tallies.into_list() {
-    fields.push(Field { name, absent: count - tally.counts.total(), schema: @schema(tally) })
-  }
-
-  fields.sort_by(field => field.name[..])
-  Record { count, fields }
+  Group { count, fields } = take group
+  var schemas = List<(Text, Schema)>()
+  for (name, tally) in fields.into_list() { schemas.push((name, @schema(tally))) }
+  Record.new(count, schemas)
 }

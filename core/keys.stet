@@ -55,6 +55,14 @@ pub fn count_keys(objects: Size, by_key: [(Str, Counts)], thresholds: Thresholds
 // Entries are weighed, and not keys, so that a long tail of optional fields doesn't outvote the
 // fields that every object has.
 pub fn judge_keys(counts: KeyCounts, thresholds: Thresholds) -> KeyReason {
+  // Whatever the thresholds are, fields that are always there are never lost in a dictionary, and
+  // nor are the names in a lone object.
+  claim if counts.objects >= 2 and counts.entries == counts.keys * counts.objects {
+    not result.is_dictionary
+  }
+
+  claim if counts.objects == 1 and counts.data_keys < counts.keys { not result.is_dictionary }
+
   has_same_keys = counts.entries == i128(counts.keys) * counts.objects
   if counts.objects >= 2 and has_same_keys { return :same_keys }
   if counts.keys > 0 and counts.data_keys == counts.keys { return :data_keys }

@@ -37,7 +37,25 @@ pub data Variant { value: Text, record: Record }
 pub data KeyEvidence { reason: KeyReason, counts: KeyCounts? }
 
 // Objects with fixed fields, which are sorted by name. `count` is the number of objects.
-pub data Record { count: Size, fields: List<Field> }
+pub type Record { pub readonly count: Size, pub readonly fields: List<Field> }
+  // Each object either has a value in a field, even if that's null, or is counted as lacking it.
+  claim every field in @fields { field.absent + field.schema.counts.total() == @count }
+  claim every field in @fields {
+    field.is_required() == (field.schema.counts.total() == @count)
+  }
+
+// Takes the name of each field, and the schema of the values that it had in `count` objects.
+internal fn Record.new(count: Size, take schemas: List<(Text, Schema)>) -> Record {
+  claim result.count == count and result.fields.size == old schemas.size
+
+  var fields = List<Field>()
+  for (name, schema) in take schemas {
+    fields.push(Field { name, absent: count - schema.counts.total(), schema })
+  }
+
+  fields.sort_by(field => field.name[..])
+  Record { count, fields }
+}
 
 // `absent` counts the record's objects that lack the field. Those that have a null in it are
 // counted by `schema.counts.nulls`.

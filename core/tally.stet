@@ -9,7 +9,7 @@
 part groups
 
 import json
-import ./counts { Counts, kind_of }
+import ./counts { Counts, Kind, kind_of }
 import ./settings { Limits }
 
 // The values at one position. An empty list or object shows only in `counts`.
@@ -27,6 +27,8 @@ pub data Objects { filled: Size = 0, members: Members = :by_key(Groups {}) }
 pub type Members = by_key(Groups) | pooled(Tally)
 
 pub fn Tally.add(edit self, node: json.Node, limits: Limits) {
+  claim @counts.total() == (old @counts).total() + 1
+
   value = node.value()
   @counts.add(kind_of(value))
   if value is :list(items) and items.count() > 0 {
@@ -39,6 +41,12 @@ pub fn Tally.add(edit self, node: json.Node, limits: Limits) {
 }
 
 pub fn Tally.merge(edit self, take other: Tally, limits: Limits) {
+  claim every kind: Kind {
+    @counts.count(kind) == (old @counts).count(kind) + (old other.counts).count(kind)
+  }
+
+  claim @counts.total() == (old @counts).total() + (old other.counts).total()
+
   Tally { counts, lists, objects } = take other
   @counts.merge(counts)
   if take lists is some(theirs) {
