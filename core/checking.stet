@@ -30,6 +30,7 @@ pub fn Schema.allows(self, kind: Kind) -> Bool {
   @counts.count(kind) > 0 or (kind == :integer and @counts.floats > 0)
 }
 
+// allow(may-not-terminate): it descends a document, which the parser limits to `deepest` levels.
 fn Schema.check_value(self, node: json.Node) fails Mismatch {
   value = node.value()
   kind = kind_of(value)

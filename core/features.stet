@@ -83,6 +83,7 @@ fn Search.compare_fields(edit self, path: Str, rows: [Row]) {
   }
 }
 
+// allow(may-not-terminate): each call is a level further down the samples, whose depth is limited.
 fn Search.compare_values(edit self, path: Str, columns: [Side]) {
   if columns.size < 2 { return }
 

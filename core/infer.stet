@@ -8,6 +8,7 @@ import ./tally { Group, Groups, Objects, Tally }
 
 pub data Inference { limits: Limits, thresholds: Thresholds }
 
+// allow(may-not-terminate): each call is a level further down the samples, whose depth is limited.
 pub fn Inference.schema(self, take tally: Tally) -> Schema {
   claim result.counts == old tally.counts
 

@@ -26,6 +26,7 @@ pub data Objects { filled: Size = 0, members: Members = :by_key(Groups {}) }
 // Once there are more than `max_keys` keys, they're forgotten, and their values are pooled.
 pub type Members = by_key(Groups) | pooled(Tally)
 
+// allow(may-not-terminate): it descends a sample, which the parser limits to `max_depth` levels.
 pub fn Tally.add(edit self, node: json.Node, limits: Limits) {
   claim @counts.total() == (old @counts).total() + 1
 
@@ -40,6 +41,7 @@ pub fn Tally.add(edit self, node: json.Node, limits: Limits) {
   }
 }
 
+// allow(may-not-terminate): each call is a level further down the samples, whose depth is limited.
 pub fn Tally.merge(edit self, take other: Tally, limits: Limits) {
   claim every kind: Kind {
     @counts.count(kind) == (old @counts).count(kind) + (old other.counts).count(kind)

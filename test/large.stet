@@ -1,0 +1,65 @@
+// Runs the package on many samples, on a wide one and on the deepest that its limits allow.
+import shapes { Limits, Summary }
+
+data Wrong { what: Text }
+
+fn ensure(holds: Bool, what: Str) {
+  if not holds { fail Wrong { what } }
+}
+
+fn event(n: Int) -> Text {
+  type = n % 20
+  body = "\{\"field{type}\":1,\"by\":\{\"{n}\":1.5}}"
+  "\{\"id\":\"e{n}\",\"type\":\"t{type}\",\"region\":\"r{n % 7}\",\"body\":{body}}"
+}
+
+fn many_samples() {
+  count = 100_000
+  var whole = Summary.new(), batches = List.filled(9, Summary.new())
+  for n in 0..count {
+    whole.add(event(n))
+    batches[n % 9].add(event(count - 1 - n))
+  }
+
+  var merged = Summary.new()
+  for batch in take batches { merged.merge(batch) }
+  schema = whole.infer()
+  ensure(merged.infer() == schema, "batches give the same schema")
+  ensure(
+    schema.union() is some(union) and union.tag == "type" and union.variants.size == 20,
+    "the tag is found",
+  )
+  for n in 0..count { schema.check(event(n)) }
+}
+
+fn wide_sample() {
+  count = 200_000
+  sample = "\{{List.filled_by(count, n => "\"key{n}\":[{n}]").join(",")}}"
+  var summary = Summary.new()
+  summary.add(sample)
+  schema = summary.infer()
+  ensure(schema.dictionary()?.counts.lists == count, "every value is counted")
+  schema.check(sample)
+}
+
+// Every level has a candidate for a tag, so each recursion goes all the way down.
+fn deepest_samples() {
+  samples = List.filled_by(
+    6,
+    n => "\{\"t\":\"{n % 2}\",\"k{n % 2}\":1,\"in\":".repeat(1000) + "1" + "}".repeat(1000),
+  )
+  var summary = Summary.new(Limits { max_depth: 1000 })
+  for sample in samples { summary.add(sample) }
+  summary.merge(copy summary)
+  schema = summary.infer()
+  ensure(schema.union()?.tag == "t", "the tag is found")
+  ensure(schema.describe().lines().size > 2000, "every level is described")
+  ensure(schema.to_json_schema().count("properties") == 2000, "every level is exported")
+  for sample in samples { schema.check(sample) }
+}
+
+fn main() {
+  many_samples()
+  wide_sample()
+  deepest_samples()
+}
