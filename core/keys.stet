@@ -22,6 +22,8 @@ pub data KeyCounts {
   objects: Size,
   keys: Size,       // The number of distinct keys.
   data_keys: Size,  // How many of those look like data and not like names.
+  rare_keys: Size,
+  steady_keys: Size,  // Keys that are rarely missing.
   entries: Size,
   rare_entries: Size,    // Entries whose key is rare.
   unique_entries: Size,  // Entries whose key is in no other object.
@@ -30,13 +32,19 @@ pub data KeyCounts {
 
 // `objects` is the number of objects that aren't empty, and `by_key` counts each key's values.
 pub fn count_keys(objects: Size, by_key: [(Str, Counts)], thresholds: Thresholds) -> KeyCounts {
-  var values = Counts {}, data_keys = 0, rare_entries = 0, unique_entries = 0
+  few = objects * thresholds.rare_key_percent / 100
+  var values = Counts {}, data_keys = 0, rare_keys = 0, steady_keys = 0
+  var rare_entries = 0, unique_entries = 0
   for (name, counts) in by_key {
     values.merge(counts)
     holders = counts.total()
     if looks_like_data(name) { data_keys += 1 }
-    if is_rare(holders, objects, thresholds) { rare_entries += holders }
     if holders == 1 { unique_entries += 1 }
+    if objects - holders <= few { steady_keys += 1 }
+    if holders == 1 or holders <= few {
+      rare_keys += 1
+      rare_entries += holders
+    }
   }
 
   numbers = values.integers + values.floats
@@ -45,6 +53,8 @@ pub fn count_keys(objects: Size, by_key: [(Str, Counts)], thresholds: Thresholds
     objects,
     keys: by_key.size,
     data_keys,
+    rare_keys,
+    steady_keys,
     entries: values.total(),
     rare_entries,
     unique_entries,
@@ -52,8 +62,6 @@ pub fn count_keys(objects: Size, by_key: [(Str, Counts)], thresholds: Thresholds
   }
 }
 
-// Entries are weighed, and not keys, so that a long tail of optional fields doesn't outvote the
-// fields that every object has.
 pub fn judge_keys(counts: KeyCounts, thresholds: Thresholds) -> KeyReason {
   // Whatever the thresholds are, fields that are always there are never lost in a dictionary, and
   // nor are the names in a lone object.
@@ -71,12 +79,15 @@ pub fn judge_keys(counts: KeyCounts, thresholds: Thresholds) -> KeyReason {
 
   has_enough_objects = counts.objects >= thresholds.min_changing_objects
   if has_enough_objects and 2 * counts.unique_entries > counts.entries { return :changing_keys }
-  if 2 * counts.rare_entries <= counts.entries { return :common_keys }
+  if not has_mostly_rare_keys(counts) { return :common_keys }
   if counts.value_types <= 1 { :rare_keys } else { :mixed_values }
 }
 
-fn is_rare(holders: Int, objects: Size, thresholds: Thresholds) -> Bool {
-  holders == 1 or holders <= objects * thresholds.rare_key_percent / 100
+// If some keys are nearly always there, entries are weighed and not keys, so that a record's long
+// tail of optional fields doesn't outvote them.
+fn has_mostly_rare_keys(counts: KeyCounts) -> Bool {
+  2 * counts.rare_entries > counts.entries
+    or (counts.steady_keys == 0 and 2 * counts.rare_keys > counts.keys)
 }
 
 // Three digits are still common in a name, as in sha256. An @ at the start marks a name in JSON-LD

@@ -29,7 +29,8 @@ pub data Limits {
 pub data Thresholds {
   // With fewer distinct keys than this, objects are records unless their keys look like data.
   min_dictionary_keys: Size = 8,
-  // A key is rare if no more than this share of the objects have it, or only one does.
+  // A key is rare if no more than this share of the objects have it, or only one does. It's
+  // steady if no more than this share lack it.
   rare_key_percent: Percent = 25,
   // It takes this many objects to conclude that new keys will keep coming.
   min_changing_objects: Size = 8,

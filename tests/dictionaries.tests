@@ -14,20 +14,22 @@ fn reason_for_letters(objects: Str) -> KeyReason? {
 }
 
 test reason_for_letters {
-  "abcdefghij abcdefghij"           => :same_keys
-  "123 123"                         => :same_keys
-  "123 124"                         => :data_keys
-  "123"                             => :data_keys
-  "12a 13a"                         => :few_keys
-  "abcdefghij"                      => :one_object
-  "abcdefghij "                     => :one_object
-  " "                               => :few_keys
-  "abc def g"                       => :few_keys
-  "abc def gh"                      => :rare_keys
-  "a b c d e f g h"                 => :changing_keys
-  "ab cd ef gh ab cd ef gh"         => :rare_keys
-  "ab cd ef gh ab cd ef"            => :common_keys
-  "xya xyb xyc xyd xye xyf xyg xyh" => :common_keys
+  "abcdefghij abcdefghij"                   => :same_keys
+  "123 123"                                 => :same_keys
+  "123 124"                                 => :data_keys
+  "123"                                     => :data_keys
+  "12a 13a"                                 => :few_keys
+  "abcdefghij"                              => :one_object
+  "abcdefghij "                             => :one_object
+  " "                                       => :few_keys
+  "abc def g"                               => :few_keys
+  "abc def gh"                              => :rare_keys
+  "a b c d e f g h"                         => :changing_keys
+  "ab cd ef gh ab cd ef gh"                 => :rare_keys
+  "ab cd ef gh ab cd ef"                    => :common_keys
+  "xya xyb xyc xyd xye xyf xyg xyh"         => :common_keys
+  "xya xyb xyc xyd xye xyf g h"             => :common_keys
+  "xya xyb xyc xyd xye xzf yz zw xz w wy w" => :rare_keys
 }
 
 test "rare keys with values of several types are a record's, unless they keep changing" {
@@ -54,6 +56,8 @@ test "a dictionary's values share one schema, and the evidence has the counts" {
     objects: 2,
     keys: 3,
     data_keys: 3,
+    rare_keys: 2,
+    steady_keys: 1,
     entries: 4,
     rare_entries: 2,
     unique_entries: 2,

@@ -97,8 +97,9 @@ fn audit_evidence(object: Object, objects: [Node], limits: Limits) fails json.Er
   expect counts.objects == objects.count(each => not members_of(each).is_empty())
   expect counts.keys == keys.size and counts.entries == holders.sum()
   expect counts.unique_entries == holders.count(count => count == 1)
-  expect counts.rare_entries
-    == holders.filter(count => count == 1 or 4 * count <= counts.objects).sum()
+  rare = holders.filter(count => count == 1 or 4 * count <= counts.objects)
+  expect counts.rare_keys == rare.size and counts.rare_entries == rare.sum()
+  expect counts.steady_keys == holders.count(count => 4 * count >= 3 * counts.objects)
 }
 
 fn audit_samples(schema: Schema, samples: [Text], limits: Limits) {
