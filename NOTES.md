@@ -2,9 +2,13 @@
 
 ## Open questions about the spec
 - Must a tag be in every object? I took it that it must, so one object without the field, or with
-  something other than text in it, makes that position a record with optional fields.
+  something other than text in it, leaves that position with no tag.
 - Is a document valid if it has a field, a tag value or a type that no sample had? I took it that it
   isn't, so that checking a document shows where a feed has drifted.
+- Is an id that recurs a tag, if it does predict the shape? With a hundred devices or fewer that each
+  always send the same fields, the device's id can be chosen. Counts can't tell it from a type, so the
+  evidence lists the fields that it outdid, and `tag_names` can rule it out.
+- Do summaries have to be merged across processes? I took it that they don't, so they can't be saved.
 
 ## Rules that must always hold
 1. Every sample that I added is valid under the schema.
@@ -14,4 +18,20 @@
    and the same evidence.
 5. The counts in the evidence are the true counts of my samples.
 6. A sample or a merge that's refused leaves my summary as it was.
-7. A field that has nothing to do with the shape, such as an id, isn't passed off as the tag.
+7. A field that's different in every object is never the tag, and one that has nothing to do with the
+   shape seldom is.
+
+## Other rules
+- Documents are JSON. A sample may have 100 levels, or up to 1,000 with `max_depth`.
+- A number is an integer if it's written with no fraction or exponent, however long it is. Where
+  floats were seen, integers are valid too. Where only integers were, 1.0 isn't, though the exported
+  JSON Schema accepts it.
+- With no samples, nothing is valid. Where only empty lists were seen, only an empty list is.
+- A position has at most one tag, with one variant for each value, even if two have the same shape.
+- If two fields predict equally well, the tag is the one whose name sorts first.
+- A feature that only one object has, or only one lacks, is no evidence for a tag.
+- Integers and floats are one type in deciding about tags and dictionaries.
+- A key looks like data if it starts with a digit, or has four digits, a / or an @ that isn't first.
+- Fields, variants and the evidence about tags are sorted by their bytes.
+- A summary holds the samples' keys, and the values of fields that may be tags. A schema holds the
+  names of fields and the values of the chosen tags.

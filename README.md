@@ -1,2 +1,110 @@
 # shapes
-A Stet package that learns a structural schema from example JSON documents.
+A Stet package that learns a structural schema from example JSON documents. It decides which objects
+are records, which are dictionaries, and which text field tells variants apart, and it returns the
+evidence for each decision.
+
+Add it with `stet add DIR local/shapes`, where DIR is this folder.
+
+```stet
+import local/shapes { Summary }
+
+fn main() {
+  var summary = Summary.new()
+  for _ in 0..3 {
+    summary.add(`{"kind": "circle", "radius": 1.5, "label": null}`)
+    summary.add(`{"kind": "box", "sides": [2, 3]}`)
+  }
+
+  summary.add(`{"kind": "circle", "radius": 2}`)
+  schema = summary.infer()
+  Console.print(schema.describe())
+  schema.check(`{"kind": "box"}`) catch e { Console.print("{e}") }
+}
+```
+```text
+$: 7 object
+  # .kind is the tag: it predicts the shape best (6.7 bits: .radius present, .sides present)
+  when .kind is "box": 3 objects
+    .sides: 3 list
+      [*]: 6 integer
+  when .kind is "circle": 4 objects
+    .label?: 3 null, 1 absent
+    .radius: 1 integer, 3 float
+
+$.sides is missing
+```
+
+demo/main.stet merges two batches and checks new events. To try your own samples, one on each line:
+
+    stet build demo/lines.stet -o tmp/lines
+    tmp/lines < samples.jsonl
+    tmp/lines --json-schema < samples.jsonl
+
+## Calls
+| Call | What it does |
+|-|-|
+| `Summary.new(limits)` | Starts an empty summary. The `Limits` are optional. |
+| `summary.add(sample)` | Counts one document. It fails if that isn't JSON, repeats a key or is too deep. |
+| `summary.merge(other)` | Adds another summary's samples. It fails if their limits differ. |
+| `summary.infer(thresholds)` | Returns a `Schema`. The `Thresholds` are optional. |
+| `schema.check(document)` | Fails with a `Mismatch` that says where the document departs from the schema. |
+| `schema.describe()` | Returns an outline with the evidence, as above. |
+| `schema.to_json_schema()` | Returns a JSON Schema (2020-12). |
+
+A `Schema` is plain data (core/schema.stet). It has the `counts` of each type, the `items` of its
+lists, and one of `record()`, `dictionary()` and `union()` for its objects. The evidence is in
+`object.keys` and `object.tags`. core/settings.stet has every limit and threshold.
+
+## How it decides
+**A tag** is looked for first. It has to be text in every object at its position, with at most 100
+values of at most 200 bytes. Each such field is tried against the *features* that differ between the
+objects, at any depth: whether a key is present, and which type a value has. A field predicts a
+feature if it saves half of the bits that it takes to say which objects have it, and it only saves
+bits where some of its values always or never have the feature. The field that saves the most is the
+tag, if that's at least 4 bits after an allowance for chance. Three or four samples of each variant
+are often enough.
+
+**Otherwise** the first row that applies decides. Empty objects aren't counted, and a key is *rare* if
+only one object has it, or at most a quarter do.
+
+| If | They're |
+|-|-|
+| There are over 1,000 distinct keys | dictionaries |
+| There are several objects, all with the same keys | records |
+| Every key looks like an id, a date or an address | dictionaries |
+| There's one object, or there are fewer than 8 keys | records |
+| There are 8 objects or more, and most entries have a key that's seen only once | dictionaries |
+| The values are of one type, and most entries have a rare key | dictionaries |
+| The values are of one type, most keys are rare, and none is in three quarters of the objects | dictionaries |
+| None of those | records |
+
+## Size
+A summary counts objects apart for each combination of values in the fields that may still be their
+tag. With a few such fields it stays small: a million events (217 MB) took 2 s and 115 MB. With many,
+it grows with the samples: 200,000 rows with 20 such fields (72 MB) took 4 s and 700 MB. For a feed
+like that, find the tags in part of it, and then name them in `Limits.tag_names`.
+
+Inferring looks at each value once for each possible tag above it, so it's slow if there's one at
+every level of deep samples. 3,000 samples of 99 such levels (10 MB) took 17 s.
+
+## What's proved, and what's tested
+Proved, for calls that return:
+- A sample or a merge that's refused leaves the summary as it was. A merge is refused exactly when the
+  limits differ.
+- Each sample that's accepted counts once, a merge adds the two numbers of samples, and the counts at
+  the top of the schema add up to that number.
+- In every record, a field's values (nulls included) and its absences add up to the record's objects,
+  and the field is required exactly when it has a value for each. That those counts match the samples
+  is only tested.
+- Given counts that show several objects with the same keys, or one object with a key that looks like a
+  name, the rule for keys never says dictionary, whatever the thresholds. `max_keys` overrides it.
+
+Only tested, on generated feeds with unions, dictionaries and low limits:
+- Every sample is valid under its schema.
+- The counts of types, absences, variants and keys agree with a recount of the samples.
+- Order and batching change neither the schema nor the evidence.
+- In random feeds, a field that's unrelated to the shape became the tag less than 1 time in 16, and a
+  real tag with two variants was found every time from 20 samples.
+
+The tags' scores, the outline and the JSON Schema are tested by examples. Indexes and sums are checked
+at run time, so a count above 2^56 would panic.

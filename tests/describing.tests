@@ -35,3 +35,12 @@ test "an outline names the limit that decided" {
 }
 
 test "an outline of no samples says so" { expect schema_of([]).describe() == "$: nothing\n" }
+
+test "an outline says why objects are records, and why a text field isn't their tag" {
+  expect schema_of([`{"v": "1"}`, `{"v": "1"}`]).describe().lines() == [
+    "$: 2 object",
+    "  # record: every object has the same keys (1 key, 2 entries, 0 rare)",
+    "  # .v isn't the tag: it always has the same value",
+    "  .v: 2 text",
+  ]
+}
