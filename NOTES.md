@@ -29,6 +29,8 @@
 - With no samples, nothing is valid. Where only empty lists were seen, only an empty list is.
 - A position has at most one tag, with one variant for each value, even if two have the same shape.
 - If two fields predict equally well, the tag is the one whose name sorts first.
+- A threshold that's met exactly counts as met. Bits are rounded, so two amounts are equal if they
+  differ by less than about one part in 10^11 of the bits that they were worked out from.
 - A feature that only one object has, or only one lacks, is no evidence for a tag.
 - Integers and floats are one type in deciding about tags and dictionaries.
 - A key looks like data if it starts with a digit, or has four digits, a / or an @ that isn't first.

@@ -6,6 +6,8 @@
 // gains nothing from a mere tendency, which a schema couldn't express. Nor does an id, since
 // listing its values costs as much as listing the objects.
 
+import math { tau }
+
 // Of the `size` objects with one value of the tag, `having` have the feature.
 pub data Share { size: Size, having: Size } where 0 < size and having <= size
 
@@ -25,15 +27,33 @@ pub fn cost_of(shares: [Share]) -> Cost? {
   Cost { without_tag: to_choose(size, having), with_tag: to_sort_values + to_pick_objects }
 }
 
-// Returns the number of bits that it takes to name k out of n things.
+// Returns the number of bits that it takes to name k out of n things. This is Stirling's formula,
+// arranged so that nothing large cancels. Subtracting the logarithms of the three factorials would
+// lose more digits the more samples there were, and `rounding` wouldn't cover that.
 pub fn to_choose(n: Int, k: Int) -> F64 {
   require 0 <= k <= n
 
   if k == 0 or k == n { return 0.0 }
-  (ln_factorial(n) - (ln_factorial(k) + ln_factorial(n - k))) / 2.0.ln()
+  (all, few, many) = (F64(n), F64(min(k, n - k)), F64(max(k, n - k)))
+  leading = few * (all / few).ln() + many * (few / many).log1p()
+  spread = 0.5 * (all / (tau * few * many)).ln()
+  (leading + spread + stirling_gap(all) - stirling_gap(few) - stirling_gap(many)) / 2.0.ln()
 }
 
-fn ln_factorial(n: Int) -> F64 { (F64(n) + 1.0).ln_gamma() }
+// Returns ln(n!), less Stirling's estimate of it. From 16 on, the series is right to the last
+// digit.
+fn stirling_gap(n: F64) -> F64 {
+  if n < 16.0 {
+    return (n + 1.0).ln_gamma() - (n * n.ln() - n + 0.5 * (tau * n).ln())
+  }
+
+  x = 1.0 / (n * n)
+  (1.0 / 12.0 - x * (1.0 / 360.0 - x * (1.0 / 1260.0 - x * (1.0 / 1680.0 - x / 1188.0)))) / n
+}
+
+// Returns how far rounding may have moved a number that was worked out from this many bits. Numbers
+// that are closer than that are equal, so that a threshold or a tie doesn't hang on the last digit.
+pub fn rounding(bits: F64) -> F64 { bits * 1e-11 }
 
 // Scales a share down to the number of independent observations behind it. A thousand items of one
 // list say no more about the tag than the one object that holds the list. Returns none if the share

@@ -30,11 +30,23 @@ test "a field with a new value in every object saves nothing" (flags: List<Bool>
   }
 }
 
+// `rounding` has to cover a sum of many of these.
+fn is_close(bits: F64, exact: F64) -> Bool { (bits - exact).abs() <= rounding(exact) / 100.0 }
+
 test "to_choose agrees with Pascal's triangle" {
   var row: List<F64> = [1.0]
   for n in 0..200 {
-    for k, ways in row { expect (to_choose(n, k) - ways.log2()).abs() < 1e-9 }
+    for k, ways in row { expect is_close(to_choose(n, k), ways.log2()) }
     row = List.filled_by(n + 2, k => (row.get(k - 1) else 0.0) + (row.get(k) else 0.0))
+  }
+}
+
+test "to_choose is as close for the largest counts" {
+  n = each(1000, 1_000_003, 1 << 32, 1 << 56)
+  var exact = 0.0
+  for k in 1..=100 {
+    exact += (F64(n - k + 1) / F64(k)).log2()
+    expect is_close(to_choose(n, k), exact) and is_close(to_choose(n, n - k), exact)
   }
 }
 

@@ -1,6 +1,6 @@
 // Decides whether some text field tells variants apart, and which.
 
-import ./bits { to_choose }
+import ./bits { rounding, to_choose }
 import ./features { Feature, find_features }
 import ./settings { Limits, Thresholds }
 import ./tally { Groups }
@@ -37,8 +37,8 @@ pub fn judge_tags(groups: Groups, limits: Limits, thresholds: Thresholds) -> Lis
     }
 
     score = score_of(values, find_features(groups, at, limits, thresholds), rivals, thresholds)
-    is_enough = not score.predicted.is_empty() and score.bits >= F64(thresholds.min_tag_bits)
-    tags.push(TagEvidence { name, verdict: if is_enough { :outdone } else { :too_weak }, score })
+    verdict: TagVerdict = if score.is_enough(thresholds) { :outdone } else { :too_weak }
+    tags.push(TagEvidence { name, verdict, score })
   }
 
   tags.sort_by(tag => tag.name[..])
@@ -57,16 +57,30 @@ fn score_of(values: Size, features: [Feature], rivals: Int, thresholds: Threshol
 
 fn is_predicted(feature: Feature, thresholds: Thresholds) -> Bool {
   saved = feature.saved_bits()
-  saved > 0.0 and saved * 100.0 >= feature.cost.without_tag * F64(thresholds.min_saved_percent)
+  needed = feature.cost.without_tag * F64(thresholds.min_saved_percent) / 100.0
+  slack = rounding(feature.cost.without_tag)
+  saved > slack and saved + slack >= needed
+}
+
+fn TagScore.is_enough(self, thresholds: Thresholds) -> Bool {
+  not @predicted.is_empty() and @bits + @slack() >= F64(thresholds.min_tag_bits)
+}
+
+// Returns how far rounding may have moved `bits`.
+fn TagScore.slack(self) -> F64 {
+  var without_tag = 0.0
+  for feature in @predicted { without_tag += feature.cost.without_tag }
+  rounding(without_tag)
 }
 
 // Returns the field with the most bits, of those that have enough. A tie goes to the first.
 fn find_best(tags: [TagEvidence]) -> Size? {
-  var best: Size? = none, most = -F64.infinity()
+  var best: Size? = none, to_beat = 0.0
   for at, tag in tags {
-    if tag.verdict == :outdone and tag.score is some(score) and score.bits > most {
+    score = tag.score else continue
+    if tag.verdict == :outdone and (best is none or score.bits - score.slack() > to_beat) {
       best = at
-      most = score.bits
+      to_beat = score.bits + score.slack()
     }
   }
 
