@@ -7,6 +7,8 @@ import shapes { Limits, Thresholds }
 pub data Feed { samples: List<Text>, limits: Limits, thresholds: Thresholds }
 
 const keys: List<Str> = ["a", "b", "c", "1", "2", ""]
+const plain_names: List<Str> = ["a", "b", "c", "d", "e", "f", "g", "h", "i", "", "@id", "sha256"]
+const data_names: List<Str> = ["7", "2nd", "x2027", "a1b2c3d4", "/", "a/b", "a@b", "b@"]
 const scalars: List<Str> = ["null", "true", "1", "2.5", `"x"`, `"x"`, `"y"`, `"long"`]
 
 // The limits are often low enough to be passed partway through the feed.
@@ -19,16 +21,46 @@ pub fn feed(seed: u64) -> Feed {
     tag_names: if rng.below(5) == 0 { Set<Text>.of(["t", "b"]) } else { none },
   }
 
-  thresholds = Thresholds {
-    min_dictionary_keys: rng.below(9),
-    min_changing_objects: rng.below(9),
-    min_tag_bits: rng.below(5),
-  }
-
+  thresholds = any_thresholds(edit rng)
   noise = [0, 0, 2, 10, 60][rng.below(5)]
   var samples = List<Text>()
   for _ in 0..rng.below(40) { samples.push(object(edit rng, 3, noise)) }
   Feed { samples, limits, thresholds }
+}
+
+// Flat objects with keys from a larger stock, so that every row of the table for keys is reached.
+pub fn keyed_feed(seed: u64) -> Feed {
+  var rng = random.new(seed)
+  stock = [plain_names + data_names, plain_names, plain_names, data_names][rng.below(4)]
+  chosen = stock.filter(_ => rng.below(4) > 0)
+  steady = [0, 0, 0, 1, 2, 20][rng.below(6)]
+  percent = [5, 10, 25, 50][rng.below(4)]
+  values = scalars[rng.below(3)..3 + rng.below(2)]
+
+  var samples = List<Text>()
+  for _ in 0..1 + rng.below(12) {
+    var members = List<Text>()
+    for at, key in chosen {
+      if rng.below(100) < if at < steady { 90 } else { percent } {
+        members.push("\"{key}\":{values[rng.below(values.size)]}")
+      }
+    }
+
+    samples.push("\{{members.join(",")}}")
+  }
+
+  thresholds = if rng.below(2) == 0 { Thresholds {} } else { any_thresholds(edit rng) }
+  Feed { samples, limits: Limits { max_keys: [10, 1000, 1000][rng.below(3)] }, thresholds }
+}
+
+fn any_thresholds(edit rng: Rng) -> Thresholds {
+  Thresholds {
+    min_dictionary_keys: rng.below(9),
+    min_changing_objects: rng.below(9),
+    min_tag_bits: rng.below(5),
+    rare_key_percent: [25, 25, 0, 50, 100][rng.below(5)],
+    min_saved_percent: [50, 50, 0, 25, 100][rng.below(5)],
+  }
 }
 
 // `noise` is the chance in a hundred that each choice departs from the pattern.
