@@ -6,6 +6,7 @@ import shapes { Counts, KeyReason, Limits, Object, Record, Schema, Thresholds }
 import ./feeds { Feed, feed, keyed_feed }
 import ./helpers { summary_of, verdict }
 import ./key_model { key_counts, key_row }
+import ./tag_model { audit_tags }
 import ./values { entries_in, items_in, keys_of, objects_in, texts_at }
 
 fn is_integer(value: Node) -> Bool {
@@ -77,6 +78,8 @@ fn audit_evidence(object: Object, objects: [Node], made: Feed) {
     if not is_over { expect (tag.score?.values else 1) == texts.size }
   }
 
+  audit_tags(object, objects, made)
+
   expect (object.keys is none) == (object.layout is :union(_))
   evidence = object.keys else return
   expect evidence.reason.is_dictionary == (object.layout is :dictionary(_))
@@ -108,4 +111,22 @@ test "so has the schema of any JSON at all" (
 test "every row of the table for keys is reached, and agrees with the recount" {
   reasons = List.filled_by(2000, seed => audit_feed(keyed_feed(u64(seed))).object?.keys?.reason)
   for reason in KeyReason.all { expect reasons.count(each => each == reason) >= 10 }
+}
+
+test "the scores agree with exact arithmetic on all the small feeds, which often tie" {
+  thresholds = Thresholds { min_saved_percent: each(0, 50), min_tag_bits: each(0, 1) }
+  kinds: List<Str> = [
+    `{"t":"a","u":"p"}`,
+    `{"t":"a","u":"p","x":1}`,
+    `{"t":"b","u":"p"}`,
+    `{"t":"b","u":"q","x":1}`,
+    `{"t":"c","u":"q"}`,
+  ]
+
+  // Each digit of `code`, in base 4, is the number of samples of one kind.
+  for code in 0..4.pow(kinds.size) {
+    var samples = List<Text>()
+    for at, kind in kinds { samples.grow_by(code / 4.pow(at) % 4, copy kind) }
+    _ = audit_feed(Feed { samples, limits: Limits {}, thresholds })
+  }
 }

@@ -13,7 +13,7 @@ pub fn items_in(values: [Node]) -> List<Node> {
 }
 
 // Returns the values of all the keys.
-pub fn entries_in(objects: [Node]) -> List<Node> {
+pub fn entries_in(take objects: List<Node>) -> List<Node> {
   objects.flat_map(object => members_of(object).map(member => member.value))
 }
 
