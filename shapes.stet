@@ -8,10 +8,12 @@ import ./core/counts
 import ./core/features
 import ./core/infer { Inference }
 import ./core/keys
+import ./core/reading
 import ./core/schema
 import ./core/settings
 import ./core/tags
 import ./core/tally { Tally }
+import ./core/values { is_readable }
 
 pub type Percent = settings.Percent
 
@@ -60,13 +62,14 @@ pub fn Summary.sample_count(self) -> Int { @root.counts.total() }
 // Adds one JSON document. It fails, and changes nothing, if the document isn't JSON or is nested
 // too deeply, or if an object repeats a key, since nothing says which of its values is meant.
 pub fn Summary.add(edit self, sample: [u8]) fails json.Error {
+  claim succeeds == is_readable(sample, old @limits.max_depth)
   claim if succeeds {
     @sample_count() == (old self).sample_count() + 1
   } else {
     identical(self, old self)
   }
 
-  document = json.parse_with(sample, json.Options { max_depth: @limits.max_depth })
+  document = reading.parse(sample, @limits.max_depth)
   @root.add(document.root(), @limits)
 }
 

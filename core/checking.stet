@@ -21,7 +21,7 @@ Mismatch is Shown {
 // Fails with a Mismatch if the document isn't valid under this schema, or with a json.Error if it
 // can't be read.
 pub fn Schema.check(self, document: [u8]) fails json.Error | Mismatch {
-  parsed = json.parse_with(document, json.Options { max_depth: settings.deepest })
+  parsed = reading.parse(document, settings.deepest)
   @check_value(parsed.root()) catch Mismatch(mismatch) { fail mismatch.under(paths.root) }
 }
 
@@ -31,18 +31,18 @@ pub fn Schema.allows(self, kind: Kind) -> Bool {
 }
 
 // allow(may-not-terminate): it descends a document, which the parser limits to `deepest` levels.
-fn Schema.check_value(self, node: json.Node) fails Mismatch {
-  value = node.value()
-  kind = kind_of(value)
+fn Schema.check_value(self, node: Node) fails Mismatch {
+  kind = node.kind()
   if not @allows(kind) { fail Mismatch { path: "", problem: :unexpected_type(kind) } }
 
-  if value is :list(items) {
+  if kind == :list {
     var index = 0
-    for item in items {
+    for item in node.items() {
       @check_item(item) catch mismatch { fail mismatch.under("[{index}]") }
       index += 1
     }
-  } else if value is :object(members) {
+  } else if kind == :object {
+    members = node.members()
     object = @object else fail Mismatch { path: "", problem: :unexpected_type(kind) }
     match object.layout {
       :record(record) => record.check_members(members)
@@ -52,24 +52,23 @@ fn Schema.check_value(self, node: json.Node) fails Mismatch {
   }
 }
 
-fn Schema.check_item(self, item: json.Node) fails Mismatch {
-  items = @items else fail Mismatch { path: "", problem: :unexpected_type(kind_of(item.value())) }
+fn Schema.check_item(self, item: Node) fails Mismatch {
+  items = @items else fail Mismatch { path: "", problem: :unexpected_type(item.kind()) }
   items.check_value(item)
 }
 
-fn Schema.check_member(self, member: json.Member) fails Mismatch {
-  @check_value(member.value) catch mismatch { fail mismatch.under(paths.key_step(member.name)) }
+fn Schema.check_member(self, member: Member) fails Mismatch {
+  @check_value(member.node) catch mismatch { fail mismatch.under(paths.key_step(member.name)) }
 }
 
-fn Union.check_members(self, members: json.Members) fails Mismatch {
-  tag = members.list().first_where(member => member.name == @tag)?.value
-    else fail at_key(@tag, :missing_field)
-  value = tag.as_text() else fail at_key(@tag, :unexpected_type(kind_of(tag.value())))
+fn Union.check_members(self, members: Members) fails Mismatch {
+  tag = members.find(@tag) else fail at_key(@tag, :missing_field)
+  value = tag.as_text() else fail at_key(@tag, :unexpected_type(tag.kind()))
   record = @variant(value) else fail at_key(@tag, :unknown_variant(value))
   record.check_members(members, @tag)
 }
 
-fn Record.check_members(self, members: json.Members, tag: Str? = none) fails Mismatch {
+fn Record.check_members(self, members: Members, tag: Str? = none) fails Mismatch {
   var seen = Set<Str>()
   for member in members {
     if member.name == tag { continue }

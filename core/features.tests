@@ -1,11 +1,11 @@
-import json
+import ./reading
 
 // Puts each value in the field "v" of two objects, whose tag is its position in `values`.
 fn features_of(values: [Str], limits: Limits = Limits {}) -> Text {
   var tally = Tally {}
   for tag, value in values {
     sample = "\{\"tag\": \"{tag}\", \"v\": {value}}"
-    for _ in 0..2 { tally.add(json.parse(sample).root(), limits) }
+    for _ in 0..2 { tally.add(reading.parse(sample, 100).root(), limits) }
   }
 
   objects = tally.objects else panic("objects were added")

@@ -18,7 +18,7 @@ pub data Groups {
 pub data Group { count: Size = 0, fields: Map<Text, Tally> = Map() }
 
 // The caller has already put the object's keys in `keys`.
-fn Groups.add(edit self, members: json.Members, limits: Limits) {
+fn Groups.add(edit self, members: reading.Members, limits: Limits) {
   if @by_label.is_empty() {
     for member in members {
       is_allowed = limits.tag_names?.has(member.name) else true
@@ -31,12 +31,12 @@ fn Groups.add(edit self, members: json.Members, limits: Limits) {
   group.count += 1
   for member in members {
     if @candidates.has(member.name) { continue }
-    group.fields.get_or_insert(member.name, Tally {}).add(member.value, limits)
+    group.fields.get_or_insert(member.name, Tally {}).add(member.node, limits)
   }
 }
 
 // Returns an object's label, after dropping the candidates that it rules out.
-fn Groups.label_for(edit self, members: json.Members, limits: Limits) -> List<Int> {
+fn Groups.label_for(edit self, members: reading.Members, limits: Limits) -> List<Int> {
   if @candidates.is_empty() { return [] }
 
   var positions = List<Int?>.filled(@candidates.size, none)
@@ -52,8 +52,8 @@ fn Groups.label_for(edit self, members: json.Members, limits: Limits) -> List<In
   positions.filter_map(position => position)
 }
 
-fn tag_value(member: json.Member, limits: Limits) -> Str? {
-  text = try member.value.as_text()
+fn tag_value(member: reading.Member, limits: Limits) -> Str? {
+  text = try member.node.as_text()
   if text.size <= limits.max_tag_bytes { text } else { none }
 }
 

@@ -3,9 +3,10 @@
 part checking, describing, exporting
 
 import json
-import ./counts { Counts, Kind, kind_of }
+import ./counts { Counts, Kind }
 import ./keys { KeyCounts, KeyReason }
 import ./paths
+import ./reading { Member, Members, Node }
 import ./settings
 import ./tags { TagEvidence }
 

@@ -8,8 +8,8 @@
 
 part groups
 
-import json
-import ./counts { Counts, Kind, kind_of }
+import ./counts { Counts, Kind }
+import ./reading { Node }
 import ./settings { Limits }
 
 // The values at one position. An empty list or object shows only in `counts`.
@@ -27,17 +27,17 @@ pub data Objects { filled: Size = 0, members: Members = :by_key(Groups {}) }
 pub type Members = by_key(Groups) | pooled(Tally)
 
 // allow(may-not-terminate): it descends a sample, which the parser limits to `max_depth` levels.
-pub fn Tally.add(edit self, node: json.Node, limits: Limits) {
+pub fn Tally.add(edit self, node: Node, limits: Limits) {
   claim @counts.total() == (old @counts).total() + 1
 
-  value = node.value()
-  @counts.add(kind_of(value))
-  if value is :list(items) and items.count() > 0 {
+  kind = node.kind()
+  @counts.add(kind)
+  if kind == :list and not node.items().is_empty() {
     edit lists = @ensure_lists()
     lists.filled += 1
-    for item in items { lists.items.add(item, limits) }
-  } else if value is :object(members) {
-    @ensure_objects().add(members, limits)
+    for item in node.items() { lists.items.add(item, limits) }
+  } else if kind == :object {
+    @ensure_objects().add(node.members(), limits)
   }
 }
 
@@ -81,8 +81,8 @@ fn Tally.ensure_objects(edit self) -> edit Objects {
   objects.value
 }
 
-fn Objects.add(edit self, members: json.Members, limits: Limits) {
-  if members.count() > 0 { @filled += 1 }
+fn Objects.add(edit self, members: reading.Members, limits: Limits) {
+  if not members.is_empty() { @filled += 1 }
 
   // The keys are noted first, so that one huge dictionary isn't counted key by key.
   if edit @members is :by_key(groups) {
@@ -95,7 +95,7 @@ fn Objects.add(edit self, members: json.Members, limits: Limits) {
   @pool_if_over(limits)
   match edit @members {
     :by_key(groups) => groups.add(members, limits)
-    :pooled(values) => for member in members { values.add(member.value, limits) }
+    :pooled(values) => for member in members { values.add(member.node, limits) }
   }
 }
 
