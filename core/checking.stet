@@ -21,6 +21,9 @@ Mismatch is Shown {
 // Fails with a Mismatch if the document isn't valid under this schema, or with a json.Error if it
 // can't be read.
 pub fn Schema.check(self, document: [u8]) fails json.Error | Mismatch {
+  claim (fails json.Error) == not is_readable(document, settings.deepest)
+  claim succeeds == (is_readable(document, settings.deepest) and accepts(self, value_in(document)))
+
   parsed = reading.parse(document, settings.deepest)
   @check_value(parsed.root()) catch Mismatch(mismatch) { fail mismatch.under(paths.root) }
 }
@@ -32,6 +35,8 @@ pub fn Schema.allows(self, kind: Kind) -> Bool {
 
 // allow(may-not-terminate): it descends a document, which the parser limits to `deepest` levels.
 fn Schema.check_value(self, node: Node) fails Mismatch {
+  claim succeeds == accepts(self, node.value())
+
   kind = node.kind()
   if not @allows(kind) { fail Mismatch { path: "", problem: :unexpected_type(kind) } }
 
@@ -53,15 +58,21 @@ fn Schema.check_value(self, node: Node) fails Mismatch {
 }
 
 fn Schema.check_item(self, item: Node) fails Mismatch {
+  claim succeeds == (@items is some(inner) and accepts(inner.value, item.value()))
+
   items = @items else fail Mismatch { path: "", problem: :unexpected_type(item.kind()) }
   items.check_value(item)
 }
 
 fn Schema.check_member(self, member: Member) fails Mismatch {
+  claim succeeds == accepts(self, member.node.value())
+
   @check_value(member.node) catch mismatch { fail mismatch.under(paths.key_step(member.name)) }
 }
 
 fn Union.check_members(self, members: Members) fails Mismatch {
+  claim succeeds == union_accepts(self, members.remaining())
+
   tag = members.find(@tag) else fail at_key(@tag, :missing_field)
   value = tag.as_text() else fail at_key(@tag, :unexpected_type(tag.kind()))
   record = @variant(value) else fail at_key(@tag, :unknown_variant(value))
@@ -69,8 +80,22 @@ fn Union.check_members(self, members: Members) fails Mismatch {
 }
 
 fn Record.check_members(self, members: Members, tag: Str? = none) fails Mismatch {
+  claim succeeds == record_accepts(self, members.remaining(), tag)
+
   var seen = Set<Str>()
+  spec all = members.remaining()
   for member in members {
+    spec done = all.size - _rest.remaining().size
+
+    invariant 0 <= done and _rest.remaining() == all[done..]
+    invariant every at in 0..done {
+      all[at].name == tag or (seen.has(all[at].name) and is_known(self, all[at]))
+    }
+
+    invariant every name in seen {
+      name != tag and any each in all { each.name == name }
+    }
+
     if member.name == tag { continue }
     field = @field(member.name) else fail at_key(member.name, :unknown_field)
     field.schema.check_member(member)

@@ -9,6 +9,8 @@ import ./paths
 import ./reading { Member, Members, Node }
 import ./settings
 import ./tags { TagEvidence }
+import ./validity { accepts, is_known, record_accepts, union_accepts }
+import ./values { is_readable, value_in }
 
 // What may be at one position. It allows the types that were seen there, so a position that no
 // sample reached allows nothing.
@@ -30,6 +32,7 @@ pub type Layout = record(Record) | dictionary(Schema) | union(Union)
 
 // Objects whose field `tag` says which record they are. The variants are sorted by value.
 pub data Union { tag: Text, variants: List<Variant> }
+  where every at in 1..variants.size { variants[at - 1].value < variants[at].value }
 
 // The tag isn't among the record's fields.
 pub data Variant { value: Text, record: Record }
@@ -39,6 +42,9 @@ pub data KeyEvidence { reason: KeyReason, counts: KeyCounts? }
 
 // Objects with fixed fields, which are sorted by name. `count` is the number of objects.
 pub type Record { pub readonly count: Size, pub readonly fields: List<Field> }
+  claim every i in 0..@fields.size {
+    every j in 0..i { @fields[j].name < @fields[i].name }
+  }
   // Each object either has a value in a field, even if that's null, or is counted as lacking it.
   claim every field in @fields { field.absent + field.schema.counts.total() == @count }
   claim every field in @fields {
@@ -47,6 +53,10 @@ pub type Record { pub readonly count: Size, pub readonly fields: List<Field> }
 
 // Takes the name of each field, and the schema of the values that it had in `count` objects.
 internal fn Record.new(count: Size, take schemas: List<(Text, Schema)>) -> Record {
+  proved require every i in 0..schemas.size {
+    every j in 0..i { schemas[j].0 != schemas[i].0 }
+  }
+
   claim result.count == count and result.fields.size == old schemas.size
 
   var fields = List<Field>()
@@ -67,11 +77,23 @@ pub fn Field.is_required(self) -> Bool { @absent == 0 }
 pub fn Field.is_nullable(self) -> Bool { @schema.counts.nulls > 0 }
 
 pub fn Record.field(self, name: Str) -> read Field? {
+  claim every field in @fields {
+    if field.name == name { result is some(found) and identical(found, field) }
+  }
+
+  claim (result is not none) == any field in @fields { field.name == name }
+
   field = try @fields.get(@fields.partition_point(each => each.name < name))
   if field.name == name { field } else { none }
 }
 
 pub fn Union.variant(self, value: Str) -> read Record? {
+  claim every variant in @variants {
+    if variant.value == value { result is some(record) and identical(record, variant.record) }
+  }
+
+  claim (result is not none) == any variant in @variants { variant.value == value }
+
   variant = try @variants.get(@variants.partition_point(each => each.value < value))
   if variant.value == value { variant.record } else { none }
 }
