@@ -6,11 +6,13 @@
 // Detail is dropped when a limit is passed. Each limit is one that more values can never bring a
 // Tally back under, so the same detail is dropped whichever way the values arrive.
 
-part groups
+part answers, groups, proofs/groups
 
 import ./counts { Counts, Kind }
+import ./queries { ObjectQuery, Query, Tagged, count_in, count_in_all, is_kept, is_sum, values_at }
 import ./reading { Node }
 import ./settings { Limits }
+import ./values { Member, Value, are_distinct, lookup }
 
 // The values at one position. An empty list or object shows only in `counts`.
 pub data Tally {
@@ -29,15 +31,73 @@ pub type Members = by_key(Groups) | pooled(Tally)
 // allow(may-not-terminate): it descends a sample, which the parser limits to `max_depth` levels.
 pub fn Tally.add(edit self, node: Node, limits: Limits) {
   claim @counts.total() == (old @counts).total() + 1
+  claim if node.value().has_unique_keys() {
+    every query: Query {
+      is_sum(@answer(query), (old self).answer(query), count_in(node.value(), query))
+    }
+  }
 
   kind = node.kind()
   @counts.add(kind)
   if kind == :list and not node.items().is_empty() {
     edit lists = @ensure_lists()
     lists.filled += 1
-    for item in node.items() { lists.items.add(item, limits) }
+    lists.items.add_items(node.items(), limits)
   } else if kind == :object {
     @ensure_objects().add(node.members(), limits)
+  }
+}
+
+fn Tally.add_items(edit self, items: reading.Items, limits: Limits) {
+  spec all = items.remaining()
+  claim if Value.list(all).has_unique_keys() {
+    every query: Query {
+      is_sum(@answer(query), (old self).answer(query), all.sum(each => count_in(each, query)))
+    }
+  }
+
+  for item in items {
+    spec done = all.size - _rest.remaining().size
+
+    invariant 0 <= done and _rest.remaining() == all[done..]
+    invariant if Value.list(all).has_unique_keys() {
+      every query: Query {
+        is_sum(
+          @answer(query),
+          (old self).answer(query),
+          all[..done].sum(each => count_in(each, query)),
+        )
+      }
+    }
+
+    @add(item, limits)
+  }
+}
+
+// Adds the values of an object's members, whatever their keys are.
+fn Tally.add_values(edit self, members: reading.Members, limits: Limits) {
+  spec all = members.remaining()
+  claim if Value.object(all).has_unique_keys() {
+    every query: Query {
+      is_sum(@answer(query), (old self).answer(query), all.sum(each => count_in(each.value, query)))
+    }
+  }
+
+  for member in members {
+    spec done = all.size - _rest.remaining().size
+
+    invariant 0 <= done and _rest.remaining() == all[done..]
+    invariant if Value.object(all).has_unique_keys() {
+      every query: Query {
+        is_sum(
+          @answer(query),
+          (old self).answer(query),
+          all[..done].sum(each => count_in(each.value, query)),
+        )
+      }
+    }
+
+    @add(member.node, limits)
   }
 }
 
@@ -45,6 +105,10 @@ pub fn Tally.add(edit self, node: Node, limits: Limits) {
 pub fn Tally.merge(edit self, take other: Tally, limits: Limits) {
   claim every kind: Kind {
     @counts.count(kind) == (old @counts).count(kind) + (old other.counts).count(kind)
+  }
+
+  claim every query: Query {
+    is_sum(@answer(query), (old self).answer(query), (old other).answer(query))
   }
 
   claim @counts.total() == (old @counts).total() + (old other.counts).total()
@@ -82,24 +146,44 @@ fn Tally.ensure_objects(edit self) -> edit Objects {
 }
 
 fn Objects.add(edit self, members: reading.Members, limits: Limits) {
-  if not members.is_empty() { @filled += 1 }
-
-  // The keys are noted first, so that one huge dictionary isn't counted key by key.
-  if edit @members is :by_key(groups) {
-    for member in members {
-      groups.keys.add(member.name)
-      if groups.keys.size > limits.max_keys { break }
+  spec object = Value.object(members.remaining())
+  claim if object.has_unique_keys() {
+    every only: Tagged?, query: ObjectQuery {
+      is_sum(
+        @members.answer(only, query),
+        (old @members).answer(only, query),
+        count_in(object, :in_object(only, query)),
+      )
     }
   }
 
+  if not members.is_empty() { @filled += 1 }
+
+  // The keys are noted first, so that one huge dictionary isn't counted key by key.
+  if edit @members is :by_key(groups) { note_keys(edit groups.keys, members, limits) }
   @pool_if_over(limits)
   match edit @members {
     :by_key(groups) => groups.add(members, limits)
-    :pooled(values) => for member in members { values.add(member.node, limits) }
+    :pooled(values) => values.add_values(members, limits)
+  }
+}
+
+fn note_keys(edit keys: Set<Text>, members: reading.Members, limits: Limits) {
+  for member in members {
+    keys.add(member.name)
+    if keys.size > limits.max_keys { break }
   }
 }
 
 fn Objects.merge(edit self, take other: Objects, limits: Limits) {
+  claim every only: Tagged?, query: ObjectQuery {
+    is_sum(
+      @members.answer(only, query),
+      (old @members).answer(only, query),
+      (old other.members).answer(only, query),
+    )
+  }
+
   @filled += other.filled
   if edit @members is :by_key(ours) and other.members is :by_key(_) {
     :by_key(theirs) = take other.members else panic("it was just tested")
@@ -113,17 +197,29 @@ fn Objects.merge(edit self, take other: Objects, limits: Limits) {
 }
 
 fn Objects.pool_if_over(edit self, limits: Limits) {
+  claim every only: Tagged?, query: ObjectQuery {
+    is_kept(@members.answer(only, query), (old @members).answer(only, query))
+  }
+
   if @members is :by_key(groups) and groups.keys.size > limits.max_keys {
     @members = :pooled(@take_values(limits))
   }
 }
 
 fn Objects.take_values(edit self, limits: Limits) -> Tally {
+  claim every query: Query {
+    is_kept(result.answer(query), (old @members).answer(none, :in_members(none, query)))
+  }
+
   replace(edit @members, :pooled(Tally {})).into_values(limits)
 }
 
 // Pools the values of all the keys.
 fn Members.into_values(take self, limits: Limits) -> Tally {
+  claim every query: Query {
+    is_kept(result.answer(query), (old self).answer(none, :in_members(none, query)))
+  }
+
   match take self {
     :pooled(values) => values
     :by_key(groups) => groups.into_one(limits).into_values(limits)

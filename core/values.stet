@@ -41,6 +41,22 @@ pub spec fn lookup(members: [Member], name: Text) -> Value? {
   members[at].value
 }
 
+// True if no object in this value repeats a key.
+pub spec fn Value.has_unique_keys(self) -> Bool {
+  match self {
+    :list(items) => every item in items { item.has_unique_keys() }
+    :object(members) => are_distinct(members)
+      and every member in members { member.value.has_unique_keys() }
+    else => true
+  }
+}
+
+pub spec fn are_distinct(members: [Member]) -> Bool {
+  every i in 0..members.size {
+    every j in 0..i { members[i].name != members[j].name }
+  }
+}
+
 // Returns the value that some JSON holds.
 pub spec fn value_in(document: [u8]) -> Value {
   source = json.text_to_parse(document, json.Options {})

@@ -1,0 +1,245 @@
+// The lemmas that show that a change to one label or one group keeps a Groups' answers right.
+
+part of tally
+
+proof fn extending_keeps_answers(after: Groups, before: Groups) {
+  require extends(after.candidates, before.candidates), identical(after.by_label, before.by_label)
+  claim every only: Tagged?, query: ObjectQuery {
+    after.answer(only, query) == before.answer(only, query)
+  } by {
+    extending_keeps_answer(after, before, only, query)
+  }
+}
+
+proof fn extending_keeps_answer(after: Groups, before: Groups, only: Tagged?, query: ObjectQuery) {
+  require extends(after.candidates, before.candidates), identical(after.by_label, before.by_label)
+  claim after.answer(only, query) == before.answer(only, query)
+
+  prove every label, group in before.by_label {
+    share(after.candidates, label, group, only, query)
+      == share(before.candidates, label, group, only, query)
+  } by {
+    extending_keeps_share(after.candidates, before.candidates, label, group, only, query)
+  }
+}
+
+proof fn extending_keeps_share(
+  after: Candidates,
+  before: Candidates,
+  label: [Int],
+  group: Group,
+  only: Tagged?,
+  query: ObjectQuery,
+) {
+  require extends(after, before), is_label(before, label)
+  claim share(after, label, group, only, query) == share(before, label, group, only, query)
+
+  prove every name: Text { after.position(name) == before.position(name) }
+  prove every name: Text {
+    value_for(after, label, name) == value_for(before, label, name)
+  }
+}
+
+proof fn adding_an_object(
+  after: Groups,
+  before: Groups,
+  label: List<Int>,
+  earlier: Group,
+  members: [Member],
+) {
+  require identical(after.candidates, before.candidates),
+    differs_only_at(after.by_label, before.by_label, label)
+  require identical(earlier, before.by_label.get(label) else Group {})
+  require are_distinct(members),
+    every at, position in label { holds(after.candidates, at, position, members) }
+  require after.by_label[label].count == earlier.count + 1
+  require has_added(after.by_label[label], earlier, after.candidates, members)
+  claim every only: Tagged?, query: ObjectQuery {
+    is_sum(
+      after.answer(only, query),
+      before.answer(only, query),
+      count_in(:object(members), :in_object(only, query)),
+    )
+  } by {
+    counting_an_object(
+      after.candidates,
+      label,
+      after.by_label[label],
+      earlier,
+      members,
+      only,
+      query,
+    )
+    adding_to_a_group(
+      after,
+      before,
+      label,
+      only,
+      query,
+      count_in(:object(members), :in_object(only, query)),
+    )
+  }
+}
+
+// What's added to one group's share is added to the whole answer.
+proof fn adding_to_a_group(
+  after: Groups,
+  before: Groups,
+  label: List<Int>,
+  only: Tagged?,
+  query: ObjectQuery,
+  added: Int?,
+) {
+  require identical(after.candidates, before.candidates),
+    differs_only_at(after.by_label, before.by_label, label)
+  require is_sum(
+    share(after.candidates, label, after.by_label[label], only, query),
+    if before.by_label.get(label) is some(group) {
+      share(before.candidates, label, group, only, query)
+    } else {
+      0
+    },
+    added,
+  )
+  claim is_sum(after.answer(only, query), before.answer(only, query), added)
+
+  (now, then) = (after.by_label.entry_list(), before.by_label.entry_list())
+  at = after.by_label.position(label) else 0
+  if before.by_label.has(label) {
+    prove identical(now, then.with_item_at(at, now[at]))
+  } else {
+    prove identical(now, then + [now[at]])
+  }
+}
+
+spec fn differs_only_at(
+  after: Map<List<Int>, Group>,
+  before: Map<List<Int>, Group>,
+  label: List<Int>,
+) -> Bool {
+  after.has(label)
+    and after.size == before.size + (if before.has(label) { 0 } else { 1 })
+    and every at in 0..before.size {
+      after.key_at(at) == before.key_at(at)
+        and (before.key_at(at) == label or identical(after.value_at(at), before.value_at(at)))
+    }
+}
+
+// Two lists of candidates with the same names give a group the same share, if its labels match.
+proof fn translating_keeps_share(
+  ours: Candidates,
+  label: [Int],
+  theirs: Candidates,
+  their_label: [Int],
+  group: Group,
+  only: Tagged?,
+  query: ObjectQuery,
+) {
+  require every name, _ in ours {
+    theirs.has(name) and value_for(ours, label, name) == value_for(theirs, their_label, name)
+  }
+
+  require every name, _ in theirs { ours.has(name) }
+  claim share(ours, label, group, only, query) == share(theirs, their_label, group, only, query)
+
+  prove ours.size == theirs.size
+}
+
+// An object that has a label's texts adds what's in its other members, and one text for each
+// candidate.
+proof fn counting_an_object(
+  candidates: Candidates,
+  label: [Int],
+  after: Group,
+  before: Group,
+  members: [Member],
+  only: Tagged?,
+  query: ObjectQuery,
+) {
+  require are_distinct(members), is_label(candidates, label)
+  require every at, position in label { holds(candidates, at, position, members) }
+  require after.count == before.count + 1
+  require if query is :in_members(key, inner) {
+    is_sum(
+      after.answer(query),
+      before.answer(query),
+      count_outside(candidates, members, key, inner),
+    )
+  }
+
+  claim is_sum(
+    share(candidates, label, after, only, query),
+    share(candidates, label, before, only, query),
+    count_in(:object(members), :in_object(only, query)),
+  )
+
+  if only is some(tag) and candidates.position(tag.name) is some(at) {
+    prove holds(candidates, at, label[at], members)
+    prove lookup(members, tag.name) == :text(candidates.value_at(at).key_at(label[at]))
+  }
+
+  if query is :in_members(key, inner) {
+    prove every at, name in candidates.keys() {
+      any member in members { member.name == name and member.value is :text(_) }
+    } by {
+      prove holds(candidates, at, label[at], members)
+    }
+
+    counting_texts(candidates.keys(), members, key, inner)
+    prove texts_among(candidates.keys(), query) == texts_picked(candidates, query)
+    prove count_outside(candidates, members, key, inner)
+      == count_besides(candidates.keys(), members, key, inner)
+    prove count_in_all(values_at(members, key), inner)
+      == count_outside(candidates, members, key, inner) + texts_picked(candidates, query)
+  }
+}
+
+spec fn count_besides(names: [Text], members: [Member], key: Text?, query: Query) -> Int {
+  members.sum(member => {
+    if not names.has(member.name) and (key is none or key == member.name) {
+      count_in(member.value, query)
+    } else {
+      0
+    }
+  })
+}
+
+proof fn counting_texts(names: [Text], members: [Member], key: Text?, query: Query) {
+  require are_distinct(members),
+    every i in 0..names.size {
+      every j in 0..i { names[i] != names[j] }
+    }
+
+  require every name in names {
+    any member in members { member.name == name and member.value is :text(_) }
+  }
+
+  claim count_in_all(values_at(members, key), query)
+    == count_besides(names, members, key, query) + texts_among(names, :in_members(key, query))
+  decreases names.size
+
+  if names.last() is some(name) {
+    rest = names[..names.size - 1]
+    counting_texts(rest, members, key, query)
+    at = members.find_where(member => member.name == name) else 0
+    prove members[at].name == name and members[at].value is :text(_)
+    prove count_besides(rest, members, key, query)
+        == count_besides(names, members, key, query)
+          + (if key is none or key == name { count_in(members[at].value, query) } else { 0 }) by {
+      sum_differs_at(
+        members,
+        at,
+        member => if not rest.has(member.name) and (key is none or key == member.name) {
+          count_in(member.value, query)
+        } else {
+          0
+        },
+        member => if not names.has(member.name) and (key is none or key == member.name) {
+          count_in(member.value, query)
+        } else {
+          0
+        },
+      )
+    }
+  }
+}
