@@ -35,6 +35,10 @@ pub spec fn Value.members(self) -> List<Member> {
   if self is :object(members) { members } else { [] }
 }
 
+pub spec fn Value.has_key(self, name: Text) -> Bool {
+  any member in @members() { member.name == name }
+}
+
 // Returns the value of the first member with this name.
 pub spec fn lookup(members: [Member], name: Text) -> Value? {
   at = try members.find_where(member => member.name == name)
@@ -49,6 +53,10 @@ pub spec fn Value.has_unique_keys(self) -> Bool {
       and every member in members { member.value.has_unique_keys() }
     else => true
   }
+}
+
+pub spec fn have_unique_keys(values: [Value]) -> Bool {
+  every value in values { value.has_unique_keys() }
 }
 
 pub spec fn are_distinct(members: [Member]) -> Bool {

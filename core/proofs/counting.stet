@@ -1,0 +1,111 @@
+// Lemmas about the true counts in some values, which mention no summary and no schema.
+
+import ../counts { Counts, Kind }
+import ../queries {
+  ObjectQuery, Query, Tagged, count_in, count_in_all, counts_add_up, has_tag, values_at,
+}
+import ../truth { items_in, members_in, objects_in }
+import ../values { Member, Value, are_distinct, have_unique_keys, lookup }
+
+pub spec fn count_in_objects(objects: [Value], query: ObjectQuery) -> Int {
+  if query is :in_members(key, inner) {
+    count_in_all(members_in(objects, key), inner)
+  } else {
+    objects.size
+  }
+}
+
+pub proof fn counting_joined(first: [Value], second: [Value], query: Query) {
+  claim count_in_all(first + second, query)
+    == count_in_all(first, query) + count_in_all(second, query)
+}
+
+pub proof fn counting_kinds(values: [Value], kind: Kind) {
+  claim count_in_all(values, :kind(kind)) == values.count(value => value.kind() == kind)
+}
+
+pub proof fn counting_items(values: [Value], query: Query) {
+  claim count_in_all(values, :in_items(query)) == count_in_all(items_in(values), query)
+  decreases values.size
+
+  if values.last() is some(last) {
+    rest = values[..values.size - 1]
+    counting_items(rest, query)
+    prove items_in(values) == items_in(rest) + last.items()
+    counting_joined(items_in(rest), last.items(), query)
+  }
+}
+
+pub proof fn counting_objects(values: [Value], only: Tagged?, query: ObjectQuery) {
+  claim count_in_all(values, :in_object(only, query))
+    == count_in_objects(objects_in(values, only), query)
+  decreases values.size
+
+  if values.last() is some(last) {
+    rest = values[..values.size - 1]
+    earlier = objects_in(rest, only)
+    counting_objects(rest, only, query)
+    if last is :object(members) and has_tag(members, only) {
+      prove objects_in(values, only) == earlier + [last]
+      if query is :in_members(key, inner) {
+        prove members_in(earlier + [last], key)
+          == members_in(earlier, key) + values_at(members, key)
+        counting_joined(members_in(earlier, key), values_at(members, key), inner)
+      }
+    } else {
+      prove objects_in(values, only) == earlier
+    }
+  }
+}
+
+// Every value is of one kind.
+pub proof fn kinds_add_up(values: [Value]) {
+  claim values.size
+    == count_in_all(values, :kind(:null))
+      + count_in_all(values, :kind(:boolean))
+      + count_in_all(values, :kind(:integer))
+      + count_in_all(values, :kind(:float))
+      + count_in_all(values, :kind(:text))
+      + count_in_all(values, :kind(:list))
+      + count_in_all(values, :kind(:object))
+  decreases values.size
+
+  if values.size > 0 { kinds_add_up(values[..values.size - 1]) }
+}
+
+pub proof fn keys_stay_unique(values: [Value], only: Tagged?, key: Text?) {
+  require have_unique_keys(values)
+  claim have_unique_keys(items_in(values))
+  claim have_unique_keys(objects_in(values, only))
+  claim have_unique_keys(members_in(values, key))
+}
+
+// An object has one value for a key, or none.
+pub proof fn one_value_at(members: [Member], name: Text) {
+  require are_distinct(members)
+  claim values_at(members, name) == if lookup(members, name) is some(value) { [value] } else { [] }
+  decreases members.size
+
+  if members.size > 0 {
+    one_value_at(members[..members.size - 1], name)
+    prove members == members[..members.size - 1] + [members[members.size - 1]]
+  }
+}
+
+pub proof fn counting_holders(objects: [Value], name: Text) {
+  require have_unique_keys(objects)
+  claim members_in(objects, name).size
+    == objects.size - objects.count(object => not object.has_key(name))
+  claim count_in_all(members_in(objects, name), :kind(:text))
+    == objects.count(object => lookup(object.members(), name) is some(:text(_)))
+  decreases objects.size
+
+  if objects.last() is some(last) {
+    rest = objects[..objects.size - 1]
+    counting_holders(rest, name)
+    one_value_at(last.members(), name)
+    prove objects == rest + [last]
+    prove members_in(objects, name) == members_in(rest, name) + values_at(last.members(), name)
+    counting_joined(members_in(rest, name), values_at(last.members(), name), :kind(:text))
+  }
+}
