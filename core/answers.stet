@@ -3,6 +3,37 @@
 
 part of tally
 
+// True if every count that this Tally still holds is the true count in these values.
+pub spec fn Tally.summarizes(self, values: [Value]) -> Bool {
+  have_unique_keys(values)
+    and every query: Query { is_kept(@answer(query), count_in_all(values, query)) }
+}
+
+pub spec fn Members.summarizes(self, values: [Value]) -> Bool {
+  have_unique_keys(values) and every only: Tagged?, query: ObjectQuery {
+    is_kept(@answer(only, query), count_in_objects(objects_in(values, only), query))
+  }
+}
+
+// True if there's a variant for each value of the tag that some object has.
+pub spec fn Groups.splits_into(self, variants: [(Text, Group)], tag: Text) -> Bool {
+  (every variant in variants {
+    @has_variant(variant.1, Tagged { name: tag, value: variant.0 })
+  })
+    and every only: Tagged {
+      only.name != tag
+        or @answer(only, :itself) == 0
+        or any variant in variants { variant.0 == only.value }
+    }
+}
+
+// True if a group holds the objects that have one value of the tag, without the tag.
+pub spec fn Groups.has_variant(self, group: Group, only: Tagged) -> Bool {
+  not group.fields.has(only.name) and every query: ObjectQuery {
+    not query.avoids(only.name) or is_kept(group.answer(query), @answer(only, query))
+  }
+}
+
 pub spec fn Tally.answer(self, query: Query) -> Int? {
   decreases (query.steps(), 0, 0)
 

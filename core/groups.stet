@@ -409,15 +409,25 @@ pub fn Group.into_values(take self, limits: Limits) -> Tally {
 // isn't among their fields.
 pub fn Groups.into_variants(take self, tag: Str, limits: Limits) -> List<(Text, Group)> {
   require @candidates.has(tag)
+  claim (old self).splits_into(result, tag)
 
   @keep_candidates(@candidates.map((name, _) => name == tag), limits)
+  spec by_tag = self
+  proof one_candidate_splits(self, tag)
   values = @candidates[tag].keys()
   var variants = List<(Text, Group)>()
-  for (label, group) in replace(edit @by_label, Map()).into_list() {
+  for at, (label, group) in replace(edit @by_label, Map()).into_list() {
+    invariant variants.size == at and every place, variant in variants {
+      variant.0 == value_for(by_tag.candidates, by_tag.by_label.key_at(place), tag)
+        and identical(variant.1, by_tag.by_label.value_at(place))
+    }
+
     variants.push((values[label[0]], group))
   }
 
+  prove by_tag.splits_into(variants, tag)
   variants.sort_by(((value, _)) => value[..])
+  prove by_tag.splits_into(variants, tag)
   variants
 }
 

@@ -15,6 +15,11 @@ pub spec type ObjectQuery =
 
 pub spec data Tagged { name: Text, value: Text }
 
+// True if a query can't pick an object's tag.
+pub spec fn ObjectQuery.avoids(self, tag: Text?) -> Bool {
+  if self is :in_members(key, _) { tag is none or (key is not none and key != tag) } else { true }
+}
+
 // These only show that recursions over a query end.
 pub spec fn Query.steps(self) -> Int {
   claim result >= 0

@@ -58,6 +58,13 @@ internal fn Record.new(count: Size, take schemas: List<(Text, Schema)>) -> Recor
   }
 
   claim result.count == count and result.fields.size == old schemas.size
+  claim every pair in old schemas {
+    any field in result.fields { field.name == pair.0 }
+  }
+
+  claim every field in result.fields {
+    any pair in old schemas { field.name == pair.0 and identical(field.schema, pair.1) }
+  }
 
   var fields = List<Field>()
   for (name, schema) in take schemas {

@@ -9,10 +9,12 @@
 part answers, groups, proofs/groups
 
 import ./counts { Counts, Kind }
+import ./proofs/counting { count_in_objects }
 import ./queries { ObjectQuery, Query, Tagged, count_in, count_in_all, is_kept, is_sum, values_at }
 import ./reading { Node }
 import ./settings { Limits }
-import ./values { Member, Value, are_distinct, lookup }
+import ./truth { objects_in }
+import ./values { Member, Value, are_distinct, have_unique_keys, lookup }
 
 // The values at one position. An empty list or object shows only in `counts`.
 pub data Tally {

@@ -15,6 +15,9 @@ pub spec type Value =
 
 pub spec data Member { name: Text, value: Value }
 
+// Lets a claim be about every list of values, however long.
+pub spec data Seen { values: List<Value> }
+
 pub spec fn Value.kind(self) -> Kind {
   match self {
     :null => :null

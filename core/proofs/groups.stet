@@ -243,3 +243,73 @@ proof fn counting_texts(names: [Text], members: [Member], key: Text?, query: Que
     }
   }
 }
+
+// If the tag is the only candidate, each group is one variant.
+proof fn one_candidate_splits(groups: Groups, tag: Text) {
+  require groups.candidates.has(tag), every name, _ in groups.candidates { name == tag }
+  claim groups.candidates.size == 1 and groups.candidates.position(tag) == 0
+  claim every at in 0..groups.by_label.size {
+    value_for(groups.candidates, groups.by_label.key_at(at), tag) is some(value)
+      and groups.has_variant(groups.by_label.value_at(at), Tagged { name: tag, value })
+  } by {
+    group_is_a_variant(groups, tag, at)
+  }
+
+  claim every only: Tagged {
+    only.name != tag or groups.answer(only, :itself) == 0 or any at in 0..groups.by_label.size {
+      value_for(groups.candidates, groups.by_label.key_at(at), tag) == only.value
+    }
+  }
+
+  prove groups.candidates.key_at(0) == tag
+
+  if groups.candidates.size > 1 { prove groups.candidates.key_at(1) == tag }
+}
+
+proof fn group_is_a_variant(groups: Groups, tag: Text, at: Int) {
+  require groups.candidates.size == 1,
+    groups.candidates.position(tag) == 0,
+    0 <= at < groups.by_label.size
+
+  spec label = groups.by_label.key_at(at)
+  spec group = groups.by_label.value_at(at)
+  claim value_for(groups.candidates, label, tag) is some(value)
+    and groups.has_variant(group, Tagged { name: tag, value })
+
+  only = Tagged { name: tag, value: value_for(groups.candidates, label, tag) else "" }
+  prove every other in 0..groups.by_label.size {
+    other == at
+      or (value_for(groups.candidates, groups.by_label.key_at(other), tag) is some(value)
+        and value != only.value)
+  } by {
+    if other != at { prove groups.by_label.key_at(other)[0] != label[0] }
+  }
+
+  prove every query: ObjectQuery {
+    not query.avoids(tag) or is_kept(group.answer(query), groups.answer(only, query))
+  } by {
+    if query.avoids(tag) {
+      prove share(groups.candidates, label, group, only, query) == group.answer(query)
+      only_one_share(groups, at, only, query)
+    }
+  }
+}
+
+proof fn only_one_share(groups: Groups, at: Int, only: Tagged, query: ObjectQuery) {
+  spec entries = groups.by_label.entry_list()
+
+  require 0 <= at < entries.size
+  require every other, entry in entries {
+    other == at or share(groups.candidates, entry.key, entry.value, only, query) == 0
+  }
+
+  claim groups.answer(only, query)
+    == share(groups.candidates, entries[at].key, entries[at].value, only, query)
+
+  sum_differs_at(
+    entries,
+    at,
+    entry => share(groups.candidates, entry.key, entry.value, only, query) else 0,
+    _ => 0,
+  )
+}

@@ -1,0 +1,353 @@
+// The lemmas that show that a schema is true of any values that its Tally summarizes.
+
+part of infer
+
+spec fn is_layout_of(layout: Layout, members: Members) -> Bool {
+  every seen: Seen {
+    if members.summarizes(seen.values) { layout_describes(layout, seen.values) }
+  }
+}
+
+// True if a record has a group's fields and no others, each with its schema.
+spec fn is_record_of(record: Record, group: Group) -> Bool {
+  record.count == group.count
+    and (every name, _ in group.fields {
+      any field in record.fields { field.name == name }
+    })
+    and every field in record.fields {
+      group.fields.get(field.name) is some(tally) and is_schema_of(field.schema, tally)
+    }
+}
+
+proof fn applying(schema: Schema, tally: Tally, values: [Value]) {
+  require is_schema_of(schema, tally), tally.summarizes(values)
+  claim describes(schema, values)
+
+  seen = Seen { values }
+  prove if tally.summarizes(seen.values) { describes(schema, seen.values) }
+}
+
+// True if a schema has a Tally's counts, and the schemas of its lists and its objects.
+spec fn has_parts_of(schema: Schema, tally: Tally) -> Bool {
+  has_items = if tally.lists is some(lists) {
+    schema.items is some(items) and is_schema_of(items.value, lists.items)
+  } else {
+    schema.items is none
+  }
+
+  has_objects = if tally.objects is some(objects) {
+    schema.object is some(object) and is_layout_of(object.layout, objects.members)
+  } else {
+    schema.object is none
+  }
+
+  schema.counts == tally.counts and has_items and has_objects
+}
+
+proof fn schema_is_true(schema: Schema, tally: Tally) {
+  require has_parts_of(schema, tally)
+  claim every seen: Seen {
+    if tally.summarizes(seen.values) { describes(schema, seen.values) }
+  } by {
+    if tally.summarizes(seen.values) { parts_describe(schema, tally, seen.values) }
+  }
+}
+
+proof fn parts_describe(schema: Schema, tally: Tally, values: [Value]) {
+  require has_parts_of(schema, tally), tally.summarizes(values)
+  claim describes(schema, values)
+
+  prove every kind: Kind {
+    schema.counts.count(kind) == values.count(value => value.kind() == kind)
+  } by {
+    prove tally.answer(:kind(kind)) == count_in_all(values, :kind(kind))
+    counting_kinds(values, kind)
+  }
+
+  keys_stay_unique(values, none, none)
+  prove every query: Query {
+    is_kept(tally.answer(:in_items(query)), count_in_all(items_in(values), query))
+  } by {
+    counting_items(values, query)
+  }
+
+  if tally.lists is some(lists) and schema.items is some(items) {
+    prove every query: Query {
+      is_kept(lists.items.answer(query), count_in_all(items_in(values), query))
+    } by {
+      prove tally.answer(:in_items(query)) == lists.items.answer(query)
+    }
+
+    applying(items.value, lists.items, items_in(values))
+  } else {
+    prove every kind: Kind { count_in_all(items_in(values), :kind(kind)) == 0 } by {
+      prove tally.answer(:in_items(:kind(kind))) == 0
+    }
+
+    kinds_add_up(items_in(values))
+  }
+
+  if tally.objects is some(objects) and schema.object is some(object) {
+    prove every only: Tagged?, query: ObjectQuery {
+      is_kept(
+        objects.members.answer(only, query),
+        count_in_objects(objects_in(values, only), query),
+      )
+    } by {
+      prove tally.answer(:in_object(only, query)) == objects.members.answer(only, query)
+      counting_objects(values, only, query)
+    }
+
+    seen = Seen { values }
+    prove objects.members.summarizes(seen.values)
+    prove layout_describes(object.layout, seen.values)
+  } else {
+    prove tally.answer(:in_object(none, :itself)) == 0
+    counting_objects(values, none, :itself)
+  }
+}
+
+// True if a Tally holds the values of all of some objects' keys.
+spec fn is_pool_of(pool: Tally, members: Members) -> Bool {
+  every query: Query {
+    is_kept(pool.answer(query), members.answer(none, :in_members(none, query)))
+  }
+}
+
+proof fn dictionary_describes(schema: Schema, pool: Tally, members: Members, values: [Value]) {
+  require is_schema_of(schema, pool), is_pool_of(pool, members), members.summarizes(values)
+  claim layout_describes(:dictionary(schema), values)
+
+  objects = objects_in(values, none)
+  keys_stay_unique(values, none, none)
+  keys_stay_unique(objects, none, none)
+  prove every query: Query {
+    is_kept(pool.answer(query), count_in_all(members_in(objects, none), query))
+  } by {
+    prove is_kept(
+      members.answer(none, :in_members(none, query)),
+      count_in_objects(objects, :in_members(none, query)),
+    )
+  }
+
+  applying(schema, pool, members_in(objects, none))
+}
+
+proof fn dictionary_is_true(schema: Schema, pool: Tally, members: Members) {
+  require is_schema_of(schema, pool), is_pool_of(pool, members)
+  claim every seen: Seen {
+    if members.summarizes(seen.values) { layout_describes(:dictionary(schema), seen.values) }
+  } by {
+    if members.summarizes(seen.values) { dictionary_describes(schema, pool, members, seen.values) }
+  }
+}
+
+// True if a group has the true counts of these objects, apart from their tag.
+spec fn is_group_of(group: Group, objects: [Value], tag: Text?) -> Bool {
+  have_unique_keys(objects)
+    and (every name, _ in group.fields { name != tag })
+    and every query: ObjectQuery {
+      not query.avoids(tag) or is_kept(group.answer(query), count_in_objects(objects, query))
+    }
+}
+
+proof fn field_describes(record: Record, group: Group, objects: [Value], tag: Text?, at: Int) {
+  require is_record_of(record, group),
+    is_group_of(group, objects, tag),
+    0 <= at < record.fields.size
+  require record.count == objects.size
+
+  spec field = record.fields[at]
+  claim field.name != tag and describes(field.schema, members_in(objects, field.name))
+  claim field.absent == objects.count(object => not object.has_key(field.name))
+
+  tally = group.fields[field.name]
+  values = members_in(objects, field.name)
+  keys_stay_unique(objects, none, field.name)
+  prove every query: Query { is_kept(tally.answer(query), count_in_all(values, query)) } by {
+    prove group.answer(:in_members(field.name, query)) == tally.answer(query)
+    prove is_kept(
+      group.answer(:in_members(field.name, query)),
+      count_in_objects(objects, :in_members(field.name, query)),
+    )
+  }
+
+  applying(field.schema, tally, values)
+  total_is_size(field.schema, values)
+  counting_holders(objects, field.name)
+}
+
+proof fn total_is_size(schema: Schema, values: [Value]) {
+  require describes(schema, values)
+  claim schema.counts.total() == values.size
+
+  prove every kind: Kind {
+    schema.counts.count(kind) == count_in_all(values, :kind(kind))
+  } by {
+    counting_kinds(values, kind)
+  }
+
+  kinds_add_up(values)
+}
+
+proof fn key_is_a_field(group: Group, objects: [Value], tag: Text?, name: Text) {
+  require is_group_of(group, objects, tag),
+    name != tag,
+    any object in objects { object.has_key(name) }
+  claim group.fields.has(name)
+
+  counting_holders(objects, name)
+  kinds_add_up(members_in(objects, name))
+  prove members_in(objects, name).size > 0
+  if not group.fields.has(name) {
+    prove every kind: Kind { count_in_all(members_in(objects, name), :kind(kind)) == 0 } by {
+      prove group.answer(:in_members(name, :kind(kind))) == 0
+      prove count_in_objects(objects, :in_members(name, :kind(kind))) == 0
+    }
+  }
+}
+
+proof fn fields_describe(record: Record, group: Group, objects: [Value], tag: Text?) {
+  require is_record_of(record, group), is_group_of(group, objects, tag)
+  claim record_describes(record, objects, tag)
+
+  prove group.answer(:itself) == count_in_objects(objects, :itself)
+  prove every object in objects {
+    every member in object.members() { member.name == tag or group.fields.has(member.name) }
+  } by {
+    if member.name != tag { key_is_a_field(group, objects, tag, member.name) }
+  }
+
+  prove every at, field in record.fields {
+    field.name != tag
+      and field.absent == objects.count(object => not object.has_key(field.name))
+      and describes(field.schema, members_in(objects, field.name))
+  } by {
+    field_describes(record, group, objects, tag, at)
+  }
+}
+
+// True if a group holds all of some objects.
+spec fn is_whole_of(group: Group, members: Members) -> Bool {
+  every query: ObjectQuery { is_kept(group.answer(query), members.answer(none, query)) }
+}
+
+proof fn record_is_true(record: Record, group: Group, members: Members) {
+  require is_record_of(record, group), is_whole_of(group, members)
+  claim every seen: Seen {
+    if members.summarizes(seen.values) { layout_describes(:record(record), seen.values) }
+  } by {
+    if members.summarizes(seen.values) {
+      keys_stay_unique(seen.values, none, none)
+      fields_describe(record, group, objects_in(seen.values, none), none)
+    }
+  }
+}
+
+// Every object has a text in a candidate.
+proof fn objects_have_tag(groups: Groups, tag: Text, values: [Value]) {
+  require groups.candidates.has(tag), Members.by_key(groups).summarizes(values)
+  claim every object in objects_in(values, none) { lookup(object.members(), tag) is some(:text(_)) }
+
+  objects = objects_in(values, none)
+  texts = ObjectQuery.in_members(tag, :kind(:text))
+  prove every label, group in groups.by_label {
+    share(groups.candidates, label, group, none, texts) == group.count
+      and share(groups.candidates, label, group, none, :itself) == group.count
+  }
+
+  prove groups.answer(none, texts) is not none
+    and groups.answer(none, texts) == groups.answer(none, :itself)
+  prove Members.by_key(groups).answer(none, texts) == count_in_objects(objects, texts)
+  prove Members.by_key(groups).answer(none, :itself) == count_in_objects(objects, :itself)
+  keys_stay_unique(values, none, none)
+  counting_holders(objects, tag)
+}
+
+spec fn is_union_of(union: Union, variants: [(Text, Group)]) -> Bool {
+  union.variants.size == variants.size and every at, variant in union.variants {
+    variant.value == variants[at].0 and is_record_of(variant.record, variants[at].1)
+  }
+}
+
+proof fn variant_describes(
+  union: Union,
+  variants: [(Text, Group)],
+  groups: Groups,
+  values: [Value],
+  at: Int,
+) {
+  require is_union_of(union, variants),
+    groups.splits_into(variants, union.tag),
+    Members.by_key(groups).summarizes(values)
+  require 0 <= at < variants.size
+
+  spec only = Tagged { name: union.tag, value: union.variants[at].value }
+  claim record_describes(union.variants[at].record, objects_in(values, only), union.tag)
+
+  keys_stay_unique(values, only, none)
+  prove groups.has_variant(variants[at].1, only)
+  prove every query: ObjectQuery {
+    is_kept(groups.answer(only, query), count_in_objects(objects_in(values, only), query))
+  } by {
+    prove Members.by_key(groups).answer(only, query) == groups.answer(only, query)
+  }
+
+  fields_describe(union.variants[at].record, variants[at].1, objects_in(values, only), union.tag)
+}
+
+proof fn variants_describe(
+  union: Union,
+  variants: [(Text, Group)],
+  groups: Groups,
+  values: [Value],
+) {
+  require is_union_of(union, variants),
+    groups.splits_into(variants, union.tag),
+    groups.candidates.has(union.tag)
+  require Members.by_key(groups).summarizes(values)
+  claim union_describes(union, values)
+
+  objects_have_tag(groups, union.tag, values)
+  prove every object in objects_in(values, none) {
+    any variant in union.variants {
+      has_tag(object.members(), Tagged { name: union.tag, value: variant.value })
+    }
+  } by {
+    if lookup(object.members(), union.tag) is some(:text(value)) {
+      only = Tagged { name: union.tag, value }
+      prove objects_in(values, only).has(object)
+      prove is_kept(
+        Members.by_key(groups).answer(only, :itself),
+        count_in_objects(objects_in(values, only), :itself),
+      )
+      prove groups.answer(only, :itself) != 0
+      prove any pair in variants { pair.0 == value }
+    }
+  }
+
+  prove every at, variant in union.variants {
+    record_describes(
+      variant.record,
+      objects_in(values, Tagged { name: union.tag, value: variant.value }),
+      union.tag,
+    )
+  } by {
+    variant_describes(union, variants, groups, values, at)
+  }
+}
+
+proof fn union_is_true(union: Union, variants: [(Text, Group)], groups: Groups) {
+  require is_union_of(union, variants),
+    groups.splits_into(variants, union.tag),
+    groups.candidates.has(union.tag)
+  claim every seen: Seen {
+    if Members.by_key(groups).summarizes(seen.values) {
+      layout_describes(:union(union), seen.values)
+    }
+  } by {
+    if Members.by_key(groups).summarizes(seen.values) {
+      variants_describe(union, variants, groups, seen.values)
+    }
+  }
+}
