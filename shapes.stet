@@ -8,12 +8,15 @@ import ./core/counts
 import ./core/features
 import ./core/infer { Inference }
 import ./core/keys
+import ./core/proofs/validity as validity_proofs { each_is_accepted }
 import ./core/reading
 import ./core/schema
 import ./core/settings
 import ./core/tags
 import ./core/tally { Tally }
-import ./core/values { is_readable }
+import ./core/truth { describes }
+import ./core/validity { accepts }
+import ./core/values { Seen, Value, is_readable, value_in }
 
 pub type Percent = settings.Percent
 
@@ -51,8 +54,14 @@ LimitsDiffer is Shown {
   fn text(self) -> Text { "summaries can only be merged if they have the same limits" }
 }
 
+// True if every count that a summary still holds, at any depth, is the true count in these samples.
+internal spec fn summarizes(summary: Summary, samples: [Value]) -> Bool {
+  summary.root.summarizes(samples)
+}
+
 pub fn Summary.new(limits: Limits = Limits {}) -> Summary {
   claim result.sample_count() == 0
+  claim summarizes(result, [])
 
   Summary { limits, root: Tally {} }
 }
@@ -69,6 +78,13 @@ pub fn Summary.add(edit self, sample: [u8]) fails json.Error {
     identical(self, old self)
   }
 
+  // The parser refuses a repeated key, but its claims don't say so in a way that a proof can use.
+  claim if succeeds and value_in(sample).has_unique_keys() {
+    every seen: Seen {
+      if summarizes(old self, seen.values) { summarizes(self, seen.values + [value_in(sample)]) }
+    }
+  }
+
   document = reading.parse(sample, @limits.max_depth)
   @root.add(document.root(), @limits)
 }
@@ -82,6 +98,14 @@ pub fn Summary.merge(edit self, take other: Summary) fails LimitsDiffer {
     identical(self, old self)
   }
 
+  claim if succeeds {
+    every ours: Seen, theirs: Seen {
+      if summarizes(old self, ours.values) and summarizes(old other, theirs.values) {
+        summarizes(self, ours.values + theirs.values)
+      }
+    }
+  }
+
   if other.limits != @limits { fail LimitsDiffer {} }
   @root.merge(take other.root, @limits)
 }
@@ -90,6 +114,18 @@ pub fn Summary.merge(edit self, take other: Summary) fails LimitsDiffer {
 // work on a copy of the summary.
 pub fn Summary.infer(take self, thresholds: Thresholds = Thresholds {}) -> Schema {
   claim result.counts.total() == (old self).sample_count()
+  claim every seen: Seen {
+    if summarizes(old self, seen.values) { describes(result, seen.values) }
+  }
+
+  // Every sample is valid.
+  claim every seen: Seen {
+    every sample in seen.values {
+      if summarizes(old self, seen.values) { accepts(result, sample) }
+    }
+  } by {
+    if summarizes(old self, seen.values) { each_is_accepted(result, seen.values, sample) }
+  }
 
   Inference { limits: @limits, thresholds }.schema(take @root)
 }

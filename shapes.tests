@@ -19,6 +19,20 @@ test "a sample that's refused changes nothing" {
   expect summary == before
 }
 
+// The proofs take this for granted.
+test "a repeated key is refused at any depth, in an object of any size" {
+  (open, close) = each(("[", "]"), (`{"a":`, "}"))
+  levels = each(0, 1, 100, 999)
+  size = each(1, 20, 2000)
+  members = List.filled_by(size, n => "\"k{n}\":1").join(",")
+  object = "\{{members},\"k{each(0, size - 1)}\":2}"
+  var summary = Summary.new(Limits { max_depth: 1000 })
+  expect summary.add(open.repeat(levels) + object + close.repeat(levels)) fails json.Error {
+    cause: :duplicate_name,
+    ..,
+  }
+}
+
 test "summaries with different limits aren't merged" {
   var summary = Summary.new(), other = Summary.new(Limits { max_keys: 5 })
   other.add("1")

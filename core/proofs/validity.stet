@@ -1,0 +1,79 @@
+// A schema that's true of some values accepts each of them.
+
+import ../queries { Tagged, values_at }
+import ../schema { Record, Schema }
+import ../truth { describes, items_in, members_in, objects_in, record_describes }
+import ../validity { accepts, is_known, record_accepts }
+import ../values { Member, Value, lookup }
+
+pub proof fn each_is_accepted(schema: Schema, values: [Value], value: Value) {
+  require describes(schema, values), values.has(value)
+  claim accepts(schema, value)
+
+  prove schema.counts.count(value.kind()) > 0
+
+  if value is :list(items) {
+    prove every item in items { schema.items is some(inner) and accepts(inner.value, item) } by {
+      prove items_in(values).has(item)
+      if schema.items is some(inner) { each_is_accepted(inner.value, items_in(values), item) }
+    }
+  }
+
+  if value is :object(members) {
+    objects = objects_in(values, none)
+    prove objects.has(value)
+    if schema.object is some(object) {
+      if object.layout is :record(record) { object_is_accepted(record, objects, members, none) }
+      if object.layout is :dictionary(inner) {
+        prove every member in members { accepts(inner, member.value) } by {
+          member_is_among(objects, members, member, none)
+          each_is_accepted(inner, members_in(objects, none), member.value)
+        }
+      }
+
+      if object.layout is :union(union) {
+        prove every variant in union.variants {
+          lookup(members, union.tag) != :text(variant.value)
+            or record_accepts(variant.record, members, union.tag)
+        } by {
+          if lookup(members, union.tag) == :text(variant.value) {
+            object_is_accepted(
+              variant.record,
+              objects_in(values, Tagged { name: union.tag, value: variant.value }),
+              members,
+              union.tag,
+            )
+          }
+        }
+      }
+    }
+  }
+}
+
+proof fn object_is_accepted(record: Record, objects: [Value], members: [Member], tag: Text?) {
+  require record_describes(record, objects, tag), objects.has(:object(members))
+  claim record_accepts(record, members, tag)
+
+  prove every member in members {
+    every field in record.fields {
+      field.name != member.name or accepts(field.schema, member.value)
+    }
+  } by {
+    if field.name == member.name {
+      member_is_among(objects, members, member, field.name)
+      each_is_accepted(field.schema, members_in(objects, field.name), member.value)
+    }
+  }
+
+  prove every member in members { member.name == tag or is_known(record, member) }
+  prove every field in record.fields {
+    field.absent > 0 or Value.object(members).has_key(field.name)
+  }
+}
+
+proof fn member_is_among(objects: [Value], members: [Member], member: Member, key: Text?) {
+  require objects.has(:object(members)), members.has(member), key is none or key == member.name
+  claim members_in(objects, key).has(member.value)
+
+  prove values_at(members, key).has(member.value)
+}

@@ -1,0 +1,50 @@
+// The rules that are about several calls. Nothing calls these functions, which are only here to be
+// proved.
+
+import ./core/truth { describes }
+import ./core/values { Seen, Value, have_unique_keys, value_in }
+import ./shapes { Limits, Mismatch, Schema, Summary, Thresholds, summarizes }
+
+spec fn values_of(samples: [Text]) -> List<Value> { samples.map(sample => value_in(sample)) }
+
+pub fn summary_of(samples: [Text], limits: Limits) -> Summary {
+  claim if succeeds and have_unique_keys(values_of(samples)) {
+    summarizes(result, values_of(samples))
+  }
+
+  var summary = Summary.new(limits)
+  for at, sample in samples {
+    invariant if have_unique_keys(values_of(samples)) {
+      summarizes(summary, values_of(samples[..at]))
+    }
+
+    spec seen = Seen { values: values_of(samples[..at]) }
+    summary.add(sample)
+    prove values_of(samples[..at + 1]) == seen.values + [value_in(sample)]
+  }
+
+  summary
+}
+
+// Whatever the limits and thresholds are, `check` never finds a mismatch in a sample from either
+// batch.
+pub fn check_a_sample(
+  first: [Text],
+  second: [Text],
+  sample: Str,
+  limits: Limits,
+  thresholds: Thresholds,
+) {
+  spec ours = Seen { values: values_of(first) }
+  spec theirs = Seen { values: values_of(second) }
+  spec all = Seen { values: ours.values + theirs.values }
+  claim if (first.has(sample) or second.has(sample)) and have_unique_keys(all.values) {
+    never fails Mismatch
+  }
+
+  var summary = summary_of(first, limits)
+  summary.merge(summary_of(second, limits))
+  prove if have_unique_keys(all.values) { summarizes(summary, all.values) }
+  prove if first.has(sample) or second.has(sample) { all.values.has(value_in(sample)) }
+  summary.infer(thresholds).check(sample)
+}
