@@ -1,6 +1,8 @@
 // The rules that are about several calls. Nothing calls these functions, which are only here to be
 // proved.
 
+import ./core/proofs/order { agree, true_schemas_agree }
+import ./core/queries { Query, count_in, count_in_all }
 import ./core/truth { describes }
 import ./core/values { Seen, Value, have_unique_keys, value_in }
 import ./shapes { Limits, Mismatch, Schema, Summary, Thresholds, summarizes }
@@ -47,4 +49,37 @@ pub fn check_a_sample(
   prove if have_unique_keys(all.values) { summarizes(summary, all.values) }
   prove if first.has(sample) or second.has(sample) { all.values.has(value_in(sample)) }
   summary.infer(thresholds).check(sample)
+}
+
+// A summary of some samples is a summary of them in any other order too.
+pub proof fn order_is_ignored(summary: Summary, samples: [Value], reordered: [Value]) {
+  require summarizes(summary, samples), is_permutation(samples, reordered)
+  claim summarizes(summary, reordered)
+
+  prove every query: Query {
+    count_in_all(samples, query) == count_in_all(reordered, query)
+  } by {
+    permutation_sum(samples, reordered, sample => count_in(sample, query))
+  }
+}
+
+// However two summaries were built by `add` and `merge`, their schemas agree if their samples are
+// the same.
+pub fn infer_both(take a: Summary, take b: Summary, thresholds: Thresholds) -> (Schema, Schema) {
+  claim every ours: Seen, theirs: Seen {
+    if summarizes(old a, ours.values)
+        and summarizes(old b, theirs.values)
+        and is_permutation(theirs.values, ours.values) {
+      agree(result.0, result.1)
+    }
+  } by {
+    if summarizes(old a, ours.values)
+        and summarizes(old b, theirs.values)
+        and is_permutation(theirs.values, ours.values) {
+      order_is_ignored(old b, theirs.values, ours.values)
+      true_schemas_agree(result.0, result.1, ours.values)
+    }
+  }
+
+  (a.infer(thresholds), b.infer(thresholds))
 }

@@ -32,6 +32,21 @@ pub data KeyCounts {
 
 // `objects` is the number of objects that aren't empty, and `by_key` counts each key's values.
 pub fn count_keys(objects: Size, by_key: [(Str, Counts)], thresholds: Thresholds) -> KeyCounts {
+  // Each of these is a count or a sum, so the order of the keys doesn't matter.
+  spec limit = objects * thresholds.rare_key_percent
+  claim result.objects == objects and result.keys == by_key.size
+  claim result.entries == by_key.sum(key => key.1.total())
+  claim result.data_keys == by_key.count(key => looks_like_data(key.0))
+  claim result.unique_entries == by_key.count(key => key.1.total() == 1)
+  claim result.steady_keys == by_key.count(key => 100 * (objects - key.1.total()) <= limit)
+  claim result.rare_keys == by_key.count(key => key.1.total() == 1 or 100 * key.1.total() <= limit)
+  claim result.rare_entries
+    == by_key.sum(key => if key.1.total() == 1 or 100 * key.1.total() <= limit {
+      key.1.total()
+    } else {
+      0
+    })
+
   few = objects * thresholds.rare_key_percent / 100
   var values = Counts {}, data_keys = 0, rare_keys = 0, steady_keys = 0
   var rare_entries = 0, unique_entries = 0
@@ -70,6 +85,16 @@ pub fn judge_keys(counts: KeyCounts, thresholds: Thresholds) -> KeyReason {
   }
 
   claim if counts.objects == 1 and counts.data_keys < counts.keys { not result.is_dictionary }
+
+  // Ids that differ between objects are never taken for fields, which would refuse the next id.
+  claim if 0 < counts.keys == counts.data_keys and counts.entries < counts.keys * counts.objects {
+    result.is_dictionary
+  }
+
+  // Names are only given up for a dictionary if there are enough of them.
+  claim if counts.data_keys < counts.keys < thresholds.min_dictionary_keys {
+    not result.is_dictionary
+  }
 
   has_same_keys = counts.entries == i128(counts.keys) * counts.objects
   if counts.objects >= 2 and has_same_keys { return :same_keys }

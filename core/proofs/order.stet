@@ -1,0 +1,116 @@
+// Two schemas that are true of the same values can differ only in their decisions.
+
+import ../counts { Kind }
+import ../queries { Tagged }
+import ../schema { Layout, Record, Schema }
+import ../truth { describes, items_in, layout_describes, members_in, objects_in, record_describes }
+import ../values { Value }
+
+// True if two schemas have the same counts, fields and absences, all the way down to any position
+// where they made different decisions.
+pub spec fn agree(a: Schema, b: Schema) -> Bool {
+  a.counts == b.counts
+    and (if a.items is some(ours) and b.items is some(theirs) {
+      agree(ours.value, theirs.value)
+    } else {
+      true
+    })
+    and (if a.object is some(ours) and b.object is some(theirs) {
+      layouts_agree(ours.layout, theirs.layout)
+    } else {
+      true
+    })
+}
+
+pub spec fn layouts_agree(a: Layout, b: Layout) -> Bool {
+  match a {
+    :record(ours) => if b is :record(theirs) { records_agree(ours, theirs) } else { true }
+    :dictionary(ours) => if b is :dictionary(theirs) { agree(ours, theirs) } else { true }
+    :union(ours) => {
+      :union(theirs) = b else return true
+      ours.tag != theirs.tag or every one in ours.variants {
+        every other in theirs.variants {
+          one.value != other.value or records_agree(one.record, other.record)
+        }
+      }
+    }
+  }
+}
+
+pub spec fn records_agree(a: Record, b: Record) -> Bool {
+  a.count == b.count and every one in a.fields {
+    (one.absent == a.count or any other in b.fields { other.name == one.name })
+      and every other in b.fields {
+        one.name != other.name or (one.absent == other.absent and agree(one.schema, other.schema))
+      }
+  }
+}
+
+pub proof fn true_schemas_agree(a: Schema, b: Schema, values: [Value]) {
+  require describes(a, values), describes(b, values)
+  claim agree(a, b)
+
+  prove every kind: Kind { a.counts.count(kind) == b.counts.count(kind) }
+  prove a.counts.count(:null) == b.counts.count(:null)
+    and a.counts.count(:boolean) == b.counts.count(:boolean)
+    and a.counts.count(:integer) == b.counts.count(:integer)
+    and a.counts.count(:float) == b.counts.count(:float)
+    and a.counts.count(:text) == b.counts.count(:text)
+    and a.counts.count(:list) == b.counts.count(:list)
+    and a.counts.count(:object) == b.counts.count(:object)
+
+  if a.items is some(ours) and b.items is some(theirs) {
+    true_schemas_agree(ours.value, theirs.value, items_in(values))
+  }
+
+  if a.object is some(ours) and b.object is some(theirs) {
+    true_layouts_agree(ours.layout, theirs.layout, values)
+  }
+}
+
+proof fn true_layouts_agree(a: Layout, b: Layout, values: [Value]) {
+  require layout_describes(a, values), layout_describes(b, values)
+  claim layouts_agree(a, b)
+
+  objects = objects_in(values, none)
+  if a is :record(ours) and b is :record(theirs) { true_records_agree(ours, theirs, objects, none) }
+  if a is :dictionary(ours) and b is :dictionary(theirs) {
+    true_schemas_agree(ours, theirs, members_in(objects, none))
+  }
+
+  if a is :union(ours) and b is :union(theirs) and ours.tag == theirs.tag {
+    prove every one in ours.variants {
+      every other in theirs.variants {
+        one.value != other.value or records_agree(one.record, other.record)
+      }
+    } by {
+      if one.value == other.value {
+        true_records_agree(
+          one.record,
+          other.record,
+          objects_in(values, Tagged { name: ours.tag, value: one.value }),
+          ours.tag,
+        )
+      }
+    }
+  }
+}
+
+proof fn true_records_agree(a: Record, b: Record, objects: [Value], tag: Text?) {
+  require record_describes(a, objects, tag), record_describes(b, objects, tag)
+  claim records_agree(a, b)
+
+  prove every one in a.fields {
+    one.absent == a.count or any other in b.fields { other.name == one.name }
+  } by {
+    prove one.absent == a.count or any object in objects { object.has_key(one.name) }
+  }
+
+  prove every one in a.fields {
+    every other in b.fields { one.name != other.name or agree(one.schema, other.schema) }
+  } by {
+    if one.name == other.name {
+      true_schemas_agree(one.schema, other.schema, members_in(objects, one.name))
+    }
+  }
+}
