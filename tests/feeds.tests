@@ -53,6 +53,37 @@ pub fn keyed_feed(seed: u64) -> Feed {
   Feed { samples, limits: Limits { max_keys: [10, 1000, 1000][rng.below(3)] }, thresholds }
 }
 
+// Every object has a tag, which usually decides the shape of its one other field. The noisy feeds
+// above seldom keep a tag for long, so these are the ones that give the scores most to measure.
+pub fn tagged_feed(seed: u64) -> Feed {
+  var rng = random.new(seed)
+  usual = List.filled_by(2 + rng.below(3), _ => shape(edit rng, 3))
+  noise = [0, 10, 40][rng.below(3)]
+  samples = List.filled_by(rng.below(25), _ => {
+    variant = rng.below(usual.size)
+    inner = if rng.below(100) < noise { shape(edit rng, 3) } else { copy usual[variant] }
+    "\{\"t\":\"{variant}\",\"u\":\"{variant / 2}\",\"v\":{inner}}"
+  })
+
+  limits = Limits { max_keys: [3, 4, 1000][rng.below(3)] }
+  Feed { samples, limits, thresholds: any_thresholds(edit rng) }
+}
+
+fn shape(edit rng: Rng, levels: Int) -> Text {
+  kind = if levels == 0 { 0 } else { rng.below(4) }
+  if kind == 0 { return scalars[rng.below(scalars.size)] }
+  if kind == 1 {
+    return "[{List.filled_by(rng.below(4), _ => shape(edit rng, levels - 1)).join(",")}]"
+  }
+
+  var members = List<Text>()
+  for key in keys {
+    if rng.below(3) == 0 { members.push("\"{key}\":{shape(edit rng, levels - 1)}") }
+  }
+
+  "\{{members.join(",")}}"
+}
+
 fn any_thresholds(edit rng: Rng) -> Thresholds {
   Thresholds {
     min_dictionary_keys: rng.below(9),

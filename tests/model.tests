@@ -2,8 +2,8 @@
 // position, and uses none of the package's code.
 
 import json { Node, Sample }
-import shapes { Counts, KeyReason, Limits, Object, Record, Schema, Thresholds }
-import ./feeds { Feed, feed, keyed_feed }
+import shapes { Counts, KeyReason, Limits, Object, Question, Record, Schema, Thresholds }
+import ./feeds { Feed, feed, keyed_feed, tagged_feed }
 import ./helpers { summary_of, verdict }
 import ./key_model { key_counts, key_row }
 import ./tag_model { audit_tags }
@@ -111,6 +111,20 @@ test "so has the schema of any JSON at all" (
 test "every row of the table for keys is reached, and agrees with the recount" {
   reasons = List.filled_by(2000, seed => audit_feed(keyed_feed(u64(seed))).object?.keys?.reason)
   for reason in KeyReason.all { expect reasons.count(each => each == reason) >= 10 }
+}
+
+test "every kind of feature is predicted somewhere, and its score agrees with the recount" {
+  var questions = List<Question>()
+  for seed in 0..300 {
+    object = audit_feed(tagged_feed(u64(seed))).object else continue
+    for tag in object.tags {
+      if tag.score is some(score) {
+        questions += score.predicted.map(feature => feature.question)
+      }
+    }
+  }
+
+  for question in Question.all { expect questions.count(each => each == question) >= 10 }
 }
 
 test "the scores agree with exact arithmetic on all the small feeds, which often tie" {
