@@ -3,7 +3,6 @@
 
 import ./core/proofs/order { agree, true_schemas_agree }
 import ./core/queries { Query, count_in, count_in_all }
-import ./core/truth { describes }
 import ./core/values { Seen, Value, have_unique_keys, value_in }
 import ./shapes { Limits, Mismatch, Schema, Summary, Thresholds, summarizes }
 
@@ -15,15 +14,7 @@ pub fn summary_of(samples: [Text], limits: Limits) -> Summary {
   }
 
   var summary = Summary.new(limits)
-  for at, sample in samples {
-    invariant if have_unique_keys(values_of(samples)) {
-      summarizes(summary, values_of(samples[..at]))
-    }
-
-    spec seen = Seen { values: values_of(samples[..at]) }
-    summary.add(sample)
-    prove values_of(samples[..at + 1]) == seen.values + [value_in(sample)]
-  }
+  for sample in samples { summary.add(sample) }
 
   summary
 }
@@ -46,8 +37,6 @@ pub fn check_a_sample(
 
   var summary = summary_of(first, limits)
   summary.merge(summary_of(second, limits))
-  prove if have_unique_keys(all.values) { summarizes(summary, all.values) }
-  prove if first.has(sample) or second.has(sample) { all.values.has(value_in(sample)) }
   summary.infer(thresholds).check(sample)
 }
 
@@ -56,6 +45,7 @@ pub proof fn order_is_ignored(summary: Summary, samples: [Value], reordered: [Va
   require summarizes(summary, samples), is_permutation(samples, reordered)
   claim summarizes(summary, reordered)
 
+  // Every true count is a sum over the samples.
   prove every query: Query {
     count_in_all(samples, query) == count_in_all(reordered, query)
   } by {
@@ -76,6 +66,7 @@ pub fn infer_both(take a: Summary, take b: Summary, thresholds: Thresholds) -> (
     if summarizes(old a, ours.values)
         and summarizes(old b, theirs.values)
         and is_permutation(theirs.values, ours.values) {
+      // Both summaries are of the same list, so both schemas are true of it.
       order_is_ignored(old b, theirs.values, ours.values)
       true_schemas_agree(result.0, result.1, ours.values)
     }

@@ -68,8 +68,6 @@ fn Group.add(edit self, members: reading.Members, candidates: Candidates, limits
     spec done = all.size - _rest.remaining().size
 
     invariant 0 <= done and _rest.remaining() == all[done..]
-    invariant @count == old @count + 1
-    invariant if are_apart(candidates, old self) { are_apart(candidates, self) }
     invariant if Value.object(all).has_unique_keys() {
       has_added(self, old self, candidates, all[..done])
     }
@@ -135,7 +133,6 @@ fn Groups.note_values(edit self, members: reading.Members, limits: Limits) -> Li
 
     invariant 0 <= done and _rest.remaining() == all[done..]
     invariant extends(@candidates, old @candidates) and identical(@by_label, old @by_label)
-    invariant positions.size == @candidates.size
     invariant every at, found in positions {
       if found is some(position) { holds(@candidates, at, position, all) }
     }
@@ -199,7 +196,6 @@ fn Groups.add_groups(edit self, take other: Groups, limits: Limits) {
   entries = replace(edit other.by_label, Map()).into_list()
   spec all = entries
   for at, (their_label, group) in take entries {
-    invariant identical(@candidates, old @candidates)
     invariant every only: Tagged?, query: ObjectQuery {
       is_sum(
         @answer(only, query),

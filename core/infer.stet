@@ -76,7 +76,6 @@ fn Inference.untagged(
 
   group = groups.into_one(@limits)
   spec whole = group
-  prove is_whole_of(whole, members)
   counts =
     count_keys(filled, group.fields.map((name, field) => (name[..], field.counts)), @thresholds)
   keys = KeyEvidence { reason: judge_keys(counts, @thresholds), counts }

@@ -1,9 +1,7 @@
 // Lemmas about the true counts in some values, which mention no summary and no schema.
 
-import ../counts { Counts, Kind }
-import ../queries {
-  ObjectQuery, Query, Tagged, count_in, count_in_all, counts_add_up, has_tag, values_at,
-}
+import ../counts { Kind }
+import ../queries { ObjectQuery, Query, Tagged, count_in_all, has_tag, values_at }
 import ../truth { items_in, members_in, objects_in }
 import ../values { Member, Value, are_distinct, have_unique_keys, lookup }
 
@@ -31,8 +29,6 @@ pub proof fn counting_items(values: [Value], query: Query) {
   if values.last() is some(last) {
     rest = values[..values.size - 1]
     counting_items(rest, query)
-    prove items_in(values) == items_in(rest) + last.items()
-    counting_joined(items_in(rest), last.items(), query)
   }
 }
 
@@ -47,13 +43,6 @@ pub proof fn counting_objects(values: [Value], only: Tagged?, query: ObjectQuery
     counting_objects(rest, only, query)
     if last is :object(members) and has_tag(members, only) {
       prove objects_in(values, only) == earlier + [last]
-      if query is :in_members(key, inner) {
-        prove members_in(earlier + [last], key)
-          == members_in(earlier, key) + values_at(members, key)
-        counting_joined(members_in(earlier, key), values_at(members, key), inner)
-      }
-    } else {
-      prove objects_in(values, only) == earlier
     }
   }
 }
@@ -86,10 +75,7 @@ pub proof fn one_value_at(members: [Member], name: Text) {
   claim values_at(members, name) == if lookup(members, name) is some(value) { [value] } else { [] }
   decreases members.size
 
-  if members.size > 0 {
-    one_value_at(members[..members.size - 1], name)
-    prove members == members[..members.size - 1] + [members[members.size - 1]]
-  }
+  if members.size > 0 { one_value_at(members[..members.size - 1], name) }
 }
 
 pub proof fn counting_holders(objects: [Value], name: Text) {

@@ -18,25 +18,6 @@ proof fn extending_keeps_answer(after: Groups, before: Groups, only: Tagged?, qu
   prove every label, group in before.by_label {
     share(after.candidates, label, group, only, query)
       == share(before.candidates, label, group, only, query)
-  } by {
-    extending_keeps_share(after.candidates, before.candidates, label, group, only, query)
-  }
-}
-
-proof fn extending_keeps_share(
-  after: Candidates,
-  before: Candidates,
-  label: [Int],
-  group: Group,
-  only: Tagged?,
-  query: ObjectQuery,
-) {
-  require extends(after, before), is_label(before, label)
-  claim share(after, label, group, only, query) == share(before, label, group, only, query)
-
-  prove every name: Text { after.position(name) == before.position(name) }
-  prove every name: Text {
-    value_for(after, label, name) == value_for(before, label, name)
   }
 }
 
@@ -105,11 +86,7 @@ proof fn adding_to_a_group(
 
   (now, then) = (after.by_label.entry_list(), before.by_label.entry_list())
   at = after.by_label.position(label) else 0
-  if before.by_label.has(label) {
-    prove identical(now, then.with_item_at(at, now[at]))
-  } else {
-    prove identical(now, then + [now[at]])
-  }
+  if before.by_label.has(label) { prove identical(now, then.with_item_at(at, now[at])) }
 }
 
 spec fn differs_only_at(
@@ -222,7 +199,6 @@ proof fn counting_texts(names: [Text], members: [Member], key: Text?, query: Que
     rest = names[..names.size - 1]
     counting_texts(rest, members, key, query)
     at = members.find_where(member => member.name == name) else 0
-    prove members[at].name == name and members[at].value is :text(_)
     prove count_besides(rest, members, key, query)
         == count_besides(names, members, key, query)
           + (if key is none or key == name { count_in(members[at].value, query) } else { 0 }) by {
@@ -260,10 +236,6 @@ proof fn one_candidate_splits(groups: Groups, tag: Text) {
       value_for(groups.candidates, groups.by_label.key_at(at), tag) == only.value
     }
   }
-
-  prove groups.candidates.key_at(0) == tag
-
-  if groups.candidates.size > 1 { prove groups.candidates.key_at(1) == tag }
 }
 
 proof fn group_is_a_variant(groups: Groups, tag: Text, at: Int) {
@@ -281,17 +253,12 @@ proof fn group_is_a_variant(groups: Groups, tag: Text, at: Int) {
     other == at
       or (value_for(groups.candidates, groups.by_label.key_at(other), tag) is some(value)
         and value != only.value)
-  } by {
-    if other != at { prove groups.by_label.key_at(other)[0] != label[0] }
   }
 
   prove every query: ObjectQuery {
     not query.avoids(tag) or is_kept(group.answer(query), groups.answer(only, query))
   } by {
-    if query.avoids(tag) {
-      prove share(groups.candidates, label, group, only, query) == group.answer(query)
-      only_one_share(groups, at, only, query)
-    }
+    if query.avoids(tag) { only_one_share(groups, at, only, query) }
   }
 }
 
@@ -305,11 +272,4 @@ proof fn only_one_share(groups: Groups, at: Int, only: Tagged, query: ObjectQuer
 
   claim groups.answer(only, query)
     == share(groups.candidates, entries[at].key, entries[at].value, only, query)
-
-  sum_differs_at(
-    entries,
-    at,
-    entry => share(groups.candidates, entry.key, entry.value, only, query) else 0,
-    _ => 0,
-  )
 }

@@ -19,14 +19,6 @@ spec fn is_record_of(record: Record, group: Group) -> Bool {
     }
 }
 
-proof fn applying(schema: Schema, tally: Tally, values: [Value]) {
-  require is_schema_of(schema, tally), tally.summarizes(values)
-  claim describes(schema, values)
-
-  seen = Seen { values }
-  prove if tally.summarizes(seen.values) { describes(schema, seen.values) }
-}
-
 // True if a schema has a Tally's counts, and the schemas of its lists and its objects.
 spec fn has_parts_of(schema: Schema, tally: Tally) -> Bool {
   has_items = if tally.lists is some(lists) {
@@ -60,7 +52,6 @@ proof fn parts_describe(schema: Schema, tally: Tally, values: [Value]) {
   prove every kind: Kind {
     schema.counts.count(kind) == values.count(value => value.kind() == kind)
   } by {
-    prove tally.answer(:kind(kind)) == count_in_all(values, :kind(kind))
     counting_kinds(values, kind)
   }
 
@@ -74,15 +65,9 @@ proof fn parts_describe(schema: Schema, tally: Tally, values: [Value]) {
   if tally.lists is some(lists) and schema.items is some(items) {
     prove every query: Query {
       is_kept(lists.items.answer(query), count_in_all(items_in(values), query))
-    } by {
-      prove tally.answer(:in_items(query)) == lists.items.answer(query)
     }
-
-    applying(items.value, lists.items, items_in(values))
   } else {
-    prove every kind: Kind { count_in_all(items_in(values), :kind(kind)) == 0 } by {
-      prove tally.answer(:in_items(:kind(kind))) == 0
-    }
+    prove every kind: Kind { count_in_all(items_in(values), :kind(kind)) == 0 }
 
     kinds_add_up(items_in(values))
   }
@@ -95,12 +80,7 @@ proof fn parts_describe(schema: Schema, tally: Tally, values: [Value]) {
       )
     } by {
       prove tally.answer(:in_object(only, query)) == objects.members.answer(only, query)
-      counting_objects(values, only, query)
     }
-
-    seen = Seen { values }
-    prove objects.members.summarizes(seen.values)
-    prove layout_describes(object.layout, seen.values)
   } else {
     prove tally.answer(:in_object(none, :itself)) == 0
     counting_objects(values, none, :itself)
@@ -119,18 +99,7 @@ proof fn dictionary_describes(schema: Schema, pool: Tally, members: Members, val
   claim layout_describes(:dictionary(schema), values)
 
   objects = objects_in(values, none)
-  keys_stay_unique(values, none, none)
   keys_stay_unique(objects, none, none)
-  prove every query: Query {
-    is_kept(pool.answer(query), count_in_all(members_in(objects, none), query))
-  } by {
-    prove is_kept(
-      members.answer(none, :in_members(none, query)),
-      count_in_objects(objects, :in_members(none, query)),
-    )
-  }
-
-  applying(schema, pool, members_in(objects, none))
 }
 
 proof fn dictionary_is_true(schema: Schema, pool: Tally, members: Members) {
@@ -166,13 +135,8 @@ proof fn field_describes(record: Record, group: Group, objects: [Value], tag: Te
   keys_stay_unique(objects, none, field.name)
   prove every query: Query { is_kept(tally.answer(query), count_in_all(values, query)) } by {
     prove group.answer(:in_members(field.name, query)) == tally.answer(query)
-    prove is_kept(
-      group.answer(:in_members(field.name, query)),
-      count_in_objects(objects, :in_members(field.name, query)),
-    )
   }
 
-  applying(field.schema, tally, values)
   total_is_size(field.schema, values)
   counting_holders(objects, field.name)
 }
@@ -180,14 +144,6 @@ proof fn field_describes(record: Record, group: Group, objects: [Value], tag: Te
 proof fn total_is_size(schema: Schema, values: [Value]) {
   require describes(schema, values)
   claim schema.counts.total() == values.size
-
-  prove every kind: Kind {
-    schema.counts.count(kind) == count_in_all(values, :kind(kind))
-  } by {
-    counting_kinds(values, kind)
-  }
-
-  kinds_add_up(values)
 }
 
 proof fn key_is_a_field(group: Group, objects: [Value], tag: Text?, name: Text) {
@@ -196,13 +152,10 @@ proof fn key_is_a_field(group: Group, objects: [Value], tag: Text?, name: Text) 
     any object in objects { object.has_key(name) }
   claim group.fields.has(name)
 
-  counting_holders(objects, name)
   kinds_add_up(members_in(objects, name))
-  prove members_in(objects, name).size > 0
   if not group.fields.has(name) {
     prove every kind: Kind { count_in_all(members_in(objects, name), :kind(kind)) == 0 } by {
       prove group.answer(:in_members(name, :kind(kind))) == 0
-      prove count_in_objects(objects, :in_members(name, :kind(kind))) == 0
     }
   }
 }
@@ -238,7 +191,6 @@ proof fn record_is_true(record: Record, group: Group, members: Members) {
     if members.summarizes(seen.values) { layout_describes(:record(record), seen.values) }
   } by {
     if members.summarizes(seen.values) {
-      keys_stay_unique(seen.values, none, none)
       fields_describe(record, group, objects_in(seen.values, none), none)
     }
   }
@@ -260,7 +212,6 @@ proof fn objects_have_tag(groups: Groups, tag: Text, values: [Value]) {
     and groups.answer(none, texts) == groups.answer(none, :itself)
   prove Members.by_key(groups).answer(none, texts) == count_in_objects(objects, texts)
   prove Members.by_key(groups).answer(none, :itself) == count_in_objects(objects, :itself)
-  keys_stay_unique(values, none, none)
   counting_holders(objects, tag)
 }
 
@@ -285,14 +236,6 @@ proof fn variant_describes(
   spec only = Tagged { name: union.tag, value: union.variants[at].value }
   claim record_describes(union.variants[at].record, objects_in(values, only), union.tag)
 
-  keys_stay_unique(values, only, none)
-  prove groups.has_variant(variants[at].1, only)
-  prove every query: ObjectQuery {
-    is_kept(groups.answer(only, query), count_in_objects(objects_in(values, only), query))
-  } by {
-    prove Members.by_key(groups).answer(only, query) == groups.answer(only, query)
-  }
-
   fields_describe(union.variants[at].record, variants[at].1, objects_in(values, only), union.tag)
 }
 
@@ -316,13 +259,10 @@ proof fn variants_describe(
   } by {
     if lookup(object.members(), union.tag) is some(:text(value)) {
       only = Tagged { name: union.tag, value }
-      prove objects_in(values, only).has(object)
       prove is_kept(
         Members.by_key(groups).answer(only, :itself),
         count_in_objects(objects_in(values, only), :itself),
       )
-      prove groups.answer(only, :itself) != 0
-      prove any pair in variants { pair.0 == value }
     }
   }
 

@@ -1,6 +1,5 @@
 // Two schemas that are true of the same values can differ only in their decisions.
 
-import ../counts { Kind }
 import ../queries { Tagged }
 import ../schema { Layout, Record, Schema }
 import ../truth { describes, items_in, layout_describes, members_in, objects_in, record_describes }
@@ -50,15 +49,6 @@ pub proof fn true_schemas_agree(a: Schema, b: Schema, values: [Value]) {
   require describes(a, values), describes(b, values)
   claim agree(a, b)
 
-  prove every kind: Kind { a.counts.count(kind) == b.counts.count(kind) }
-  prove a.counts.count(:null) == b.counts.count(:null)
-    and a.counts.count(:boolean) == b.counts.count(:boolean)
-    and a.counts.count(:integer) == b.counts.count(:integer)
-    and a.counts.count(:float) == b.counts.count(:float)
-    and a.counts.count(:text) == b.counts.count(:text)
-    and a.counts.count(:list) == b.counts.count(:list)
-    and a.counts.count(:object) == b.counts.count(:object)
-
   if a.items is some(ours) and b.items is some(theirs) {
     true_schemas_agree(ours.value, theirs.value, items_in(values))
   }
@@ -78,6 +68,7 @@ proof fn true_layouts_agree(a: Layout, b: Layout, values: [Value]) {
     true_schemas_agree(ours, theirs, members_in(objects, none))
   }
 
+  // Variants with the same tag and value are records of the same objects.
   if a is :union(ours) and b is :union(theirs) and ours.tag == theirs.tag {
     prove every one in ours.variants {
       every other in theirs.variants {
@@ -85,12 +76,8 @@ proof fn true_layouts_agree(a: Layout, b: Layout, values: [Value]) {
       }
     } by {
       if one.value == other.value {
-        true_records_agree(
-          one.record,
-          other.record,
-          objects_in(values, Tagged { name: ours.tag, value: one.value }),
-          ours.tag,
-        )
+        tagged = objects_in(values, Tagged { name: ours.tag, value: one.value })
+        true_records_agree(one.record, other.record, tagged, ours.tag)
       }
     }
   }
@@ -99,12 +86,6 @@ proof fn true_layouts_agree(a: Layout, b: Layout, values: [Value]) {
 proof fn true_records_agree(a: Record, b: Record, objects: [Value], tag: Text?) {
   require record_describes(a, objects, tag), record_describes(b, objects, tag)
   claim records_agree(a, b)
-
-  prove every one in a.fields {
-    one.absent == a.count or any other in b.fields { other.name == one.name }
-  } by {
-    prove one.absent == a.count or any object in objects { object.has_key(one.name) }
-  }
 
   prove every one in a.fields {
     every other in b.fields { one.name != other.name or agree(one.schema, other.schema) }

@@ -3,7 +3,7 @@
 import ../queries { Tagged, values_at }
 import ../schema { Record, Schema }
 import ../truth { describes, items_in, members_in, objects_in, record_describes }
-import ../validity { accepts, is_known, record_accepts }
+import ../validity { accepts, record_accepts }
 import ../values { Member, Value, lookup }
 
 pub proof fn each_is_accepted(schema: Schema, values: [Value], value: Value) {
@@ -63,11 +63,6 @@ proof fn object_is_accepted(record: Record, objects: [Value], members: [Member],
       member_is_among(objects, members, member, field.name)
       each_is_accepted(field.schema, members_in(objects, field.name), member.value)
     }
-  }
-
-  prove every member in members { member.name == tag or is_known(record, member) }
-  prove every field in record.fields {
-    field.absent > 0 or Value.object(members).has_key(field.name)
   }
 }
 
