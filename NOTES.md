@@ -34,6 +34,7 @@
 - A feature that only one object has, or only one lacks, is no evidence for a tag.
 - Integers and floats are one type in deciding about tags and dictionaries.
 - A key looks like data if it starts with a digit, or has four digits, a / or an @ that isn't first.
-- Fields, variants and the evidence about tags are sorted by their bytes.
+- Fields, variants and the evidence about tags are sorted by their bytes. Building a `Union` by hand
+  panics if its variants aren't, or if it repeats one.
 - A summary holds the samples' keys, and the values of fields that may be tags. A schema holds the
   names of fields and the values of the chosen tags.

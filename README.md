@@ -88,23 +88,45 @@ Inferring looks at each value once for each possible tag above it, so it's slow 
 every level of deep samples. 3,000 samples of 99 such levels (10 MB) took 17 s.
 
 ## What's proved, and what's tested
-Proved, for calls that return:
-- A sample or a merge that's refused leaves the summary as it was. A merge is refused exactly when the
-  limits differ.
-- Each sample that's accepted counts once, a merge adds the two numbers of samples, and the counts at
-  the top of the schema add up to that number.
-- In every record, a field's values (nulls included) and its absences add up to the record's objects,
-  and the field is required exactly when it has a value for each. That those counts match the samples
-  is only tested.
-- Given counts that show several objects with the same keys, or one object with a key that looks like a
-  name, the rule for keys never says dictionary, whatever the thresholds. `max_keys` overrides it.
+**Proved,** for any samples, limits, thresholds and batches, and for calls that return:
+- Every sample is valid under its schema: `check` never finds a mismatch in one.
+- At every depth, the schema's counts of each type, and of the objects in each record and variant,
+  are the true counts in the samples. Every key in a record's objects is one of its fields or its
+  tag, and every object in a union is one of its variants.
+- A field's absences are the objects that lack its key, so it's required exactly when they all have
+  it, and a null is never an absence.
+- Order and batching never change those counts. Two schemas of the same samples have the same counts
+  and absences, down to any position where they decide differently between record, dictionary and
+  tag. That they never do is only tested.
+- `check` accepts a document exactly when std's parser takes it and the schema allows it, as
+  core/validity.stet defines that.
+- A sample is refused exactly when std's parser refuses it, and a merge exactly when the limits
+  differ. Either leaves the summary as it was. Each sample that's accepted counts once.
+- Given each key's count, the numbers of entries and of rare, steady and unique keys are right.
+  Given such numbers, and whatever the thresholds, the rule for keys says record for several objects
+  with the same keys. So it does if some key looks like a name, and there's one object or there are
+  few keys. It says dictionary for objects whose keys differ and all look like data. Which keys look
+  like data, and that the schema follows the rule, are only tested.
 
-Only tested, on generated feeds with unions, dictionaries and low limits:
-- Every sample is valid under its schema.
-- The counts of types, absences, variants and keys agree with a recount of the samples.
-- Order and batching change neither the schema nor the evidence.
-- In random feeds, a field that's unrelated to the shape became the tag less than 1 time in 16, and a
-  real tag with two variants was found every time from 20 samples.
+The proofs about samples suppose that no object repeats a key. That the parser refuses one that does
+is only tested, and so is that `check` can parse every sample that `add` could. core/truth.stet says
+what makes a schema true of its samples, and proved.stet has the rules about several calls.
 
-The tags' scores, the outline and the JSON Schema are tested by examples. Indexes and sums are checked
-at run time, so a count above 2^56 would panic.
+**Only tested,** on generated feeds with unions, dictionaries and low limits:
+- Order and batching change no decision and none of the evidence.
+- A schema has no field or variant that no sample had.
+- The evidence about keys, and the row of the table that applies, agree with a recount of the
+  samples. Every row is reached.
+- Each tag's features, score and verdict agree with a model that uses exact arithmetic. A threshold
+  that's met exactly counts as met, a tie goes by name, and a field that's different in every object
+  is never the tag.
+- `check` and the exported JSON Schema accept the same documents, apart from 1.0 as an integer, and
+  a mismatch is where it says. Those tests change samples at any depth, and use a small validator of
+  their own.
+- In random feeds, a field that's unrelated to the shape became the tag less than 1 time in 16, and
+  a real tag with two variants was found every time from 20 samples.
+
+The outline is tested by examples.
+
+**Checked at run time:** indexes, sums and the order of a union's variants. So a count above 2^56
+would panic. That no other input makes a call panic or run forever is only tested.
