@@ -72,6 +72,22 @@ test "the many items of one object's list don't make its id a tag" {
   expect verdicts(schema_of(samples)) == "id too_weak"
 }
 
+test "one object with a long list or a large dictionary doesn't make an unrelated field the tag" {
+  members = List.filled_by(200, n => "\"{n}\": null").join(",")
+  (usual, odd) = each(("[1]", "[{"null,".repeat(199)}null]"), (`{"#": 1}`, "\{{members}}"))
+  samples = numbered(10, ["\{\"t\": \"a\", \"v\": {usual}}", "\{\"t\": \"b\", \"v\": {usual}}"])
+  expect verdicts(schema_of(samples + ["\{\"t\": \"a\", \"v\": {odd}}"])) == "t too_weak"
+}
+
+test "nor does a field that's only in the lists of two objects" {
+  samples = numbered(10, [`{"t": "a", "v": [{}]}`, `{"t": "b", "v": [{}]}`]) + [
+    `{"t": "a", "v": [{"x": 1}, {"x": 2}, {"x": 3}, {"x": 4}, {"x": 5}]}`,
+    `{"t": "b", "v": [{"x": "1"}, {"x": "2"}, {"x": "3"}, {"x": "4"}, {"x": "5"}]}`,
+  ]
+
+  expect verdicts(schema_of(samples)) == "t too_weak"
+}
+
 test "each variant has its own nested shapes, and its own nested tags" {
   schema = schema_of(numbered(10, [
     `{"type": "push", "body": {"ref": "r#", "size": 1}}`,
