@@ -1,6 +1,7 @@
 // Counts how often a tag is found in random feeds. The seeds are fixed, so the counts are too.
 
 import random { Rng }
+import ./feeds { lopsided_feed }
 import ./helpers { schema_of }
 
 const trials = 100
@@ -42,4 +43,10 @@ test "by default, fewer than one feed in sixteen gets a tag by coincidence" {
 
 test "twenty samples are enough to find a real tag among the noise" {
   expect tags_found(20, has_variants: true) == List.filled(trials, "t1")
+}
+
+test "coincidences are as rare when a few objects hold most of the values" {
+  size = each(10, 20, 60)
+  schemas = List.filled_by(trials, seed => schema_of(lopsided_feed(u64(seed), size).samples))
+  expect schemas.count(schema => schema.union() is not none) * 16 < trials
 }

@@ -69,6 +69,30 @@ pub fn tagged_feed(seed: u64) -> Feed {
   Feed { samples, limits, thresholds: any_thresholds(edit rng) }
 }
 
+// The text fields have nothing to do with the shape. Up to three objects have a shape of their own,
+// and repeat it many times, in lists and dictionaries up to two levels deep.
+pub fn lopsided_feed(seed: u64, size: Size = 20) -> Feed {
+  var rng = random.new(seed)
+  are_lists = List.filled_by(1 + rng.below(2), _ => rng.below(3) > 0)
+  usual = shape(edit rng, 2)
+  odd = 1 + rng.below(3)
+  samples = List.filled_by(size, at => {
+    var inner = if at < odd { shape(edit rng, 2) } else { copy usual }
+    for is_list in are_lists {
+      inner = repeated(inner, 1 + rng.below(if at < odd { 20 } else { 2 }), is_list, "{at}")
+    }
+
+    "\{\"t\":\"{rng.below(2)}\",\"u\":\"{rng.below(1 + rng.below(6))}\",\"v\":{inner}}"
+  })
+
+  Feed { samples, limits: Limits {}, thresholds: any_thresholds(edit rng) }
+}
+
+fn repeated(item: Str, count: Size, is_list: Bool, key_prefix: Str) -> Text {
+  if is_list { return "[{List.filled(count, copy item).join(",")}]" }
+  "\{{List.filled_by(count, n => "\"{key_prefix}-{n}\":{item}").join(",")}}"
+}
+
 fn shape(edit rng: Rng, levels: Int) -> Text {
   kind = if levels == 0 { 0 } else { rng.below(4) }
   if kind == 0 { return scalars[rng.below(scalars.size)] }

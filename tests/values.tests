@@ -8,7 +8,7 @@ pub fn objects_in(values: [Node]) -> List<Node> {
   values.filter(value => value.value() is :object(_))
 }
 
-pub fn items_in(values: [Node]) -> List<Node> {
+pub fn items_in(take values: List<Node>) -> List<Node> {
   values.flat_map(value => value.as_list()?.list() else [])
 }
 
