@@ -32,6 +32,9 @@
 - A threshold that's met exactly counts as met. Bits are rounded, so two amounts are equal if they
   differ by less than about one part in 10^11 of the bits that they were worked out from.
 - A feature that only one object has, or only one lacks, is no evidence for a tag.
+- Inside lists and dictionaries, evidence is counted in tagged objects and not in values. A summary
+  doesn't say which list a value was in, so any doubt goes against the tag. A feature that only some
+  of a variant's items have takes more samples, and may never count if the lists vary much in length.
 - Integers and floats are one type in deciding about tags and dictionaries.
 - A key looks like data if it starts with a digit, or has four digits, a / or an @ that isn't first.
 - Fields, variants and the evidence about tags are sorted by their bytes. Building a `Union` by hand

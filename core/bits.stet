@@ -8,23 +8,44 @@
 
 import math { tau }
 
-// Of the `size` objects with one value of the tag, `having` have the feature.
-pub data Share { size: Size, having: Size } where 0 < size and having <= size
+// Of the `size` objects with one value of the tag, `having` have the feature, and up to `in_doubt`
+// more may. There's no doubt about a value that always or never has it.
+pub data Share { size: Size, having: Size, in_doubt: Size = 0 }
+  where 0 < size and having <= size and (in_doubt == 0 or 0 < having < size - in_doubt)
 
 pub data Cost { without_tag: F64, with_tag: F64 }
 
 // Returns none if there's nothing to predict. That's so if the tag has one value here, or if at
 // most one object differs from the rest, since one object isn't a pattern.
 pub fn cost_of(shares: [Share]) -> Cost? {
-  size = shares.sum(share => share.size)
-  having = shares.sum(share => share.having)
+  mixed = shares.filter(share => share.is_mixed())
+  pure = shares.filter(share => not share.is_mixed())
+  (mixed_size, mixed_having) = (size_of(mixed), having_in_mixed(mixed, pure))
+  size = size_of(pure) + mixed_size
+  having = having_of(pure) + mixed_having
   if shares.size < 2 or having < 2 or size - having < 2 { return none }
 
-  mixed = shares.filter(share => 0 < share.having < share.size)
-  always = shares.count(share => share.having == share.size)
-  to_sort_values = to_choose(shares.size, mixed.size) + to_choose(shares.size - mixed.size, always)
-  to_pick_objects = to_choose(mixed.sum(share => share.size), mixed.sum(share => share.having))
+  always = pure.count(share => share.having > 0)
+  to_sort_values = to_choose(shares.size, mixed.size) + to_choose(pure.size, always)
+  to_pick_objects = to_choose(mixed_size, mixed_having)
   Cost { without_tag: to_choose(size, having), with_tag: to_sort_values + to_pick_objects }
+}
+
+fn Share.is_mixed(self) -> Bool { 0 < @having < @size }
+
+fn size_of(shares: [Share]) -> Int { shares.sum(share => share.size) }
+
+fn having_of(shares: [Share]) -> Int { shares.sum(share => share.having) }
+
+// Any doubt is settled against the tag, by taking the mixed values to have the feature as nearly
+// as often as the pure ones as their counts allow.
+fn having_in_mixed(mixed: [Share], pure: [Share]) -> Int {
+  least = having_of(mixed)
+  if pure.is_empty() { return least }
+
+  as_often = size_of(mixed).mul_div(having_of(pure), size_of(pure), :floor)
+    else panic("it's at most their size")
+  as_often.clamp(least, least + mixed.sum(share => share.in_doubt))
 }
 
 // Returns the number of bits that it takes to name k out of n things. This is Stirling's formula,
@@ -54,26 +75,3 @@ fn stirling_gap(n: F64) -> F64 {
 // Returns how far rounding may have moved a number that was worked out from this many bits. Numbers
 // that are closer than that are equal, so that a threshold or a tie doesn't hang on the last digit.
 pub fn rounding(bits: F64) -> F64 { bits * 1e-11 }
-
-// Scales a share down to the number of independent observations behind it. A thousand items of one
-// list say no more about the tag than the one object that holds the list. Returns none if the share
-// is mixed, and too small to show that.
-pub fn Share.among(self, owners: Size) -> Share? {
-  require owners > 0
-  claim if result is some(scaled) {
-    scaled.size == min(@size, owners)
-      and (scaled.having == 0) == (@having == 0)
-      and (scaled.having == scaled.size) == (@having == @size)
-  } else {
-    owners == 1 and 0 < @having < @size
-  }
-
-  if @size <= owners { return self }
-  if @having == 0 { return Share { size: owners, having: 0 } }
-  if @having == @size { return Share { size: owners, having: owners } }
-  if owners == 1 { return none }
-
-  // This is rounded down, so only its low end can stop the share from being mixed.
-  having = owners.mul_div(@having, @size, :floor) else panic("it's at most `owners`")
-  Share { size: owners, having: max(having, 1) }
-}

@@ -24,6 +24,13 @@ test costs {
   "5/10"            => "nothing to predict"
 }
 
+test "doubt is settled against the tag" {
+  doubtful = Share { size: 10, having: 2, in_doubt: 6 }
+  (pure, having) = each(([0, 0], 2), ([0, 5], 5), ([5, 5], 8))
+  others = pure.map(count => Share { size: 5, having: count })
+  expect cost_of(others + [doubtful]) == cost_of(others + [Share { size: 10, having }])
+}
+
 test "a field with a new value in every object saves nothing" (flags: List<Bool>) {
   if cost_of(flags.map(has => Share { size: 1, having: Int(has) })) is some(cost) {
     expect cost.with_tag == cost.without_tag
@@ -48,13 +55,4 @@ test "to_choose is as close for the largest counts" {
     exact += (F64(n - k + 1) / F64(k)).log2()
     expect is_close(to_choose(n, k), exact) and is_close(to_choose(n, n - k), exact)
   }
-}
-
-test "a share that's scaled down stays never, sometimes or always" {
-  expect Share { size: 1000, having: 0 }.among(3) == Share { size: 3, having: 0 }
-  expect Share { size: 1000, having: each(1, 500) }.among(3) == Share { size: 3, having: 1 }
-  expect Share { size: 1000, having: 999 }.among(3) == Share { size: 3, having: 2 }
-  expect Share { size: 1000, having: 1000 }.among(3) == Share { size: 3, having: 3 }
-  expect Share { size: 1000, having: 500 }.among(1) is none
-  expect Share { size: 2, having: 1 }.among(3) == Share { size: 2, having: 1 }
 }

@@ -4,9 +4,10 @@
 import ./bits { Cost, Share, cost_of }
 import ./counts { Counts }
 import ./keys { count_keys, judge_keys }
+import ./owners { Owners }
 import ./paths
 import ./settings { Limits, Thresholds }
-import ./tally { Groups, Tally }
+import ./tally { Groups, Lengths, Tally }
 
 // What's asked of a position. Each type is only asked of the values that aren't of an earlier one,
 // so that no difference is counted twice. A value that's none of them is an object.
@@ -22,12 +23,11 @@ pub fn Feature.saved_bits(self) -> F64 { @cost.without_tag - @cost.with_tag }
 // over many groups, and are borrowed since merging them for each candidate would copy them all.
 data Column { counts: Counts = Counts {}, nested: List<read Tally> = [] }
 
-// A column that's at or below a list may have many values from one tagged object. `owners` is the
-// most tagged objects that its values can have come from.
-data Side { column: Column, owners: Size }
+// A column, with the tagged objects that its values come from.
+data Side { column: Column, owners: Owners }
 
-// The same, for the fields of `count` objects.
-data Row { count: Size, owners: Size, fields: Map<Str, Column> }
+// The same, for the fields of some objects.
+data Row { fields: Map<Str, Column>, owners: Owners }
 
 type Search { limits: Limits, thresholds: Thresholds, found: List<Feature> = [] }
 
@@ -39,13 +39,17 @@ pub fn find_features(
   limits: Limits,
   thresholds: Thresholds,
 ) -> List<Feature> {
-  var rows =
-    List.filled(groups.candidates.value_at(at).size, Row { count: 0, owners: 0, fields: Map() })
+  values = groups.candidates.value_at(at).size
+  var counts = List<Size>.filled(values, 0), columns = List.filled(values, Map<Str, Column>())
   for label, group in groups.by_label {
-    edit row = rows[label[at]]
-    row.count += group.count
-    row.owners += group.count
-    for name, field in group.fields { row.fields.get_or_insert(name, Column {}).add(field) }
+    counts[label[at]] += group.count
+    edit fields = columns[label[at]]
+    for name, field in group.fields { fields.get_or_insert(name, Column {}).add(field) }
+  }
+
+  var rows = List<Row>()
+  for value, fields in take columns {
+    rows.push(Row { fields, owners: Owners.of_one_each(counts[value]) })
   }
 
   var search = Search { limits, thresholds }
@@ -73,8 +77,10 @@ fn Search.compare_fields(edit self, path: Str, rows: [Row]) {
     var shares = List<Share>(), columns = List<Side>()
     for row in rows {
       having = row.fields.get(name)?.counts.total() else 0
-      if Share { size: row.count, having }.among(row.owners) is some(share) { shares.push(share) }
-      if row.fields.get(name) is some(column) { columns.push(Side { column, owners: row.owners }) }
+      if row.owners.share(having) is some(share) { shares.push(share) }
+      if row.fields.get(name) is some(column) {
+        columns.push(Side { column, owners: row.owners.of_some(having) })
+      }
     }
 
     field_path = "{path}{paths.key_step(name)}"
@@ -88,11 +94,7 @@ fn Search.compare_values(edit self, path: Str, columns: [Side]) {
   if columns.size < 2 { return }
 
   for question in [Question.null, :boolean, :number, :text, :list] {
-    @note(
-      path,
-      question,
-      columns.filter_map(each => share_of(each.column.counts, question)?.among(each.owners)),
-    )
+    @note(path, question, columns.filter_map(each => share_of(each, question)))
   }
 
   @compare_values("{path}[*]", columns.filter_map(items_of))
@@ -116,7 +118,8 @@ fn Search.note(edit self, path: Str, question: Question, shares: [Share]) {
 }
 
 // Returns none if every value is of an earlier type.
-fn share_of(counts: Counts, question: Question) -> Share? {
+fn share_of(side: Side, question: Question) -> Share? {
+  counts = side.column.counts
   numbers = counts.integers + counts.floats
   (having, later) = match question {
     :present => (counts.total(), 0)
@@ -127,19 +130,24 @@ fn share_of(counts: Counts, question: Question) -> Share? {
     :list => (counts.lists, counts.objects)
   }
 
-  if having + later == 0 { none } else { Share { size: having + later, having } }
+  if having + later == 0 { none } else { side.owners.of_some(having + later).share(having) }
 }
 
 fn items_of(side: Side) -> Side? {
-  var items = Column {}, filled = 0
+  var items = Column {}, lengths = Lengths {}
   for tally in side.column.nested {
     if tally.lists is some(lists) {
       items.add(lists.items)
-      filled += lists.filled
+      lengths.merge(lists.lengths)
     }
   }
 
-  if filled == 0 { none } else { Side { column: items, owners: min(side.owners, filled) } }
+  if lengths.filled == 0 { none } else { side.holding(items, lengths) }
+}
+
+// `contents` are the values in this side's lists, or in its dictionaries.
+fn Side.holding(self, take contents: Column, lengths: Lengths) -> Side {
+  Side { owners: @owners.of_contents(lengths, contents.counts.total()), column: contents }
 }
 
 type Seen = none_at_all | records(Row) | dictionaries(Side)
@@ -150,10 +158,10 @@ fn Search.objects_of(self, side: Side) -> Seen {
   count = side.column.counts.objects
   if count == 0 { return :none_at_all }
 
-  var fields = Map<Str, Column>(), values = Column {}, filled = 0
+  var fields = Map<Str, Column>(), values = Column {}, lengths = Lengths {}
   for tally in side.column.nested {
     objects = tally.objects else continue
-    filled += objects.filled
+    lengths.merge(objects.lengths)
     match objects.members {
       :pooled(pooled) => values.add(pooled)
       :by_key(groups) => {
@@ -169,9 +177,10 @@ fn Search.objects_of(self, side: Side) -> Seen {
   }
 
   if values.counts.total() == 0 and fields.size <= @limits.max_keys {
-    counts = count_keys(filled, fields.map((name, column) => (name, column.counts)), @thresholds)
+    counts =
+      count_keys(lengths.filled, fields.map((name, column) => (name, column.counts)), @thresholds)
     if not judge_keys(counts, @thresholds).is_dictionary {
-      return :records(Row { count, owners: side.owners, fields })
+      return :records(Row { fields, owners: side.owners.of_some(count) })
     }
   }
 
@@ -180,5 +189,5 @@ fn Search.objects_of(self, side: Side) -> Seen {
     values.nested.extend(column.nested)
   }
 
-  :dictionaries(Side { column: values, owners: min(side.owners, filled) })
+  :dictionaries(side.holding(values, lengths))
 }

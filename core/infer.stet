@@ -43,7 +43,7 @@ pub fn Inference.schema(self, take tally: Tally) -> Schema {
 fn Inference.object(self, take objects: Objects) -> Object {
   claim is_layout_of(result.layout, old objects.members)
 
-  Objects { filled, members } = take objects
+  Objects { lengths, members } = take objects
   match take members {
     :pooled(values) => {
       keys = KeyEvidence { reason: :too_many_keys, counts: none }
@@ -60,7 +60,7 @@ fn Inference.object(self, take objects: Objects) -> Object {
         return Object { layout: :union(@union(tag.name, groups)), keys: none, tags }
       }
 
-      @untagged(filled, groups, tags)
+      @untagged(lengths.filled, groups, tags)
     }
   }
 }

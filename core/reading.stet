@@ -87,16 +87,16 @@ pub inline fn Node.members(self) -> Members {
   Members { inner, spare: @spare }
 }
 
-pub inline fn Items.is_empty(self) -> Bool {
-  claim result == (@remaining().size == 0)
+pub inline fn Items.length(self) -> Size {
+  claim result == @remaining().size
 
-  @inner.count() == 0
+  @inner.count()
 }
 
-pub inline fn Members.is_empty(self) -> Bool {
-  claim result == (@remaining().size == 0)
+pub inline fn Members.length(self) -> Size {
+  claim result == @remaining().size
 
-  @inner.count() == 0
+  @inner.count()
 }
 
 pub fn Members.find(self, name: Str) -> Node? {

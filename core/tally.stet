@@ -23,9 +23,21 @@ pub data Tally {
   objects: Box<Objects>? = none,
 }
 
-// `filled` counts those that aren't empty.
-pub data Lists { filled: Size = 0, items: Tally = Tally {} }
-pub data Objects { filled: Size = 0, members: Members = :by_key(Groups {}) }
+pub data Lists { lengths: Lengths = Lengths {}, items: Tally = Tally {} }
+pub data Objects { lengths: Lengths = Lengths {}, members: Members = :by_key(Groups {}) }
+
+// Of some lists or objects, how many aren't empty, and the most values that one holds.
+pub data Lengths { filled: Size = 0, longest: Size = 0 }
+
+fn Lengths.add(edit self, length: Size) {
+  if length > 0 { @filled += 1 }
+  @longest = max(@longest, length)
+}
+
+pub fn Lengths.merge(edit self, other: Lengths) {
+  @filled += other.filled
+  @longest = max(@longest, other.longest)
+}
 
 // Once there are more than `max_keys` keys, they're forgotten, and their values are pooled.
 pub type Members = by_key(Groups) | pooled(Tally)
@@ -41,9 +53,9 @@ pub fn Tally.add(edit self, node: Node, limits: Limits) {
 
   kind = node.kind()
   @counts.add(kind)
-  if kind == :list and not node.items().is_empty() {
+  if kind == :list and node.items().length() > 0 {
     edit lists = @ensure_lists()
-    lists.filled += 1
+    lists.lengths.add(node.items().length())
     lists.items.add_items(node.items(), limits)
   } else if kind == :object {
     @ensure_objects().add(node.members(), limits)
@@ -119,7 +131,7 @@ pub fn Tally.merge(edit self, take other: Tally, limits: Limits) {
   @counts.merge(counts)
   if take lists is some(theirs) {
     if edit @lists is some(ours) {
-      ours.filled += theirs.filled
+      ours.lengths.merge(theirs.lengths)
       ours.items.merge(take theirs.value.items, limits)
     } else {
       @lists = theirs
@@ -159,7 +171,7 @@ fn Objects.add(edit self, members: reading.Members, limits: Limits) {
     }
   }
 
-  if not members.is_empty() { @filled += 1 }
+  @lengths.add(members.length())
 
   // The keys are noted first, so that one huge dictionary isn't counted key by key.
   if edit @members is :by_key(groups) { note_keys(edit groups.keys, members, limits) }
@@ -186,7 +198,7 @@ fn Objects.merge(edit self, take other: Objects, limits: Limits) {
     )
   }
 
-  @filled += other.filled
+  @lengths.merge(other.lengths)
   if edit @members is :by_key(ours) and other.members is :by_key(_) {
     :by_key(theirs) = take other.members else panic("it was just tested")
     ours.merge(theirs, limits)

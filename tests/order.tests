@@ -1,10 +1,10 @@
 import random
 import shapes { Summary }
-import ./feeds { feed, keyed_feed, tagged_feed }
+import ./feeds { feed, keyed_feed, lopsided_feed, tagged_feed }
 import ./helpers { summary_of }
 
 test "order and batching never change the schema or its evidence" (seed: u64, order: u64) {
-  made = each(feed(seed), keyed_feed(seed), tagged_feed(seed))
+  made = each(feed(seed), keyed_feed(seed), tagged_feed(seed), lopsided_feed(seed))
   var rng = random.new(order), samples = copy made.samples
   rng.shuffle(edit samples)
 

@@ -8,9 +8,9 @@ import ./feeds { Feed }
 import ./key_model { key_row }
 import ./values { entries_in, items_in, keys_of, members_of, objects_in, texts_at, type_of }
 
-// The values at one position under one value of the tag. They come from at most `owners` of the
-// tagged objects.
-data Part { values: List<Node>, owners: Int }
+// The values at one position under one value of the tag. As far as a summary can tell, they come
+// from between `fewest` and `most` of the tagged objects, and at most `most_each` come from one.
+data Part { values: List<Node>, fewest: Int, most: Int, most_each: Int }
 
 // The number of ways to say which values have a feature, without the tag and with it.
 data Ways { feature: Text, without_tag: Nat, with_tag: Nat }
@@ -31,28 +31,61 @@ fn choose(n: Int, k: Int) -> Nat {
   ways
 }
 
-// Returns how many of a part's values count, and how many of those have the feature.
-fn scaled(answers: [Bool], owners: Int) -> (Int, Int)? {
-  size = min(answers.size, owners)
-  if size == 0 { return none }
-  if not answers.has(true) { return (size, 0) }
-  if not answers.has(false) { return (size, size) }
-  if size == 1 { return none }
-  (size, max(1, answers.count(has => has) * size / answers.size))
+// Keeps some of a part's values.
+fn Part.keeping(self, take values: List<Node>) -> Part {
+  left_out = @values.size - values.size
+  var fewest = max(0, @fewest - left_out)
+  while fewest * @most_each < values.size { fewest += 1 }
+  Part { fewest, most: min(@most, values.size), most_each: @most_each, values }
+}
+
+// Goes down to the `contents` of a part's lists or dictionaries.
+fn Part.opening(self, take contents: List<Node>, length_of: fn(Node) -> Int) -> Part {
+  filled = @keeping(@values.filter(value => length_of(value) > 0))
+  longest = @values.map(value => length_of(value)).max() else 0
+  Part { ..filled, values: contents, most_each: @most_each * longest }
+}
+
+// Returns the number of objects that count, and the least and the most that have the feature.
+fn scaled(having: Part, lacking: Part, asked: Part) -> (Int, Int, Int)? {
+  if asked.values.is_empty() { return none }
+  if having.values.is_empty() { return (asked.fewest, 0, 0) }
+  if lacking.values.is_empty() { return (asked.fewest, asked.fewest, asked.fewest) }
+  if asked.most == 1 { return none }
+  least = min(having.fewest, asked.most - 1)
+  (asked.most, least, max(least, asked.most - lacking.fewest))
 }
 
 // `ask` returns none for a value that the question isn't asked of.
 fn ways_for(feature: Str, parts: [Part], ask: fn(Node) -> Bool?) -> List<Ways> {
-  shares =
-    parts.filter_map(part => scaled(part.values.filter_map(value => ask(value)), part.owners))
-  (size, having) = (shares.sum(share => share.0), shares.sum(share => share.1))
+  shares = parts.filter_map(
+    part => scaled(
+      part.keeping(part.values.filter(value => ask(value) == true)),
+      part.keeping(part.values.filter(value => ask(value) == false)),
+      part.keeping(part.values.filter(value => ask(value) is not none)),
+    )
+  )
+
+  never_have = shares.filter(share => share.1 == 0)
+  mixed = shares.filter(share => share.1 != 0 and share.1 != share.0)
+  (size, mixed_size) = (shares.sum(share => share.0), mixed.sum(share => share.0))
+  pure_size = size - mixed_size
+  pure_having = pure_size - never_have.sum(share => share.0)
+
+  // Objects that are in doubt have the feature for as long as the pure values have it more often.
+  var mixed_having = mixed.sum(share => share.1)
+  while pure_size > 0
+      and mixed_having < mixed.sum(share => share.2)
+      and (mixed_having + 1) * pure_size <= pure_having * mixed_size {
+    mixed_having += 1
+  }
+
+  having = pure_having + mixed_having
   if shares.size <= 1 or having <= 1 or having >= size - 1 { return [] }
 
-  never_have = shares.count(share => share.1 == 0)
-  mixed = shares.filter(share => share.1 != 0 and share.1 != share.0)
-  with_tag = choose(shares.size, never_have)
-    .mul(choose(shares.size - never_have, mixed.size))
-    .mul(choose(mixed.sum(share => share.0), mixed.sum(share => share.1)))
+  with_tag = choose(shares.size, never_have.size)
+    .mul(choose(shares.size - never_have.size, mixed.size))
+    .mul(choose(mixed_size, mixed_having))
   [Ways { feature, without_tag: choose(size, having), with_tag }]
 }
 
@@ -64,8 +97,7 @@ fn step(key: Str) -> Text {
 
 fn field_features(path: Str, parts: [Part], made: Feed) -> List<Ways> {
   keys_of(parts.flat_map(part => copy part.values)).flat_map(key => {
-    inner =
-      parts.map(part => Part { ..part, values: part.values.filter_map(each => each.get(key)) })
+    inner = parts.map(part => part.keeping(part.values.filter_map(each => each.get(key))))
     ways_for("{path}{step(key)} present", parts, object => object.get(key) is not none)
       + value_features("{path}{step(key)}", inner, made)
   })
@@ -82,15 +114,13 @@ fn value_features(path: Str, parts: [Part], made: Feed) -> List<Ways> {
   }
 
   for part in parts {
-    filled_lists = part.values.count(value => not items_in([value]).is_empty())
-    items.push(Part { values: items_in(part.values), owners: min(part.owners, filled_lists) })
+    items.push(part.opening(items_in(part.values), value => items_in([value]).size))
 
     objects = objects_in(part.values)
     if key_row(objects, made.limits, made.thresholds).1 {
-      filled = objects.count(object => not members_of(object).is_empty())
-      entries.push(Part { values: entries_in(objects), owners: min(part.owners, filled) })
+      entries.push(part.opening(entries_in(objects), value => members_of(value).size))
     } else {
-      records.push(Part { values: objects, owners: part.owners })
+      records.push(part.keeping(objects))
     }
   }
 
@@ -110,7 +140,7 @@ fn is_predicted(ways: Ways, thresholds: Thresholds) -> Bool {
 fn score_of(tag: Str, objects: [Node], rivals: Int, made: Feed) -> Score {
   parts = texts_at(tag, objects).map(text => {
     values = objects.filter(object => object.at(tag).as_text() == text)
-    Part { owners: values.size, values }
+    Part { fewest: values.size, most: values.size, most_each: 1, values }
   })
 
   features = field_features("", parts, made)
