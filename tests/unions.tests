@@ -64,6 +64,17 @@ test tag_of {
   [`{"u": "A", "t": "a", "x": 1}`, `{"u": "B", "t": "b"}`]                  => "t"
 }
 
+test "a field that says whether another holds a record or a dictionary is the tag" {
+  schema = schema_of(numbered(10, [
+    `{"type": "user", "data": {"name": "Ann", "age": 31}}`,
+    `{"type": "scores", "data": {"#": 5}}`,
+  ]))
+
+  expect verdicts(schema) == "type chosen"
+  expect verdict(schema, `{"type": "scores", "data": {"999": 1}}`) == "valid"
+  expect verdict(schema, `{"type": "user", "data": {"age": 5}}`) == "$.data.name is missing"
+}
+
 test "the many items of one object's list don't make its id a tag" {
   ones = "1,".repeat(99)
   nulls = "null,".repeat(99)
