@@ -1,7 +1,7 @@
 // Counts how often a tag is found in random feeds. The seeds are fixed, so the counts are too.
 
 import random { Rng }
-import ./feeds { lopsided_feed }
+import ./feeds { lopsided_feed, split_feed }
 import ./helpers { schema_of }
 
 const trials = 100
@@ -49,4 +49,8 @@ test "coincidences are as rare when a few objects hold most of the values" {
   size = each(10, 20, 60)
   schemas = List.filled_by(trials, seed => schema_of(lopsided_feed(u64(seed), size).samples))
   expect schemas.count(schema => schema.union() is not none) * 16 < trials
+}
+
+test "a field that one variant always has is enough, whatever the other has there" (seed: u64) {
+  expect schema_of(split_feed(seed).samples).union()?.tag == "t"
 }

@@ -88,6 +88,36 @@ pub fn lopsided_feed(seed: u64, size: Size = 20) -> Feed {
   Feed { samples, limits: Limits {}, thresholds: any_thresholds(edit rng) }
 }
 
+// At one position, up to three levels down, the variant "a" always has a record with the field
+// "only". The variant "b" has anything else: one shape, many, or a dictionary of ids or of names.
+pub fn split_feed(seed: u64) -> Feed {
+  var rng = random.new(seed)
+  holders = List.filled_by(rng.below(4), _ => rng.below(3))
+  (other, usual) = (rng.below(4), shape(edit rng, 2))
+  samples = List.filled_by(40, at => {
+    variant = if at % 2 == 0 { "a" } else { "b" }
+    var inner = match other {
+      _ if variant == "a" => `{"only":1}`
+      0 => copy usual
+      1 => shape(edit rng, 2)
+      2 => repeated(usual, 1 + rng.below(3), false, "{at}")
+      else => repeated(usual, 1 + rng.below(3), false, "name{at}")
+    }
+
+    for holder in holders {
+      inner = if holder == 0 {
+        "\{\"in\":{inner}}"
+      } else {
+        repeated(inner, 1 + rng.below(2), holder == 1, "{at}")
+      }
+    }
+
+    "\{\"t\":\"{variant}\",\"v\":{inner}}"
+  })
+
+  Feed { samples, limits: Limits {}, thresholds: Thresholds {} }
+}
+
 fn repeated(item: Str, count: Size, is_list: Bool, key_prefix: Str) -> Text {
   if is_list { return "[{List.filled(count, copy item).join(",")}]" }
   "\{{List.filled_by(count, n => "\"{key_prefix}-{n}\":{item}").join(",")}}"
