@@ -35,6 +35,9 @@
 - Inside lists and dictionaries, evidence is counted in tagged objects and not in values. A summary
   doesn't say which list a value was in, so any doubt goes against the tag. A feature that only some
   of a variant's items have takes more samples, and may never count if the lists vary much in length.
+- If one value of a field has records at a position, and another has dictionaries, a field of the
+  records is a feature unless its key looks like data. Dictionaries with over `max_keys` keys are
+  left out of that comparison.
 - Integers and floats are one type in deciding about tags and dictionaries.
 - A key looks like data if it starts with a digit, or has four digits, a / or an @ that isn't first.
 - Fields, variants and the evidence about tags are sorted by their bytes. Building a `Union` by hand

@@ -125,6 +125,8 @@ what makes a schema true of its samples, and proved.stet has the rules about sev
   their own.
 - In random feeds, a field that's unrelated to the shape became the tag less than 1 time in 16, and
   a real tag with two variants was found every time from 20 samples.
+- From 20 samples of each variant, a tag is found if one always has a record with a field that the
+  other lacks, even if that's several levels down, or the other has a dictionary there.
 - Two objects have each feature that a field predicts, and two lack it, however long their lists
   are. Coincidences stay below 1 in 16 when a few objects hold most of the values.
 

@@ -3,7 +3,7 @@
 
 import ./bits { Cost, Share, cost_of }
 import ./counts { Counts }
-import ./keys { count_keys, judge_keys }
+import ./keys { count_keys, judge_keys, looks_like_data }
 import ./owners { Owners }
 import ./paths
 import ./settings { Limits, Thresholds }
@@ -53,7 +53,7 @@ pub fn find_features(
   }
 
   var search = Search { limits, thresholds }
-  search.compare_fields("", rows)
+  search.compare_fields("", rows, [])
   search.found.sort_by(feature => (feature.path[..], Int(feature.question)))
   take search.found
 }
@@ -65,8 +65,10 @@ fn Column.add(edit self, tally: read Tally) {
   if tally.lists is not none or tally.objects is not none { @nested.push(tally) }
 }
 
-fn Search.compare_fields(edit self, path: Str, rows: [Row]) {
-  if rows.size < 2 { return }
+// Asks about each field of the records in `rows`. If its key looks like a name, the dictionaries
+// are asked whether they have it too. Their values are compared elsewhere, whatever the keys are.
+fn Search.compare_fields(edit self, path: Str, rows: [Row], dictionaries: [Row]) {
+  if rows.size + dictionaries.size < 2 { return }
 
   var names = Set<Str>()
   for row in rows {
@@ -74,19 +76,24 @@ fn Search.compare_fields(edit self, path: Str, rows: [Row]) {
   }
 
   for name in names {
-    var shares = List<Share>(), columns = List<Side>()
+    var shares = rows.filter_map(row => row.share_with(name)), columns = List<Side>()
+    if not looks_like_data(name) {
+      shares += dictionaries.filter_map(row => row.share_with(name))
+    }
+
     for row in rows {
-      having = row.fields.get(name)?.counts.total() else 0
-      if row.owners.share(having) is some(share) { shares.push(share) }
-      if row.fields.get(name) is some(column) {
-        columns.push(Side { column, owners: row.owners.of_some(having) })
-      }
+      column = row.fields.get(name) else continue
+      columns.push(Side { column, owners: row.owners.of_some(column.counts.total()) })
     }
 
     field_path = "{path}{paths.key_step(name)}"
     @note(field_path, :present, shares)
     @compare_values(field_path, columns)
   }
+}
+
+fn Row.share_with(self, name: Str) -> Share? {
+  @owners.share(@fields.get(name)?.counts.total() else 0)
 }
 
 // allow(may-not-terminate): each call is a level further down the samples, whose depth is limited.
@@ -99,18 +106,22 @@ fn Search.compare_values(edit self, path: Str, columns: [Side]) {
 
   @compare_values("{path}[*]", columns.filter_map(items_of))
 
-  // A dictionary's keys are data and not shape, so only its values are compared.
-  var records = List<Row>(), dictionaries = List<Side>()
+  // A dictionary's keys are data and not shape, so only its values are features.
+  var records = List<Row>(), dictionaries = List<Row>(), entries = List<Side>()
   for each in columns {
     match @objects_of(each) {
       :none_at_all => {}
       :records(row) => records.push(row)
-      :dictionaries(values) => dictionaries.push(values)
+      :dictionaries(row, values) => {
+        dictionaries.push(row)
+        entries.push(values)
+      }
+      :too_many_keys(values) => entries.push(values)
     }
   }
 
-  @compare_fields(path, records)
-  @compare_values("{path}.*", dictionaries)
+  @compare_fields(path, records, dictionaries)
+  @compare_values("{path}.*", entries)
 }
 
 fn Search.note(edit self, path: Str, question: Question, shares: [Share]) {
@@ -150,7 +161,7 @@ fn Side.holding(self, take contents: Column, lengths: Lengths) -> Side {
   Side { owners: @owners.of_contents(lengths, contents.counts.total()), column: contents }
 }
 
-type Seen = none_at_all | records(Row) | dictionaries(Side)
+type Seen = none_at_all | records(Row) | dictionaries(Row, Side) | too_many_keys(Side)
 
 fn Search.objects_of(self, side: Side) -> Seen {
   from side
@@ -176,18 +187,19 @@ fn Search.objects_of(self, side: Side) -> Seen {
     }
   }
 
-  if values.counts.total() == 0 and fields.size <= @limits.max_keys {
-    counts =
-      count_keys(lengths.filled, fields.map((name, column) => (name, column.counts)), @thresholds)
-    if not judge_keys(counts, @thresholds).is_dictionary {
-      return :records(Row { fields, owners: side.owners.of_some(count) })
-    }
+  has_all_keys = values.counts.total() == 0 and fields.size <= @limits.max_keys
+  row = Row { fields, owners: side.owners.of_some(count) }
+  if has_all_keys {
+    by_key = row.fields.map((name, column) => (name, column.counts))
+    counts = count_keys(lengths.filled, by_key, @thresholds)
+    if not judge_keys(counts, @thresholds).is_dictionary { return :records(row) }
   }
 
-  for _, column in fields {
+  for _, column in row.fields {
     values.counts.merge(column.counts)
     values.nested.extend(column.nested)
   }
 
-  :dictionaries(side.holding(values, lengths))
+  entries = side.holding(values, lengths)
+  if has_all_keys { :dictionaries(row, entries) } else { :too_many_keys(entries) }
 }

@@ -117,7 +117,7 @@ fn has_mostly_rare_keys(counts: KeyCounts) -> Bool {
 
 // Three digits are still common in a name, as in sha256. An @ at the start marks a name in JSON-LD
 // and in converted XML.
-fn looks_like_data(key: Str) -> Bool {
+pub fn looks_like_data(key: Str) -> Bool {
   first = key.bytes.first() else return false
   first.is_digit()
     or key.bytes.count(c => c.is_digit()) >= 4

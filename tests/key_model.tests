@@ -4,7 +4,7 @@ import json { Node }
 import shapes { KeyCounts, KeyReason, Limits, Thresholds }
 import ./values { entries_in, keys_of, members_of, type_of }
 
-fn looks_like_data(key: Str) -> Bool {
+pub fn looks_like_data(key: Str) -> Bool {
   digits = key.char_list().map(c => c is '0'..='9')
   digits.first() == true
     or digits.count(is_digit => is_digit) >= 4

@@ -5,7 +5,7 @@ import big { Nat }
 import json { Node }
 import shapes { Object, TagVerdict, Thresholds }
 import ./feeds { Feed }
-import ./key_model { key_row }
+import ./key_model { key_row, looks_like_data }
 import ./values { entries_in, items_in, keys_of, members_of, objects_in, texts_at, type_of }
 
 // The values at one position under one value of the tag. As far as a summary can tell, they come
@@ -95,10 +95,11 @@ fn step(key: Str) -> Text {
   if is_plain { ".{key}" } else { "[\"{key}\"]" }
 }
 
-fn field_features(path: Str, parts: [Part], made: Feed) -> List<Ways> {
+fn field_features(path: Str, parts: [Part], dictionaries: [Part], made: Feed) -> List<Ways> {
   keys_of(parts.flat_map(part => copy part.values)).flat_map(key => {
     inner = parts.map(part => part.keeping(part.values.filter_map(each => each.get(key))))
-    ways_for("{path}{step(key)} present", parts, object => object.get(key) is not none)
+    asked = if looks_like_data(key) { copy parts } else { parts + dictionaries }
+    ways_for("{path}{step(key)} present", asked, object => object.get(key) is not none)
       + value_features("{path}{step(key)}", inner, made)
   })
 }
@@ -107,6 +108,7 @@ fn value_features(path: Str, parts: [Part], made: Feed) -> List<Ways> {
   if parts.all(part => part.values.is_empty()) { return [] }
 
   var found = List<Ways>(), items = List<Part>(), records = List<Part>(), entries = List<Part>()
+  var dictionaries = List<Part>()
   for at, type in types[..types.size - 1] {
     found += ways_for("{path} {type}", parts, value => {
       if types[..at].has(type_of(value)) { none } else { some(type_of(value) == type) }
@@ -119,6 +121,7 @@ fn value_features(path: Str, parts: [Part], made: Feed) -> List<Ways> {
     objects = objects_in(part.values)
     if key_row(objects, made.limits, made.thresholds).1 {
       entries.push(part.opening(entries_in(objects), value => members_of(value).size))
+      if keys_of(objects).size <= made.limits.max_keys { dictionaries.push(part.keeping(objects)) }
     } else {
       records.push(part.keeping(objects))
     }
@@ -126,7 +129,7 @@ fn value_features(path: Str, parts: [Part], made: Feed) -> List<Ways> {
 
   found
     + value_features("{path}[*]", items, made)
-    + field_features(path, records, made)
+    + field_features(path, records, dictionaries, made)
     + value_features("{path}.*", entries, made)
 }
 
@@ -143,7 +146,7 @@ fn score_of(tag: Str, objects: [Node], rivals: Int, made: Feed) -> Score {
     Part { fewest: values.size, most: values.size, most_each: 1, values }
   })
 
-  features = field_features("", parts, made)
+  features = field_features("", parts, [], made)
   predicted = features.filter(ways => is_predicted(ways, made.thresholds))
   var before = whole(1), after = whole(rivals).mul(choose(features.size, predicted.size))
   for ways in predicted {

@@ -75,6 +75,19 @@ test "a field that says whether another holds a record or a dictionary is the ta
   expect verdict(schema, `{"type": "user", "data": {"age": 5}}`) == "$.data.name is missing"
 }
 
+test "an id that two dictionaries share isn't a field for a tag to predict" {
+  samples = numbered(50, [`{"t": "usual", "v": {"#": 1}}`])
+    + numbered(2, [`{"t": "rare", "v": {"999": 1}}`])
+  expect verdicts(schema_of(samples)) == "t too_weak"
+}
+
+test "a dictionary isn't taken to lack a field that it has, even once its keys are forgotten" {
+  samples =
+    numbered(20, [`{"t": "a", "v": {"name": 1}}`, `{"t": "b", "v": {"name": 1, "x#": 1, "y#": 1}}`])
+
+  expect verdicts(summary_of(samples, Limits { max_keys: each(10, 1000) }).infer()) == "t too_weak"
+}
+
 test "the many items of one object's list don't make its id a tag" {
   ones = "1,".repeat(99)
   nulls = "null,".repeat(99)
