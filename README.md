@@ -44,7 +44,7 @@ demo/main.stet merges two batches and checks new events. To try your own samples
 | Call | What it does |
 |-|-|
 | `Summary.new(limits)` | Starts an empty summary. The `Limits` are optional. |
-| `summary.add(sample)` | Counts one document. It fails if that isn't JSON, repeats a key or is too deep. |
+| `summary.add(sample)` | Counts one document. It fails if that isn't JSON, repeats a key, is too deep or has 1 GiB or more. |
 | `summary.merge(other)` | Adds another summary's samples. It fails if their limits differ. |
 | `summary.infer(thresholds)` | Returns a `Schema`. The `Thresholds` are optional. |
 | `schema.check(document)` | Fails with a `Mismatch` that says where the document departs from the schema. |
@@ -56,7 +56,10 @@ lists, and one of `record()`, `dictionary()` and `union()` for its objects. The 
 `object.keys` and `object.tags`. core/settings.stet has every limit and threshold.
 
 ## How it decides
-**A tag** is looked for first. It has to be text in every object at its position, with at most 100
+**Too many keys** settle it first. Objects with over 1,000 distinct keys between them (`max_keys`)
+are dictionaries, even if they have a tag or all have the same keys.
+
+**A tag** is looked for next. It has to be text in every object at its position, with at most 100
 values of at most 200 bytes. Each such field is tried against the *features* that differ between the
 objects, at any depth: whether a key is present, and which type a value has. A field predicts a
 feature if it saves half of the bits that it takes to say which objects have it, and it only saves
@@ -69,7 +72,6 @@ only one object has it, or at most a quarter do.
 
 | If | They're |
 |-|-|
-| There are over 1,000 distinct keys | dictionaries |
 | There are several objects, all with the same keys | records |
 | Every key looks like an id, a date or an address | dictionaries |
 | There's one object, or there are fewer than 8 keys | records |
@@ -86,6 +88,10 @@ like that, find the tags in part of it, and then name them in `Limits.tag_names`
 
 Inferring looks at each value once for each possible tag above it, so it's slow if there's one at
 every level of deep samples. 3,000 samples of 99 such levels (10 MB) took 17 s.
+
+The evidence has the whole path of each feature, once for each field that predicts it, so it can be
+far larger than the samples. With a key of 100 KB above 10,000 predicted fields, 0.8 MB of samples
+took 1.9 GB. With 900 fields that predict equally well, 0.4 MB took over 10 s and 590 MB.
 
 ## What's proved, and what's tested
 **Proved,** for any samples, limits, thresholds and batches, and for calls that return:
@@ -106,7 +112,8 @@ every level of deep samples. 3,000 samples of 99 such levels (10 MB) took 17 s.
   Given such numbers, and whatever the thresholds, the rule for keys says record for several objects
   with the same keys. So it does if some key looks like a name, and there's one object or there are
   few keys. It says dictionary for objects whose keys differ and all look like data. Which keys look
-  like data, and that the schema follows the rule, are only tested.
+  like data, and that the schema follows the rule, are only tested. The rule isn't asked about
+  objects that have a tag, or over `max_keys` keys.
 
 The proofs about samples suppose that no object repeats a key. That the parser refuses one that does
 is only tested, and so is that `check` can parse every sample that `add` could. core/truth.stet says
@@ -124,9 +131,11 @@ what makes a schema true of its samples, and proved.stet has the rules about sev
   a mismatch is where it says. Those tests change samples at any depth, and use a small validator of
   their own.
 - In random feeds, a field that's unrelated to the shape became the tag less than 1 time in 16, and
-  a real tag with two variants was found every time from 20 samples.
+  a real tag with two variants was found every time from 20 samples. Fields that come and go together
+  each count as evidence, so with those and under 8 samples, a coincidence can be 1 time in 10.
 - From 20 samples of each variant, a tag is found if one always has a record with a field that the
-  other lacks, even if that's several levels down, or the other has a dictionary there.
+  other lacks, even if that's several levels down, or the other has a dictionary there, of up to
+  `max_keys` keys.
 - Two objects have each feature that a field predicts, and two lack it, however long their lists
   are. Coincidences stay below 1 in 16 when a few objects hold most of the values.
 

@@ -78,8 +78,8 @@ pub fn count_keys(objects: Size, by_key: [(Str, Counts)], thresholds: Thresholds
 }
 
 pub fn judge_keys(counts: KeyCounts, thresholds: Thresholds) -> KeyReason {
-  // Whatever the thresholds are, fields that are always there are never lost in a dictionary, and
-  // nor are the names in a lone object.
+  // Whatever the thresholds are, objects that all have the same keys are records, and so is a lone
+  // object with a name among its keys.
   claim if counts.objects >= 2 and counts.entries == counts.keys * counts.objects {
     not result.is_dictionary
   }

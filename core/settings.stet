@@ -36,6 +36,7 @@ pub data Thresholds {
   min_changing_objects: Size = 8,
   // A field predicts a feature if it saves this share of the bits that say which objects have it.
   min_saved_percent: Percent = 50,
-  // A tag has to save this many bits in all. Each one roughly halves the odds of a coincidence.
+  // A tag has to save this many bits in all. Each one roughly halves the odds of a coincidence, if
+  // the features are independent of each other.
   min_tag_bits: Size = 4,
 }

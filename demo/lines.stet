@@ -1,6 +1,5 @@
 // Reads one JSON sample from each line of standard input, and prints an outline of their schema.
-// With
-// --json-schema, it prints a JSON Schema instead.
+// With --json-schema, it prints a JSON Schema instead.
 import cli
 import io
 import json
