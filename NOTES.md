@@ -7,7 +7,23 @@
   isn't, so that checking a document shows where a feed has drifted.
 - Is an id that recurs a tag, if it does predict the shape? With a hundred devices or fewer that each
   always send the same fields, the device's id can be chosen. Counts can't tell it from a type, so the
-  evidence lists the fields that it outdid, and `tag_names` can rule it out.
+  evidence lists the fields that it outdid, and `tag_names` can rule it out. Adding a small feed
+  twice is enough: with 40 events, `id` then outdoes `type`. The alternative is to prefer the field
+  with fewer values, which would pass over a finer tag that's real.
+- Should `max_keys` outrank a tag? It does, so 100 variants with 11 fields each are a dictionary
+  unless the limit is raised. And a tag that only tells a record from a dictionary is lost once that
+  dictionary passes the limit. The alternative is to count keys for each variant, in more memory.
+- Can an object be part record and part dictionary? I took it that it can't. So `id` and `name`
+  beside many changing keys become dictionary values, and aren't required. And a variant is always a
+  record, so ids beside its tag become optional fields, and the next id is refused. The alternative
+  is a record with a schema for its other keys.
+- Is it better to miss a tag than to choose one by chance? I took it that it is, so inside lists any
+  doubt goes against the tag. One is missed if its only sign is a field in 90% of one variant's
+  items, in lists of about ten. The alternative is to count for each object what its lists hold, in
+  more time and memory.
+- Should a sample with half a surrogate pair be refused? It's read as U+FFFD, so `{"\ud800": 1}` and
+  `{"\ud801": 1}` have the same field. `check` accepts both, but a validator that keeps such keys
+  apart would refuse them under the exported JSON Schema.
 - Do summaries have to be merged across processes? I took it that they don't, so they can't be saved.
 
 ## Rules that must always hold
