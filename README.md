@@ -44,7 +44,7 @@ demo/main.stet merges two batches and checks new events. To try your own samples
 | Call | What it does |
 |-|-|
 | `Summary.new(limits)` | Starts an empty summary. The `Limits` are optional. |
-| `summary.add(sample)` | Counts one document. It fails if that isn't JSON, repeats a key, is too deep or has 1 GiB or more. |
+| `summary.add(sample)` | Counts one document. It fails if that isn't JSON, repeats a key, is too deep or is over 1 GiB. |
 | `summary.merge(other)` | Adds another summary's samples. It fails if their limits differ. |
 | `summary.infer(thresholds)` | Returns a `Schema`. The `Thresholds` are optional. |
 | `schema.check(document)` | Fails with a `Mismatch` that says where the document departs from the schema. |
