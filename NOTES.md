@@ -1,30 +1,7 @@
 # Notes
 
 ## Open questions about the spec
-- Must a tag be in every object? I took it that it must, so one object without the field, or with
-  something other than text in it, leaves that position with no tag.
-- Is a document valid if it has a field, a tag value or a type that no sample had? I took it that it
-  isn't, so that checking a document shows where a feed has drifted.
-- Is an id that recurs a tag, if it does predict the shape? With a hundred devices or fewer that each
-  always send the same fields, the device's id can be chosen. Counts can't tell it from a type, so the
-  evidence lists the fields that it outdid, and `tag_names` can rule it out. Adding a small feed
-  twice is enough: with 40 events, `id` then outdoes `type`. The alternative is to prefer the field
-  with fewer values, which would pass over a finer tag that's real.
-- Should `max_keys` outrank a tag? It does, so 100 variants with 11 fields each are a dictionary
-  unless the limit is raised. And a tag that only tells a record from a dictionary is lost once that
-  dictionary passes the limit. The alternative is to count keys for each variant, in more memory.
-- Can an object be part record and part dictionary? I took it that it can't. So `id` and `name`
-  beside many changing keys become dictionary values, and aren't required. And a variant is always a
-  record, so ids beside its tag become optional fields, and the next id is refused. The alternative
-  is a record with a schema for its other keys.
-- Is it better to miss a tag than to choose one by chance? I took it that it is, so inside lists any
-  doubt goes against the tag. One is missed if its only sign is a field in 90% of one variant's
-  items, in lists of about ten. The alternative is to count for each object what its lists hold, in
-  more time and memory.
-- Should a sample with half a surrogate pair be refused? It's read as U+FFFD, so `{"\ud800": 1}` and
-  `{"\ud801": 1}` have the same field. `check` accepts both, but a validator that keeps such keys
-  apart would refuse them under the exported JSON Schema.
-- Do summaries have to be merged across processes? I took it that they don't, so they can't be saved.
+None.
 
 ## Rules that must always hold
 1. Every sample that I added is valid under the schema.
@@ -32,12 +9,20 @@
 3. A null is never counted as absent, nor an absent field as null.
 4. However I order my samples, split them into batches or merge the batches, I get the same schema
    and the same evidence.
-5. The counts in the evidence are the true counts of my samples.
+5. The counts and the evidence are true of my samples.
 6. A sample or a merge that's refused leaves my summary as it was.
 7. A field that's different in every object is never the tag, and one that has nothing to do with the
-   shape seldom is.
+   shape seldom is, even if a few objects hold most of the values.
+8. The outline says what the schema says.
 
 ## Other rules
+- A tag is text in every object at its position.
+- A field, a tag value or a type that no sample had is invalid.
+- Counts can't tell a recurring id from a finer tag, so the field with the most bits wins.
+- `max_keys` outranks a tag at the same position.
+- An object is a record or a dictionary, never both, and a variant is a record.
+- Half a surrogate pair is read as U+FFFD, since feeds that cut text short are common.
+- Summaries can't be saved.
 - Documents are JSON. A sample may have 100 levels, or up to 1,000 with `max_depth`.
 - A number is an integer if it's written with no fraction or exponent, however long it is. Where
   floats were seen, integers are valid too. Where only integers were, 1.0 isn't, though the exported

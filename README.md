@@ -80,6 +80,25 @@ only one object has it, or at most a quarter do.
 | The values are of one type, most keys are rare, and none is in three quarters of the objects | dictionaries |
 | None of those | records |
 
+## Limits
+- **One object without the tag removes it.** So does one with something other than text there. A
+  single `{}` among 1,000 tagged objects leaves their position with no tag.
+- **Only what was seen is valid.** `check` refuses a field, a tag value or a type that no sample had,
+  however rare it is in the feed. An integer is allowed where floats were seen.
+- **Repeated samples can make an id the tag.** Counts can't tell a recurring id from a finer tag, so
+  the most bits win. Adding a small feed twice can be enough, and then every new id is refused. The
+  evidence lists the fields that the id outdid. To rule it out, name the fields that may be tags:
+  `Summary.new(Limits { tag_names: Set<Text>.of(["type"]) })`.
+- **`max_keys` outranks a tag at the same position.** 100 variants with 11 fields each are a
+  dictionary, unless you raise it.
+- **An object is a record or a dictionary, never both.** `id` and `name` beside many changing keys
+  become dictionary values, and aren't required. A variant is a record, so ids beside its tag become
+  optional fields, and the next id is refused.
+- **Half a surrogate pair is read as U+FFFD,** so `{"\ud800": 1}` and `{"\ud801": 1}` have the same
+  field. Under the exported JSON Schema, another validator may refuse a sample that has one in a key
+  or a tag.
+- **Summaries can't be saved,** so they can only be merged within one process.
+
 ## Size
 A summary counts objects apart for each combination of values in the fields that may still be their
 tag. With a few such fields it stays small: a million events (217 MB) took 2 s and 115 MB. With many,

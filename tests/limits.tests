@@ -1,0 +1,44 @@
+// The limits that README.md warns of.
+
+import shapes { Limits }
+import ./helpers { numbered, schema_of, summary_of, verdict }
+
+test "repeated samples can make an id the tag, and tag_names rules it out" {
+  // The type decides one field, and each event has some of five others.
+  events = List.filled_by(40, n => {
+    var event = "\{\"id\":\"e{n}\",\"type\":\"{n % 2}\",\"only{n % 2}\":1"
+    for at in 1..=5 {
+      if (n >> at) % 2 == 1 { event += ",\"optional{at}\":1" }
+    }
+
+    event + "}"
+  })
+
+  expect schema_of(events).union()?.tag == "type"
+  expect schema_of(events + events).union()?.tag == "id"
+  limits = Limits { tag_names: Set<Text>.of(["type"]) }
+  expect summary_of(events + events, limits).infer().union()?.tag == "type"
+}
+
+test "max_keys outranks a tag at the same position" {
+  samples = List.filled_by(400, n => {
+    fields = List.filled_by(11, at => "\"f{n % 100}_{at}\":1")
+    "\{\"type\":\"{n % 100}\",{fields.join(",")}}"
+  })
+
+  expect schema_of(samples).dictionary() is not none
+  expect summary_of(samples, Limits { max_keys: 1101 }).infer().union()?.tag == "type"
+}
+
+test "an object is never part record and part dictionary" {
+  mostly_ids = schema_of(numbered(10, [`{"name": 1, "#a": 1, "#b": 1}`]))
+  expect verdict(mostly_ids, `{"99": 1}`) == "valid"
+
+  tagged = schema_of(numbered(10, [`{"t": "a", "x": 1, "#": 1}`, `{"t": "b"}`]))
+  expect verdict(tagged, `{"t": "a", "x": 1, "99": 1}`) == `$["99"] wasn't in the samples`
+}
+
+test "half a surrogate pair is read as U+FFFD" {
+  schema = schema_of([`{"\ud800": 1}`, `{"\ud801": 1}`])
+  expect (try schema.record()).fields.map(field => (field.name, field.absent)) == [("\u{fffd}", 0)]
+}
