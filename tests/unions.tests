@@ -112,6 +112,42 @@ test "nor does a field that's only in the lists of two objects" {
   expect verdicts(schema_of(samples)) == "t too_weak"
 }
 
+// Returns an order and a page of users for each length from 1 to 50.
+fn orders_and_users() -> List<Text> {
+  var samples = List<Text>()
+  for length in 1..=50 {
+    for (type, item) in [("orders", `{"sku":"s"}`), ("users", `{"name":"n"}`)] {
+      items = List.filled_by(length, at => if at % 10 == 9 { `{"more":true}` } else { item })
+      samples.push("\{\"type\":\"{type}\",\"items\":[{items.join(",")}]}")
+    }
+  }
+
+  samples
+}
+
+test "a field in nine of ten items reveals the tag, though the lists vary in length" {
+  schema = schema_of(orders_and_users())
+  expect verdicts(schema) == "type chosen"
+  expect (try schema.union()).variants.map(variant => variant.record.count) == [50, 50]
+  expect schema.describe().lines()[2..9].map(line => line.trim()) == [
+    `when .type is "orders": 50 objects`,
+    ".items: 50 list",
+    "[*]: 1275 object",
+    "# record: there are few keys (2 keys, 1275 entries, 105 rare)",
+    ".more?: 105 boolean, 1170 absent",
+    ".sku?: 1170 text, 105 absent",
+    `when .type is "users": 50 objects`,
+  ]
+
+  expect verdict(schema, `{"type":"orders","items":[{"name":"n"}]}`)
+    == "$.items[0].name wasn't in the samples"
+}
+
+test "it's still the tag if each of those samples is added 100 times" {
+  samples = orders_and_users().flat_map(sample => List.filled(100, copy sample))
+  expect verdicts(schema_of(samples)) == "type chosen"
+}
+
 test "each variant has its own nested shapes, and its own nested tags" {
   schema = schema_of(numbered(10, [
     `{"type": "push", "body": {"ref": "r#", "size": 1}}`,
