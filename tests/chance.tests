@@ -1,7 +1,7 @@
 // Counts how often a tag is found in random feeds. The seeds are fixed, so the counts are too.
 
 import random { Rng }
-import ./feeds { lopsided_feed, split_feed }
+import ./feeds { lopsided_feed, split_feed, uneven_feed }
 import ./helpers { schema_of }
 
 const trials = 100
@@ -53,4 +53,25 @@ test "coincidences are as rare when a few objects hold most of the values" {
 
 test "a field that one variant always has is enough, whatever the other has there" (seed: u64) {
   expect schema_of(split_feed(seed).samples).union()?.tag == "t"
+}
+
+test "a difference in nine of ten items is enough, however long the lists are" (seed: u64) {
+  expect schema_of(uneven_feed(seed).samples).union()?.tag == "t"
+}
+
+// The long lists nearly all have a rare field somewhere, and the short ones seldom do.
+test "a field that only predicts how long the lists are is seldom the tag" {
+  percent = each(2, 10, 50, 90, 98)
+  var rng = random.new(u64(percent)), found = 0
+  for _ in 0..trials {
+    samples = List.filled_by(40, at => {
+      length = 1 + rng.below(if at % 2 == 0 { 2 } else { 200 })
+      items = List.filled_by(length, _ => if rng.below(100) < percent { `{"x":1}` } else { `{}` })
+      "\{\"t\":\"{at % 2}\",\"v\":[{items.join(",")}]}"
+    })
+
+    found += Int(schema_of(samples).union() is not none)
+  }
+
+  expect found * 16 < trials
 }

@@ -118,6 +118,48 @@ pub fn split_feed(seed: u64) -> Feed {
   Feed { samples, limits: Limits {}, thresholds: Thresholds {} }
 }
 
+// Each has the usual item of the variant "a", its odd one, and the item of "b". A # is 0, 1 or 2,
+// so that the items have text fields that may be tags of their own.
+const item_signs: List<(Str, Str, Str)> = [
+  (`{"x":1}`, `{}`, `{}`),
+  (`{"x":"#"}`, `{"y":1}`, `{"y":1}`),
+  (`{"x":"#"}`, "null", `{}`),
+  (`{"k":"#","x":[]}`, `{"k":"#"}`, `{"k":"#"}`),
+  (`{"in":{"x":null}}`, `{"in":{}}`, `{"in":{}}`),
+  (`{}`, `{"x":1}`, `{"x":1}`),
+  (`{"x":2.5}`, `{"x":"#"}`, `{"x":"#"}`),
+  ("null", "1", "1"),
+]
+
+// Each variant has twenty lists, of any lengths up to `longest`. Nine in ten of the items of "a"
+// differ from those of "b", by a field or by a type, and nothing else does.
+pub fn uneven_feed(seed: u64, longest: Size = 1000) -> Feed {
+  var rng = random.new(seed)
+  (usual, odd, other) = item_signs[rng.below(item_signs.size)]
+  spreads = [rng.below(4), rng.below(4)]
+  (open, close) = [("", ""), (`{"in":`, "}"), ("[", "]")][rng.below(3)]
+  samples = List.filled_by(40, at => {
+    length = 1 + match spreads[at % 2] {
+      0 => rng.below(3)
+      1 => rng.below(min(50, longest))
+      2 => rng.below(longest) >> rng.below(10)
+      else => if at >= 38 { longest - 1 } else { rng.below(min(12, longest)) }
+    }
+
+    // A tenth is rounded up in the first two lists, so a short one may have only the odd item.
+    odd_ones = if at < 4 { length.ceil_div(10) } else { length / 10 }
+    var items = List.filled_by(length, n => {
+      item = if at % 2 == 1 { other } else if n < odd_ones { odd } else { usual }
+      item.replace("#", "{rng.below(3)}")
+    })
+
+    rng.shuffle(edit items)
+    "\{\"t\":\"{["a", "b"][at % 2]}\",\"v\":{open}[{items.join(",")}]{close}}"
+  })
+
+  Feed { samples, limits: Limits {}, thresholds: Thresholds {} }
+}
+
 fn repeated(item: Str, count: Size, is_list: Bool, key_prefix: Str) -> Text {
   if is_list { return "[{List.filled(count, copy item).join(",")}]" }
   "\{{List.filled_by(count, n => "\"{key_prefix}-{n}\":{item}").join(",")}}"
