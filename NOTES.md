@@ -1,7 +1,13 @@
 # Notes
 
 ## Open questions about the spec
-None.
+- Should a field in nine of ten values of a dictionary reveal a tag, however the dictionaries vary in
+  size? The ticket only asks that of lists, so there it can still be missed. The alternative is to
+  weigh each value once for every object above it, since any of them may turn out to be a dictionary.
+- Does "from 20 samples of each" cover 200 of one variant and 20 of the other? I took it to mean
+  similar numbers. If the only sign is a field in nine of ten of the commoner one's items, it then
+  saves under half of the bits, as it does outside lists. The alternative is a lower
+  `min_saved_percent` by default, which would change other feeds' tags.
 
 ## Rules that must always hold
 1. Every sample that I added is valid under the schema.
@@ -33,9 +39,8 @@ None.
 - A threshold that's met exactly counts as met. Bits are rounded, so two amounts are equal if they
   differ by less than about one part in 10^11 of the bits that they were worked out from.
 - A feature that only one object has, or only one lacks, is no evidence for a tag.
-- Inside lists and dictionaries, evidence is counted in tagged objects and not in values. A summary
-  doesn't say which list a value was in, so any doubt goes against the tag. A feature that only some
-  of a variant's items have takes more samples, and may never count if the lists vary much in length.
+- Inside lists and dictionaries, evidence is counted in tagged objects and not in values. Each item
+  of a list of n counts as 1/n of that list, and any doubt that's left goes against the tag.
 - If one value of a field has records at a position, and another has dictionaries, a field of the
   records is a feature unless its key looks like data. Dictionaries with over `max_keys` keys are
   left out of that comparison.

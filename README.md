@@ -67,6 +67,11 @@ bits where some of its values always or never have the feature. The field that s
 tag, if that's at least 4 bits after an allowance for chance. Three or four samples of each variant
 are often enough.
 
+Inside lists, evidence is counted in tagged objects, and a long list counts for no more than a short
+one. From 20 samples of each of two variants, a field that's in nine of ten items throughout one's
+lists, and never in the other's, reveals the tag, however the lengths vary. An empty list is no
+evidence, so those 20 have to have items.
+
 **Otherwise** the first row that applies decides. Empty objects aren't counted, and a key is *rare* if
 only one object has it, or at most a quarter do.
 
@@ -83,6 +88,15 @@ only one object has it, or at most a quarter do.
 ## Limits
 - **One object without the tag removes it.** So does one with something other than text there. A
   single `{}` among 1,000 tagged objects leaves their position with no tag.
+- **Lists within lists can hide a tag, and so can dictionaries.** A summary doesn't say which outer
+  list an inner one was in, or which dictionary a value was in, and the doubt goes against the tag.
+  So a field that's only in nine of ten items can be missed, however many samples there are, if the
+  outer lists or the dictionaries vary much in size. In trials with 20 samples of each variant, it
+  was always found with 1 to 3 inner lists in each, and almost never with 1 to 20 inner lists or
+  dictionary entries. The lengths of the innermost lists don't matter.
+- **A rare variant needs a clear sign.** A field that's in nine of ten objects or items of one variant
+  isn't enough if the other has a tenth as many samples, since the tag then saves under half of its
+  bits. Lower `min_saved_percent` for such a feed.
 - **Only what was seen is valid.** `check` refuses a field, a tag value or a type that no sample had,
   however rare it is in the feed. An integer is allowed where floats were seen.
 - **Repeated samples can make an id the tag.** Counts can't tell a recurring id from a finer tag, so
@@ -155,6 +169,9 @@ what makes a schema true of its samples, and proved.stet has the rules about sev
 - From 20 samples of each variant, a tag is found if one always has a record with a field that the
   other lacks, even if that's several levels down, or the other has a dictionary there, of up to
   `max_keys` keys.
+- From 20 samples of each variant, a tag is found if nine of ten items of one's lists differ from the
+  other's by a field or a type, in lists of 1 to 1,000 items. A field that only predicts the lengths
+  became the tag less than 1 time in 16.
 - Two objects have each feature that a field predicts, and two lack it, however long their lists
   are. Coincidences stay below 1 in 16 when a few objects hold most of the values.
 

@@ -17,6 +17,7 @@ import ./core/tally { Tally }
 import ./core/truth { describes }
 import ./core/validity { accepts }
 import ./core/values { Seen, Value, is_readable, value_in }
+import ./core/weights { outside_lists }
 
 pub type Percent = settings.Percent
 
@@ -86,7 +87,7 @@ pub fn Summary.add(edit self, sample: [u8]) fails json.Error {
   }
 
   document = reading.parse(sample, @limits.max_depth)
-  @root.add(document.root(), @limits)
+  @root.add(document.root(), outside_lists, @limits)
 }
 
 // Adds all the samples that another summary has counted.

@@ -2,12 +2,13 @@
 // measures how well a candidate for their tag predicts each.
 
 import ./bits { Cost, Share, cost_of }
-import ./counts { Counts }
+import ./counts { Counts, Kind }
 import ./keys { count_keys, judge_keys, looks_like_data }
 import ./owners { Owners }
 import ./paths
 import ./settings { Limits, Thresholds }
 import ./tally { Groups, Lengths, Tally }
+import ./weights { Amount, Weights }
 
 // What's asked of a position. Each type is only asked of the values that aren't of an earlier one,
 // so that no difference is counted twice. A value that's none of them is an object.
@@ -21,7 +22,11 @@ pub fn Feature.saved_bits(self) -> F64 { @cost.without_tag - @cost.with_tag }
 
 // The values at one position, in the objects that have one value of the candidate. They're spread
 // over many groups, and are borrowed since merging them for each candidate would copy them all.
-data Column { counts: Counts = Counts {}, nested: List<read Tally> = [] }
+data Column {
+  counts: Counts = Counts {},
+  weights: Weights = Weights.new(),
+  nested: List<read Tally> = [],
+}
 
 // A column, with the tagged objects that its values come from.
 data Side { column: Column, owners: Owners }
@@ -40,16 +45,17 @@ pub fn find_features(
   thresholds: Thresholds,
 ) -> List<Feature> {
   values = groups.candidates.value_at(at).size
-  var counts = List<Size>.filled(values, 0), columns = List.filled(values, Map<Str, Column>())
+  var objects = List.filled(values, Amount {}), columns = List.filled(values, Map<Str, Column>())
   for label, group in groups.by_label {
-    counts[label[at]] += group.count
+    objects[label[at]] =
+      objects[label[at]].plus(Amount { count: group.count, weight: group.weight })
     edit fields = columns[label[at]]
     for name, field in group.fields { fields.get_or_insert(name, Column {}).add(field) }
   }
 
   var rows = List<Row>()
   for value, fields in take columns {
-    rows.push(Row { fields, owners: Owners.of_one_each(counts[value]) })
+    rows.push(Row { fields, owners: Owners.of_one_each(objects[value]) })
   }
 
   var search = Search { limits, thresholds }
@@ -62,7 +68,14 @@ fn Column.add(edit self, tally: read Tally) {
   from tally
 
   @counts.merge(tally.counts)
+  @weights.merge(tally.weights)
   if tally.lists is not none or tally.objects is not none { @nested.push(tally) }
+}
+
+fn Column.total(self) -> Amount { Amount { count: @counts.total(), weight: @weights.total() } }
+
+fn Column.of(self, kind: Kind) -> Amount {
+  Amount { count: @counts.count(kind), weight: @weights.of(kind) }
 }
 
 // Asks about each field of the records in `rows`. If its key looks like a name, the dictionaries
@@ -83,7 +96,7 @@ fn Search.compare_fields(edit self, path: Str, rows: [Row], dictionaries: [Row])
 
     for row in rows {
       column = row.fields.get(name) else continue
-      columns.push(Side { column, owners: row.owners.of_some(column.counts.total()) })
+      columns.push(Side { column, owners: row.owners.of_some(column.total()) })
     }
 
     field_path = "{path}{paths.key_step(name)}"
@@ -93,7 +106,7 @@ fn Search.compare_fields(edit self, path: Str, rows: [Row], dictionaries: [Row])
 }
 
 fn Row.share_with(self, name: Str) -> Share? {
-  @owners.share(@fields.get(name)?.counts.total() else 0)
+  @owners.share(@fields.get(name)?.total() else Amount {})
 }
 
 // allow(may-not-terminate): each call is a level further down the samples, whose depth is limited.
@@ -130,18 +143,20 @@ fn Search.note(edit self, path: Str, question: Question, shares: [Share]) {
 
 // Returns none if every value is of an earlier type.
 fn share_of(side: Side, question: Question) -> Share? {
-  counts = side.column.counts
-  numbers = counts.integers + counts.floats
+  column = side.column
+  numbers = column.of(:integer).plus(column.of(:float))
+  nested = column.of(:list).plus(column.of(:object))
   (having, later) = match question {
-    :present => (counts.total(), 0)
-    :null => (counts.nulls, counts.total() - counts.nulls)
-    :boolean => (counts.booleans, numbers + counts.texts + counts.lists + counts.objects)
-    :number => (numbers, counts.texts + counts.lists + counts.objects)
-    :text => (counts.texts, counts.lists + counts.objects)
-    :list => (counts.lists, counts.objects)
+    :present => (column.total(), Amount {})
+    :null => (column.of(:null), column.total().minus(column.of(:null)))
+    :boolean => (column.of(:boolean), numbers.plus(column.of(:text)).plus(nested))
+    :number => (numbers, column.of(:text).plus(nested))
+    :text => (column.of(:text), nested)
+    :list => (column.of(:list), column.of(:object))
   }
 
-  if having + later == 0 { none } else { side.owners.of_some(having + later).share(having) }
+  asked = having.plus(later)
+  if asked.count == 0 { none } else { side.owners.of_some(asked).share(having) }
 }
 
 fn items_of(side: Side) -> Side? {
@@ -153,12 +168,8 @@ fn items_of(side: Side) -> Side? {
     }
   }
 
-  if lengths.filled == 0 { none } else { side.holding(items, lengths) }
-}
-
-// `contents` are the values in this side's lists, or in its dictionaries.
-fn Side.holding(self, take contents: Column, lengths: Lengths) -> Side {
-  Side { owners: @owners.of_contents(lengths, contents.counts.total()), column: contents }
+  if lengths.filled == 0 { return none }
+  Side { owners: side.owners.of_items(lengths, items.total()), column: items }
 }
 
 type Seen = none_at_all | records(Row) | dictionaries(Row, Side) | too_many_keys(Side)
@@ -166,8 +177,8 @@ type Seen = none_at_all | records(Row) | dictionaries(Row, Side) | too_many_keys
 fn Search.objects_of(self, side: Side) -> Seen {
   from side
 
-  count = side.column.counts.objects
-  if count == 0 { return :none_at_all }
+  all = side.column.of(:object)
+  if all.count == 0 { return :none_at_all }
 
   var fields = Map<Str, Column>(), values = Column {}, lengths = Lengths {}
   for tally in side.column.nested {
@@ -177,7 +188,9 @@ fn Search.objects_of(self, side: Side) -> Seen {
       :pooled(pooled) => values.add(pooled)
       :by_key(groups) => {
         for name, _ in groups.candidates {
-          fields.get_or_insert(name, Column {}).counts.texts += tally.counts.objects
+          edit column = fields.get_or_insert(name, Column {})
+          column.counts.texts += tally.counts.objects
+          column.weights.add(:text, tally.weights.of(:object))
         }
 
         for _, group in groups.by_label {
@@ -188,7 +201,7 @@ fn Search.objects_of(self, side: Side) -> Seen {
   }
 
   has_all_keys = values.counts.total() == 0 and fields.size <= @limits.max_keys
-  row = Row { fields, owners: side.owners.of_some(count) }
+  row = Row { fields, owners: side.owners.of_some(all) }
   if has_all_keys {
     by_key = row.fields.map((name, column) => (name, column.counts))
     counts = count_keys(lengths.filled, by_key, @thresholds)
@@ -197,9 +210,10 @@ fn Search.objects_of(self, side: Side) -> Seen {
 
   for _, column in row.fields {
     values.counts.merge(column.counts)
+    values.weights.merge(column.weights)
     values.nested.extend(column.nested)
   }
 
-  entries = side.holding(values, lengths)
+  entries = Side { owners: side.owners.of_contents(lengths, values.total()), column: values }
   if has_all_keys { :dictionaries(row, entries) } else { :too_many_keys(entries) }
 }

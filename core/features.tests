@@ -5,7 +5,9 @@ fn features_of(values: [Str], limits: Limits = Limits {}) -> Text {
   var tally = Tally {}
   for tag, value in values {
     sample = "\{\"tag\": \"{tag}\", \"v\": {value}}"
-    for _ in 0..2 { tally.add(reading.parse(sample, 100).root(), limits) }
+    for _ in 0..2 {
+      tally.add(reading.parse(sample, 100).root(), weights.outside_lists, limits)
+    }
   }
 
   objects = tally.objects else panic("objects were added")

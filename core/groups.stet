@@ -19,11 +19,12 @@ pub type Groups {
     is_label(@candidates, label) and are_apart(@candidates, group)
   }
 
-// The candidates aren't among the fields, since each is known to have `count` texts.
-pub data Group { count: Size = 0, fields: Map<Text, Tally> = Map() }
+// The candidates aren't among the fields, since each is known to have `count` texts. `weight`
+// is what the objects weigh in all.
+pub data Group { count: Size = 0, weight: Weight = 0, fields: Map<Text, Tally> = Map() }
 
 // The caller has already put the object's keys in `keys`.
-fn Groups.add(edit self, members: reading.Members, limits: Limits) {
+fn Groups.add(edit self, members: reading.Members, weight: Weight, limits: Limits) {
   spec object = Value.object(members.remaining())
   claim if object.has_unique_keys() {
     every only: Tagged?, query: ObjectQuery {
@@ -40,7 +41,7 @@ fn Groups.add(edit self, members: reading.Members, limits: Limits) {
   spec before = self
   edit group = @by_label.get_or_insert(label, Group {})
   spec earlier = group
-  group.add(members, @candidates, limits)
+  group.add(members, weight, @candidates, limits)
   proof if object.has_unique_keys() {
     adding_an_object(self, before, label, earlier, members.remaining())
   }
@@ -57,13 +58,20 @@ fn first_candidates(members: reading.Members, limits: Limits) -> Candidates {
 }
 
 // Counts one object, apart from its candidates.
-fn Group.add(edit self, members: reading.Members, candidates: Candidates, limits: Limits) {
+fn Group.add(
+  edit self,
+  members: reading.Members,
+  weight: Weight,
+  candidates: Candidates,
+  limits: Limits,
+) {
   spec all = members.remaining()
   claim @count == old @count + 1
   claim if are_apart(candidates, old self) { are_apart(candidates, self) }
   claim if Value.object(all).has_unique_keys() { has_added(self, old self, candidates, all) }
 
   @count += 1
+  @weight += weight
   for member in members {
     spec done = all.size - _rest.remaining().size
 
@@ -72,11 +80,11 @@ fn Group.add(edit self, members: reading.Members, candidates: Candidates, limits
       has_added(self, old self, candidates, all[..done])
     }
 
-    if not candidates.has(member.name) { @add_member(member, limits) }
+    if not candidates.has(member.name) { @add_member(member, weight, limits) }
   }
 }
 
-fn Group.add_member(edit self, member: reading.Member, limits: Limits) {
+fn Group.add_member(edit self, member: reading.Member, weight: Weight, limits: Limits) {
   spec value = member.node.value()
   claim @count == old @count
   claim every name, _ in @fields { (old @fields).has(name) or name == member.name }
@@ -92,7 +100,7 @@ fn Group.add_member(edit self, member: reading.Member, limits: Limits) {
     }
   }
 
-  @fields.get_or_insert(member.name, Tally {}).add(member.node, limits)
+  @fields.get_or_insert(member.name, Tally {}).add(member.node, weight, limits)
 }
 
 // Returns an object's label, after dropping the candidates that it rules out.
@@ -303,7 +311,10 @@ fn Group.with_texts(take self, names: Set<Text>) -> Group {
       )
     }
 
-    @fields[names.key_at(at)] = Tally { counts: Counts { texts: @count } }
+    @fields[names.key_at(at)] = Tally {
+      counts: Counts { texts: @count },
+      weights: Weights.new(:text, @weight),
+    }
   }
 
   self
@@ -344,6 +355,7 @@ fn Group.merge(edit self, take other: Group, limits: Limits) {
   }
 
   @count += other.count
+  @weight += other.weight
   for at, (name, field) in (take other.fields).into_list() {
     invariant @count == old @count + old other.count
     invariant every each, _ in @fields { (old @fields).has(each) or (old other.fields).has(each) }

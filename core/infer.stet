@@ -32,7 +32,7 @@ pub fn Inference.schema(self, take tally: Tally) -> Schema {
   claim result.counts == old tally.counts
   claim is_schema_of(result, old tally) by { schema_is_true(result, old tally) }
 
-  Tally { counts, lists, objects } = take tally
+  Tally { counts, lists, objects, .. } = take tally
   var schema = Schema { counts }
   if take lists is some(boxed) { schema.items = Box.of(@schema(take boxed.value.items)) }
   if take objects is some(boxed) { schema.object = Box.of(@object(take boxed.value)) }
@@ -114,7 +114,7 @@ fn Inference.union(self, tag: Str, take groups: Groups) -> Union {
 fn Inference.record(self, take group: Group) -> Record {
   claim is_record_of(result, old group)
 
-  Group { count, fields } = take group
+  Group { count, fields, .. } = take group
   var schemas = List<(Text, Schema)>()
   for at, (name, tally) in fields.into_list() {
     invariant schemas.size == at and every place, pair in schemas {

@@ -2,52 +2,92 @@
 //
 // A thousand items of one list say no more about the tag than the one object that holds the list,
 // so a feature is counted in objects. A summary doesn't say which list each item was in, so at or
-// below a list or a dictionary, that count is only known to lie between two bounds.
+// below a list or a dictionary, that count is only known to lie between two bounds. The values'
+// weight says how many lists they must fill, which keeps the lower bound close however the lengths
+// of those lists vary.
 
 import ./bits { Share }
 import ./tally { Lengths }
+import ./weights { Amount, Weight }
 
-// The `values` come from between `fewest` and `most` objects, and none of those holds more than
-// `most_each` of them.
-pub type Owners { pub readonly values: Size, fewest: Size, most: Size, most_each: Size }
-  where 0 < fewest <= most <= values and 0 < most_each
+// The `values` come from at least `fewest` objects, and none of those holds more than `most_each`
+// of them.
+type Spread { values: Size, fewest: Size, most_each: Size }
+  where 0 < fewest <= values and 0 < most_each
 
-pub fn Owners.of_one_each(count: Size) -> Owners {
-  Owners { values: count, fewest: count, most: count, most_each: 1 }
+// Leaving out a value leaves out at most one owner.
+fn Spread.fewest_holding(self, count: Size) -> Int {
+  max(count.ceil_div(@most_each), @fewest - (@values - count))
 }
 
-// Returns the owners of any `count` of these values.
-pub fn Owners.of_some(self, count: Size) -> Owners {
-  require 0 < count <= @values
+// The values come from at most `most` objects. Their weight is a share of `lists`. That's none if
+// there's no list between them and the tagged objects, or a dictionary is nearer than any list.
+pub type Owners { spread: Spread, most: Size, weight: Weight, lists: Spread? = none }
+  where spread.fewest <= most <= spread.values
 
-  // Leaving out a value leaves out at most one owner.
-  fewest = max(count.ceil_div(@most_each), @fewest - (@values - count))
-  Owners { values: count, fewest, most: min(@most, count), most_each: @most_each }
+pub fn Owners.of_one_each(all: Amount) -> Owners {
+  spread = Spread { values: all.count, fewest: all.count, most_each: 1 }
+  Owners { spread, most: all.count, weight: all.weight }
 }
 
-// Returns the owners of the `count` values that are in the lists or the dictionaries among these.
-pub fn Owners.of_contents(self, lengths: Lengths, count: Size) -> Owners {
-  most_each = Int(min(i128(@most_each) * lengths.longest, i128(count)))
-  Owners { ..@of_some(lengths.filled), values: count, most_each }
+// Returns the owners of some of these values.
+pub fn Owners.of_some(self, part: Amount) -> Owners {
+  require 0 < part.count <= @spread.values
+
+  var fewest = @spread.fewest_holding(part.count)
+  if @lists is some(lists) {
+    fewest = max(fewest, lists.fewest_holding(part.fewest_lists()))
+  }
+
+  Owners {
+    spread: Spread { values: part.count, fewest, most_each: @spread.most_each },
+    most: min(@most, part.count),
+    weight: part.weight,
+    lists: @lists,
+  }
 }
 
-// Counts the owners, given that `having` of the values have a feature. Returns none if one object
-// holds them all and they differ, since a share of one object can't be mixed.
-pub fn Owners.share(self, having: Size) -> Share? {
-  require having <= @values
+// Returns the owners of the items of the lists among these values. The lists that aren't empty are
+// only counted, and not weighed.
+pub fn Owners.of_items(self, lengths: Lengths, items: Amount) -> Owners {
+  Owners {
+    ..@of_contents(lengths, items),
+    lists: @of_some(Amount { count: lengths.filled }).spread,
+  }
+}
+
+// The same for the values of dictionaries, whose weights say nothing of their owners. When those
+// were added, it wasn't yet known which objects are dictionaries.
+pub fn Owners.of_contents(self, lengths: Lengths, contents: Amount) -> Owners {
+  filled = @of_some(Amount { count: lengths.filled })
+  most_each = Int(min(i128(@spread.most_each) * lengths.longest, i128(contents.count)))
+  Owners {
+    spread: Spread { values: contents.count, fewest: filled.spread.fewest, most_each },
+    most: filled.most,
+    weight: contents.weight,
+  }
+}
+
+// Counts the owners, given the values that have a feature. Returns none if one object holds them
+// all and they differ, since a share of one object can't be mixed.
+pub fn Owners.share(self, having: Amount) -> Share? {
+  require having.count <= @spread.values
   claim if result is some(share) {
-    (share.having == 0) == (having == 0) and (share.having == share.size) == (having == @values)
+    (share.having == 0) == (having.count == 0)
+      and (share.having == share.size) == (having.count == @spread.values)
   } else {
-    @most == 1 and 0 < having < @values
+    @most == 1 and 0 < having.count < @spread.values
   }
 
   // Each bound is the one that does less for the tag.
-  if having == 0 { return Share { size: @fewest, having: 0 } }
-  if having == @values { return Share { size: @fewest, having: @fewest } }
+  fewest = @spread.fewest
+  if having.count == 0 { return Share { size: fewest, having: 0 } }
+  if having.count == @spread.values { return Share { size: fewest, having: fewest } }
   if @most == 1 { return none }
 
-  surely_having = min(@of_some(having).fewest, @most - 1)
-  surely_lacking = @of_some(@values - having).fewest
+  lacking = Amount { count: @spread.values, weight: @weight }.minus(having)
+  surely_having = min(@of_some(having).spread.fewest, @most - 1)
+  surely_lacking = @of_some(lacking).spread.fewest
   Share {
     size: @most,
     having: surely_having,

@@ -1,7 +1,8 @@
 // Gathers the counts of keys and types at every position of some documents.
 //
 // A Tally depends only on which values it was given, and not on their order or batching. Only the
-// order of the entries in its Maps does, so nothing that reads a Tally may depend on that.
+// order of the entries in its Maps and Weights does, so nothing that reads a Tally may depend on
+// that.
 //
 // Detail is dropped when a limit is passed. Each limit is one that more values can never bring a
 // Tally back under, so the same detail is dropped whichever way the values arrive.
@@ -15,10 +16,12 @@ import ./reading { Node }
 import ./settings { Limits }
 import ./truth { objects_in }
 import ./values { Member, Value, are_distinct, have_unique_keys, lookup }
+import ./weights { Weight, Weights, weight_of_item }
 
 // The values at one position. An empty list or object shows only in `counts`.
 pub data Tally {
   counts: Counts = Counts {},
+  weights: Weights = Weights.new(),
   lists: Box<Lists>? = none,
   objects: Box<Objects>? = none,
 }
@@ -43,7 +46,7 @@ pub fn Lengths.merge(edit self, other: Lengths) {
 pub type Members = by_key(Groups) | pooled(Tally)
 
 // allow(may-not-terminate): it descends a sample, which the parser limits to `max_depth` levels.
-pub fn Tally.add(edit self, node: Node, limits: Limits) {
+pub fn Tally.add(edit self, node: Node, weight: Weight, limits: Limits) {
   claim @counts.total() == (old @counts).total() + 1
   claim if node.value().has_unique_keys() {
     every query: Query {
@@ -53,16 +56,18 @@ pub fn Tally.add(edit self, node: Node, limits: Limits) {
 
   kind = node.kind()
   @counts.add(kind)
+  @weights.add(kind, weight)
   if kind == :list and node.items().length() > 0 {
     edit lists = @ensure_lists()
-    lists.lengths.add(node.items().length())
-    lists.items.add_items(node.items(), limits)
+    length = node.items().length()
+    lists.lengths.add(length)
+    lists.items.add_items(node.items(), weight_of_item(length), limits)
   } else if kind == :object {
-    @ensure_objects().add(node.members(), limits)
+    @ensure_objects().add(node.members(), weight, limits)
   }
 }
 
-fn Tally.add_items(edit self, items: reading.Items, limits: Limits) {
+fn Tally.add_items(edit self, items: reading.Items, weight: Weight, limits: Limits) {
   spec all = items.remaining()
   claim if Value.list(all).has_unique_keys() {
     every query: Query {
@@ -84,12 +89,12 @@ fn Tally.add_items(edit self, items: reading.Items, limits: Limits) {
       }
     }
 
-    @add(item, limits)
+    @add(item, weight, limits)
   }
 }
 
 // Adds the values of an object's members, whatever their keys are.
-fn Tally.add_values(edit self, members: reading.Members, limits: Limits) {
+fn Tally.add_values(edit self, members: reading.Members, weight: Weight, limits: Limits) {
   spec all = members.remaining()
   claim if Value.object(all).has_unique_keys() {
     every query: Query {
@@ -111,7 +116,7 @@ fn Tally.add_values(edit self, members: reading.Members, limits: Limits) {
       }
     }
 
-    @add(member.node, limits)
+    @add(member.node, weight, limits)
   }
 }
 
@@ -127,8 +132,9 @@ pub fn Tally.merge(edit self, take other: Tally, limits: Limits) {
 
   claim @counts.total() == (old @counts).total() + (old other.counts).total()
 
-  Tally { counts, lists, objects } = take other
+  Tally { counts, weights, lists, objects } = take other
   @counts.merge(counts)
+  @weights.merge(weights)
   if take lists is some(theirs) {
     if edit @lists is some(ours) {
       ours.lengths.merge(theirs.lengths)
@@ -159,7 +165,7 @@ fn Tally.ensure_objects(edit self) -> edit Objects {
   objects.value
 }
 
-fn Objects.add(edit self, members: reading.Members, limits: Limits) {
+fn Objects.add(edit self, members: reading.Members, weight: Weight, limits: Limits) {
   spec object = Value.object(members.remaining())
   claim if object.has_unique_keys() {
     every only: Tagged?, query: ObjectQuery {
@@ -177,8 +183,8 @@ fn Objects.add(edit self, members: reading.Members, limits: Limits) {
   if edit @members is :by_key(groups) { note_keys(edit groups.keys, members, limits) }
   @pool_if_over(limits)
   match edit @members {
-    :by_key(groups) => groups.add(members, limits)
-    :pooled(values) => values.add_values(members, limits)
+    :by_key(groups) => groups.add(members, weight, limits)
+    :pooled(values) => values.add_values(members, weight, limits)
   }
 }
 

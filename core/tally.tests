@@ -2,7 +2,10 @@ const small = Limits { max_tag_values: 2, max_tag_bytes: 3 }
 
 fn tally_of(samples: [Str]) -> Tally {
   var tally = Tally {}
-  for sample in samples { tally.add(reading.parse(sample, 100).root(), small) }
+  for sample in samples {
+    tally.add(reading.parse(sample, 100).root(), weights.outside_lists, small)
+  }
+
   tally
 }
 

@@ -3,7 +3,7 @@
 
 import json { Node, Sample }
 import shapes { Counts, KeyReason, Limits, Object, Question, Record, Schema, Thresholds }
-import ./feeds { Feed, feed, keyed_feed, lopsided_feed, split_feed, tagged_feed }
+import ./feeds { Feed, feed, keyed_feed, lopsided_feed, split_feed, tagged_feed, uneven_feed }
 import ./helpers { summary_of, verdict }
 import ./key_model { key_counts, key_row }
 import ./tag_model { audit_tags }
@@ -101,6 +101,10 @@ test "a feed's schema has the true counts, and every sample is valid" (seed: u64
 
 test "so has the schema of a lopsided feed, or of one whose variants differ deep down" (seed: u64) {
   _ = audit_feed(each(lopsided_feed(seed, size: 8), split_feed(seed)))
+}
+
+test "so has the schema of a feed whose lists vary in length" (seed: u64) {
+  _ = audit_feed(uneven_feed(seed, longest: 30))
 }
 
 test "so has the schema of any JSON at all" (

@@ -6,11 +6,18 @@ import json { Node }
 import shapes { Object, TagVerdict, Thresholds }
 import ./feeds { Feed }
 import ./key_model { key_row, looks_like_data }
-import ./values { entries_in, items_in, keys_of, members_of, objects_in, texts_at, type_of }
+import ./values { entries_in, items_in, keys_of, texts_at, type_of }
 
-// The values at one position under one value of the tag. As far as a summary can tell, they come
-// from between `fewest` and `most` of the tagged objects, and at most `most_each` come from one.
-data Part { values: List<Node>, fewest: Int, most: Int, most_each: Int }
+// `length` is that of the nearest list that the value is in, if there's one below the tag.
+data Found { node: Node, length: Int = 0 }
+
+// As far as a summary can tell, `count` values come from between `fewest` and `most` of the tagged
+// objects, and at most `most_each` come from one.
+data Bounds { count: Int, fewest: Int, most: Int, most_each: Int }
+
+// The values at one position under one value of the tag. `lists` bounds the nearest lists that
+// they're in, unless a dictionary is nearer.
+data Part { values: List<Found>, bounds: Bounds, lists: Bounds? = none }
 
 // The number of ways to say which values have a feature, without the tag and with it.
 data Ways { feature: Text, without_tag: Nat, with_tag: Nat }
@@ -31,26 +38,67 @@ fn choose(n: Int, k: Int) -> Nat {
   ways
 }
 
-// Keeps some of a part's values.
-fn Part.keeping(self, take values: List<Node>) -> Part {
-  left_out = @values.size - values.size
-  var fewest = max(0, @fewest - left_out)
-  while fewest * @most_each < values.size { fewest += 1 }
-  Part { fewest, most: min(@most, values.size), most_each: @most_each, values }
+fn Bounds.keeping(self, count: Int) -> Bounds {
+  var fewest = max(0, @fewest - (@count - count))
+  while fewest * @most_each < count { fewest += 1 }
+  Bounds { count, fewest, most: min(@most, count), most_each: @most_each }
 }
 
-// Goes down to the `contents` of a part's lists or dictionaries.
-fn Part.opening(self, take contents: List<Node>, length_of: fn(Node) -> Int) -> Part {
-  filled = @keeping(@values.filter(value => length_of(value) > 0))
-  longest = @values.map(value => length_of(value)).max() else 0
-  Part { ..filled, values: contents, most_each: @most_each * longest }
+// An item of a list of n is 1/n of a list. Returns the sum of those fractions, rounded up.
+fn lists_filled(values: [Found]) -> Int {
+  var above = whole(0), below = whole(1), lists = 0
+  for length in Set.of(values.map(value => value.length)) {
+    items = whole(values.count(value => value.length == length))
+    above = above.mul(whole(length)).add(items.mul(below))
+    below = below.mul(whole(length))
+  }
+
+  while below.mul(whole(lists)).compare(above) < 0 { lists += 1 }
+  lists
+}
+
+fn Part.nodes(self) -> List<Node> { @values.map(value => value.node) }
+
+// Keeps some of a part's values, or one field of each.
+fn Part.keeping(self, take values: List<Found>) -> Part {
+  var bounds = @bounds.keeping(values.size)
+  if @lists is some(lists) {
+    bounds.fewest = max(bounds.fewest, lists.keeping(lists_filled(values)).fewest)
+  }
+
+  Part { values, bounds, lists: @lists }
+}
+
+fn Part.only(self, is_kept: fn(Node) -> Bool) -> Part {
+  @keeping(@values.filter(value => is_kept(value.node)))
+}
+
+fn Part.field(self, key: Str) -> Part {
+  from self
+
+  @keeping(@values.filter_map(value => value.node.get(key).map(node => Found { ..value, node })))
+}
+
+// Goes down to the contents of a part's lists, or else of its dictionaries.
+fn Part.opening(self, is_list: Bool) -> Part {
+  var values = List<Found>(), filled = 0, longest = 0
+  for value in @values {
+    contents = if is_list { items_in([value.node]) } else { entries_in([value.node]) }
+    for node in contents { values.push(Found { node, length: contents.size }) }
+    filled += Int(contents.size > 0)
+    longest = max(longest, contents.size)
+  }
+
+  holders = @bounds.keeping(filled)
+  bounds = Bounds { ..holders, count: values.size, most_each: holders.most_each * longest }
+  Part { values, bounds, lists: if is_list { holders } else { none } }
 }
 
 // Returns the number of objects that count, and the least and the most that have the feature.
-fn scaled(having: Part, lacking: Part, asked: Part) -> (Int, Int, Int)? {
-  if asked.values.is_empty() { return none }
-  if having.values.is_empty() { return (asked.fewest, 0, 0) }
-  if lacking.values.is_empty() { return (asked.fewest, asked.fewest, asked.fewest) }
+fn scaled(having: Bounds, lacking: Bounds, asked: Bounds) -> (Int, Int, Int)? {
+  if asked.count == 0 { return none }
+  if having.count == 0 { return (asked.fewest, 0, 0) }
+  if lacking.count == 0 { return (asked.fewest, asked.fewest, asked.fewest) }
   if asked.most == 1 { return none }
   least = min(having.fewest, asked.most - 1)
   (asked.most, least, max(least, asked.most - lacking.fewest))
@@ -58,13 +106,12 @@ fn scaled(having: Part, lacking: Part, asked: Part) -> (Int, Int, Int)? {
 
 // `ask` returns none for a value that the question isn't asked of.
 fn ways_for(feature: Str, parts: [Part], ask: fn(Node) -> Bool?) -> List<Ways> {
-  shares = parts.filter_map(
-    part => scaled(
-      part.keeping(part.values.filter(value => ask(value) == true)),
-      part.keeping(part.values.filter(value => ask(value) == false)),
-      part.keeping(part.values.filter(value => ask(value) is not none)),
-    )
-  )
+  shares = parts.filter_map(part => {
+    asked = part.only(value => ask(value) is not none)
+    having = asked.only(value => ask(value) == true)
+    lacking = asked.only(value => ask(value) == false)
+    scaled(having.bounds, lacking.bounds, asked.bounds)
+  })
 
   never_have = shares.filter(share => share.1 == 0)
   mixed = shares.filter(share => share.1 != 0 and share.1 != share.0)
@@ -96,8 +143,8 @@ fn step(key: Str) -> Text {
 }
 
 fn field_features(path: Str, parts: [Part], dictionaries: [Part], made: Feed) -> List<Ways> {
-  keys_of(parts.flat_map(part => copy part.values)).flat_map(key => {
-    inner = parts.map(part => part.keeping(part.values.filter_map(each => each.get(key))))
+  keys_of(parts.flat_map(part => part.nodes())).flat_map(key => {
+    inner = parts.map(part => part.field(key))
     asked = if looks_like_data(key) { copy parts } else { parts + dictionaries }
     ways_for("{path}{step(key)} present", asked, object => object.get(key) is not none)
       + value_features("{path}{step(key)}", inner, made)
@@ -116,14 +163,14 @@ fn value_features(path: Str, parts: [Part], made: Feed) -> List<Ways> {
   }
 
   for part in parts {
-    items.push(part.opening(items_in(part.values), value => items_in([value]).size))
+    items.push(part.opening(is_list: true))
 
-    objects = objects_in(part.values)
-    if key_row(objects, made.limits, made.thresholds).1 {
-      entries.push(part.opening(entries_in(objects), value => members_of(value).size))
-      if keys_of(objects).size <= made.limits.max_keys { dictionaries.push(part.keeping(objects)) }
+    objects = part.only(value => type_of(value) == "object")
+    if key_row(objects.nodes(), made.limits, made.thresholds).1 {
+      entries.push(part.opening(is_list: false))
+      if keys_of(objects.nodes()).size <= made.limits.max_keys { dictionaries.push(objects) }
     } else {
-      records.push(part.keeping(objects))
+      records.push(objects)
     }
   }
 
@@ -143,7 +190,8 @@ fn is_predicted(ways: Ways, thresholds: Thresholds) -> Bool {
 fn score_of(tag: Str, objects: [Node], rivals: Int, made: Feed) -> Score {
   parts = texts_at(tag, objects).map(text => {
     values = objects.filter(object => object.at(tag).as_text() == text)
-    Part { fewest: values.size, most: values.size, most_each: 1, values }
+    bounds = Bounds { count: values.size, fewest: values.size, most: values.size, most_each: 1 }
+    Part { values: values.map(node => Found { node }), bounds }
   })
 
   features = field_features("", parts, [], made)

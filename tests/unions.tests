@@ -133,7 +133,7 @@ test "a field in nine of ten items reveals the tag, though the lists vary in len
     `when .type is "orders": 50 objects`,
     ".items: 50 list",
     "[*]: 1275 object",
-    "# record: there are few keys (2 keys, 1275 entries, 105 rare)",
+    "# record: there are few keys (2 keys, 1,275 entries, 105 rare)",
     ".more?: 105 boolean, 1170 absent",
     ".sku?: 1170 text, 105 absent",
     `when .type is "users": 50 objects`,
@@ -146,6 +146,11 @@ test "a field in nine of ten items reveals the tag, though the lists vary in len
 test "it's still the tag if each of those samples is added 100 times" {
   samples = orders_and_users().flat_map(sample => List.filled(100, copy sample))
   expect verdicts(schema_of(samples)) == "type chosen"
+}
+
+test "it's also the tag if the tagged objects are themselves items of a list" {
+  schema = schema_of(["[{orders_and_users().join(",")}]"])
+  expect verdicts((try schema.items).value) == "type chosen"
 }
 
 test "each variant has its own nested shapes, and its own nested tags" {
