@@ -1,4 +1,4 @@
-import shapes { Limits, Schema, TagVerdict, Thresholds }
+import shapes { Counts, Limits, Schema, TagVerdict, Thresholds }
 import ./helpers { numbered, schema_of, summary_of, verdict }
 
 const figures: List<Str> = [
@@ -73,6 +73,44 @@ test "a field that says whether another holds a record or a dictionary is the ta
   expect verdicts(schema) == "type chosen"
   expect verdict(schema, `{"type": "scores", "data": {"999": 1}}`) == "valid"
   expect verdict(schema, `{"type": "user", "data": {"age": 5}}`) == "$.data.name is missing"
+}
+
+// Returns a sample for each id from 1 to 1001, which is one more than max_keys. A # is the id.
+fn past_max_keys(sample: Str) -> List<Text> {
+  List.filled_by(1001, n => sample.replace("#", "{n + 1}"))
+}
+
+const user = `{"type":"user","data":{"name":"a","age":3}}`
+
+test "it's still the tag once the dictionary has more than max_keys ids" {
+  users = numbered(20, [user])
+  scores = past_max_keys(`{"type":"scores","data":{"#":5}}`)
+  schema = schema_of(users + scores)
+  expect verdicts(schema) == "type chosen"
+
+  union = try schema.union()
+  values = try (try (try union.variant("scores")).field("data")).schema.dictionary()
+  expect values.counts == Counts { integers: 1001 }
+  record = try (try (try union.variant("user")).field("data")).schema.record()
+  expect record.fields.map(field => (field.name, field.absent)) == [("age", 0), ("name", 0)]
+  expect verdict(schema, `{"type":"scores","data":{"5000":1}}`) == "valid"
+  expect verdict(schema, `{"type":"user","data":{"7":5}}`) == `$.data["7"] wasn't in the samples`
+
+  var merged = summary_of(users + scores[..500])
+  merged.merge(summary_of(scores[500..]))
+  expect merged.infer() == schema
+}
+
+test "a dictionary with more than max_keys ids isn't said to lack the fields beside them" {
+  scores = past_max_keys(`{"type":"scores","data":{"#":5,"name":"a","age":3}}`)
+  object = try schema_of(numbered(20, [user]) + scores).object
+  expect (try object.tags[0].score).predicted.is_empty()
+}
+
+test "nor does it make a tag beside a repeated sample that has one of its ids" {
+  samples =
+    past_max_keys(`{"region":"a","data":{"#":5}}`) + numbered(2, [`{"region":"b","data":{"7":5}}`])
+  expect verdicts(schema_of(samples)) == "region too_weak"
 }
 
 test "an id that two dictionaries share isn't a field for a tag to predict" {
