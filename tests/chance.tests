@@ -1,8 +1,8 @@
 // Counts how often a tag is found in random feeds. The seeds are fixed, so the counts are too.
 
 import random { Rng }
-import ./feeds { lopsided_feed, split_feed, uneven_feed }
-import ./helpers { schema_of }
+import ./feeds { ids_feed, lopsided_feed, split_feed, uneven_feed }
+import ./helpers { schema_of, summary_of }
 
 const trials = 100
 
@@ -53,6 +53,14 @@ test "coincidences are as rare when a few objects hold most of the values" {
 
 test "a field that one variant always has is enough, whatever the other has there" (seed: u64) {
   expect schema_of(split_feed(seed).samples).union()?.tag == "t"
+}
+
+test "forgetting a dictionary's ids changes neither the tag nor its evidence" (seed: u64) {
+  made = ids_feed(seed)
+  limited = summary_of(made.samples, made.limits).infer()
+  unlimited = schema_of(made.samples)
+  expect limited.union()?.tag == "t"
+  expect (try limited.object).tags[0] == (try unlimited.object).tags[0]
 }
 
 test "a difference in nine of ten items is enough, however long the lists are" (seed: u64) {

@@ -118,6 +118,43 @@ pub fn split_feed(seed: u64) -> Feed {
   Feed { samples, limits: Limits {}, thresholds: Thresholds {} }
 }
 
+// The variant "a" has records, and "b" has dictionaries of new ids, up to two levels down. Those
+// may also have the records' fields, but never "only". The field "u" has nothing to do with either,
+// and spreads the dictionaries over groups. There are often more ids than max_keys.
+pub fn ids_feed(seed: u64) -> Feed {
+  var rng = random.new(seed)
+  id = ["#", "user-2027-#", "/users/#", "u#@example.com"][rng.below(4)]
+  percents = List.filled_by(2, _ => [0, 0, 10, 90, 100][rng.below(5)])
+  holders = List.filled_by(rng.below(3), _ => rng.below(3))
+  groups = 1 + rng.below(4)
+  samples = List.filled_by(40, at => {
+    var inner = List.filled_by(1 + rng.below(3), copy_at => {
+      var members: List<Text> = [`"only":1`]
+      if at % 2 == 1 {
+        members = List.filled_by(3, n => "\"{id.replace("#", "{at}{copy_at}{n}")}\":1")
+      }
+
+      for place, member in [`"name":"n"`, `"age":1`] {
+        if at % 2 == 0 or rng.below(100) < percents[place] { members.push(member) }
+      }
+
+      "\{{members.join(",")}}"
+    })
+
+    for holder in holders {
+      inner = match holder {
+        0 => ["\{\"in\":{inner[0]}}"]
+        1 => ["[{inner.join(",")}]"]
+        else => ["\{\"{at}\":{inner[0]}}"]
+      }
+    }
+
+    "\{\"t\":\"{["a", "b"][at % 2]}\",\"u\":\"{rng.below(groups)}\",\"v\":{inner[0]}}"
+  })
+
+  Feed { samples, limits: Limits { max_keys: 3 + rng.below(70) }, thresholds: Thresholds {} }
+}
+
 // Each has the usual item of the variant "a", its odd one, and the item of "b". A # is 0, 1 or 2,
 // so that the items have text fields that may be tags of their own.
 const item_signs: List<(Str, Str, Str)> = [
