@@ -42,8 +42,8 @@
 - Inside lists and dictionaries, evidence is counted in tagged objects and not in values. Each item
   of a list of n counts as 1/n of that list, and any doubt that's left goes against the tag.
 - If one value of a field has records at a position, and another has dictionaries, a field of the
-  records is a feature unless its key looks like data. Dictionaries with over `max_keys` keys are
-  left out of that comparison.
+  records is a feature unless its key looks like data. Dictionaries are left out of that comparison
+  if over `max_keys` of their keys look like names. Any number may look like data.
 - Integers and floats are one type in deciding about tags and dictionaries.
 - A key looks like data if it starts with a digit, or has four digits, a / or an @ that isn't first.
 - Fields, variants and the evidence about tags are sorted by their bytes. Building a `Union` by hand

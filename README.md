@@ -94,6 +94,11 @@ only one object has it, or at most a quarter do.
   outer lists or the dictionaries vary much in size. In trials with 20 samples of each variant, it
   was always found with 1 to 3 inner lists in each, and almost never with 1 to 20 inner lists or
   dictionary entries. The lengths of the innermost lists don't matter.
+- **A dictionary is only compared with a record while it has at most `max_keys` names.** Past
+  `max_keys` keys, it forgets those that look like data, and goes on counting the others. A key looks
+  like data if it starts with a digit, or has four digits, a / or an @ that isn't first. So any number
+  of ids like `17` or `u2027` keep the tag. With over 1,000 like `ann` or `cus_NfFrU`, a tag is lost
+  if its only sign is that it tells the record from the dictionary, unless you raise `max_keys`.
 - **A rare variant needs a clear sign.** A field that's in nine of ten objects or items of one variant
   isn't enough if the other has a tenth as many samples, since the tag then saves under half of its
   bits. Lower `min_saved_percent` for such a feed.
@@ -167,8 +172,8 @@ what makes a schema true of its samples, and proved.stet has the rules about sev
   a real tag with two variants was found every time from 20 samples. Fields that come and go together
   each count as evidence, so with those and under 8 samples, a coincidence can be 1 time in 10.
 - From 20 samples of each variant, a tag is found if one always has a record with a field that the
-  other lacks, even if that's several levels down, or the other has a dictionary there, of up to
-  `max_keys` keys.
+  other lacks, even if that's several levels down, or the other has a dictionary there, with up
+  to `max_keys` names. Forgetting the dictionary's ids changes none of that tag's evidence.
 - From 20 samples of each variant, a tag is found if nine of ten items of one's lists differ from the
   other's by a field or a type, in lists of 1 to 1,000 items. A field that only predicts the lengths
   became the tag less than 1 time in 16.

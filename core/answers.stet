@@ -53,8 +53,8 @@ pub spec fn Members.answer(self, only: Tagged?, query: ObjectQuery) -> Int? {
 
   match self {
     :by_key(groups) => groups.answer(only, query)
-    :pooled(values) => if only is none and query is :in_members(none, inner) {
-      values.answer(inner)
+    :pooled(pool) => if only is none and query is :in_members(none, inner) {
+      pool.values.answer(inner)
     } else {
       none
     }

@@ -3,7 +3,8 @@
 
 import ./bits { Cost, Share, cost_of }
 import ./counts { Counts, Kind }
-import ./keys { count_keys, judge_keys, looks_like_data }
+import ./keys { count_keys, judge_keys }
+import ./names { Names }
 import ./owners { Owners }
 import ./paths
 import ./settings { Limits, Thresholds }
@@ -33,6 +34,9 @@ data Side { column: Column, owners: Owners }
 
 // The same, for the fields of some objects.
 data Row { fields: Map<Str, Column>, owners: Owners }
+
+// The same, for the keys of some dictionaries.
+data Keys { names: Names, owners: Owners }
 
 type Search { limits: Limits, thresholds: Thresholds, found: List<Feature> = [] }
 
@@ -80,7 +84,7 @@ fn Column.of(self, kind: Kind) -> Amount {
 
 // Asks about each field of the records in `rows`. If its key looks like a name, the dictionaries
 // are asked whether they have it too. Their values are compared elsewhere, whatever the keys are.
-fn Search.compare_fields(edit self, path: Str, rows: [Row], dictionaries: [Row]) {
+fn Search.compare_fields(edit self, path: Str, rows: [Row], dictionaries: [Keys]) {
   if rows.size + dictionaries.size < 2 { return }
 
   var names = Set<Str>()
@@ -90,9 +94,7 @@ fn Search.compare_fields(edit self, path: Str, rows: [Row], dictionaries: [Row])
 
   for name in names {
     var shares = rows.filter_map(row => row.share_with(name)), columns = List<Side>()
-    if not looks_like_data(name) {
-      shares += dictionaries.filter_map(row => row.share_with(name))
-    }
+    shares += dictionaries.filter_map(keys => keys.share_with(name))
 
     for row in rows {
       column = row.fields.get(name) else continue
@@ -109,6 +111,8 @@ fn Row.share_with(self, name: Str) -> Share? {
   @owners.share(@fields.get(name)?.total() else Amount {})
 }
 
+fn Keys.share_with(self, name: Str) -> Share? { @owners.share(try @names.holders(name)) }
+
 // allow(may-not-terminate): each call is a level further down the samples, whose depth is limited.
 fn Search.compare_values(edit self, path: Str, columns: [Side]) {
   if columns.size < 2 { return }
@@ -120,16 +124,15 @@ fn Search.compare_values(edit self, path: Str, columns: [Side]) {
   @compare_values("{path}[*]", columns.filter_map(items_of))
 
   // A dictionary's keys are data and not shape, so only its values are features.
-  var records = List<Row>(), dictionaries = List<Row>(), entries = List<Side>()
+  var records = List<Row>(), dictionaries = List<Keys>(), entries = List<Side>()
   for each in columns {
     match @objects_of(each) {
       :none_at_all => {}
       :records(row) => records.push(row)
-      :dictionaries(row, values) => {
-        dictionaries.push(row)
+      :dictionaries(keys, values) => {
+        dictionaries.push(keys)
         entries.push(values)
       }
-      :too_many_keys(values) => entries.push(values)
     }
   }
 
@@ -172,7 +175,7 @@ fn items_of(side: Side) -> Side? {
   Side { owners: side.owners.of_items(lengths, items.total()), column: items }
 }
 
-type Seen = none_at_all | records(Row) | dictionaries(Row, Side) | too_many_keys(Side)
+type Seen = none_at_all | records(Row) | dictionaries(Keys, Side)
 
 fn Search.objects_of(self, side: Side) -> Seen {
   from side
@@ -181,11 +184,15 @@ fn Search.objects_of(self, side: Side) -> Seen {
   if all.count == 0 { return :none_at_all }
 
   var fields = Map<Str, Column>(), values = Column {}, lengths = Lengths {}
+  var names = Names.new()
   for tally in side.column.nested {
     objects = tally.objects else continue
     lengths.merge(objects.lengths)
     match objects.members {
-      :pooled(pooled) => values.add(pooled)
+      :pooled(pool) => {
+        values.add(pool.values)
+        names.merge(pool.names, @limits)
+      }
       :by_key(groups) => {
         for name, _ in groups.candidates {
           edit column = fields.get_or_insert(name, Column {})
@@ -208,12 +215,13 @@ fn Search.objects_of(self, side: Side) -> Seen {
     if not judge_keys(counts, @thresholds).is_dictionary { return :records(row) }
   }
 
-  for _, column in row.fields {
+  for key, column in row.fields {
+    names.add(key, column.total(), @limits)
     values.counts.merge(column.counts)
     values.weights.merge(column.weights)
     values.nested.extend(column.nested)
   }
 
   entries = Side { owners: side.owners.of_contents(lengths, values.total()), column: values }
-  if has_all_keys { :dictionaries(row, entries) } else { :too_many_keys(entries) }
+  :dictionaries(Keys { names, owners: row.owners }, entries)
 }

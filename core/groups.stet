@@ -395,6 +395,15 @@ pub fn Groups.into_one(take self, limits: Limits) -> Group {
   @by_label.swap_remove(List<Int>()) else Group {}
 }
 
+fn Group.names(self, limits: Limits) -> Names {
+  var names = Names.new()
+  for key, field in @fields {
+    names.add(key, Amount { count: field.counts.total(), weight: field.weights.total() }, limits)
+  }
+
+  names
+}
+
 // Pools the values of all the fields.
 pub fn Group.into_values(take self, limits: Limits) -> Tally {
   claim every query: Query {

@@ -12,7 +12,7 @@ import ./queries { ObjectQuery, Query, Tagged, count_in_all, has_tag, is_kept }
 import ./schema { KeyEvidence, Layout, Object, Record, Schema, Union, Variant }
 import ./settings { Limits, Thresholds }
 import ./tags { TagEvidence, judge_tags }
-import ./tally { Group, Groups, Members, Objects, Tally, share }
+import ./tally { Group, Groups, Members, Objects, Pool, Tally, share }
 import ./truth {
   describes, items_in, layout_describes, members_in, objects_in, record_describes, union_describes,
 }
@@ -45,7 +45,7 @@ fn Inference.object(self, take objects: Objects) -> Object {
 
   Objects { lengths, members } = take objects
   match take members {
-    :pooled(values) => {
+    :pooled(Pool { values, .. }) => {
       keys = KeyEvidence { reason: :too_many_keys, counts: none }
       spec pool = values
       schema = @schema(values)

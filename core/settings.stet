@@ -9,8 +9,8 @@ pub type Depth = Int where 1 <= it <= deepest
 
 // How much detail a summary keeps. These apply as samples are added.
 pub data Limits {
-  // Objects with more distinct keys than this at one position are dictionaries, and their keys are
-  // forgotten.
+  // Objects with more distinct keys than this at one position are dictionaries. Their keys are
+  // forgotten, apart from those that look like names, until there are more than this of those too.
   max_keys: Size = 1000,
   // A field with more distinct values than this isn't a tag. With 0, no text from a sample is kept,
   // apart from its keys.

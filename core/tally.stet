@@ -10,13 +10,14 @@
 part answers, groups, proofs/groups
 
 import ./counts { Counts, Kind }
+import ./names { Names }
 import ./proofs/counting { count_in_objects }
 import ./queries { ObjectQuery, Query, Tagged, count_in, count_in_all, is_kept, is_sum, values_at }
 import ./reading { Node }
 import ./settings { Limits }
 import ./truth { objects_in }
 import ./values { Member, Value, are_distinct, have_unique_keys, lookup }
-import ./weights { Weight, Weights, weight_of_item }
+import ./weights { Amount, Weight, Weights, weight_of_item }
 
 // The values at one position. An empty list or object shows only in `counts`.
 pub data Tally {
@@ -42,8 +43,11 @@ pub fn Lengths.merge(edit self, other: Lengths) {
   @longest = max(@longest, other.longest)
 }
 
-// Once there are more than `max_keys` keys, they're forgotten, and their values are pooled.
-pub type Members = by_key(Groups) | pooled(Tally)
+// Once there are more than `max_keys` keys, their values are pooled, and only the keys that look
+// like names are counted.
+pub type Members = by_key(Groups) | pooled(Pool)
+
+pub data Pool { values: Tally = Tally {}, names: Names = Names.new() }
 
 // allow(may-not-terminate): it descends a sample, which the parser limits to `max_depth` levels.
 pub fn Tally.add(edit self, node: Node, weight: Weight, limits: Limits) {
@@ -94,11 +98,15 @@ fn Tally.add_items(edit self, items: reading.Items, weight: Weight, limits: Limi
 }
 
 // Adds the values of an object's members, whatever their keys are.
-fn Tally.add_values(edit self, members: reading.Members, weight: Weight, limits: Limits) {
+fn Pool.add(edit self, members: reading.Members, weight: Weight, limits: Limits) {
   spec all = members.remaining()
   claim if Value.object(all).has_unique_keys() {
     every query: Query {
-      is_sum(@answer(query), (old self).answer(query), all.sum(each => count_in(each.value, query)))
+      is_sum(
+        @values.answer(query),
+        (old @values).answer(query),
+        all.sum(each => count_in(each.value, query)),
+      )
     }
   }
 
@@ -109,14 +117,15 @@ fn Tally.add_values(edit self, members: reading.Members, weight: Weight, limits:
     invariant if Value.object(all).has_unique_keys() {
       every query: Query {
         is_sum(
-          @answer(query),
-          (old self).answer(query),
+          @values.answer(query),
+          (old @values).answer(query),
           all[..done].sum(each => count_in(each.value, query)),
         )
       }
     }
 
-    @add(member.node, weight, limits)
+    @names.add(member.name, Amount { count: 1, weight }, limits)
+    @values.add(member.node, weight, limits)
   }
 }
 
@@ -184,7 +193,7 @@ fn Objects.add(edit self, members: reading.Members, weight: Weight, limits: Limi
   @pool_if_over(limits)
   match edit @members {
     :by_key(groups) => groups.add(members, weight, limits)
-    :pooled(values) => values.add_values(members, weight, limits)
+    :pooled(pool) => pool.add(members, weight, limits)
   }
 }
 
@@ -210,9 +219,11 @@ fn Objects.merge(edit self, take other: Objects, limits: Limits) {
     ours.merge(theirs, limits)
     @pool_if_over(limits)
   } else {
-    var values = @take_values(limits)
-    values.merge(other.members.into_values(limits), limits)
-    @members = :pooled(values)
+    var pool = @take_pool(limits)
+    Pool { values, names } = other.members.into_pool(limits)
+    pool.values.merge(values, limits)
+    pool.names.merge(names, limits)
+    @members = :pooled(pool)
   }
 }
 
@@ -222,26 +233,30 @@ fn Objects.pool_if_over(edit self, limits: Limits) {
   }
 
   if @members is :by_key(groups) and groups.keys.size > limits.max_keys {
-    @members = :pooled(@take_values(limits))
+    @members = :pooled(@take_pool(limits))
   }
 }
 
-fn Objects.take_values(edit self, limits: Limits) -> Tally {
+fn Objects.take_pool(edit self, limits: Limits) -> Pool {
   claim every query: Query {
-    is_kept(result.answer(query), (old @members).answer(none, :in_members(none, query)))
+    is_kept(result.values.answer(query), (old @members).answer(none, :in_members(none, query)))
   }
 
-  replace(edit @members, :pooled(Tally {})).into_values(limits)
+  replace(edit @members, :pooled(Pool {})).into_pool(limits)
 }
 
 // Pools the values of all the keys.
-fn Members.into_values(take self, limits: Limits) -> Tally {
+fn Members.into_pool(take self, limits: Limits) -> Pool {
   claim every query: Query {
-    is_kept(result.answer(query), (old self).answer(none, :in_members(none, query)))
+    is_kept(result.values.answer(query), (old self).answer(none, :in_members(none, query)))
   }
 
   match take self {
-    :pooled(values) => values
-    :by_key(groups) => groups.into_one(limits).into_values(limits)
+    :pooled(pool) => pool
+    :by_key(groups) => {
+      group = groups.into_one(limits)
+      names = group.names(limits)
+      Pool { values: group.into_values(limits), names }
+    }
   }
 }

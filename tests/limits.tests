@@ -30,6 +30,17 @@ test "max_keys outranks a tag at the same position" {
   expect summary_of(samples, Limits { max_keys: 1101 }).infer().union()?.tag == "type"
 }
 
+test "a dictionary is asked about a record's fields until it has more than max_keys names" {
+  (names, tag) = each((10, some("t")), (11, none))
+  users = numbered(20, [`{"t": "user", "v": {"name": 1}}`])
+  scores = List.filled_by(33, n => "\{\"t\":\"scores\",\"v\":\{\"{n}\":1,\"k{n % names}\":1}}")
+
+  split = each(0, 1, 5, 20, 33)
+  var summary = summary_of(users + scores[..split], Limits { max_keys: 10 })
+  summary.merge(summary_of(scores[split..], Limits { max_keys: 10 }))
+  expect summary.infer().union()?.tag == tag
+}
+
 test "an object is never part record and part dictionary" {
   mostly_ids = schema_of(numbered(10, [`{"name": 1, "#a": 1, "#b": 1}`]))
   expect verdict(mostly_ids, `{"99": 1}`) == "valid"

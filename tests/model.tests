@@ -3,7 +3,9 @@
 
 import json { Node, Sample }
 import shapes { Counts, KeyReason, Limits, Object, Question, Record, Schema, Thresholds }
-import ./feeds { Feed, feed, keyed_feed, lopsided_feed, split_feed, tagged_feed, uneven_feed }
+import ./feeds {
+  Feed, feed, ids_feed, keyed_feed, lopsided_feed, split_feed, tagged_feed, uneven_feed,
+}
 import ./helpers { summary_of, verdict }
 import ./key_model { key_counts, key_row }
 import ./tag_model { audit_tags }
@@ -105,6 +107,14 @@ test "so has the schema of a lopsided feed, or of one whose variants differ deep
 
 test "so has the schema of a feed whose lists vary in length" (seed: u64) {
   _ = audit_feed(uneven_feed(seed, longest: 30))
+}
+
+test "so has the schema of a feed with dictionaries of many ids" (seed: u64) {
+  _ = audit_feed(ids_feed(seed))
+}
+
+test "so has the schema of a feed whose dictionaries have about max_keys names" (seed: u64) {
+  _ = audit_feed(Feed { ..split_feed(seed), limits: Limits { max_keys: each(30, 40, 60) } })
 }
 
 test "so has the schema of any JSON at all" (

@@ -1,6 +1,6 @@
 import random
 import shapes { Summary }
-import ./feeds { feed, keyed_feed, lopsided_feed, tagged_feed, uneven_feed }
+import ./feeds { feed, ids_feed, keyed_feed, lopsided_feed, tagged_feed, uneven_feed }
 import ./helpers { summary_of }
 
 test "order and batching never change the schema or its evidence" (seed: u64, order: u64) {
@@ -9,6 +9,7 @@ test "order and batching never change the schema or its evidence" (seed: u64, or
     keyed_feed(seed),
     tagged_feed(seed),
     lopsided_feed(seed),
+    ids_feed(seed),
     uneven_feed(seed, longest: 30),
   )
   var rng = random.new(order), samples = copy made.samples

@@ -168,7 +168,8 @@ fn value_features(path: Str, parts: [Part], made: Feed) -> List<Ways> {
     objects = part.only(value => type_of(value) == "object")
     if key_row(objects.nodes(), made.limits, made.thresholds).1 {
       entries.push(part.opening(is_list: false))
-      if keys_of(objects.nodes()).size <= made.limits.max_keys { dictionaries.push(objects) }
+      names = keys_of(objects.nodes()).count(key => not looks_like_data(key))
+      if names <= made.limits.max_keys { dictionaries.push(objects) }
     } else {
       records.push(objects)
     }
