@@ -46,6 +46,9 @@
   if over `max_keys` of their keys look like names. Any number may look like data.
 - Integers and floats are one type in deciding about tags and dictionaries.
 - A key looks like data if it starts with a digit, or has four digits, a / or an @ that isn't first.
+- In the outline, in paths and in a mismatch's message, a key or a tag's value is a JSON string in
+  which U+007F to U+009F, U+061C, U+200E, U+200F, U+2028 to U+202E and U+2066 to U+2069 are also
+  escaped, as `\u` and four lower-case hex digits. A schema and its export keep the real characters.
 - Fields, variants and the evidence about tags are sorted by their bytes. Building a `Union` by hand
   panics if its variants aren't, or if it repeats one.
 - A summary holds the samples' keys, and the values of fields that may be tags. A schema holds the

@@ -55,6 +55,10 @@ A `Schema` is plain data (core/schema.stet). It has the `counts` of each type, t
 lists, and one of `record()`, `dictionary()` and `union()` for its objects. The evidence is in
 `object.keys` and `object.tags`. core/settings.stet has every limit and threshold.
 
+The outline, paths and a mismatch's message are safe to print. Control characters, line separators
+and marks that change the direction of text are escaped there, as in `$["a\u009b"]`. The names and
+values in a `Schema`, a `Problem` and the exported JSON Schema have the real characters.
+
 ## How it decides
 **Too many keys** settle it first. Objects with over 1,000 distinct keys between them (`max_keys`)
 are dictionaries, even if they have a tag or all have the same keys.
@@ -179,6 +183,7 @@ what makes a schema true of its samples, and proved.stet has the rules about sev
   became the tag less than 1 time in 16.
 - Two objects have each feature that a field predicts, and two lack it, however long their lists
   are. Coincidences stay below 1 in 16 when a few objects hold most of the values.
+- Every character is escaped, or left alone, in the same way in the outline, paths and mismatches.
 
 The outline is tested by examples.
 

@@ -13,7 +13,7 @@ Mismatch is Shown {
       :unexpected_type(kind) => "{@path} was never {kind.name} in the samples"
       :missing_field => "{@path} is missing"
       :unknown_field => "{@path} wasn't in the samples"
-      :unknown_variant(value) => "{@path} was never {json.quote(value)} in the samples"
+      :unknown_variant(value) => "{@path} was never {paths.quote(value)} in the samples"
     }
   }
 }

@@ -34,7 +34,10 @@ fn Outline.add_object(edit self, depth: Int, object: Object) {
     :dictionary(values) => @add_position(depth, ".*", values)
     :union(union) => for variant in union.variants {
       objects = variant.record.count.with_noun("object", "objects")
-      @add_line(depth, "when {paths.key_step(union.tag)} is {json.quote(variant.value)}: {objects}")
+      @add_line(
+        depth,
+        "when {paths.key_step(union.tag)} is {paths.quote(variant.value)}: {objects}",
+      )
       @add_record(depth + 1, variant.record)
     }
   }
