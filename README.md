@@ -142,7 +142,7 @@ took 1.9 GB. With 900 fields that predict equally well, 0.4 MB took over 10 s an
   are the true counts in the samples. Every key in a record's objects is one of its fields or its
   tag, and every object in a union is one of its variants.
 - A field's absences are the objects that lack its key, so it's required exactly when they all have
-  it, and a null is never an absence.
+  it, and a null is never an absence. It's nullable exactly when some object has a null in it.
 - Order and batching never change those counts. Two schemas of the same samples have the same counts
   and absences, down to any position where they decide differently between record, dictionary and
   tag. That they never do is only tested.

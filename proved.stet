@@ -1,10 +1,12 @@
 // The rules that are about several calls. Nothing calls these functions, which are only here to be
 // proved.
 
+import ./core/proofs/counting { counting_nulls }
 import ./core/proofs/order { agree, true_schemas_agree }
 import ./core/queries { Query, count_in, count_in_all }
+import ./core/truth { describes, members_in, record_describes }
 import ./core/values { Seen, Value, have_unique_keys, value_in }
-import ./shapes { Limits, Mismatch, Schema, Summary, Thresholds, summarizes }
+import ./shapes { Limits, Mismatch, Record, Schema, Summary, Thresholds, summarizes }
 
 spec fn values_of(samples: [Text]) -> List<Value> { samples.map(sample => value_in(sample)) }
 
@@ -73,4 +75,18 @@ pub fn infer_both(take a: Summary, take b: Summary, thresholds: Thresholds) -> (
   }
 
   (a.infer(thresholds), b.infer(thresholds))
+}
+
+// `infer` is proved to return records that describe their objects. In any such record, a field is
+// nullable exactly when some object has a null in it.
+pub proof fn nullable_fields_have_nulls(record: Record, objects: [Value], tag: Text?) {
+  require record_describes(record, objects, tag)
+  claim every field in record.fields {
+    field.is_nullable() == objects.any(object => object.has_null_in(field.name))
+  } by {
+    counting_nulls(objects, field.name)
+    prove describes(field.schema, members_in(objects, field.name))
+    prove field.schema.counts.count(:null)
+      == members_in(objects, field.name).count(value => value.kind() == :null)
+  }
 }

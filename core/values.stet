@@ -42,6 +42,10 @@ pub spec fn Value.has_key(self, name: Text) -> Bool {
   any member in @members() { member.name == name }
 }
 
+pub spec fn Value.has_null_in(self, name: Text) -> Bool {
+  any member in @members() { member.name == name and member.value is :null }
+}
+
 // Returns the value of the first member with this name.
 pub spec fn lookup(members: [Member], name: Text) -> Value? {
   at = try members.find_where(member => member.name == name)

@@ -55,6 +55,7 @@ fn audit_record(record: Record, objects: [Node], tag: Str?, made: Feed) {
   for field in record.fields {
     expect field.is_required() == objects.all(object => object.get(field.name) is not none)
     expect field.absent == objects.count(object => object.get(field.name) is none)
+    expect field.is_nullable() == objects.any(object => object.at(field.name).value() is :null)
     audit(field.schema, objects.filter_map(object => object.get(field.name)), made)
   }
 }

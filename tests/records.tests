@@ -21,6 +21,12 @@ test "null is counted separately from absent" {
   expect fields.map(field => field.is_nullable()) == [true, true, true, false]
 }
 
+test "a field with several nulls is nullable, and its absence is what makes it optional" {
+  schema = schema_of([`{"a":null}`, `{"a":null}`, `{"a":1}`, `{}`])
+  field = try (try schema.record()).field("a")
+  expect field.is_nullable() and not field.is_required()
+}
+
 test "only the objects at a position say whether its fields are required" {
   schema = schema_of([`[{"id": 1}, null, {"id": 2}]`, "[]", "3"])
   record = try (try schema.items).record()

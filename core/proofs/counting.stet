@@ -95,3 +95,18 @@ pub proof fn counting_holders(objects: [Value], name: Text) {
     counting_joined(members_in(rest, name), values_at(last.members(), name), :kind(:text))
   }
 }
+
+pub proof fn counting_nulls(objects: [Value], name: Text) {
+  claim (members_in(objects, name).count(value => value.kind() == :null) > 0)
+    == objects.any(object => object.has_null_in(name))
+  decreases objects.size
+
+  if objects.last() is some(last) {
+    rest = objects[..objects.size - 1]
+    counting_nulls(rest, name)
+    prove objects == rest + [last]
+    prove members_in(objects, name) == members_in(rest, name) + values_at(last.members(), name)
+    prove (values_at(last.members(), name).count(value => value.kind() == :null) > 0)
+      == last.has_null_in(name)
+  }
+}
