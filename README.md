@@ -184,8 +184,8 @@ what makes a schema true of its samples, and proved.stet has the rules about sev
 - Two objects have each feature that a field predicts, and two lack it, however long their lists
   are. Coincidences stay below 1 in 16 when a few objects hold most of the values.
 - Every character is escaped, or left alone, in the same way in the outline, paths and mismatches.
-
-The outline is tested by examples.
+- The outline says what the schema says. It's read back, and each count, `?`, reason and verdict is
+  held against the schema, as are the bits and the order of the features that it names.
 
 **Checked at run time:** indexes, sums and the order of a union's variants. So a count above 2^56
 would panic. That no other input makes a call panic or run forever is only tested.

@@ -44,3 +44,20 @@ test "an outline says why objects are records, and why a text field isn't their 
     "  .v: 2 text",
   ]
 }
+
+test "an outline keeps null apart from absent" {
+  expect schema_of([`{"a":null}`, `{"a":null}`, `{"a":1}`, `{}`]).describe().lines().last()
+    == "  .a?: 2 null, 1 integer, 1 absent"
+}
+
+test "an outline counts the rare entries, and not the rare keys" {
+  samples = numbered(6, [`{"id":1}`]) + numbered(2, [`{"id":1,"x":1}`])
+  expect schema_of(samples).describe().lines()[1]
+    == "  # record: there are few keys (2 keys, 10 entries, 2 rare)"
+}
+
+test "an outline names the strongest feature first" {
+  samples =
+    numbered(9, [`{"t":"p","b":1,"z":1}`]) + [`{"t":"p","z":1}`] + numbered(10, [`{"t":"q"}`])
+  expect schema_of(samples).describe().lines()[1].ends_with("bits: .z present, .b present)")
+}
