@@ -156,6 +156,9 @@ took 1.9 GB. With 900 fields that predict equally well, 0.4 MB took over 10 s an
   few keys. It says dictionary for objects whose keys differ and all look like data. Which keys look
   like data, and that the schema follows the rule, are only tested. The rule isn't asked about
   objects that have a tag, or over `max_keys` keys.
+- Given the numbers of tagged objects, of lists or dictionaries that aren't empty, and of values, a
+  feature is never counted over more objects than the least of those. That the search passes the right
+  numbers is only tested, and so is the number of objects that are sure to have a feature.
 
 The proofs about samples suppose that no object repeats a key. That the parser refuses one that does
 is only tested, and so is that `check` can parse every sample that `add` could. core/truth.stet says

@@ -26,6 +26,8 @@ pub type Owners { spread: Spread, most: Size, weight: Weight, lists: Spread? = n
   where spread.fewest <= most <= spread.values
 
 pub fn Owners.of_one_each(all: Amount) -> Owners {
+  claim result.most == all.count
+
   spread = Spread { values: all.count, fewest: all.count, most_each: 1 }
   Owners { spread, most: all.count, weight: all.weight }
 }
@@ -33,6 +35,7 @@ pub fn Owners.of_one_each(all: Amount) -> Owners {
 // Returns the owners of some of these values.
 pub fn Owners.of_some(self, part: Amount) -> Owners {
   require 0 < part.count <= @spread.values
+  claim result.most == min(@most, part.count)
 
   var fewest = @spread.fewest_holding(part.count)
   if @lists is some(lists) {
@@ -50,6 +53,8 @@ pub fn Owners.of_some(self, part: Amount) -> Owners {
 // Returns the owners of the items of the lists among these values. The lists that aren't empty are
 // only counted, and not weighed.
 pub fn Owners.of_items(self, lengths: Lengths, items: Amount) -> Owners {
+  claim result.most == min(@most, lengths.filled)
+
   Owners {
     ..@of_contents(lengths, items),
     lists: @of_some(Amount { count: lengths.filled }).spread,
@@ -59,6 +64,8 @@ pub fn Owners.of_items(self, lengths: Lengths, items: Amount) -> Owners {
 // The same for the values of dictionaries, whose weights say nothing of their owners. When those
 // were added, it wasn't yet known which objects are dictionaries.
 pub fn Owners.of_contents(self, lengths: Lengths, contents: Amount) -> Owners {
+  claim result.most == min(@most, lengths.filled)
+
   filled = @of_some(Amount { count: lengths.filled })
   most_each = Int(min(i128(@spread.most_each) * lengths.longest, i128(contents.count)))
   Owners {
@@ -77,6 +84,13 @@ pub fn Owners.share(self, having: Amount) -> Share? {
       and (share.having == share.size) == (having.count == @spread.values)
   } else {
     @most == 1 and 0 < having.count < @spread.values
+  }
+
+  // A share is never of more objects than can own the values. If the values all agree, it's of
+  // just the objects that are sure to.
+  claim if result is some(share) {
+    share.size <= min(@most, @spread.values)
+      and share.size == if 0 < having.count < @spread.values { @most } else { @spread.fewest }
   }
 
   // Each bound is the one that does less for the tag.
