@@ -85,8 +85,5 @@ pub proof fn nullable_fields_have_nulls(record: Record, objects: [Value], tag: T
     field.is_nullable() == objects.any(object => object.has_null_in(field.name))
   } by {
     counting_nulls(objects, field.name)
-    prove describes(field.schema, members_in(objects, field.name))
-    prove field.schema.counts.count(:null)
-      == members_in(objects, field.name).count(value => value.kind() == :null)
   }
 }

@@ -104,8 +104,6 @@ pub proof fn counting_nulls(objects: [Value], name: Text) {
   if objects.last() is some(last) {
     rest = objects[..objects.size - 1]
     counting_nulls(rest, name)
-    prove objects == rest + [last]
-    prove members_in(objects, name) == members_in(rest, name) + values_at(last.members(), name)
     prove (values_at(last.members(), name).count(value => value.kind() == :null) > 0)
       == last.has_null_in(name)
   }
