@@ -42,6 +42,31 @@ fn wide_sample() {
   schema.check(sample)
 }
 
+// One list has a million items, and the other 39 have ten. The summary is then doubled until it has
+// nearly as many items as can be counted.
+fn uneven_lists() {
+  var summary = Summary.new()
+  for n in 0..40 {
+    usual = if n % 2 == 0 { `{"sku":1},` } else { `{},` }
+    tens = List.filled(if n == 0 { 100_000 } else { 1 }, usual.repeat(9) + `{}`)
+    summary.add("\{\"type\":\"{n % 2}\",\"items\":[{tens.join(",")}]}")
+  }
+
+  ensure((copy summary).infer().union()?.tag == "type", "one long list doesn't hide the tag")
+  for _ in 0..35 { summary.merge(copy summary) }
+  ensure(summary.infer().union()?.tag == "type", "nor does it at the largest counts")
+}
+
+fn many_ids() {
+  var summary = Summary.new()
+  for _ in 0..20 { summary.add(`{"type":"user","data":{"name":"a","total":3}}`) }
+  for n in 0..200_000 {
+    summary.add("\{\"type\":\"scores\",\"data\":\{\"{n}\":5,\"total\":5}}")
+  }
+
+  ensure(summary.infer().union()?.tag == "type", "many ids don't hide the tag")
+}
+
 // Every level has a candidate for a tag, so each recursion goes all the way down.
 fn deepest_samples() {
   samples = List.filled_by(
@@ -61,5 +86,7 @@ fn deepest_samples() {
 fn main() {
   many_samples()
   wide_sample()
+  uneven_lists()
+  many_ids()
   deepest_samples()
 }
