@@ -40,7 +40,8 @@
   differ by less than about one part in 10^11 of the bits that they were worked out from.
 - A feature that only one object has, or only one lacks, is no evidence for a tag.
 - Inside lists and dictionaries, evidence is counted in tagged objects and not in values. Each item
-  of a list of n counts as 1/n of that list, and any doubt that's left goes against the tag.
+  of a list of n counts as 1/n of that list, an empty list counts for nothing, and any doubt that's
+  left goes against the tag.
 - If one value of a field has records at a position, and another has dictionaries, a field of the
   records is a feature unless its key looks like data. Dictionaries are left out of that comparison
   if over `max_keys` of their keys look like names. Any number may look like data.

@@ -74,7 +74,7 @@ are often enough.
 Inside lists, evidence is counted in tagged objects, and a long list counts for no more than a short
 one. From 20 samples of each of two variants, a field that's in nine of ten items throughout one's
 lists, and never in the other's, reveals the tag, however the lengths vary. An empty list is no
-evidence, so those 20 have to have items.
+evidence, so only samples with items count toward the 20.
 
 **Otherwise** the first row that applies decides. Empty objects aren't counted, and a key is *rare* if
 only one object has it, or at most a quarter do.
@@ -124,12 +124,12 @@ only one object has it, or at most a quarter do.
 
 ## Size
 A summary counts objects apart for each combination of values in the fields that may still be their
-tag. With a few such fields it stays small: a million events (217 MB) took 2 s and 115 MB. With many,
-it grows with the samples: 200,000 rows with 20 such fields (72 MB) took 4 s and 700 MB. For a feed
+tag. With a few such fields it stays small: a million events (84 MB) took 1.2 s and 37 MB. With many,
+it grows with the samples: 200,000 rows with 20 such fields (59 MB) took 3 s and 700 MB. For a feed
 like that, find the tags in part of it, and then name them in `Limits.tag_names`.
 
 Inferring looks at each value once for each possible tag above it, so it's slow if there's one at
-every level of deep samples. 3,000 samples of 99 such levels (10 MB) took 17 s.
+every level of deep samples. 3,000 samples of 99 such levels (4 MB) took 4 s.
 
 The evidence has the whole path of each feature, once for each field that predicts it, so it can be
 far larger than the samples. With a key of 100 KB above 10,000 predicted fields, 0.8 MB of samples
