@@ -1,32 +1,42 @@
 # Notes
 
 ## Open questions about the spec
-- Should a field in nine of ten values of a dictionary reveal a tag, however the dictionaries vary in
-  size? The ticket only asks that of lists, so there it can still be missed. The alternative is to
-  weigh each value once for every object above it, since any of them may turn out to be a dictionary.
-- Does "from 20 samples of each" cover 200 of one variant and 20 of the other? I took it to mean
-  similar numbers. If the only sign is a field in nine of ten of the commoner one's items, it then
-  saves under half of the bits, as it does outside lists. The alternative is a lower
-  `min_saved_percent` by default, which would change other feeds' tags.
+- Which reason is right for a tag that isn't text in every object, and also has too many values or too
+  long a one? I say that it isn't text. A summary stops keeping a field's values once an object lacks
+  it, so naming the limit would depend on the order of the samples, or cost every program memory. A
+  tag that `tag_names` leaves out is always refused for the limit.
+- May a dictionary with over `max_keys` keys, hundreds of which look like names, cost more than it did
+  without rulings? Any of those names may later be ruled a fixed field, so I count each one's values
+  apart, as below `max_keys`. The alternative is to name the possible fixed fields in `Limits`.
 
 ## Rules that must always hold
-1. Every sample that I added is valid under the schema.
+1. Every sample that I added is valid under the schema, whatever my rulings are.
 2. A field is required exactly when every object at its position, or in its variant, has it.
 3. A null is never counted as absent, nor an absent field as null.
-4. However I order my samples, split them into batches or merge the batches, I get the same schema
-   and the same evidence.
-5. The counts and the evidence are true of my samples.
+4. However I order my rulings or my samples, split the samples into batches or merge the batches, I
+   get the same schema and the same evidence, or the same refusal.
+5. The counts and the evidence are true of my samples, whatever my rulings are.
 6. A sample or a merge that's refused leaves my summary as it was.
 7. A field that's different in every object is never the tag, and one that has nothing to do with the
-   shape seldom is, even if a few objects hold most of the values.
+   shape seldom is, even if a few objects hold most of the values. Only my ruling can make it so.
 8. The outline says what the schema says.
+9. Every ruling is obeyed wherever it reaches, or inferring is refused. None is silently ignored.
+10. A ruling changes nothing above or beside the objects that it reaches, not even a tag's score.
 
 ## Other rules
 - A tag is text in every object at its position.
 - A field, a tag value or a type that no sample had is invalid.
 - Counts can't tell a recurring id from a finer tag, so the field with the most bits wins.
 - `max_keys` outranks a tag at the same position.
-- An object is a record or a dictionary, never both, and a variant is a record.
+- Only a ruling gives a dictionary fixed fields, and a variant is a record.
+- Dictionaries that vary in size may hide a tag whose only sign is a field in most of their values.
+- "20 samples of each variant" means similar numbers of each. With 200 of one and 20 of the other, a
+  field in nine of ten of the commoner one's items isn't enough.
+- If several rulings could be refused, I get the first reason in README.md's table, then the path that
+  sorts first, then the field that does. A ruling whose path leads through the objects of a refused
+  one isn't judged there, and is never said to reach no objects.
+- In a ruling's path, `.name` is ASCII letters, digits and `_`, and doesn't start with a digit. No
+  space is allowed outside a string. Two steps in a row that pick a variant reach no objects.
 - Half a surrogate pair is read as U+FFFD, since feeds that cut text short are common.
 - Summaries can't be saved.
 - Documents are JSON. A sample may have 100 levels, or up to 1,000 with `max_depth`.
