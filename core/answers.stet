@@ -53,12 +53,24 @@ pub spec fn Members.answer(self, only: Tagged?, query: ObjectQuery) -> Int? {
 
   match self {
     :by_key(groups) => groups.answer(only, query)
-    :pooled(pool) => if only is none and query is :in_members(none, inner) {
-      pool.values.answer(inner)
-    } else {
-      none
-    }
+    :pooled(pool) => if only is none { pool.answer(query) } else { none }
   }
+}
+
+pub spec fn Pool.answer(self, query: ObjectQuery) -> Int? {
+  decreases (query.steps(), 2, 0)
+
+  if any name: Text { query.singles_out(name) and not @keeps(name) } { return none }
+  answer_with(@named, @others, query)
+}
+
+// The answer for a group, some of whose fields have had their values pooled in `others`. It only
+// means something if the query singles out none of those.
+pub spec fn answer_with(group: Group, others: Tally, query: ObjectQuery) -> Int? {
+  decreases (query.steps(), 1, 0)
+
+  :in_members(:all_but(_), inner) = query else return group.answer(query)
+  (try group.answer(query)) + (try others.answer(inner))
 }
 
 pub spec fn Groups.answer(self, only: Tagged?, query: ObjectQuery) -> Int? {
@@ -93,24 +105,28 @@ pub spec fn Group.answer(self, query: ObjectQuery) -> Int? {
 
   match query {
     :itself => @count
-    :in_members(some(name), inner) => if @fields.get(name) is some(field) {
+    :in_members(:one(name), inner) => if @fields.get(name) is some(field) {
       field.answer(inner)
     } else {
       0
     }
-    :in_members(none, inner) => {
-      if any _, field in @fields { field.answer(inner) is none } { return none }
-      add_answers(@fields.values(), inner)
+    :in_members(keys, inner) => {
+      if any name, field in @fields { keys.picks(name) and field.answer(inner) is none } {
+        return none
+      }
+
+      add_answers(@fields.entry_list(), keys, inner)
     }
   }
 }
 
 // These two are plain sums, written like `count_in_all` for the same reason.
-spec fn add_answers(fields: [Tally], query: Query) -> Int {
+spec fn add_answers(fields: [MapEntry<Text, Tally>], keys: Keys, query: Query) -> Int {
   decreases (query.steps(), 1, fields.size)
 
   last = fields.last() else return 0
-  add_answers(fields[..fields.size - 1], query) + (last.answer(query) else 0)
+  add_answers(fields[..fields.size - 1], keys, query)
+    + if keys.picks(last.key) { last.value.answer(query) else 0 } else { 0 }
 }
 
 spec fn add_shares(
@@ -126,9 +142,10 @@ spec fn add_shares(
     + (share(candidates, last.key, last.value, only, query) else 0)
 }
 
-proof fn answers_add_up(fields: [Tally], query: Query) {
-  about add_answers(fields, query)
-  claim add_answers(fields, query) == fields.sum(field => field.answer(query) else 0)
+proof fn answers_add_up(fields: [MapEntry<Text, Tally>], keys: Keys, query: Query) {
+  about add_answers(fields, keys, query)
+  claim add_answers(fields, keys, query)
+    == fields.sum(field => if keys.picks(field.key) { field.value.answer(query) else 0 } else { 0 })
 }
 
 proof fn shares_add_up(
@@ -145,11 +162,13 @@ proof fn shares_add_up(
 // The number of candidates whose texts a query picks.
 pub spec fn texts_picked(candidates: Candidates, query: ObjectQuery) -> Int {
   match query {
-    :in_members(some(name), :kind(:text)) => if candidates.has(name) { 1 } else { 0 }
-    :in_members(none, :kind(:text)) => candidates.size
+    :in_members(:one(name), :kind(:text)) => if candidates.has(name) { 1 } else { 0 }
+    :in_members(keys, :kind(:text)) => count_picked(candidates.keys(), keys)
     else => 0
   }
 }
+
+pub spec fn count_picked(names: [Text], keys: Keys) -> Int { names.count(name => keys.picks(name)) }
 
 // The text that a label stands for in one field, or none if that isn't a candidate.
 pub spec fn value_for(candidates: Candidates, label: [Int], name: Text) -> Text? {
@@ -185,8 +204,8 @@ spec fn shares(
 // The same as `texts_picked`, for a list of names.
 spec fn texts_among(names: [Text], query: ObjectQuery) -> Int {
   match query {
-    :in_members(some(name), :kind(:text)) => if names.has(name) { 1 } else { 0 }
-    :in_members(none, :kind(:text)) => names.size
+    :in_members(:one(name), :kind(:text)) => if names.has(name) { 1 } else { 0 }
+    :in_members(keys, :kind(:text)) => count_picked(names, keys)
     else => 0
   }
 }
@@ -204,7 +223,10 @@ spec fn Split.is_of(self, all: Candidates, keeps: [Bool], done: Int) -> Bool {
   0 <= done <= all.size
     and keeps.size == all.size
     and @positions.size == @candidates.size
-    and @candidates.size + @dropped.size == done
+    and (every keys: Keys {
+      count_picked(@candidates.keys(), keys) + count_picked(@dropped.keys(), keys)
+        == count_picked(all.keys()[..done], keys)
+    })
     and (every at, position in @positions {
       0 <= position < done
         and @candidates.key_at(at) == all.key_at(position)
@@ -219,31 +241,54 @@ spec fn Split.is_of(self, all: Candidates, keeps: [Bool], done: Int) -> Bool {
 // True if a group has had these members added to its fields, apart from the candidates.
 spec fn has_added(after: Group, before: Group, candidates: Candidates, members: [Member]) -> Bool {
   every query: ObjectQuery {
-    if query is :in_members(key, inner) {
+    if query is :in_members(keys, inner) {
       is_sum(
         after.answer(query),
         before.answer(query),
-        count_outside(candidates, members, key, inner),
+        count_outside(candidates, members, keys, inner),
       )
     }
   }
+}
+
+// The same for a pool, which has no candidates.
+spec fn Pool.has_added(self, before: Pool, members: [Member]) -> Bool {
+  every keys: Keys, query: Query {
+    is_sum(
+      @answer(:in_members(keys, query)),
+      before.answer(:in_members(keys, query)),
+      members.sum(member => if keys.picks(member.name) {
+        count_in(member.value, query)
+      } else {
+        0
+      }),
+    )
+  }
+}
+
+// True if a query can still be answered once the fields that aren't in `kept` have been pooled.
+pub spec fn survives(query: ObjectQuery, fields: Map<Text, Tally>, kept: Set<Text>) -> Bool {
+  every name, _ in fields { kept.has(name) or not query.singles_out(name) }
 }
 
 // What the first `done` of these fields add to a group's answer.
 spec fn fields_answer(fields: Map<Text, Tally>, done: Int, query: ObjectQuery) -> Int? {
   match query {
     :itself => 0
-    :in_members(some(name), inner) => {
+    :in_members(:one(name), inner) => {
       if fields.position(name) is some(at) and at < done {
         fields.value_at(at).answer(inner)
       } else {
         0
       }
     }
-    :in_members(none, inner) => {
-      first = fields.values()[..done.clamp(0, fields.size)]
-      if any field in first { field.answer(inner) is none } { return none }
-      first.sum(field => field.answer(inner) else 0)
+    :in_members(keys, inner) => {
+      first = fields.entry_list()[..done.clamp(0, fields.size)]
+      if any field in first { keys.picks(field.key) and field.value.answer(inner) is none } {
+        return none
+      }
+
+      first.sum(field => if keys.picks(field.key) { field.value.answer(inner) else 0 } else { 0 })
     }
   }
 }
@@ -259,9 +304,9 @@ spec fn holds(candidates: Candidates, at: Int, position: Int, members: [Member])
 }
 
 // The true count in the members that aren't candidates.
-spec fn count_outside(candidates: Candidates, members: [Member], key: Text?, query: Query) -> Int {
+spec fn count_outside(candidates: Candidates, members: [Member], keys: Keys, query: Query) -> Int {
   members.sum(member => {
-    if not candidates.has(member.name) and (key is none or key == member.name) {
+    if not candidates.has(member.name) and (keys.picks(member.name)) {
       count_in(member.value, query)
     } else {
       0

@@ -190,8 +190,16 @@ fn Search.objects_of(self, side: Side) -> Seen {
     lengths.merge(objects.lengths)
     match objects.members {
       :pooled(pool) => {
-        values.add(pool.values)
-        names.merge(pool.names, @limits)
+        values.add(pool.others)
+        if not pool.has_names { names.forget() }
+        for name, field in pool.named.fields {
+          values.add(field)
+          names.add(
+            name,
+            Amount { count: field.counts.total(), weight: field.weights.total() },
+            @limits,
+          )
+        }
       }
       :by_key(groups) => {
         for name, _ in groups.candidates {

@@ -90,11 +90,11 @@ fn Group.add_member(edit self, member: reading.Member, weight: Weight, limits: L
   claim every name, _ in @fields { (old @fields).has(name) or name == member.name }
   claim if value.has_unique_keys() {
     every query: ObjectQuery {
-      if query is :in_members(key, inner) {
+      if query is :in_members(keys, inner) {
         is_sum(
           @answer(query),
           (old self).answer(query),
-          if key is none or key == member.name { count_in(value, inner) } else { 0 },
+          if keys.picks(member.name) { count_in(value, inner) } else { 0 },
         )
       }
     }
@@ -359,11 +359,11 @@ fn Group.merge(edit self, take other: Group, limits: Limits) {
   for at, (name, field) in (take other.fields).into_list() {
     invariant @count == old @count + old other.count
     invariant every each, _ in @fields { (old @fields).has(each) or (old other.fields).has(each) }
-    invariant every key: Text?, query: Query {
+    invariant every keys: Keys, query: Query {
       is_sum(
-        @answer(:in_members(key, query)),
-        (old self).answer(:in_members(key, query)),
-        fields_answer(old other.fields, at, :in_members(key, query)),
+        @answer(:in_members(keys, query)),
+        (old self).answer(:in_members(keys, query)),
+        fields_answer(old other.fields, at, :in_members(keys, query)),
       )
     }
 
@@ -373,12 +373,15 @@ fn Group.merge(edit self, take other: Group, limits: Limits) {
 
 fn Group.merge_field(edit self, name: Str, take field: Tally, limits: Limits) {
   claim @count == old @count
-  claim every each, _ in @fields { (old @fields).has(each) or each == name }
-  claim every key: Text?, query: Query {
+  claim every each: Text {
+    @fields.has(each) == ((old @fields).has(each) or each == name)
+  }
+
+  claim every keys: Keys, query: Query {
     is_sum(
-      @answer(:in_members(key, query)),
-      (old self).answer(:in_members(key, query)),
-      if key is none or key == name { (old field).answer(query) } else { 0 },
+      @answer(:in_members(keys, query)),
+      (old self).answer(:in_members(keys, query)),
+      if keys.picks(name) { (old field).answer(query) } else { 0 },
     )
   }
 
@@ -393,33 +396,6 @@ pub fn Groups.into_one(take self, limits: Limits) -> Group {
 
   @keep_candidates(List.filled(@candidates.size, false), limits)
   @by_label.swap_remove(List<Int>()) else Group {}
-}
-
-fn Group.names(self, limits: Limits) -> Names {
-  var names = Names.new()
-  for key, field in @fields {
-    names.add(key, Amount { count: field.counts.total(), weight: field.weights.total() }, limits)
-  }
-
-  names
-}
-
-// Pools the values of all the fields.
-pub fn Group.into_values(take self, limits: Limits) -> Tally {
-  claim every query: Query {
-    is_kept(result.answer(query), (old self).answer(:in_members(none, query)))
-  }
-
-  var values = Tally {}
-  for at, (_, field) in (take @fields).into_list() {
-    invariant every query: Query {
-      is_kept(values.answer(query), fields_answer(old @fields, at, :in_members(none, query)))
-    }
-
-    values.merge(field, limits)
-  }
-
-  values
 }
 
 // Returns the objects for each value of a candidate, sorted by that value. The candidate itself

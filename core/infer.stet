@@ -45,7 +45,9 @@ fn Inference.object(self, take objects: Objects) -> Object {
 
   Objects { lengths, members } = take objects
   match take members {
-    :pooled(Pool { values, .. }) => {
+    :pooled(Pool { named, others, .. }) => {
+      var values = others
+      values.merge(named.pool_all_but(Set(), @limits).1, @limits)
       keys = KeyEvidence { reason: :too_many_keys, counts: none }
       spec pool = values
       schema = @schema(values)
@@ -80,7 +82,7 @@ fn Inference.untagged(
     count_keys(filled, group.fields.map((name, field) => (name[..], field.counts)), @thresholds)
   keys = KeyEvidence { reason: judge_keys(counts, @thresholds), counts }
   if keys.reason.is_dictionary {
-    values = group.into_values(@limits)
+    values = group.pool_all_but(Set(), @limits).1
     spec pool = values
     schema = @schema(values)
     proof dictionary_is_true(schema, pool, members)

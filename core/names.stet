@@ -19,13 +19,8 @@ pub inline fn Names.add(edit self, key: Str, amount: Amount, limits: Limits) {
   if amounts.size > limits.max_keys { @amounts = none }
 }
 
-pub fn Names.merge(edit self, other: Names, limits: Limits) {
-  if other.amounts is some(theirs) {
-    for name, amount in theirs { @add(name, amount, limits) }
-  } else {
-    @amounts = none
-  }
-}
+// This is for when one of the dictionaries has already had too many names.
+pub fn Names.forget(edit self) { @amounts = none }
 
 // Returns the objects that have this key, or none if that isn't known.
 pub fn Names.holders(self, key: Str) -> Amount? {

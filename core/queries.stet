@@ -11,13 +11,35 @@ pub spec type Query =
 
 pub spec type ObjectQuery =
   | itself
-  | in_members(Text?, Query)  // What's picked in the member with this key, or in all of them.
+  | in_members(Keys, Query)  // What's picked in the members with these keys.
+
+pub spec type Keys = one(Text) | all_but(List<Text>)
+
+pub spec fn Keys.picks(self, name: Text) -> Bool {
+  match self {
+    :one(key) => key == name
+    :all_but(skipped) => not skipped.has(name)
+  }
+}
+
+// True if a query treats this key differently from the rest.
+pub spec fn ObjectQuery.singles_out(self, name: Text) -> Bool {
+  match self {
+    :itself => false
+    :in_members(:one(key), _) => key == name
+    :in_members(:all_but(skipped), _) => skipped.has(name)
+  }
+}
 
 pub spec data Tagged { name: Text, value: Text }
 
 // True if a query can't pick an object's tag.
 pub spec fn ObjectQuery.avoids(self, tag: Text?) -> Bool {
-  if self is :in_members(key, _) { tag is none or (key is not none and key != tag) } else { true }
+  if self is :in_members(keys, _) {
+    tag is none or (keys is :one(name) and name != tag)
+  } else {
+    true
+  }
 }
 
 // These only show that recursions over a query end.
@@ -47,8 +69,8 @@ pub spec fn count_in(value: Value, query: Query) -> Int {
     :in_object(only, picked) => {
       :object(members) = value else return 0
       if not has_tag(members, only) { return 0 }
-      if picked is :in_members(key, inner) {
-        count_in_all(values_at(members, key), inner)
+      if picked is :in_members(keys, inner) {
+        count_in_all(values_at(members, keys), inner)
       } else {
         1
       }
@@ -70,15 +92,15 @@ pub proof fn counts_add_up(values: [Value], query: Query) {
   claim count_in_all(values, query) == values.sum(value => count_in(value, query))
 }
 
-// Returns the values of the members with this key, or of all of them.
-pub spec fn values_at(members: [Member], key: Text?) -> List<Value> {
-  members.filter(member => key is none or key == member.name).map(member => member.value)
+// Returns the values of the members with these keys.
+pub spec fn values_at(members: [Member], keys: Keys) -> List<Value> {
+  members.filter(member => keys.picks(member.name)).map(member => member.value)
 }
 
-pub proof fn members_add_up(members: [Member], key: Text?, query: Query) {
-  about count_in_all(values_at(members, key), query)
-  claim count_in_all(values_at(members, key), query)
-    == members.sum(member => if key is none or key == member.name {
+pub proof fn members_add_up(members: [Member], keys: Keys, query: Query) {
+  about count_in_all(values_at(members, keys), query)
+  claim count_in_all(values_at(members, keys), query)
+    == members.sum(member => if keys.picks(member.name) {
       count_in(member.value, query)
     } else {
       0

@@ -7,12 +7,14 @@
 // Detail is dropped when a limit is passed. Each limit is one that more values can never bring a
 // Tally back under, so the same detail is dropped whichever way the values arrive.
 
-part answers, groups, proofs/groups
+part answers, groups, pool, proofs/groups
 
 import ./counts { Counts, Kind }
-import ./names { Names }
+import ./keys { looks_like_data }
 import ./proofs/counting { count_in_objects }
-import ./queries { ObjectQuery, Query, Tagged, count_in, count_in_all, is_kept, is_sum, values_at }
+import ./queries {
+  Keys, ObjectQuery, Query, Tagged, count_in, count_in_all, is_kept, is_sum, values_at,
+}
 import ./reading { Node }
 import ./settings { Limits }
 import ./truth { objects_in }
@@ -43,11 +45,8 @@ pub fn Lengths.merge(edit self, other: Lengths) {
   @longest = max(@longest, other.longest)
 }
 
-// Once there are more than `max_keys` keys, their values are pooled, and only the keys that look
-// like names are counted.
+// Objects are pooled once they have more than `max_keys` keys.
 pub type Members = by_key(Groups) | pooled(Pool)
-
-pub data Pool { values: Tally = Tally {}, names: Names = Names.new() }
 
 // allow(may-not-terminate): it descends a sample, which the parser limits to `max_depth` levels.
 pub fn Tally.add(edit self, node: Node, weight: Weight, limits: Limits) {
@@ -94,38 +93,6 @@ fn Tally.add_items(edit self, items: reading.Items, weight: Weight, limits: Limi
     }
 
     @add(item, weight, limits)
-  }
-}
-
-// Adds the values of an object's members, whatever their keys are.
-fn Pool.add(edit self, members: reading.Members, weight: Weight, limits: Limits) {
-  spec all = members.remaining()
-  claim if Value.object(all).has_unique_keys() {
-    every query: Query {
-      is_sum(
-        @values.answer(query),
-        (old @values).answer(query),
-        all.sum(each => count_in(each.value, query)),
-      )
-    }
-  }
-
-  for member in members {
-    spec done = all.size - _rest.remaining().size
-
-    invariant 0 <= done and _rest.remaining() == all[done..]
-    invariant if Value.object(all).has_unique_keys() {
-      every query: Query {
-        is_sum(
-          @values.answer(query),
-          (old @values).answer(query),
-          all[..done].sum(each => count_in(each.value, query)),
-        )
-      }
-    }
-
-    @names.add(member.name, Amount { count: 1, weight }, limits)
-    @values.add(member.node, weight, limits)
   }
 }
 
@@ -220,9 +187,7 @@ fn Objects.merge(edit self, take other: Objects, limits: Limits) {
     @pool_if_over(limits)
   } else {
     var pool = @take_pool(limits)
-    Pool { values, names } = other.members.into_pool(limits)
-    pool.values.merge(values, limits)
-    pool.names.merge(names, limits)
+    pool.merge(other.members.into_pool(limits), limits)
     @members = :pooled(pool)
   }
 }
@@ -238,25 +203,20 @@ fn Objects.pool_if_over(edit self, limits: Limits) {
 }
 
 fn Objects.take_pool(edit self, limits: Limits) -> Pool {
-  claim every query: Query {
-    is_kept(result.values.answer(query), (old @members).answer(none, :in_members(none, query)))
+  claim every query: ObjectQuery {
+    is_kept(result.answer(query), (old @members).answer(none, query))
   }
 
   replace(edit @members, :pooled(Pool {})).into_pool(limits)
 }
 
-// Pools the values of all the keys.
 fn Members.into_pool(take self, limits: Limits) -> Pool {
-  claim every query: Query {
-    is_kept(result.values.answer(query), (old self).answer(none, :in_members(none, query)))
+  claim every query: ObjectQuery {
+    is_kept(result.answer(query), (old self).answer(none, query))
   }
 
   match take self {
     :pooled(pool) => pool
-    :by_key(groups) => {
-      group = groups.into_one(limits)
-      names = group.names(limits)
-      Pool { values: group.into_values(limits), names }
-    }
+    :by_key(groups) => Pool.of(groups.into_one(limits), limits)
   }
 }

@@ -1,9 +1,9 @@
 const small = Limits { max_tag_values: 2, max_tag_bytes: 3 }
 
-fn tally_of(samples: [Str]) -> Tally {
+fn tally_of(samples: [Str], limits: Limits = small) -> Tally {
   var tally = Tally {}
   for sample in samples {
-    tally.add(reading.parse(sample, 100).root(), weights.outside_lists, small)
+    tally.add(reading.parse(sample, 100).root(), weights.outside_lists, limits)
   }
 
   tally
@@ -52,4 +52,18 @@ test "objects are grouped by the fields that are still candidates, in any two ba
 test "a field that holds a long text isn't a candidate" {
   expect groups_of(tally_of([`{"a": "xyz", "b": "x"}`, `{"a": "x", "b": "long"}`]))
     == ["a=x b: 1", "a=xyz b: 1"]
+}
+
+test "past max_keys, names are counted apart until there are too many, in any two batches" {
+  limits = Limits { max_keys: 2 }
+  (last, named, others) = each((`{"b": 1}`, "a: 2, b: 2", 3), (`{"c": 1}`, "", 7))
+  samples: List<Str> = [`{"a": "x", "1": 1}`, `{"2": 1, "3": 1, "a": 1}`, `{"b": 1}`, last]
+  split = each(0..=4)
+  var tally = tally_of(samples[split..], limits)
+  tally.merge(tally_of(samples[..split], limits), limits)
+
+  :pooled(pool) = (try tally.objects).members else panic("there are over two keys")
+  counts = pool.named.fields.map((name, field) => "{name}: {field.counts.total()}")
+  expect counts.sorted().join(", ") == named
+  expect pool.named.count == 4 and pool.others.counts.total() == others
 }

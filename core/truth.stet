@@ -1,7 +1,7 @@
 // What it means for a schema to be true of some values. `infer` is proved to return such a schema.
 
 import ./counts { Kind }
-import ./queries { Tagged, has_tag, values_at }
+import ./queries { Keys, Tagged, has_tag, values_at }
 import ./schema { Layout, Record, Schema, Union }
 import ./values { Value }
 
@@ -30,7 +30,7 @@ pub spec fn describes(schema: Schema, values: [Value]) -> Bool {
 pub spec fn layout_describes(layout: Layout, values: [Value]) -> Bool {
   match layout {
     :record(record) => record_describes(record, objects_in(values, none), none)
-    :dictionary(inner) => describes(inner, members_in(objects_in(values, none), none))
+    :dictionary(inner) => describes(inner, members_in(objects_in(values, none), :all_but([])))
     :union(union) => union_describes(union, values)
   }
 }
@@ -63,7 +63,7 @@ pub spec fn record_describes(record: Record, objects: [Value], tag: Text?) -> Bo
   record.count == objects.size and has_every_key and every field in record.fields {
     field.name != tag
       and field.absent == objects.count(object => not object.has_key(field.name))
-      and describes(field.schema, members_in(objects, field.name))
+      and describes(field.schema, members_in(objects, :one(field.name)))
   }
 }
 
@@ -75,7 +75,7 @@ pub spec fn objects_in(values: [Value], only: Tagged?) -> List<Value> {
   values.filter(value => value is :object(members) and has_tag(members, only))
 }
 
-// Returns the objects' values for this key, or for all their keys.
-pub spec fn members_in(objects: [Value], key: Text?) -> List<Value> {
-  objects.flat_map(object => values_at(object.members(), key))
+// Returns the objects' values for these keys.
+pub spec fn members_in(objects: [Value], keys: Keys) -> List<Value> {
+  objects.flat_map(object => values_at(object.members(), keys))
 }

@@ -1,13 +1,13 @@
 // Lemmas about the true counts in some values, which mention no summary and no schema.
 
 import ../counts { Kind }
-import ../queries { ObjectQuery, Query, Tagged, count_in_all, has_tag, values_at }
+import ../queries { Keys, ObjectQuery, Query, Tagged, count_in_all, has_tag, values_at }
 import ../truth { items_in, members_in, objects_in }
 import ../values { Member, Value, are_distinct, have_unique_keys, lookup }
 
 pub spec fn count_in_objects(objects: [Value], query: ObjectQuery) -> Int {
-  if query is :in_members(key, inner) {
-    count_in_all(members_in(objects, key), inner)
+  if query is :in_members(keys, inner) {
+    count_in_all(members_in(objects, keys), inner)
   } else {
     objects.size
   }
@@ -62,17 +62,18 @@ pub proof fn kinds_add_up(values: [Value]) {
   if values.size > 0 { kinds_add_up(values[..values.size - 1]) }
 }
 
-pub proof fn keys_stay_unique(values: [Value], only: Tagged?, key: Text?) {
+pub proof fn keys_stay_unique(values: [Value], only: Tagged?, keys: Keys) {
   require have_unique_keys(values)
   claim have_unique_keys(items_in(values))
   claim have_unique_keys(objects_in(values, only))
-  claim have_unique_keys(members_in(values, key))
+  claim have_unique_keys(members_in(values, keys))
 }
 
 // An object has one value for a key, or none.
 pub proof fn one_value_at(members: [Member], name: Text) {
   require are_distinct(members)
-  claim values_at(members, name) == if lookup(members, name) is some(value) { [value] } else { [] }
+  claim values_at(members, :one(name))
+    == if lookup(members, name) is some(value) { [value] } else { [] }
   decreases members.size
 
   if members.size > 0 { one_value_at(members[..members.size - 1], name) }
@@ -80,9 +81,9 @@ pub proof fn one_value_at(members: [Member], name: Text) {
 
 pub proof fn counting_holders(objects: [Value], name: Text) {
   require have_unique_keys(objects)
-  claim members_in(objects, name).size
+  claim members_in(objects, :one(name)).size
     == objects.size - objects.count(object => not object.has_key(name))
-  claim count_in_all(members_in(objects, name), :kind(:text))
+  claim count_in_all(members_in(objects, :one(name)), :kind(:text))
     == objects.count(object => lookup(object.members(), name) is some(:text(_)))
   decreases objects.size
 
@@ -91,20 +92,25 @@ pub proof fn counting_holders(objects: [Value], name: Text) {
     counting_holders(rest, name)
     one_value_at(last.members(), name)
     prove objects == rest + [last]
-    prove members_in(objects, name) == members_in(rest, name) + values_at(last.members(), name)
-    counting_joined(members_in(rest, name), values_at(last.members(), name), :kind(:text))
+    prove members_in(objects, :one(name))
+      == members_in(rest, :one(name)) + values_at(last.members(), :one(name))
+    counting_joined(
+      members_in(rest, :one(name)),
+      values_at(last.members(), :one(name)),
+      :kind(:text),
+    )
   }
 }
 
 pub proof fn counting_nulls(objects: [Value], name: Text) {
-  claim (members_in(objects, name).count(value => value.kind() == :null) > 0)
+  claim (members_in(objects, :one(name)).count(value => value.kind() == :null) > 0)
     == objects.any(object => object.has_null_in(name))
   decreases objects.size
 
   if objects.last() is some(last) {
     rest = objects[..objects.size - 1]
     counting_nulls(rest, name)
-    prove (values_at(last.members(), name).count(value => value.kind() == :null) > 0)
+    prove (values_at(last.members(), :one(name)).count(value => value.kind() == :null) > 0)
       == last.has_null_in(name)
   }
 }

@@ -136,11 +136,11 @@ proof fn counting_an_object(
   require are_distinct(members), is_label(candidates, label)
   require every at, position in label { holds(candidates, at, position, members) }
   require after.count == before.count + 1
-  require if query is :in_members(key, inner) {
+  require if query is :in_members(keys, inner) {
     is_sum(
       after.answer(query),
       before.answer(query),
-      count_outside(candidates, members, key, inner),
+      count_outside(candidates, members, keys, inner),
     )
   }
 
@@ -155,25 +155,25 @@ proof fn counting_an_object(
     prove lookup(members, tag.name) == :text(candidates.value_at(at).key_at(label[at]))
   }
 
-  if query is :in_members(key, inner) {
+  if query is :in_members(keys, inner) {
     prove every at, name in candidates.keys() {
       any member in members { member.name == name and member.value is :text(_) }
     } by {
       prove holds(candidates, at, label[at], members)
     }
 
-    counting_texts(candidates.keys(), members, key, inner)
+    counting_texts(candidates.keys(), members, keys, inner)
     prove texts_among(candidates.keys(), query) == texts_picked(candidates, query)
-    prove count_outside(candidates, members, key, inner)
-      == count_besides(candidates.keys(), members, key, inner)
-    prove count_in_all(values_at(members, key), inner)
-      == count_outside(candidates, members, key, inner) + texts_picked(candidates, query)
+    prove count_outside(candidates, members, keys, inner)
+      == count_besides(candidates.keys(), members, keys, inner)
+    prove count_in_all(values_at(members, keys), inner)
+      == count_outside(candidates, members, keys, inner) + texts_picked(candidates, query)
   }
 }
 
-spec fn count_besides(names: [Text], members: [Member], key: Text?, query: Query) -> Int {
+spec fn count_besides(names: [Text], members: [Member], keys: Keys, query: Query) -> Int {
   members.sum(member => {
-    if not names.has(member.name) and (key is none or key == member.name) {
+    if not names.has(member.name) and (keys.picks(member.name)) {
       count_in(member.value, query)
     } else {
       0
@@ -181,7 +181,7 @@ spec fn count_besides(names: [Text], members: [Member], key: Text?, query: Query
   })
 }
 
-proof fn counting_texts(names: [Text], members: [Member], key: Text?, query: Query) {
+proof fn counting_texts(names: [Text], members: [Member], keys: Keys, query: Query) {
   require are_distinct(members),
     every i in 0..names.size {
       every j in 0..i { names[i] != names[j] }
@@ -191,26 +191,26 @@ proof fn counting_texts(names: [Text], members: [Member], key: Text?, query: Que
     any member in members { member.name == name and member.value is :text(_) }
   }
 
-  claim count_in_all(values_at(members, key), query)
-    == count_besides(names, members, key, query) + texts_among(names, :in_members(key, query))
+  claim count_in_all(values_at(members, keys), query)
+    == count_besides(names, members, keys, query) + texts_among(names, :in_members(keys, query))
   decreases names.size
 
   if names.last() is some(name) {
     rest = names[..names.size - 1]
-    counting_texts(rest, members, key, query)
+    counting_texts(rest, members, keys, query)
     at = members.find_where(member => member.name == name) else 0
-    prove count_besides(rest, members, key, query)
-        == count_besides(names, members, key, query)
-          + (if key is none or key == name { count_in(members[at].value, query) } else { 0 }) by {
+    prove count_besides(rest, members, keys, query)
+        == count_besides(names, members, keys, query)
+          + (if keys.picks(name) { count_in(members[at].value, query) } else { 0 }) by {
       sum_differs_at(
         members,
         at,
-        member => if not rest.has(member.name) and (key is none or key == member.name) {
+        member => if not rest.has(member.name) and (keys.picks(member.name)) {
           count_in(member.value, query)
         } else {
           0
         },
-        member => if not names.has(member.name) and (key is none or key == member.name) {
+        member => if not names.has(member.name) and (keys.picks(member.name)) {
           count_in(member.value, query)
         } else {
           0

@@ -55,7 +55,7 @@ proof fn parts_describe(schema: Schema, tally: Tally, values: [Value]) {
     counting_kinds(values, kind)
   }
 
-  keys_stay_unique(values, none, none)
+  keys_stay_unique(values, none, :all_but([]))
   prove every query: Query {
     is_kept(tally.answer(:in_items(query)), count_in_all(items_in(values), query))
   } by {
@@ -90,7 +90,7 @@ proof fn parts_describe(schema: Schema, tally: Tally, values: [Value]) {
 // True if a Tally holds the values of all of some objects' keys.
 spec fn is_pool_of(pool: Tally, members: Members) -> Bool {
   every query: Query {
-    is_kept(pool.answer(query), members.answer(none, :in_members(none, query)))
+    is_kept(pool.answer(query), members.answer(none, :in_members(:all_but([]), query)))
   }
 }
 
@@ -99,7 +99,7 @@ proof fn dictionary_describes(schema: Schema, pool: Tally, members: Members, val
   claim layout_describes(:dictionary(schema), values)
 
   objects = objects_in(values, none)
-  keys_stay_unique(objects, none, none)
+  keys_stay_unique(objects, none, :all_but([]))
 }
 
 proof fn dictionary_is_true(schema: Schema, pool: Tally, members: Members) {
@@ -127,14 +127,14 @@ proof fn field_describes(record: Record, group: Group, objects: [Value], tag: Te
   require record.count == objects.size
 
   spec field = record.fields[at]
-  claim field.name != tag and describes(field.schema, members_in(objects, field.name))
+  claim field.name != tag and describes(field.schema, members_in(objects, :one(field.name)))
   claim field.absent == objects.count(object => not object.has_key(field.name))
 
   tally = group.fields[field.name]
-  values = members_in(objects, field.name)
-  keys_stay_unique(objects, none, field.name)
+  values = members_in(objects, :one(field.name))
+  keys_stay_unique(objects, none, :one(field.name))
   prove every query: Query { is_kept(tally.answer(query), count_in_all(values, query)) } by {
-    prove group.answer(:in_members(field.name, query)) == tally.answer(query)
+    prove group.answer(:in_members(:one(field.name), query)) == tally.answer(query)
   }
 
   total_is_size(field.schema, values)
@@ -152,10 +152,12 @@ proof fn key_is_a_field(group: Group, objects: [Value], tag: Text?, name: Text) 
     any object in objects { object.has_key(name) }
   claim group.fields.has(name)
 
-  kinds_add_up(members_in(objects, name))
+  kinds_add_up(members_in(objects, :one(name)))
   if not group.fields.has(name) {
-    prove every kind: Kind { count_in_all(members_in(objects, name), :kind(kind)) == 0 } by {
-      prove group.answer(:in_members(name, :kind(kind))) == 0
+    prove every kind: Kind {
+      count_in_all(members_in(objects, :one(name)), :kind(kind)) == 0
+    } by {
+      prove group.answer(:in_members(:one(name), :kind(kind))) == 0
     }
   }
 }
@@ -174,7 +176,7 @@ proof fn fields_describe(record: Record, group: Group, objects: [Value], tag: Te
   prove every at, field in record.fields {
     field.name != tag
       and field.absent == objects.count(object => not object.has_key(field.name))
-      and describes(field.schema, members_in(objects, field.name))
+      and describes(field.schema, members_in(objects, :one(field.name)))
   } by {
     field_describes(record, group, objects, tag, at)
   }
@@ -202,7 +204,7 @@ proof fn objects_have_tag(groups: Groups, tag: Text, values: [Value]) {
   claim every object in objects_in(values, none) { lookup(object.members(), tag) is some(:text(_)) }
 
   objects = objects_in(values, none)
-  texts = ObjectQuery.in_members(tag, :kind(:text))
+  texts = ObjectQuery.in_members(:one(tag), :kind(:text))
   prove every label, group in groups.by_label {
     share(groups.candidates, label, group, none, texts) == group.count
       and share(groups.candidates, label, group, none, :itself) == group.count

@@ -65,7 +65,7 @@ proof fn true_layouts_agree(a: Layout, b: Layout, values: [Value]) {
   objects = objects_in(values, none)
   if a is :record(ours) and b is :record(theirs) { true_records_agree(ours, theirs, objects, none) }
   if a is :dictionary(ours) and b is :dictionary(theirs) {
-    true_schemas_agree(ours, theirs, members_in(objects, none))
+    true_schemas_agree(ours, theirs, members_in(objects, :all_but([])))
   }
 
   // Variants with the same tag and value are records of the same objects.
@@ -91,7 +91,7 @@ proof fn true_records_agree(a: Record, b: Record, objects: [Value], tag: Text?) 
     every other in b.fields { one.name != other.name or agree(one.schema, other.schema) }
   } by {
     if one.name == other.name {
-      true_schemas_agree(one.schema, other.schema, members_in(objects, one.name))
+      true_schemas_agree(one.schema, other.schema, members_in(objects, :one(one.name)))
     }
   }
 }

@@ -1,6 +1,6 @@
 // A schema that's true of some values accepts each of them.
 
-import ../queries { Tagged, values_at }
+import ../queries { Keys, Tagged, values_at }
 import ../schema { Record, Schema }
 import ../truth { describes, items_in, members_in, objects_in, record_describes }
 import ../validity { accepts, record_accepts }
@@ -26,8 +26,8 @@ pub proof fn each_is_accepted(schema: Schema, values: [Value], value: Value) {
       if object.layout is :record(record) { object_is_accepted(record, objects, members, none) }
       if object.layout is :dictionary(inner) {
         prove every member in members { accepts(inner, member.value) } by {
-          member_is_among(objects, members, member, none)
-          each_is_accepted(inner, members_in(objects, none), member.value)
+          member_is_among(objects, members, member, :all_but([]))
+          each_is_accepted(inner, members_in(objects, :all_but([])), member.value)
         }
       }
 
@@ -60,15 +60,15 @@ proof fn object_is_accepted(record: Record, objects: [Value], members: [Member],
     }
   } by {
     if field.name == member.name {
-      member_is_among(objects, members, member, field.name)
-      each_is_accepted(field.schema, members_in(objects, field.name), member.value)
+      member_is_among(objects, members, member, :one(field.name))
+      each_is_accepted(field.schema, members_in(objects, :one(field.name)), member.value)
     }
   }
 }
 
-proof fn member_is_among(objects: [Value], members: [Member], member: Member, key: Text?) {
-  require objects.has(:object(members)), members.has(member), key is none or key == member.name
-  claim members_in(objects, key).has(member.value)
+proof fn member_is_among(objects: [Value], members: [Member], member: Member, keys: Keys) {
+  require objects.has(:object(members)), members.has(member), keys.picks(member.name)
+  claim members_in(objects, keys).has(member.value)
 
-  prove values_at(members, key).has(member.value)
+  prove values_at(members, keys).has(member.value)
 }
