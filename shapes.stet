@@ -10,6 +10,7 @@ import ./core/infer { Inference }
 import ./core/keys
 import ./core/proofs/validity as validity_proofs { each_is_accepted }
 import ./core/reading
+import ./core/rulings as ruling { Rulings }
 import ./core/schema
 import ./core/settings
 import ./core/tags
@@ -44,6 +45,10 @@ pub type Question = features.Question
 pub type Cost = bits.Cost
 pub type Mismatch = schema.Mismatch
 pub type Problem = schema.Problem
+pub type Ruling = ruling.Ruling
+pub type Decision = ruling.Decision
+pub type Refusal = ruling.Refusal
+pub type RefusalReason = ruling.RefusalReason
 
 // The counts of keys and types at every position of some samples.
 pub type Summary { pub readonly limits: Limits, root: Tally }
@@ -128,5 +133,35 @@ pub fn Summary.infer(take self, thresholds: Thresholds = Thresholds {}) -> Schem
     if summarizes(old self, seen.values) { each_is_accepted(result, seen.values, sample) }
   }
 
-  Inference { limits: @limits, thresholds }.schema(take @root)
+  var inference = Inference { limits: @limits, thresholds, rulings: Rulings.new([]) }
+  inference.schema(take @root, inference.rulings.root())
+}
+
+// The same as `infer`, but the objects that a ruling reaches are what it says they are. It fails if
+// any ruling can't be obeyed.
+pub fn Summary.infer_with(
+  take self,
+  rulings: [Ruling],
+  thresholds: Thresholds = Thresholds {},
+) -> Schema fails Refusal {
+  claim if succeeds { result.counts.total() == (old self).sample_count() }
+  claim every seen: Seen {
+    if succeeds and summarizes(old self, seen.values) { describes(result, seen.values) }
+  }
+
+  // Every sample is valid, whatever the rulings are.
+  claim every seen: Seen {
+    every sample in seen.values {
+      if succeeds and summarizes(old self, seen.values) { accepts(result, sample) }
+    }
+  } by {
+    if succeeds and summarizes(old self, seen.values) {
+      each_is_accepted(result, seen.values, sample)
+    }
+  }
+
+  var inference = Inference { limits: @limits, thresholds, rulings: Rulings.new(rulings) }
+  inferred = inference.schema(take @root, inference.rulings.root())
+  inference.rulings.finish()
+  inferred
 }

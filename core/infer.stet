@@ -3,15 +3,16 @@
 part proofs/infer
 
 import ./counts { Kind }
-import ./keys { count_keys, judge_keys }
+import ./keys { KeyReason, count_keys, judge_keys }
 import ./proofs/counting {
   count_in_objects, counting_holders, counting_items, counting_kinds, counting_objects,
   keys_stay_unique, kinds_add_up,
 }
 import ./queries { ObjectQuery, Query, Tagged, count_in_all, has_tag, is_kept }
+import ./rulings { Decision, Place, Rulings }
 import ./schema { KeyEvidence, Layout, Object, Record, Schema, Union, Variant }
 import ./settings { Limits, Thresholds }
-import ./tags { TagEvidence, judge_tags }
+import ./tags { TagEvidence, judge_tags, overrule }
 import ./tally { Group, Groups, Members, Objects, Pool, Tally, share }
 import ./truth {
   describes, items_in, layout_describes, members_in, objects_in, record_describes, union_describes,
@@ -25,53 +26,62 @@ pub spec fn is_schema_of(schema: Schema, tally: Tally) -> Bool {
   }
 }
 
-pub data Inference { limits: Limits, thresholds: Thresholds }
+pub data Inference { limits: Limits, thresholds: Thresholds, rulings: Rulings }
 
 // allow(may-not-terminate): each call is a level further down the samples, whose depth is limited.
-pub fn Inference.schema(self, take tally: Tally) -> Schema {
+pub fn Inference.schema(edit self, take tally: Tally, take place: Place) -> Schema {
   claim result.counts == old tally.counts
   claim is_schema_of(result, old tally) by { schema_is_true(result, old tally) }
 
   Tally { counts, lists, objects, .. } = take tally
   var schema = Schema { counts }
-  if take lists is some(boxed) { schema.items = Box.of(@schema(take boxed.value.items)) }
-  if take objects is some(boxed) { schema.object = Box.of(@object(take boxed.value)) }
+  if take lists is some(boxed) {
+    schema.items = Box.of(@schema(take boxed.value.items, @rulings.below(place, :items)))
+  }
+
+  if take objects is some(boxed) { schema.object = Box.of(@object(take boxed.value, place)) }
 
   schema
 }
 
-fn Inference.object(self, take objects: Objects) -> Object {
+fn Inference.object(edit self, take objects: Objects, take place: Place) -> Object {
   claim is_layout_of(result.layout, old objects.members)
 
   Objects { lengths, members } = take objects
+  decision = @rulings.decide(edit place, members)
   match take members {
     :pooled(Pool { named, others, .. }) => {
-      var values = others
-      values.merge(named.pool_all_but(Set(), @limits).1, @limits)
-      keys = KeyEvidence { reason: :too_many_keys, counts: none }
-      spec pool = values
-      schema = @schema(values)
-      proof dictionary_is_true(schema, pool, old objects.members)
-      Object { layout: :dictionary(schema), keys, tags: [] }
+      keys = KeyEvidence { reason: ruled_reason(decision) else :too_many_keys, counts: none }
+      Object { layout: :dictionary(@dictionary(named, others, place)), keys, tags: [] }
     }
     :by_key(groups) => {
       // A tag is looked for first, since the keys of many variants together look like a
       // dictionary's.
-      tags = judge_tags(groups, @limits, @thresholds)
+      var tags = judge_tags(groups, @limits, @thresholds)
+      if decision is not none { overrule(edit tags) }
       if tags.first_where(tag => tag.verdict == :chosen) is some(tag) {
-        return Object { layout: :union(@union(tag.name, groups)), keys: none, tags }
+        return Object { layout: :union(@union(tag.name, groups, place)), keys: none, tags }
       }
 
-      @untagged(lengths.filled, groups, tags)
+      @untagged(lengths.filled, groups, tags, decision, place)
     }
   }
 }
 
+fn ruled_reason(decision: Decision?) -> KeyReason? {
+  match try decision {
+    :records => :ruled_records
+    :dictionaries => :ruled_dictionaries
+  }
+}
+
 fn Inference.untagged(
-  self,
+  edit self,
   filled: Size,
   take groups: Groups,
   take tags: List<TagEvidence>,
+  decision: Decision?,
+  place: Place,
 ) -> Object {
   spec members = Members.by_key(old groups)
   claim is_layout_of(result.layout, members)
@@ -80,32 +90,36 @@ fn Inference.untagged(
   spec whole = group
   counts =
     count_keys(filled, group.fields.map((name, field) => (name[..], field.counts)), @thresholds)
-  keys = KeyEvidence { reason: judge_keys(counts, @thresholds), counts }
+  keys = KeyEvidence { reason: ruled_reason(decision) else judge_keys(counts, @thresholds), counts }
   if keys.reason.is_dictionary {
-    values = group.pool_all_but(Set(), @limits).1
-    spec pool = values
-    schema = @schema(values)
-    proof dictionary_is_true(schema, pool, members)
-    Object { layout: :dictionary(schema), keys, tags }
+    Object { layout: :dictionary(@dictionary(group, Tally {}, place)), keys, tags }
   } else {
-    record = @record(group)
+    record = @record(group, place)
     proof record_is_true(record, whole, members)
     Object { layout: :record(record), keys, tags }
   }
 }
 
-fn Inference.union(self, tag: Str, take groups: Groups) -> Union {
+// `values` has those of the keys that have already been pooled.
+fn Inference.dictionary(edit self, take group: Group, take values: Tally, place: Place) -> Schema {
+  (_, others) = group.pool_all_but(Set(), @limits)
+  values.merge(others, @limits)
+  @schema(values, @rulings.below(place, :values))
+}
+
+fn Inference.union(edit self, tag: Str, take groups: Groups, place: Place) -> Union {
   claim is_layout_of(:union(result), :by_key(old groups))
 
   by_value = groups.into_variants(tag, @limits)
   spec all = by_value
   var variants = List<Variant>()
   for at, (value, group) in take by_value {
-    invariant variants.size == at and every place, variant in variants {
-      variant.value == all[place].0 and is_record_of(variant.record, all[place].1)
+    invariant variants.size == at and every index, variant in variants {
+      variant.value == all[index].0 and is_record_of(variant.record, all[index].1)
     }
 
-    variants.push(Variant { value, record: @record(group) })
+    record = @record(group, @rulings.below(place, :variant(value)))
+    variants.push(Variant { value, record })
   }
 
   union = Union { tag, variants }
@@ -113,18 +127,19 @@ fn Inference.union(self, tag: Str, take groups: Groups) -> Union {
   union
 }
 
-fn Inference.record(self, take group: Group) -> Record {
+fn Inference.record(edit self, take group: Group, place: Place) -> Record {
   claim is_record_of(result, old group)
 
   Group { count, fields, .. } = take group
   var schemas = List<(Text, Schema)>()
   for at, (name, tally) in fields.into_list() {
-    invariant schemas.size == at and every place, pair in schemas {
-      pair.0 == (old group.fields).key_at(place)
-        and is_schema_of(pair.1, (old group.fields).value_at(place))
+    invariant schemas.size == at and every index, pair in schemas {
+      pair.0 == (old group.fields).key_at(index)
+        and is_schema_of(pair.1, (old group.fields).value_at(index))
     }
 
-    schemas.push((name, @schema(tally)))
+    schema = @schema(tally, @rulings.below(place, :field(name)))
+    schemas.push((name, schema))
   }
 
   Record.new(count, schemas)

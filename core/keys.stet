@@ -4,16 +4,18 @@ import ./counts { Counts }
 import ./settings { Thresholds }
 
 // Why objects were taken for records or for dictionaries. The first row that applies is the reason.
-pub table KeyReason | is_dictionary: Bool | explanation: Str {
-  too_many_keys     | true                | "there are more keys than max_keys"
-  same_keys         | false               | "every object has the same keys"
-  data_keys         | true                | "every key looks like an id, a date or an address"
-  one_object        | false               | "there's only one object to judge by"
-  few_keys          | false               | "there are few keys"
-  changing_keys     | true                | "most keys are never seen again"
-  common_keys       | false               | "the same keys keep coming back"
-  rare_keys         | true                | "most keys are rare, and the values are of one type"
-  mixed_values      | false               | "most keys are rare, but the values are of several types"
+pub table KeyReason  | is_dictionary: Bool | explanation: Str {
+  ruled_records      | false               | "the caller said so"
+  ruled_dictionaries | true                | "the caller said so"
+  too_many_keys      | true                | "there are more keys than max_keys"
+  same_keys          | false               | "every object has the same keys"
+  data_keys          | true                | "every key looks like an id, a date or an address"
+  one_object         | false               | "there's only one object to judge by"
+  few_keys           | false               | "there are few keys"
+  changing_keys      | true                | "most keys are never seen again"
+  common_keys        | false               | "the same keys keep coming back"
+  rare_keys          | true                | "most keys are rare, and the values are of one type"
+  mixed_values       | false               | "most keys are rare, but the values are of several types"
 }
 
 // The evidence for that decision. An entry is one key in one object. An empty object would suit

@@ -11,18 +11,20 @@ pub fn key_step(name: Str) -> Text {
 
 // Returns a key or a tag's value as a JSON string that's safe to print. JSON itself only escapes
 // the control characters below U+0020.
-pub fn quote(text: Str) -> Text {
-  var quoted = ""
-  for c in json.quote(text).chars {
-    if controls_display(c) { quoted.add("\\u{Int(c).hex(4)}") } else { quoted.push_char(c) }
+pub fn quote(text: Str) -> Text { escape(json.quote(text)) }
+
+pub fn escape(text: Str) -> Text {
+  var escaped = ""
+  for c in text.chars {
+    if controls_display(c) { escaped.add("\\u{Int(c).hex(4)}") } else { escaped.push_char(c) }
   }
 
-  quoted
+  escaped
 }
 
 // These can give a terminal commands, break a line or change the direction of text.
 fn controls_display(c: Char) -> Bool {
-  Int(c) is 0x7f..=0x9f | 0x61c | 0x200e | 0x200f | 0x2028..=0x202e | 0x2066..=0x2069
+  Int(c) is 0..=0x1f | 0x7f..=0x9f | 0x61c | 0x200e | 0x200f | 0x2028..=0x202e | 0x2066..=0x2069
 }
 
 const name_bytes = ascii_set_where(c => c.is_letter() or c.is_digit() or c == '_')

@@ -11,6 +11,7 @@ pub table TagVerdict | explanation: Str {
   too_weak           | "it predicts too little"
   one_value          | "it always has the same value"
   over_limits        | "max_tag_values, max_tag_bytes or tag_names rules it out"
+  overruled          | "the caller said otherwise"
 }
 
 // The evidence about one field that is text in every object. `score` is none if it wasn't scored,
@@ -44,6 +45,13 @@ pub fn judge_tags(groups: Groups, limits: Limits, thresholds: Thresholds) -> Lis
   tags.sort_by(tag => tag.name[..])
   if find_best(tags) is some(at) { tags[at].verdict = :chosen }
   tags
+}
+
+// Gives the verdicts under a caller's ruling. The scores stay as they are.
+pub fn overrule(edit tags: List<TagEvidence>) {
+  for edit tag in tags {
+    if tag.verdict == :chosen { tag.verdict = :overruled }
+  }
 }
 
 // With enough features and enough fields to try, some will agree by chance. So a field is charged

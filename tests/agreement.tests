@@ -73,7 +73,7 @@ fn value_at(root: Node, path: Str) -> Node? {
 }
 
 // Returns what `check` found, after seeing that the JSON Schema agrees.
-fn compare(schema: Schema, exported: Node, document: Str) -> Mismatch? {
+pub fn compare(schema: Schema, exported: Node, document: Str) -> Mismatch? {
   is_valid = validates(exported, json.parse(document).root(), is_strict: true)
   schema.check(document) catch Mismatch(mismatch) {
     expect not is_valid

@@ -1,4 +1,4 @@
-import shapes { Limits, Schema, Summary }
+import shapes { Decision, Limits, Ruling, Schema, Summary }
 
 pub fn summary_of(samples: [Text], limits: Limits = Limits {}) -> Summary {
   var summary = Summary.new(limits)
@@ -7,6 +7,8 @@ pub fn summary_of(samples: [Text], limits: Limits = Limits {}) -> Summary {
 }
 
 pub fn schema_of(samples: [Text]) -> Schema { summary_of(samples).infer() }
+
+pub fn rule(path: Str, take decision: Decision) -> Ruling { Ruling { path, decision } }
 
 // Returns "valid", or else what's wrong with the document.
 pub fn verdict(schema: Schema, document: Str) -> Text {

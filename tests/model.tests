@@ -129,7 +129,10 @@ test "so has the schema of any JSON at all" (
 
 test "every row of the table for keys is reached, and agrees with the recount" {
   reasons = List.filled_by(2000, seed => audit_feed(keyed_feed(u64(seed))).object?.keys?.reason)
-  for reason in KeyReason.all { expect reasons.count(each => each == reason) >= 10 }
+  for reason in KeyReason.all {
+    count = reasons.count(each => each == reason)
+    expect if reason is :ruled_records | :ruled_dictionaries { count == 0 } else { count >= 10 }
+  }
 }
 
 test "every kind of feature is predicted somewhere, and its score agrees with the recount" {

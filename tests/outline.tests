@@ -2,20 +2,23 @@
 // in model.tests hold the schema against the samples.
 
 import json { Sample }
-import shapes { Feature, KeyEvidence, KeyReason, Object, Record, Schema, TagEvidence, TagVerdict }
+import shapes {
+  Decision, Feature, KeyEvidence, KeyReason, Object, Record, Schema, TagEvidence, TagVerdict,
+}
 import ./feeds { feed, ids_feed, keyed_feed, tagged_feed }
-import ./helpers { schema_of, summary_of }
+import ./helpers { numbered, rule, schema_of, summary_of }
 
 table words_for_reason(reason: KeyReason) -> Str {
-  :too_many_keys => "there are more keys than max_keys"
-  :same_keys     => "every object has the same keys"
-  :data_keys     => "every key looks like an id, a date or an address"
-  :one_object    => "there's only one object to judge by"
-  :few_keys      => "there are few keys"
-  :changing_keys => "most keys are never seen again"
-  :common_keys   => "the same keys keep coming back"
-  :rare_keys     => "most keys are rare, and the values are of one type"
-  :mixed_values  => "most keys are rare, but the values are of several types"
+  :ruled_records or :ruled_dictionaries => "the caller said so"
+  :too_many_keys                        => "there are more keys than max_keys"
+  :same_keys                            => "every object has the same keys"
+  :data_keys                            => "every key looks like an id, a date or an address"
+  :one_object                           => "there's only one object to judge by"
+  :few_keys                             => "there are few keys"
+  :changing_keys                        => "most keys are never seen again"
+  :common_keys                          => "the same keys keep coming back"
+  :rare_keys                            => "most keys are rare, and the values are of one type"
+  :mixed_values                         => "most keys are rare, but the values are of several types"
 }
 
 table words_for_verdict(verdict: TagVerdict) -> Str {
@@ -24,6 +27,7 @@ table words_for_verdict(verdict: TagVerdict) -> Str {
   :too_weak    => "isn't the tag: it predicts too little"
   :one_value   => "isn't the tag: it always has the same value"
   :over_limits => "isn't the tag: max_tag_values, max_tag_bytes or tag_names rules it out"
+  :overruled   => "isn't the tag: the caller said otherwise"
 }
 
 // What's left of an outline.
@@ -212,6 +216,13 @@ test "the outlines that are read back have every reason and every verdict" {
       read_back(schema)
       outlines += schema.describe()
     }
+  }
+
+  summary = summary_of(numbered(9, [`{"t":"a","u":"x","v":1}`, `{"t":"b","u":"x"}`]))
+  for decision in [Decision.records, :dictionaries] {
+    schema = summary.infer_with([rule("$", decision)])
+    read_back(schema)
+    outlines += schema.describe()
   }
 
   for reason in KeyReason.all { expect outlines.contains(words_for_reason(reason)) }

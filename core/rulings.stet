@@ -1,0 +1,131 @@
+// Follows a caller's rulings down the positions as they're inferred, and says which can't be
+// obeyed.
+
+import ./paths { Step }
+import ./tally { Members }
+
+// Says what the objects at a path are, such as $.orders[*] or $("scores").data.*.
+pub data Ruling { path: Text, decision: Decision }
+
+pub type Decision = records | dictionaries
+
+// A ruling that can't be obeyed. `path` is as the caller wrote it, so only the message is safe to
+// print.
+pub data Refusal { path: Text, reason: RefusalReason }
+
+pub type RefusalReason = malformed_path | no_objects | conflict | over_limits
+
+Refusal is Shown {
+  fn text(self) -> Text {
+    problem = match @reason {
+      :malformed_path => return "the path {paths.quote(@path)} is malformed"
+      :no_objects => "reaches no objects"
+      :conflict => "differs from another that reaches the same objects"
+      :over_limits => "needs more detail than the summary's limits keep"
+    }
+
+    "the ruling on {paths.escape(@path)} {problem}"
+  }
+}
+
+// The caller gets the refusal that sorts first, so that no order of rulings or samples matters.
+fn Refusal.sort_key(self) -> (Int, Str) {
+  match @reason {
+    :malformed_path => (1, @path)
+    :no_objects => (2, @path)
+    :conflict => (3, @path)
+    :over_limits => (4, @path)
+  }
+}
+
+// The rulings of one inference, and what has become of them so far.
+pub type Rulings { entries: List<Entry> = [], refusal: Refusal? = none }
+
+// A ruling is waiting until it reaches some objects, or a refused ruling blocks its way.
+data Entry { ruling: Ruling, steps: List<Step>, is_waiting: Bool = true }
+
+// The rulings whose paths lead to one position, or through it.
+pub type Place { cursors: List<Cursor> }
+
+data Cursor { entry: Size, steps_taken: Size = 0 }
+
+pub fn Rulings.new(given: [Ruling]) -> Rulings {
+  var rulings = Rulings {}
+  for ruling in given {
+    if paths.parse(ruling.path) is some(steps) {
+      rulings.entries.push(Entry { ruling, steps })
+    } else {
+      rulings.refuse(Refusal { path: ruling.path, reason: :malformed_path })
+    }
+  }
+
+  rulings
+}
+
+fn Rulings.refuse(edit self, take refusal: Refusal) {
+  if @refusal is some(earlier) and earlier.sort_key() <= refusal.sort_key() { return }
+  @refusal = refusal
+}
+
+pub fn Rulings.root(self) -> Place {
+  Place { cursors: List.filled_by(@entries.size, entry => Cursor { entry }) }
+}
+
+fn Rulings.next_step(self, cursor: Cursor) -> read Step? {
+  @entries[cursor.entry].steps.get(cursor.steps_taken)
+}
+
+// A path that doesn't pick a variant goes on into all of them.
+pub fn Rulings.below(self, place: Place, step: Step) -> Place {
+  var cursors = List<Cursor>()
+  for cursor in place.cursors {
+    next = @next_step(cursor) else continue
+    if next == step {
+      cursors.push(Cursor { ..cursor, steps_taken: cursor.steps_taken + 1 })
+    } else if step is :variant(_) and next is not :variant(_) {
+      cursors.push(cursor)
+    }
+  }
+
+  Place { cursors }
+}
+
+// Returns what the objects at a place are ruled to be, or none if that's left to inference. If a
+// ruling on them is refused, the paths that go further have no meaning, and are dropped from
+// `place`.
+pub fn Rulings.decide(edit self, edit place: Place, members: Members) -> Decision? {
+  arrived = place.cursors.filter(cursor => @next_step(cursor) is none)
+  decision = copy @entries[(try arrived.first()).entry].ruling.decision
+  for cursor in arrived { @entries[cursor.entry].is_waiting = false }
+
+  is_agreed = arrived.all(cursor => @entries[cursor.entry].ruling.decision == decision)
+  found: RefusalReason? = if is_agreed { obstacle(decision, members) } else { :conflict }
+  reason = found else return decision
+
+  for cursor in arrived {
+    @refuse(Refusal { path: @entries[cursor.entry].ruling.path, reason })
+  }
+
+  for cursor in place.cursors { @entries[cursor.entry].is_waiting = false }
+  place.cursors.clear()
+  none
+}
+
+// Returns why a decision about some objects can't be obeyed, or none if it can.
+fn obstacle(decision: Decision, members: Members) -> RefusalReason? {
+  match decision {
+    :records => if members is :pooled(_) { :over_limits } else { none }
+    :dictionaries => none
+  }
+}
+
+// Fails unless every ruling was obeyed. This is for when all the positions have been inferred.
+pub fn Rulings.finish(take self) fails Refusal {
+  for entry in replace(edit @entries, []) {
+    if entry.is_waiting {
+      @refuse(Refusal { path: entry.ruling.path, reason: :no_objects })
+    }
+  }
+
+  if @refusal is some(refusal) { fail refusal }
+}

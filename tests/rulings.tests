@@ -1,0 +1,156 @@
+// Examples of rulings, and of their refusals.
+
+import json
+import shapes { Refusal, Ruling, Schema, Summary }
+import ./agreement { compare }
+import ./helpers { numbered, rule, summary_of }
+
+// Returns "valid" or else the mismatch, after seeing that the export agrees.
+fn verdict(schema: Schema, document: Str) -> Text {
+  exported = json.parse(schema.to_json_schema())
+  if compare(schema, exported.root(), document) is some(mismatch) { "{mismatch}" } else { "valid" }
+}
+
+fn message(summary: Summary, rulings: [Ruling]) -> Text {
+  _ = summary.infer_with(rulings) catch refusal { return "{refusal}" }
+  "obeyed"
+}
+
+fn rates() -> Summary {
+  summary_of(numbered(2, [`{"base":"EUR","rates":{"GBP":0.8,"USD":1.1}}`]))
+}
+
+fn users_and_scores() -> Summary {
+  summary_of(numbered(10, [
+    `{"type":"user","data":{"name":"a","age":3}}`,
+    `{"type":"scores","data":{"ann":{"2026":1},"bob":{"2026":2,"2027":3}}}`,
+  ]))
+}
+
+fn pages(count: Size) -> List<Text> {
+  ends: List<Text> = [`{"total":0,"next":null}`, `{"total":0}`]
+  List.filled_by(count, n => `{"total":1,"next":"c","N":{"n":1}}`.replace("N", "{n + 1}")) + ends
+}
+
+test "a record can be ruled a dictionary" {
+  summary = rates()
+  schema = summary.infer_with([rule("$.rates", :dictionaries)])
+  expect schema.describe().lines()[4..] == [
+    "  .rates: 2 object",
+    "    # dictionary: the caller said so (2 keys, 4 entries, 0 rare)",
+    "    .*: 4 float",
+  ]
+  expect verdict(schema, `{"base":"EUR","rates":{"JPY":160.5}}`) == "valid"
+  expect verdict(schema, `{"base":"EUR","rates":{"JPY":"x"}}`)
+    == "$.rates.JPY was never text in the samples"
+  expect summary.infer_with([rule(`$["rates"]`, :dictionaries)]) == schema
+
+  expect summary.infer().record()?.field("rates")?.schema.object?.keys?.reason == :same_keys
+  expect summary.infer_with([]) == rates().infer()
+}
+
+test "a dictionary can be ruled a record, and other types stay valid" {
+  summary = summary_of([`[{"200":5,"404":1},{"200":7,"500":null},null]`])
+  schema = summary.infer_with([rule("$[*]", :records)])
+  expect schema.describe().lines()[1..] == [
+    "  [*]: 1 null, 2 object",
+    "    # record: the caller said so (3 keys, 4 entries, 2 rare)",
+    `    ["200"]: 2 integer`,
+    `    ["404"]?: 1 integer, 1 absent`,
+    `    ["500"]?: 1 null, 1 absent`,
+  ]
+  expect verdict(schema, "[null]") == "valid"
+  expect verdict(schema, `[{"404":1}]`) == `$[0]["200"] is missing`
+}
+
+test "max_keys prevents a record" {
+  rulings = [rule("$", :records)]
+  expect summary_of(pages(5000)).infer_with(rulings) fails Refusal {
+    path: "$",
+    reason: :over_limits,
+  }
+
+  expect summary_of(pages(3)).infer_with(rulings).record()?.fields.size == 5
+}
+
+test "a path can pick a variant, and is read as the rulings above leave the schema" {
+  summary = users_and_scores()
+  outer = rule(`$("scores").data`, :dictionaries)
+  inner = rule(`$("scores").data.*`, :records)
+  schema = summary.infer_with([outer, inner])
+  expect summary.infer_with([inner, outer]) == schema
+
+  unruled = summary.infer()
+  expect (try schema.object).tags == (try unruled.object).tags
+  expect schema.describe().contains("# .type is the tag: it predicts the shape best (66.0 bits")
+  expect (try (try schema.union()).variant("user")) == (try (try unruled.union()).variant("user"))
+  expect schema.describe().lines()[5..9].map(line => line.trim()) == [
+    ".*: 20 object",
+    "# record: the caller said so (2 keys, 30 entries, 0 rare)",
+    `["2026"]: 20 integer`,
+    `["2027"]?: 10 integer, 10 absent`,
+  ]
+
+  late = `{"type":"scores","data":{"cy":{"2027":1}}}`
+  expect verdict(schema, late.replace("2027", "2026")) == "valid"
+  expect verdict(schema, late) == `$.data.cy["2026"] is missing`
+  expect verdict(summary.infer_with([outer]), late) == "valid"
+}
+
+test "a path goes into every variant that it can" {
+  summary = users_and_scores()
+  outline = summary.infer_with([rule("$.data", :dictionaries)]).describe()
+  (scores, user) = outline.cut_text(`when .type is "user"`)
+  expect scores.contains(".*: 20 object\n") and (try user).contains(".*: 10 integer, 10 text\n")
+
+  ann = rule("$.data.ann", :dictionaries)
+  expect verdict(
+    summary.infer_with([ann]),
+    `{"type":"scores","data":{"ann":{"x":1},"bob":{"2026":2,"2027":3}}}`,
+  ) == "valid"
+  expect summary.infer_with([ann, rule(`$("scores").data`, :dictionaries)]) fails Refusal {
+    path: "$.data.ann",
+    reason: :no_objects,
+  }
+}
+
+test "two rulings may reach the same objects only if they're equal" {
+  summary = users_and_scores()
+  both = rule("$.data", :dictionaries)
+  expect summary.infer_with([both, rule(`$("user").data`, :dictionaries)])
+    == summary.infer_with([both])
+  expect summary.infer_with([rule(`$("user").data`, :records), both]) fails Refusal {
+    path: `$("user").data`,
+    reason: :conflict,
+  }
+}
+
+test "a malformed path is refused" {
+  path = each("", "rates", "$.", "$[0]", `$["rates`, `$("EUR")`)
+  expect rates().infer_with([rule(path, :records)]) fails Refusal { reason: :malformed_path, .. }
+  expect message(rates(), [rule(path, :records)]) == "the path {json.quote(path)} is malformed"
+}
+
+test "a path that reaches no objects is refused" {
+  path = each("$.rate", "$.base", "$.*", "$[*]", `$("EUR").rates`)
+  expect message(rates(), [rule(path, :records)]) == "the ruling on {path} reaches no objects"
+  expect Summary.new().infer_with([rule("$", :records)]) fails Refusal {
+    path: "$",
+    reason: :no_objects,
+  }
+}
+
+test "a ruling isn't blamed for one above it that's refused" {
+  rulings = [rule(`$["1"]`, :records), rule("$", :records)]
+  expect summary_of(pages(1000)).infer_with(rulings) fails Refusal {
+    path: "$",
+    reason: :over_limits,
+  }
+}
+
+test "a refusal's message is safe to print" {
+  expect message(rates(), [rule("$.\u{1b}\u{9b}", :records)])
+    == `the path "$.\u001b\u009b" is malformed`
+  expect message(rates(), [rule("$[\"\u{202e}\"]", :records)])
+    == `the ruling on $["\u202e"] reaches no objects`
+}
