@@ -59,7 +59,7 @@ fn describe_keys(keys: KeyEvidence) -> Text {
 }
 
 fn describe_tag(tag: TagEvidence) -> Text {
-  role = if tag.verdict == :chosen { "is the tag" } else { "isn't the tag" }
+  role = if tag.verdict.is_the_tag() { "is the tag" } else { "isn't the tag" }
   decision = "{paths.key_step(tag.name)} {role}: {tag.verdict.explanation}"
   score = tag.score else return decision
   if score.predicted.is_empty() { return decision }

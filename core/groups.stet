@@ -50,7 +50,7 @@ fn Groups.add(edit self, members: reading.Members, weight: Weight, limits: Limit
 fn first_candidates(members: reading.Members, limits: Limits) -> Candidates {
   var candidates = Candidates()
   for member in members {
-    is_allowed = limits.tag_names?.has(member.name) else true
+    is_allowed = limits.allows_tag(member.name)
     if is_allowed and tag_value(member, limits) is not none { candidates[member.name] = Set() }
   }
 

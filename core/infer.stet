@@ -48,7 +48,7 @@ fn Inference.object(edit self, take objects: Objects, take place: Place) -> Obje
   claim is_layout_of(result.layout, old objects.members)
 
   Objects { lengths, members } = take objects
-  decision = @rulings.decide(edit place, members)
+  decision = @rulings.decide(edit place, members, @limits)
   match take members {
     :pooled(Pool { named, others, .. }) => {
       keys = KeyEvidence { reason: ruled_reason(decision) else :too_many_keys, counts: none }
@@ -58,8 +58,8 @@ fn Inference.object(edit self, take objects: Objects, take place: Place) -> Obje
       // A tag is looked for first, since the keys of many variants together look like a
       // dictionary's.
       var tags = judge_tags(groups, @limits, @thresholds)
-      if decision is not none { overrule(edit tags) }
-      if tags.first_where(tag => tag.verdict == :chosen) is some(tag) {
+      if decision is some(ruled) { overrule(edit tags, ruled.tag()) }
+      if tags.first_where(tag => tag.verdict.is_the_tag()) is some(tag) {
         return Object { layout: :union(@union(tag.name, groups, place)), keys: none, tags }
       }
 
@@ -71,6 +71,7 @@ fn Inference.object(edit self, take objects: Objects, take place: Place) -> Obje
 fn ruled_reason(decision: Decision?) -> KeyReason? {
   match try decision {
     :records => :ruled_records
+    :tagged_by(_) => none
     :dictionaries => :ruled_dictionaries
   }
 }

@@ -2,18 +2,23 @@
 // obeyed.
 
 import ./paths { Step }
+import ./settings { Limits }
 import ./tally { Members }
 
 // Says what the objects at a path are, such as $.orders[*] or $("scores").data.*.
 pub data Ruling { path: Text, decision: Decision }
 
-pub type Decision = records | dictionaries
+pub type Decision = records | tagged_by(Text) | dictionaries
+
+internal fn Decision.tag(self) -> Str? {
+  if self is :tagged_by(name) { name } else { none }
+}
 
 // A ruling that can't be obeyed. `path` is as the caller wrote it, so only the message is safe to
 // print.
 pub data Refusal { path: Text, reason: RefusalReason }
 
-pub type RefusalReason = malformed_path | no_objects | conflict | over_limits
+pub type RefusalReason = malformed_path | no_objects | conflict | over_limits | tag_not_text(Text)
 
 Refusal is Shown {
   fn text(self) -> Text {
@@ -22,6 +27,7 @@ Refusal is Shown {
       :no_objects => "reaches no objects"
       :conflict => "differs from another that reaches the same objects"
       :over_limits => "needs more detail than the summary's limits keep"
+      :tag_not_text(name) => "names the tag {paths.quote(name)}, which isn't text in every object"
     }
 
     "the ruling on {paths.escape(@path)} {problem}"
@@ -29,12 +35,13 @@ Refusal is Shown {
 }
 
 // The caller gets the refusal that sorts first, so that no order of rulings or samples matters.
-fn Refusal.sort_key(self) -> (Int, Str) {
+fn Refusal.sort_key(self) -> (Int, Str, Str) {
   match @reason {
-    :malformed_path => (1, @path)
-    :no_objects => (2, @path)
-    :conflict => (3, @path)
-    :over_limits => (4, @path)
+    :malformed_path => (1, @path, "")
+    :no_objects => (2, @path, "")
+    :conflict => (3, @path, "")
+    :over_limits => (4, @path, "")
+    :tag_not_text(name) => (5, @path, name)
   }
 }
 
@@ -93,13 +100,13 @@ pub fn Rulings.below(self, place: Place, step: Step) -> Place {
 // Returns what the objects at a place are ruled to be, or none if that's left to inference. If a
 // ruling on them is refused, the paths that go further have no meaning, and are dropped from
 // `place`.
-pub fn Rulings.decide(edit self, edit place: Place, members: Members) -> Decision? {
+pub fn Rulings.decide(edit self, edit place: Place, members: Members, limits: Limits) -> Decision? {
   arrived = place.cursors.filter(cursor => @next_step(cursor) is none)
   decision = copy @entries[(try arrived.first()).entry].ruling.decision
   for cursor in arrived { @entries[cursor.entry].is_waiting = false }
 
   is_agreed = arrived.all(cursor => @entries[cursor.entry].ruling.decision == decision)
-  found: RefusalReason? = if is_agreed { obstacle(decision, members) } else { :conflict }
+  found: RefusalReason? = if is_agreed { obstacle(decision, members, limits) } else { :conflict }
   reason = found else return decision
 
   for cursor in arrived {
@@ -112,9 +119,15 @@ pub fn Rulings.decide(edit self, edit place: Place, members: Members) -> Decisio
 }
 
 // Returns why a decision about some objects can't be obeyed, or none if it can.
-fn obstacle(decision: Decision, members: Members) -> RefusalReason? {
+fn obstacle(decision: Decision, members: Members, limits: Limits) -> RefusalReason? {
   match decision {
     :records => if members is :pooled(_) { :over_limits } else { none }
+    :tagged_by(name) => {
+      :by_key(groups) = members else return :over_limits
+      if groups.candidates.has(name) { return none }
+      is_ruled_out = not limits.allows_tag(name) or groups.former_candidates().has(name)
+      if is_ruled_out { :over_limits } else { :tag_not_text(name) }
+    }
     :dictionaries => none
   }
 }

@@ -24,6 +24,8 @@ pub data Limits {
   max_depth: Depth = 100,
 }
 
+internal fn Limits.allows_tag(self, name: Str) -> Bool { @tag_names?.has(name) else true }
+
 // How much evidence each decision takes. These only matter when a schema is inferred, so one
 // summary can be tried with several. Every sample is valid under its schema, whatever they are.
 pub data Thresholds {

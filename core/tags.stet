@@ -11,8 +11,11 @@ pub table TagVerdict | explanation: Str {
   too_weak           | "it predicts too little"
   one_value          | "it always has the same value"
   over_limits        | "max_tag_values, max_tag_bytes or tag_names rules it out"
+  ruled              | "the caller said so"
   overruled          | "the caller said otherwise"
 }
+
+pub fn TagVerdict.is_the_tag(self) -> Bool { self is :chosen | :ruled }
 
 // The evidence about one field that is text in every object. `score` is none if it wasn't scored,
 // which its verdict explains.
@@ -47,10 +50,15 @@ pub fn judge_tags(groups: Groups, limits: Limits, thresholds: Thresholds) -> Lis
   tags
 }
 
-// Gives the verdicts under a caller's ruling. The scores stay as they are.
-pub fn overrule(edit tags: List<TagEvidence>) {
+// Gives the verdicts once the caller has named the tag, or said that there's none. The scores stay
+// as they are.
+pub fn overrule(edit tags: List<TagEvidence>, ruled_tag: Str?) {
   for edit tag in tags {
-    if tag.verdict == :chosen { tag.verdict = :overruled }
+    if tag.name == ruled_tag {
+      tag.verdict = :ruled
+    } else if tag.verdict == :chosen {
+      tag.verdict = :overruled
+    }
   }
 }
 

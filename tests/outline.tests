@@ -27,6 +27,7 @@ table words_for_verdict(verdict: TagVerdict) -> Str {
   :too_weak    => "isn't the tag: it predicts too little"
   :one_value   => "isn't the tag: it always has the same value"
   :over_limits => "isn't the tag: max_tag_values, max_tag_bytes or tag_names rules it out"
+  :ruled       => "is the tag: the caller said so"
   :overruled   => "isn't the tag: the caller said otherwise"
 }
 
@@ -219,7 +220,7 @@ test "the outlines that are read back have every reason and every verdict" {
   }
 
   summary = summary_of(numbered(9, [`{"t":"a","u":"x","v":1}`, `{"t":"b","u":"x"}`]))
-  for decision in [Decision.records, :dictionaries] {
+  for decision in [Decision.records, :tagged_by("t"), :tagged_by("u"), :dictionaries] {
     schema = summary.infer_with([rule("$", decision)])
     read_back(schema)
     outlines += schema.describe()

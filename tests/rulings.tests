@@ -1,7 +1,7 @@
 // Examples of rulings, and of their refusals.
 
 import json
-import shapes { Refusal, Ruling, Schema, Summary }
+import shapes { Limits, Refusal, Ruling, Schema, Summary }
 import ./agreement { compare }
 import ./helpers { numbered, rule, summary_of }
 
@@ -71,6 +71,58 @@ test "max_keys prevents a record" {
   }
 
   expect summary_of(pages(3)).infer_with(rulings).record()?.fields.size == 5
+}
+
+test "a ruled tag takes the place of the one with the most bits" {
+  var summary = summary_of(numbered(5, [
+    `{"device":"d1","kind":"door","open":true}`,
+    `{"device":"d2","kind":"door","open":true,"battery":9}`,
+    `{"device":"d3","kind":"meter","kwh":1.5}`,
+    `{"device":"d4","kind":"meter","kwh":1.5,"battery":9}`,
+  ]))
+
+  rulings = [rule("$", :tagged_by("kind"))]
+  schema = summary.infer_with(rulings)
+  expect verdict(schema, `{"device":"d9","kind":"door","open":false}`) == "valid"
+  expect schema.describe() == """
+    $: 20 object
+      # .device isn't the tag: the caller said otherwise (43.7 bits: .battery present, .kwh present, .open present)
+      # .kind is the tag: the caller said so (30.4 bits: .kwh present, .open present)
+      when .kind is "door": 10 objects
+        .battery?: 5 integer, 5 absent
+        .device: 10 text
+        .open: 10 boolean
+      when .kind is "meter": 10 objects
+        .battery?: 5 integer, 5 absent
+        .device: 10 text
+        .kwh: 10 float
+
+    """
+
+  summary.add(each(`{}`, `{"kind":null}`))
+  expect summary.infer_with(rulings) fails Refusal { path: "$", reason: :tag_not_text("kind") }
+  expect message(summary, rulings)
+    == `the ruling on $ names the tag "kind", which isn't text in every object`
+}
+
+test "a field with one value can be ruled the tag" {
+  outline = rates().infer_with([rule("$", :tagged_by("base"))]).describe()
+  expect outline.lines()[1..3]
+    == ["  # .base is the tag: the caller said so", `  when .base is "EUR": 2 objects`]
+}
+
+test "the tag limits and max_keys prevent a tag" {
+  rulings = [rule("$", :tagged_by("k"))]
+  samples = numbered(102, [`{"k":"v#"}`])
+  expect summary_of(samples[2..]).infer_with(rulings).union()?.variants.size == 100
+  expect summary_of(samples[1..]).infer_with(rulings) fails Refusal { reason: :over_limits, .. }
+
+  limits =
+    each(Limits { max_tag_bytes: 1 }, Limits { tag_names: Set<Text>() }, Limits { max_keys: 0 })
+  expect summary_of(samples[..2], limits).infer_with(rulings) fails Refusal {
+    reason: :over_limits,
+    ..,
+  }
 }
 
 test "a path can pick a variant, and is read as the rulings above leave the schema" {
