@@ -51,7 +51,11 @@ fn Schema.check_value(self, node: Node) fails Mismatch {
     object = @object else fail Mismatch { path: "", problem: :unexpected_type(kind) }
     match object.layout {
       :record(record) => record.check_members(members)
-      :dictionary(values) => for member in members { values.check_member(member) }
+      :dictionary(values) => if object.fixed is some(record) {
+        record.check_as_fixed(members, values)
+      } else {
+        for member in members { values.check_member(member) }
+      }
       :union(union) => union.check_members(members)
     }
   }
@@ -102,6 +106,40 @@ fn Record.check_members(self, members: Members, tag: Str? = none) fails Mismatch
     seen.add(member.name)
   }
 
+  @check_required(seen)
+}
+
+// Checks a dictionary that has these fixed fields, and `values` under any other key.
+fn Record.check_as_fixed(self, members: Members, values: Schema) fails Mismatch {
+  claim succeeds == dictionary_accepts(self, values, members.remaining())
+
+  var seen = Set<Str>()
+  spec all = members.remaining()
+  for member in members {
+    spec done = all.size - _rest.remaining().size
+
+    invariant 0 <= done and _rest.remaining() == all[done..]
+    invariant every at in 0..done {
+      is_entry(self, values, all[at])
+        and (seen.has(all[at].name) or not has_field(self, all[at].name))
+    }
+
+    invariant every name in seen {
+      any each in all { each.name == name }
+    }
+
+    if @field(member.name) is some(field) {
+      field.schema.check_member(member)
+      seen.add(member.name)
+    } else {
+      values.check_member(member)
+    }
+  }
+
+  @check_required(seen)
+}
+
+fn Record.check_required(self, seen: Set<Str>) fails Mismatch {
   if @fields.first_where(field => field.is_required() and not seen.has(field.name)) is some(field) {
     fail at_key(field.name, :missing_field)
   }

@@ -31,7 +31,10 @@ fn Outline.add_object(edit self, depth: Int, object: Object) {
 
   match object.layout {
     :record(record) => @add_record(depth, record)
-    :dictionary(values) => @add_position(depth, ".*", values)
+    :dictionary(values) => {
+      if object.fixed is some(record) { @add_record(depth, record) }
+      @add_position(depth, ".*", values)
+    }
     :union(union) => for variant in union.variants {
       objects = variant.record.count.with_noun("object", "objects")
       @add_line(

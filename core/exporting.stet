@@ -49,6 +49,7 @@ fn Schema.write_keywords(self, edit out: json.Encoder) {
   match object.layout {
     :record(record) => record.write_keywords(edit out)
     :dictionary(values) => {
+      if object.fixed is some(record) { record.write_fields(edit out) }
       out.add_name("additionalProperties")
       values.write(edit out)
     }
@@ -72,6 +73,12 @@ fn Union.write_keywords(self, edit out: json.Encoder) {
 
 // `tag` is the name and the value of the tag, if the record is a variant.
 fn Record.write_keywords(self, edit out: json.Encoder, tag: (Str, Str)? = none) {
+  @write_fields(edit out, tag)
+  out.add_name("additionalProperties")
+  out.add_bool(false)
+}
+
+fn Record.write_fields(self, edit out: json.Encoder, tag: (Str, Str)? = none) {
   var required = List<Str>()
   out.add_name("properties")
   out.open_object()
@@ -93,8 +100,6 @@ fn Record.write_keywords(self, edit out: json.Encoder, tag: (Str, Str)? = none) 
   out.close_object()
   out.add_name("required")
   write_texts(edit out, required)
-  out.add_name("additionalProperties")
-  out.add_bool(false)
 }
 
 fn write_texts(edit out: json.Encoder, texts: [Str]) {

@@ -52,7 +52,8 @@ fn Inference.object(edit self, take objects: Objects, take place: Place) -> Obje
   match take members {
     :pooled(Pool { named, others, .. }) => {
       keys = KeyEvidence { reason: ruled_reason(decision) else :too_many_keys, counts: none }
-      Object { layout: :dictionary(@dictionary(named, others, place)), keys, tags: [] }
+      (fixed, values) = @dictionary(named, others, decision?.fixed_names() else Set(), place)
+      Object { layout: :dictionary(values), fixed, keys, tags: [] }
     }
     :by_key(groups) => {
       // A tag is looked for first, since the keys of many variants together look like a
@@ -72,7 +73,7 @@ fn ruled_reason(decision: Decision?) -> KeyReason? {
   match try decision {
     :records => :ruled_records
     :tagged_by(_) => none
-    :dictionaries => :ruled_dictionaries
+    :dictionaries(_) => :ruled_dictionaries
   }
 }
 
@@ -93,7 +94,8 @@ fn Inference.untagged(
     count_keys(filled, group.fields.map((name, field) => (name[..], field.counts)), @thresholds)
   keys = KeyEvidence { reason: ruled_reason(decision) else judge_keys(counts, @thresholds), counts }
   if keys.reason.is_dictionary {
-    Object { layout: :dictionary(@dictionary(group, Tally {}, place)), keys, tags }
+    (fixed, values) = @dictionary(group, Tally {}, decision?.fixed_names() else Set(), place)
+    Object { layout: :dictionary(values), fixed, keys, tags }
   } else {
     record = @record(group, place)
     proof record_is_true(record, whole, members)
@@ -101,11 +103,19 @@ fn Inference.untagged(
   }
 }
 
-// `values` has those of the keys that have already been pooled.
-fn Inference.dictionary(edit self, take group: Group, take values: Tally, place: Place) -> Schema {
-  (_, others) = group.pool_all_but(Set(), @limits)
-  values.merge(others, @limits)
-  @schema(values, @rulings.below(place, :values))
+// Returns the fixed fields, and the schema of the other keys' values. `pooled` has those whose keys
+// have been forgotten.
+fn Inference.dictionary(
+  edit self,
+  take group: Group,
+  take pooled: Tally,
+  fixed_names: Set<Text>,
+  place: Place,
+) -> (Record?, Schema) {
+  (fixed, others) = group.pool_all_but(fixed_names, @limits)
+  pooled.merge(others, @limits)
+  values = @schema(pooled, @rulings.below(place, :values))
+  if fixed_names.is_empty() { (none, values) } else { (@record(fixed, place), values) }
 }
 
 fn Inference.union(edit self, tag: Str, take groups: Groups, place: Place) -> Union {

@@ -8,17 +8,34 @@ import ./tally { Members }
 // Says what the objects at a path are, such as $.orders[*] or $("scores").data.*.
 pub data Ruling { path: Text, decision: Decision }
 
-pub type Decision = records | tagged_by(Text) | dictionaries
+// A dictionary's list names its fixed fields, and may be empty.
+pub type Decision = records | tagged_by(Text) | dictionaries(List<Text>)
 
 internal fn Decision.tag(self) -> Str? {
   if self is :tagged_by(name) { name } else { none }
+}
+
+internal fn Decision.fixed_names(self) -> Set<Text> {
+  if self is :dictionaries(names) { Set.of(names) } else { Set() }
+}
+
+// Two decisions that mean the same are equal in this form.
+fn Decision.normalized(self) -> Decision {
+  :dictionaries(names) = self else return self
+  :dictionaries(Set.of(names).keys().sorted())
 }
 
 // A ruling that can't be obeyed. `path` is as the caller wrote it, so only the message is safe to
 // print.
 pub data Refusal { path: Text, reason: RefusalReason }
 
-pub type RefusalReason = malformed_path | no_objects | conflict | over_limits | tag_not_text(Text)
+pub type RefusalReason =
+  | malformed_path
+  | no_objects
+  | conflict
+  | over_limits
+  | tag_not_text(Text)
+  | field_never_seen(Text)
 
 Refusal is Shown {
   fn text(self) -> Text {
@@ -28,6 +45,7 @@ Refusal is Shown {
       :conflict => "differs from another that reaches the same objects"
       :over_limits => "needs more detail than the summary's limits keep"
       :tag_not_text(name) => "names the tag {paths.quote(name)}, which isn't text in every object"
+      :field_never_seen(name) => "names the fixed field {paths.quote(name)}, which no object has"
     }
 
     "the ruling on {paths.escape(@path)} {problem}"
@@ -41,7 +59,7 @@ fn Refusal.sort_key(self) -> (Int, Str, Str) {
     :no_objects => (2, @path, "")
     :conflict => (3, @path, "")
     :over_limits => (4, @path, "")
-    :tag_not_text(name) => (5, @path, name)
+    :tag_not_text(name) | :field_never_seen(name) => (5, @path, name)
   }
 }
 
@@ -49,7 +67,7 @@ fn Refusal.sort_key(self) -> (Int, Str, Str) {
 pub type Rulings { entries: List<Entry> = [], refusal: Refusal? = none }
 
 // A ruling is waiting until it reaches some objects, or a refused ruling blocks its way.
-data Entry { ruling: Ruling, steps: List<Step>, is_waiting: Bool = true }
+data Entry { path: Text, decision: Decision, steps: List<Step>, is_waiting: Bool = true }
 
 // The rulings whose paths lead to one position, or through it.
 pub type Place { cursors: List<Cursor> }
@@ -60,7 +78,11 @@ pub fn Rulings.new(given: [Ruling]) -> Rulings {
   var rulings = Rulings {}
   for ruling in given {
     if paths.parse(ruling.path) is some(steps) {
-      rulings.entries.push(Entry { ruling, steps })
+      rulings.entries.push(Entry {
+        path: ruling.path,
+        decision: ruling.decision.normalized(),
+        steps,
+      })
     } else {
       rulings.refuse(Refusal { path: ruling.path, reason: :malformed_path })
     }
@@ -102,15 +124,15 @@ pub fn Rulings.below(self, place: Place, step: Step) -> Place {
 // `place`.
 pub fn Rulings.decide(edit self, edit place: Place, members: Members, limits: Limits) -> Decision? {
   arrived = place.cursors.filter(cursor => @next_step(cursor) is none)
-  decision = copy @entries[(try arrived.first()).entry].ruling.decision
+  decision = copy @entries[(try arrived.first()).entry].decision
   for cursor in arrived { @entries[cursor.entry].is_waiting = false }
 
-  is_agreed = arrived.all(cursor => @entries[cursor.entry].ruling.decision == decision)
+  is_agreed = arrived.all(cursor => @entries[cursor.entry].decision == decision)
   found: RefusalReason? = if is_agreed { obstacle(decision, members, limits) } else { :conflict }
   reason = found else return decision
 
   for cursor in arrived {
-    @refuse(Refusal { path: @entries[cursor.entry].ruling.path, reason })
+    @refuse(Refusal { path: @entries[cursor.entry].path, reason })
   }
 
   for cursor in place.cursors { @entries[cursor.entry].is_waiting = false }
@@ -128,16 +150,20 @@ fn obstacle(decision: Decision, members: Members, limits: Limits) -> RefusalReas
       is_ruled_out = not limits.allows_tag(name) or groups.former_candidates().has(name)
       if is_ruled_out { :over_limits } else { :tag_not_text(name) }
     }
-    :dictionaries => none
+    :dictionaries(names) => {
+      if members is :pooled(pool) and not names.all(name => pool.keeps(name)) {
+        return :over_limits
+      }
+
+      :field_never_seen(try names.first_where(name => not members.counts_key(name)))
+    }
   }
 }
 
 // Fails unless every ruling was obeyed. This is for when all the positions have been inferred.
 pub fn Rulings.finish(take self) fails Refusal {
   for entry in replace(edit @entries, []) {
-    if entry.is_waiting {
-      @refuse(Refusal { path: entry.ruling.path, reason: :no_objects })
-    }
+    if entry.is_waiting { @refuse(Refusal { path: entry.path, reason: :no_objects }) }
   }
 
   if @refusal is some(refusal) { fail refusal }

@@ -9,7 +9,9 @@ import ./paths
 import ./reading { Member, Members, Node }
 import ./settings
 import ./tags { TagEvidence }
-import ./validity { accepts, is_known, record_accepts, union_accepts }
+import ./validity {
+  accepts, dictionary_accepts, has_field, is_entry, is_known, record_accepts, union_accepts,
+}
 import ./values { is_readable, value_in }
 
 // What may be at one position. It allows the types that were seen there, so a position that no
@@ -25,9 +27,10 @@ pub data Object {
   layout: Layout,
   keys: KeyEvidence?,       // This is none for a union, whose variants are always records.
   tags: List<TagEvidence>,  // Each field that is text in every object, sorted by name.
+  fixed: Record? = none,    // A dictionary's fixed fields, if a ruling gave it any.
 }
 
-// A dictionary has any keys, and one schema for all its values.
+// A dictionary has any keys, and one schema for the values of all but its fixed fields.
 pub type Layout = record(Record) | dictionary(Schema) | union(Union)
 
 // Objects whose field `tag` says which record they are. The variants are sorted by value.
@@ -113,6 +116,11 @@ pub fn Schema.record(self) -> read Record? {
 // Returns the schema of the values, if the objects at this position are dictionaries.
 pub fn Schema.dictionary(self) -> read Schema? {
   if (try @object).layout is :dictionary(values) { values } else { none }
+}
+
+// Returns the fixed fields, if the objects at this position are dictionaries that have some.
+pub fn Schema.fixed_fields(self) -> read Record? {
+  if (try @object).fixed is some(record) { record } else { none }
 }
 
 // Returns the union, if the objects at this position have a tag.

@@ -48,6 +48,14 @@ pub fn Lengths.merge(edit self, other: Lengths) {
 // Objects are pooled once they have more than `max_keys` keys.
 pub type Members = by_key(Groups) | pooled(Pool)
 
+// True if some object has this key, and it hasn't been forgotten.
+pub fn Members.counts_key(self, key: Str) -> Bool {
+  match self {
+    :by_key(groups) => groups.keys.has(key)
+    :pooled(pool) => pool.named.fields.has(key)
+  }
+}
+
 // allow(may-not-terminate): it descends a sample, which the parser limits to `max_depth` levels.
 pub fn Tally.add(edit self, node: Node, weight: Weight, limits: Limits) {
   claim @counts.total() == (old @counts).total() + 1

@@ -12,7 +12,11 @@ pub spec fn accepts(schema: Schema, value: Value) -> Bool {
     }
     :object(members) => schema.object is some(object) and match object.layout {
       :record(record) => record_accepts(record, members, none)
-      :dictionary(inner) => every member in members { accepts(inner, member.value) }
+      :dictionary(inner) => if object.fixed is some(fixed) {
+        dictionary_accepts(fixed, inner, members)
+      } else {
+        every member in members { accepts(inner, member.value) }
+      }
       :union(union) => union_accepts(union, members)
     }
     else => true
@@ -39,4 +43,23 @@ pub spec fn is_known(record: Record, member: Member) -> Bool {
   any field in record.fields {
     field.name == member.name and accepts(field.schema, member.value)
   }
+}
+
+// Fixed fields are checked and required as a record's are, and any other key has one of `values`.
+pub spec fn dictionary_accepts(fixed: Record, values: Schema, members: [Member]) -> Bool {
+  (every member in members { is_entry(fixed, values, member) }) and every field in fixed.fields {
+    field.absent > 0 or any member in members { member.name == field.name }
+  }
+}
+
+pub spec fn is_entry(fixed: Record, values: Schema, member: Member) -> Bool {
+  if has_field(fixed, member.name) {
+    is_known(fixed, member)
+  } else {
+    accepts(values, member.value)
+  }
+}
+
+pub spec fn has_field(record: Record, name: Text) -> Bool {
+  any field in record.fields { field.name == name }
 }

@@ -41,7 +41,7 @@ test "a dictionary is asked about a record's fields until it has more than max_k
   expect summary.infer().union()?.tag == tag
 }
 
-test "an object is never part record and part dictionary" {
+test "without a ruling, an object is never part record and part dictionary" {
   mostly_ids = schema_of(numbered(10, [`{"name": 1, "#a": 1, "#b": 1}`]))
   expect verdict(mostly_ids, `{"99": 1}`) == "valid"
 

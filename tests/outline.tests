@@ -127,6 +127,7 @@ fn Reader.object(edit self, depth: Int, object: Object) {
   match object.layout {
     :record(record) => @record(depth, record)
     :dictionary(values) => {
+      if object.fixed is some(record) { @record(depth, record) }
       @indent(depth)
       @skip(".*")
       @position(depth, values, 0)
@@ -220,7 +221,13 @@ test "the outlines that are read back have every reason and every verdict" {
   }
 
   summary = summary_of(numbered(9, [`{"t":"a","u":"x","v":1}`, `{"t":"b","u":"x"}`]))
-  for decision in [Decision.records, :tagged_by("t"), :tagged_by("u"), :dictionaries] {
+  for decision in [
+    Decision.records,
+    :tagged_by("t"),
+    :tagged_by("u"),
+    :dictionaries([]),
+    :dictionaries(["v", "t"]),
+  ] {
     schema = summary.infer_with([rule("$", decision)])
     read_back(schema)
     outlines += schema.describe()

@@ -34,7 +34,7 @@ fn pages(count: Size) -> List<Text> {
 
 test "a record can be ruled a dictionary" {
   summary = rates()
-  schema = summary.infer_with([rule("$.rates", :dictionaries)])
+  schema = summary.infer_with([rule("$.rates", :dictionaries([]))])
   expect schema.describe().lines()[4..] == [
     "  .rates: 2 object",
     "    # dictionary: the caller said so (2 keys, 4 entries, 0 rare)",
@@ -43,7 +43,7 @@ test "a record can be ruled a dictionary" {
   expect verdict(schema, `{"base":"EUR","rates":{"JPY":160.5}}`) == "valid"
   expect verdict(schema, `{"base":"EUR","rates":{"JPY":"x"}}`)
     == "$.rates.JPY was never text in the samples"
-  expect summary.infer_with([rule(`$["rates"]`, :dictionaries)]) == schema
+  expect summary.infer_with([rule(`$["rates"]`, :dictionaries([]))]) == schema
 
   expect summary.infer().record()?.field("rates")?.schema.object?.keys?.reason == :same_keys
   expect summary.infer_with([]) == rates().infer()
@@ -125,9 +125,85 @@ test "the tag limits and max_keys prevent a tag" {
   }
 }
 
+test "fixed fields are counted beside any number of ids, in any batches" {
+  samples = pages(5000)
+  rulings = [rule("$", :dictionaries(["total", "next"]))]
+  schema = summary_of(samples).infer_with(rulings)
+  expect schema.describe() == """
+    $: 5002 object
+      # dictionary: the caller said so
+      .next?: 1 null, 5000 text, 1 absent
+      .total: 5002 integer
+      .*: 5000 object
+        # record: every object has the same keys (1 key, 5,000 entries, 0 rare)
+        .n: 5000 integer
+
+    """
+
+  expect schema.fixed_fields()?.field("next")?.absent == 1
+  expect verdict(schema, `{"total":1,"9999":{"n":2}}`) == "valid"
+  expect verdict(schema, `{"9999":{"n":2}}`) == "$.total is missing"
+  expect verdict(schema, `{"total":1,"9999":7}`) == `$["9999"] was never integer in the samples`
+  expect verdict(schema, `{"total":{"n":2}}`) == "$.total was never object in the samples"
+
+  var merged = Summary.new()
+  for batch in samples.chunks(500) { merged.merge(summary_of(batch)) }
+  expect merged.infer_with(rulings) == schema
+}
+
+test "past max_keys, a fixed field can't look like data" {
+  rulings = [rule("$", :dictionaries(["1"]))]
+  expect summary_of(pages(5000)).infer_with(rulings) fails Refusal { reason: :over_limits, .. }
+  expect summary_of(pages(3)).infer_with(rulings).fixed_fields()?.field("1")?.absent == 4
+}
+
+test "nor can it be one of over max_keys names" {
+  samples = numbered(4, [`{"k#":1,"#":1}`])
+  var summary = summary_of(samples[..3], Limits { max_keys: 3 })
+  expect message(summary, [rule("$", :dictionaries(["k0"]))]) == "obeyed"
+  expect summary.infer_with([rule("$", :dictionaries(["x"]))]) fails Refusal {
+    reason: :field_never_seen("x"),
+    ..,
+  }
+
+  summary.add(samples[3])
+  expect message(summary, [rule("$", :dictionaries([]))]) == "obeyed"
+  expect summary.infer_with([rule("$", :dictionaries([each("k0", "x")]))]) fails Refusal {
+    reason: :over_limits,
+    ..,
+  }
+}
+
+test "if every key is a fixed field, no other is valid" {
+  schema = rates().infer_with([rule("$.rates", :dictionaries(["GBP", "USD"]))])
+  expect schema.describe().ends_with("    .USD: 2 float\n    .*: nothing\n")
+  expect verdict(schema, `{"base":"EUR","rates":{"GBP":1.5,"USD":1.5}}`) == "valid"
+  expect verdict(schema, `{"base":"EUR","rates":{"GBP":1.5,"USD":1.5,"JPY":1.5}}`)
+    == "$.rates.JPY was never float in the samples"
+}
+
+test "a fixed field has to be in some object, at each position that's reached" {
+  expect message(rates(), [rule("$.rates", :dictionaries(["JPY"]))])
+    == `the ruling on $.rates names the fixed field "JPY", which no object has`
+  expect users_and_scores().infer_with([rule("$.data", :dictionaries(["ann"]))]) fails Refusal {
+    path: "$.data",
+    reason: :field_never_seen("ann"),
+  }
+}
+
+test "the order and repetition of fixed fields don't matter" {
+  first = rule("$.rates", :dictionaries(["GBP", "USD"]))
+  second = rule(`$["rates"]`, :dictionaries(["USD", "GBP", "USD"]))
+  expect rates().infer_with([first, second]) == rates().infer_with([first])
+  expect rates().infer_with([first, rule("$.rates", :dictionaries(["GBP"]))]) fails Refusal {
+    reason: :conflict,
+    ..,
+  }
+}
+
 test "a path can pick a variant, and is read as the rulings above leave the schema" {
   summary = users_and_scores()
-  outer = rule(`$("scores").data`, :dictionaries)
+  outer = rule(`$("scores").data`, :dictionaries([]))
   inner = rule(`$("scores").data.*`, :records)
   schema = summary.infer_with([outer, inner])
   expect summary.infer_with([inner, outer]) == schema
@@ -151,16 +227,16 @@ test "a path can pick a variant, and is read as the rulings above leave the sche
 
 test "a path goes into every variant that it can" {
   summary = users_and_scores()
-  outline = summary.infer_with([rule("$.data", :dictionaries)]).describe()
+  outline = summary.infer_with([rule("$.data", :dictionaries([]))]).describe()
   (scores, user) = outline.cut_text(`when .type is "user"`)
   expect scores.contains(".*: 20 object\n") and (try user).contains(".*: 10 integer, 10 text\n")
 
-  ann = rule("$.data.ann", :dictionaries)
+  ann = rule("$.data.ann", :dictionaries([]))
   expect verdict(
     summary.infer_with([ann]),
     `{"type":"scores","data":{"ann":{"x":1},"bob":{"2026":2,"2027":3}}}`,
   ) == "valid"
-  expect summary.infer_with([ann, rule(`$("scores").data`, :dictionaries)]) fails Refusal {
+  expect summary.infer_with([ann, rule(`$("scores").data`, :dictionaries([]))]) fails Refusal {
     path: "$.data.ann",
     reason: :no_objects,
   }
@@ -168,8 +244,8 @@ test "a path goes into every variant that it can" {
 
 test "two rulings may reach the same objects only if they're equal" {
   summary = users_and_scores()
-  both = rule("$.data", :dictionaries)
-  expect summary.infer_with([both, rule(`$("user").data`, :dictionaries)])
+  both = rule("$.data", :dictionaries([]))
+  expect summary.infer_with([both, rule(`$("user").data`, :dictionaries([]))])
     == summary.infer_with([both])
   expect summary.infer_with([rule(`$("user").data`, :records), both]) fails Refusal {
     path: `$("user").data`,
