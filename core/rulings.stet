@@ -59,7 +59,8 @@ fn Refusal.sort_key(self) -> (Int, Str, Str) {
     :no_objects => (2, @path, "")
     :conflict => (3, @path, "")
     :over_limits => (4, @path, "")
-    :tag_not_text(name) | :field_never_seen(name) => (5, @path, name)
+    :tag_not_text(name) => (5, @path, name)
+    :field_never_seen(name) => (6, @path, name)
   }
 }
 

@@ -26,7 +26,7 @@ const new_values: List<Str> = [
 ]
 
 // Replaces, adds or removes one value, at any depth.
-fn changed(edit rng: Rng, value: Node) -> Text {
+pub fn changed(edit rng: Rng, value: Node) -> Text {
   fresh = new_values[rng.below(new_values.size)]
   is_list = value.value() is :list(_)
   if rng.below(8) == 0 or not (is_list or value.value() is :object(_)) { return fresh }

@@ -194,7 +194,7 @@ fn Reader.tag(edit self, tag: TagEvidence) {
   @skip("\n")
 }
 
-fn read_back(schema: Schema) {
+pub fn read_back(schema: Schema) {
   var reader = Reader { rest: schema.describe() }
   reader.skip("$")
   reader.position(0, schema, 0)
