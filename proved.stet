@@ -6,7 +6,7 @@ import ./core/proofs/order { agree, true_schemas_agree }
 import ./core/queries { Query, count_in, count_in_all }
 import ./core/truth { describes, members_in, record_describes }
 import ./core/values { Seen, Value, have_unique_keys, value_in }
-import ./shapes { Limits, Mismatch, Record, Schema, Summary, Thresholds, summarizes }
+import ./shapes { Limits, Mismatch, Record, Ruling, Schema, Summary, Thresholds, summarizes }
 
 spec fn values_of(samples: [Text]) -> List<Value> { samples.map(sample => value_in(sample)) }
 
@@ -21,14 +21,15 @@ pub fn summary_of(samples: [Text], limits: Limits) -> Summary {
   summary
 }
 
-// Whatever the limits and thresholds are, `check` never finds a mismatch in a sample from either
-// batch.
+// Whatever the limits, thresholds and rulings are, `check` never finds a mismatch in a sample from
+// either batch.
 pub fn check_a_sample(
   first: [Text],
   second: [Text],
   sample: Str,
   limits: Limits,
   thresholds: Thresholds,
+  rulings: [Ruling],
 ) {
   spec ours = Seen { values: values_of(first) }
   spec theirs = Seen { values: values_of(second) }
@@ -39,7 +40,8 @@ pub fn check_a_sample(
 
   var summary = summary_of(first, limits)
   summary.merge(summary_of(second, limits))
-  summary.infer(thresholds).check(sample)
+  (copy summary).infer(thresholds).check(sample)
+  summary.infer_with(rulings, thresholds).check(sample)
 }
 
 // A summary of some samples is a summary of them in any other order too.

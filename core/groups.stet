@@ -255,6 +255,11 @@ fn Groups.keep_candidates(edit self, keeps: [Bool], limits: Limits) {
   @candidates = candidates
   spec all = entries
   spec after = @candidates
+  prove every query: ObjectQuery {
+    texts_picked(old @candidates, query)
+      == texts_picked(after, query) + texts_among(dropped.keys(), query)
+  }
+
   for at, (label, group) in take entries {
     invariant identical(@candidates, after)
     invariant every only: Tagged?, query: ObjectQuery {
@@ -309,6 +314,16 @@ fn Group.with_texts(take self, names: Set<Text>) -> Group {
         (old self).answer(query),
         texts_among(names.keys()[..at], query) * @count,
       )
+    }
+
+    prove every query: ObjectQuery {
+      texts_among(names.keys()[..at + 1], query) * @count
+        == texts_among(names.keys()[..at], query) * @count
+          + if query is :in_members(keys, :kind(:text)) and keys.picks(names.key_at(at)) {
+            @count
+          } else {
+            0
+          }
     }
 
     @fields[names.key_at(at)] = Tally {

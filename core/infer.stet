@@ -8,14 +8,15 @@ import ./proofs/counting {
   count_in_objects, counting_holders, counting_items, counting_kinds, counting_objects,
   keys_stay_unique, kinds_add_up,
 }
-import ./queries { ObjectQuery, Query, Tagged, count_in_all, has_tag, is_kept }
+import ./queries { Keys, ObjectQuery, Query, Tagged, count_in_all, has_tag, is_kept }
 import ./rulings { Decision, Place, Rulings }
-import ./schema { KeyEvidence, Layout, Object, Record, Schema, Union, Variant }
+import ./schema { KeyEvidence, Object, Record, Schema, Union, Variant }
 import ./settings { Limits, Thresholds }
 import ./tags { TagEvidence, judge_tags, overrule }
-import ./tally { Group, Groups, Members, Objects, Pool, Tally, share }
+import ./tally { Group, Groups, Members, Objects, Pool, Tally, answer_with, share }
 import ./truth {
-  describes, items_in, layout_describes, members_in, objects_in, record_describes, union_describes,
+  describes, fixed_fields_describe, items_in, layout_describes, members_in, names_in, objects_in,
+  record_describes, union_describes,
 }
 import ./values { Seen, Value, have_unique_keys, lookup }
 
@@ -45,14 +46,16 @@ pub fn Inference.schema(edit self, take tally: Tally, take place: Place) -> Sche
 }
 
 fn Inference.object(edit self, take objects: Objects, take place: Place) -> Object {
-  claim is_layout_of(result.layout, old objects.members)
+  claim is_layout_of(result, old objects.members)
 
   Objects { lengths, members } = take objects
   decision = @rulings.decide(edit place, members, @limits)
   match take members {
     :pooled(Pool { named, others, .. }) => {
       keys = KeyEvidence { reason: ruled_reason(decision) else :too_many_keys, counts: none }
-      (fixed, values) = @dictionary(named, others, decision?.fixed_names() else Set(), place)
+      names = decision?.fixed_names() else Set()
+      proof pool_is_true(named, others, names, old objects.members)
+      (fixed, values) = @dictionary(named, others, names, place)
       Object { layout: :dictionary(values), fixed, keys, tags: [] }
     }
     :by_key(groups) => {
@@ -86,7 +89,7 @@ fn Inference.untagged(
   place: Place,
 ) -> Object {
   spec members = Members.by_key(old groups)
-  claim is_layout_of(result.layout, members)
+  claim is_layout_of(result, members)
 
   group = groups.into_one(@limits)
   spec whole = group
@@ -94,7 +97,9 @@ fn Inference.untagged(
     count_keys(filled, group.fields.map((name, field) => (name[..], field.counts)), @thresholds)
   keys = KeyEvidence { reason: ruled_reason(decision) else judge_keys(counts, @thresholds), counts }
   if keys.reason.is_dictionary {
-    (fixed, values) = @dictionary(group, Tally {}, decision?.fixed_names() else Set(), place)
+    names = decision?.fixed_names() else Set()
+    proof pool_is_true(group, Tally {}, names, members)
+    (fixed, values) = @dictionary(group, Tally {}, names, place)
     Object { layout: :dictionary(values), fixed, keys, tags }
   } else {
     record = @record(group, place)
@@ -112,14 +117,32 @@ fn Inference.dictionary(
   fixed_names: Set<Text>,
   place: Place,
 ) -> (Record?, Schema) {
-  (fixed, others) = group.pool_all_but(fixed_names, @limits)
+  claim every seen: Seen {
+    if is_pool_of(old group, old pooled, fixed_names, objects_in(seen.values, none)) {
+      is_dictionary_of(result.0, result.1, objects_in(seen.values, none))
+    }
+  }
+
+  (kept, others) = group.pool_all_but(fixed_names, @limits)
   pooled.merge(others, @limits)
+  spec fields = kept
+  spec rest = pooled
+  prove every query: ObjectQuery {
+    if is_about(query, fixed_names) {
+      is_kept(answer_with(fields, rest, query), answer_with(old group, old pooled, query))
+    }
+  }
+
   values = @schema(pooled, @rulings.below(place, :values))
-  if fixed_names.is_empty() { (none, values) } else { (@record(fixed, place), values) }
+  fixed = if kept.fields.is_empty() { none } else { some(@record(kept, place)) }
+  proof dictionary_is_true(fixed, values, fields, rest, fixed_names)
+  (fixed, values)
 }
 
 fn Inference.union(edit self, tag: Str, take groups: Groups, place: Place) -> Union {
-  claim is_layout_of(:union(result), :by_key(old groups))
+  claim every seen: Seen {
+    if Members.by_key(old groups).summarizes(seen.values) { union_describes(result, seen.values) }
+  }
 
   by_value = groups.into_variants(tag, @limits)
   spec all = by_value

@@ -124,6 +124,8 @@ pub fn Rulings.below(self, place: Place, step: Step) -> Place {
 // ruling on them is refused, the paths that go further have no meaning, and are dropped from
 // `place`.
 pub fn Rulings.decide(edit self, edit place: Place, members: Members, limits: Limits) -> Decision? {
+  claim if result is some(ruled) { has_detail_for(members, ruled) }
+
   arrived = place.cursors.filter(cursor => @next_step(cursor) is none)
   decision = copy @entries[(try arrived.first()).entry].decision
   for cursor in arrived { @entries[cursor.entry].is_waiting = false }
@@ -141,8 +143,23 @@ pub fn Rulings.decide(edit self, edit place: Place, members: Members, limits: Li
   none
 }
 
+// True if a summary has kept the counts that it takes to obey a decision.
+pub spec fn has_detail_for(members: Members, decision: Decision) -> Bool {
+  match decision {
+    :records => members is :by_key(_)
+    :tagged_by(name) => members is :by_key(groups) and groups.candidates.has(name)
+    :dictionaries(names) => if members is :pooled(pool) {
+      every name in names { pool.keeps(name) }
+    } else {
+      true
+    }
+  }
+}
+
 // Returns why a decision about some objects can't be obeyed, or none if it can.
 fn obstacle(decision: Decision, members: Members, limits: Limits) -> RefusalReason? {
+  claim if result is none { has_detail_for(members, decision) }
+
   match decision {
     :records => if members is :pooled(_) { :over_limits } else { none }
     :tagged_by(name) => {

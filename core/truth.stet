@@ -2,7 +2,7 @@
 
 import ./counts { Kind }
 import ./queries { Keys, Tagged, has_tag, values_at }
-import ./schema { Layout, Record, Schema, Union }
+import ./schema { Object, Record, Schema, Union }
 import ./values { Value }
 
 // Every count in the schema, at any depth, is the count in these values, and nothing in them is
@@ -19,7 +19,7 @@ pub spec fn describes(schema: Schema, values: [Value]) -> Bool {
   }
 
   has_objects = if schema.object is some(object) {
-    layout_describes(object.layout, values)
+    layout_describes(object.value, values)
   } else {
     objects_in(values, none).size == 0
   }
@@ -27,10 +27,14 @@ pub spec fn describes(schema: Schema, values: [Value]) -> Bool {
   has_counts and has_items and has_objects
 }
 
-pub spec fn layout_describes(layout: Layout, values: [Value]) -> Bool {
-  match layout {
+pub spec fn layout_describes(object: Object, values: [Value]) -> Bool {
+  match object.layout {
     :record(record) => record_describes(record, objects_in(values, none), none)
-    :dictionary(inner) => describes(inner, members_in(objects_in(values, none), :all_but([])))
+    :dictionary(inner) => {
+      objects = objects_in(values, none)
+      describes(inner, members_in(objects, :all_but(names_in(object.fixed))))
+        and if object.fixed is some(fixed) { fixed_fields_describe(fixed, objects) } else { true }
+    }
     :union(union) => union_describes(union, values)
   }
 }
@@ -65,6 +69,18 @@ pub spec fn record_describes(record: Record, objects: [Value], tag: Text?) -> Bo
       and field.absent == objects.count(object => not object.has_key(field.name))
       and describes(field.schema, members_in(objects, :one(field.name)))
   }
+}
+
+// Fixed fields are counted as a record's are, but the objects may have other keys too.
+pub spec fn fixed_fields_describe(fixed: Record, objects: [Value]) -> Bool {
+  fixed.count == objects.size and every field in fixed.fields {
+    field.absent == objects.count(object => not object.has_key(field.name))
+      and describes(field.schema, members_in(objects, :one(field.name)))
+  }
+}
+
+pub spec fn names_in(fixed: Record?) -> List<Text> {
+  if fixed is some(record) { record.fields.map(field => field.name) } else { [] }
 }
 
 // Returns the items of all the lists.

@@ -120,6 +120,38 @@ proof fn translating_keeps_share(
   claim share(ours, label, group, only, query) == share(theirs, their_label, group, only, query)
 
   prove ours.size == theirs.size
+
+  if query is :in_members(:all_but(skipped), _) { skipping_the_same(ours, theirs, skipped) }
+
+  prove texts_picked(ours, query) == texts_picked(theirs, query)
+}
+
+proof fn skipping_the_same(ours: Candidates, theirs: Candidates, skipped: [Text]) {
+  require ours.size == theirs.size, every name: Text { ours.has(name) == theirs.has(name) }
+  claim count_picked(ours.keys(), :all_but(skipped))
+    == count_picked(theirs.keys(), :all_but(skipped))
+  decreases skipped.size
+
+  if skipped.size > 0 {
+    (rest, name) = (skipped[..skipped.size - 1], skipped[skipped.size - 1])
+    skipping_the_same(ours, theirs, rest)
+    prove skipped == rest + [name]
+    skipping_one_more(ours.keys(), rest, name)
+    skipping_one_more(theirs.keys(), rest, name)
+  }
+}
+
+proof fn skipping_one_more(names: [Text], skipped: [Text], name: Text) {
+  require every i in 0..names.size {
+    every j in 0..i { names[i] != names[j] }
+  }
+
+  claim count_picked(names, :all_but(skipped + [name]))
+    == count_picked(names, :all_but(skipped))
+      - if names.has(name) and not skipped.has(name) { 1 } else { 0 }
+  decreases names.size
+
+  if names.size > 0 { skipping_one_more(names[..names.size - 1], skipped, name) }
 }
 
 // An object that has a label's texts adds what's in its other members, and one text for each

@@ -2,9 +2,9 @@
 
 part of infer
 
-spec fn is_layout_of(layout: Layout, members: Members) -> Bool {
+spec fn is_layout_of(object: Object, members: Members) -> Bool {
   every seen: Seen {
-    if members.summarizes(seen.values) { layout_describes(layout, seen.values) }
+    if members.summarizes(seen.values) { layout_describes(object, seen.values) }
   }
 }
 
@@ -28,7 +28,7 @@ spec fn has_parts_of(schema: Schema, tally: Tally) -> Bool {
   }
 
   has_objects = if tally.objects is some(objects) {
-    schema.object is some(object) and is_layout_of(object.layout, objects.members)
+    schema.object is some(object) and is_layout_of(object.value, objects.members)
   } else {
     schema.object is none
   }
@@ -87,28 +87,124 @@ proof fn parts_describe(schema: Schema, tally: Tally, values: [Value]) {
   }
 }
 
-// True if a Tally holds the values of all of some objects' keys.
-spec fn is_pool_of(pool: Tally, members: Members) -> Bool {
-  every query: Query {
-    is_kept(pool.answer(query), members.answer(none, :in_members(:all_but([]), query)))
+// True if a query singles out no key but these.
+spec fn is_about(query: ObjectQuery, names: Set<Text>) -> Bool {
+  every name: Text { names.has(name) or not query.singles_out(name) }
+}
+
+// True if a group and its pooled values have the true counts of these objects, both for each of
+// these keys and for all the others together.
+spec fn is_pool_of(group: Group, pooled: Tally, names: Set<Text>, objects: [Value]) -> Bool {
+  have_unique_keys(objects) and every query: ObjectQuery {
+    if is_about(query, names) {
+      is_kept(answer_with(group, pooled, query), count_in_objects(objects, query))
+    }
   }
 }
 
-proof fn dictionary_describes(schema: Schema, pool: Tally, members: Members, values: [Value]) {
-  require is_schema_of(schema, pool), is_pool_of(pool, members), members.summarizes(values)
-  claim layout_describes(:dictionary(schema), values)
-
-  objects = objects_in(values, none)
-  keys_stay_unique(objects, none, :all_but([]))
+spec fn is_dictionary_of(fixed: Record?, inner: Schema, objects: [Value]) -> Bool {
+  describes(inner, members_in(objects, :all_but(names_in(fixed))))
+    and if fixed is some(record) { fixed_fields_describe(record, objects) } else { true }
 }
 
-proof fn dictionary_is_true(schema: Schema, pool: Tally, members: Members) {
-  require is_schema_of(schema, pool), is_pool_of(pool, members)
-  claim every seen: Seen {
-    if members.summarizes(seen.values) { layout_describes(:dictionary(schema), seen.values) }
+// True if the fixed fields are a group's fields, and those are among these names.
+spec fn are_fixed_from(fixed: Record?, group: Group, names: Set<Text>) -> Bool {
+  (every name, _ in group.fields { names.has(name) })
+    and if fixed is some(record) { is_record_of(record, group) } else { true }
+}
+
+proof fn dictionary_describes(
+  fixed: Record?,
+  inner: Schema,
+  group: Group,
+  pooled: Tally,
+  names: Set<Text>,
+  objects: [Value],
+) {
+  require are_fixed_from(fixed, group, names),
+    is_schema_of(inner, pooled),
+    is_pool_of(group, pooled, names, objects)
+  require fixed is not none or group.fields.is_empty()
+  claim is_dictionary_of(fixed, inner, objects)
+
+  others = Keys.all_but(names_in(fixed))
+  prove every name in names_in(fixed) { names.has(name) }
+  prove every name, _ in group.fields { not others.picks(name) }
+  keys_stay_unique(objects, none, others)
+  prove every query: Query {
+    is_kept(pooled.answer(query), count_in_all(members_in(objects, others), query))
   } by {
-    if members.summarizes(seen.values) { dictionary_describes(schema, pool, members, seen.values) }
+    prove group.answer(:in_members(others, query)) == 0
+    prove is_about(:in_members(others, query), names)
+    prove answer_with(group, pooled, :in_members(others, query)) == pooled.answer(query)
   }
+
+  prove pooled.summarizes(members_in(objects, others))
+  if fixed is some(record) {
+    prove is_about(:itself, names)
+    prove answer_with(group, pooled, :itself) == count_in_objects(objects, :itself)
+    prove every at, field in record.fields {
+      field.absent == objects.count(object => not object.has_key(field.name))
+        and describes(field.schema, members_in(objects, :one(field.name)))
+    } by {
+      fixed_field_is_counted(group, pooled, names, objects, field.name)
+      field_describes(record, group, objects, at)
+    }
+  }
+}
+
+proof fn fixed_field_is_counted(
+  group: Group,
+  pooled: Tally,
+  names: Set<Text>,
+  objects: [Value],
+  name: Text,
+) {
+  require is_pool_of(group, pooled, names, objects), names.has(name)
+  claim every query: Query { is_counted(group, objects, :in_members(:one(name), query)) } by {
+    prove is_about(:in_members(:one(name), query), names)
+    prove answer_with(group, pooled, :in_members(:one(name), query))
+      == group.answer(:in_members(:one(name), query))
+  }
+}
+
+proof fn dictionary_is_true(
+  fixed: Record?,
+  inner: Schema,
+  group: Group,
+  pooled: Tally,
+  names: Set<Text>,
+) {
+  require are_fixed_from(fixed, group, names), is_schema_of(inner, pooled)
+  require fixed is not none or group.fields.is_empty()
+  claim every seen: Seen {
+    if is_pool_of(group, pooled, names, objects_in(seen.values, none)) {
+      is_dictionary_of(fixed, inner, objects_in(seen.values, none))
+    }
+  } by {
+    if is_pool_of(group, pooled, names, objects_in(seen.values, none)) {
+      dictionary_describes(fixed, inner, group, pooled, names, objects_in(seen.values, none))
+    }
+  }
+}
+
+// A group and its pooled values have the true counts if they have kept those of some Members.
+proof fn pool_is_true(group: Group, pooled: Tally, names: Set<Text>, members: Members) {
+  require every query: ObjectQuery {
+    if is_about(query, names) {
+      is_kept(answer_with(group, pooled, query), members.answer(none, query))
+    }
+  }
+
+  claim every seen: Seen {
+    if members.summarizes(seen.values) {
+      is_pool_of(group, pooled, names, objects_in(seen.values, none))
+    }
+  }
+}
+
+spec fn is_counted(group: Group, objects: [Value], query: ObjectQuery) -> Bool {
+  is_kept(group.answer(query), count_in_objects(objects, query))
 }
 
 // True if a group has the true counts of these objects, apart from their tag.
@@ -120,14 +216,17 @@ spec fn is_group_of(group: Group, objects: [Value], tag: Text?) -> Bool {
     }
 }
 
-proof fn field_describes(record: Record, group: Group, objects: [Value], tag: Text?, at: Int) {
-  require is_record_of(record, group),
-    is_group_of(group, objects, tag),
-    0 <= at < record.fields.size
+proof fn field_describes(record: Record, group: Group, objects: [Value], at: Int) {
+  require is_record_of(record, group), have_unique_keys(objects), 0 <= at < record.fields.size
   require record.count == objects.size
 
   spec field = record.fields[at]
-  claim field.name != tag and describes(field.schema, members_in(objects, :one(field.name)))
+
+  require every query: Query {
+    is_counted(group, objects, :in_members(:one(field.name), query))
+  }
+
+  claim describes(field.schema, members_in(objects, :one(field.name)))
   claim field.absent == objects.count(object => not object.has_key(field.name))
 
   tally = group.fields[field.name]
@@ -178,7 +277,7 @@ proof fn fields_describe(record: Record, group: Group, objects: [Value], tag: Te
       and field.absent == objects.count(object => not object.has_key(field.name))
       and describes(field.schema, members_in(objects, :one(field.name)))
   } by {
-    field_describes(record, group, objects, tag, at)
+    field_describes(record, group, objects, at)
   }
 }
 
@@ -190,7 +289,9 @@ spec fn is_whole_of(group: Group, members: Members) -> Bool {
 proof fn record_is_true(record: Record, group: Group, members: Members) {
   require is_record_of(record, group), is_whole_of(group, members)
   claim every seen: Seen {
-    if members.summarizes(seen.values) { layout_describes(:record(record), seen.values) }
+    if members.summarizes(seen.values) {
+      record_describes(record, objects_in(seen.values, none), none)
+    }
   } by {
     if members.summarizes(seen.values) {
       fields_describe(record, group, objects_in(seen.values, none), none)
@@ -284,9 +385,7 @@ proof fn union_is_true(union: Union, variants: [(Text, Group)], groups: Groups) 
     groups.splits_into(variants, union.tag),
     groups.candidates.has(union.tag)
   claim every seen: Seen {
-    if Members.by_key(groups).summarizes(seen.values) {
-      layout_describes(:union(union), seen.values)
-    }
+    if Members.by_key(groups).summarizes(seen.values) { union_describes(union, seen.values) }
   } by {
     if Members.by_key(groups).summarizes(seen.values) {
       variants_describe(union, variants, groups, seen.values)

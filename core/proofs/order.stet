@@ -1,8 +1,11 @@
 // Two schemas that are true of the same values can differ only in their decisions.
 
 import ../queries { Tagged }
-import ../schema { Layout, Record, Schema }
-import ../truth { describes, items_in, layout_describes, members_in, objects_in, record_describes }
+import ../schema { Object, Record, Schema }
+import ../truth {
+  describes, fixed_fields_describe, items_in, layout_describes, members_in, names_in, objects_in,
+  record_describes,
+}
 import ../values { Value }
 
 // True if two schemas have the same counts, fields and absences, all the way down to any position
@@ -15,18 +18,27 @@ pub spec fn agree(a: Schema, b: Schema) -> Bool {
       true
     })
     and (if a.object is some(ours) and b.object is some(theirs) {
-      layouts_agree(ours.layout, theirs.layout)
+      layouts_agree(ours.value, theirs.value)
     } else {
       true
     })
 }
 
-pub spec fn layouts_agree(a: Layout, b: Layout) -> Bool {
-  match a {
-    :record(ours) => if b is :record(theirs) { records_agree(ours, theirs) } else { true }
-    :dictionary(ours) => if b is :dictionary(theirs) { agree(ours, theirs) } else { true }
+pub spec fn layouts_agree(a: Object, b: Object) -> Bool {
+  match a.layout {
+    :record(ours) => if b.layout is :record(theirs) { records_agree(ours, theirs) } else { true }
+    :dictionary(ours) => {
+      :dictionary(theirs) = b.layout else return true
+      if names_in(a.fixed) != names_in(b.fixed) { return true }
+      agree(ours, theirs)
+        and if a.fixed is some(one) and b.fixed is some(other) {
+          records_agree(one, other)
+        } else {
+          true
+        }
+    }
     :union(ours) => {
-      :union(theirs) = b else return true
+      :union(theirs) = b.layout else return true
       ours.tag != theirs.tag or every one in ours.variants {
         every other in theirs.variants {
           one.value != other.value or records_agree(one.record, other.record)
@@ -54,22 +66,30 @@ pub proof fn true_schemas_agree(a: Schema, b: Schema, values: [Value]) {
   }
 
   if a.object is some(ours) and b.object is some(theirs) {
-    true_layouts_agree(ours.layout, theirs.layout, values)
+    true_layouts_agree(ours.value, theirs.value, values)
   }
 }
 
-proof fn true_layouts_agree(a: Layout, b: Layout, values: [Value]) {
+proof fn true_layouts_agree(a: Object, b: Object, values: [Value]) {
   require layout_describes(a, values), layout_describes(b, values)
   claim layouts_agree(a, b)
 
   objects = objects_in(values, none)
-  if a is :record(ours) and b is :record(theirs) { true_records_agree(ours, theirs, objects, none) }
-  if a is :dictionary(ours) and b is :dictionary(theirs) {
-    true_schemas_agree(ours, theirs, members_in(objects, :all_but([])))
+  if a.layout is :record(ours) and b.layout is :record(theirs) {
+    true_records_agree(ours, theirs, objects, none)
+  }
+
+  if a.layout is :dictionary(ours)
+      and b.layout is :dictionary(theirs)
+      and names_in(a.fixed) == names_in(b.fixed) {
+    true_schemas_agree(ours, theirs, members_in(objects, :all_but(names_in(a.fixed))))
+    if a.fixed is some(one) and b.fixed is some(other) {
+      true_fixed_fields_agree(one, other, objects)
+    }
   }
 
   // Variants with the same tag and value are records of the same objects.
-  if a is :union(ours) and b is :union(theirs) and ours.tag == theirs.tag {
+  if a.layout is :union(ours) and b.layout is :union(theirs) and ours.tag == theirs.tag {
     prove every one in ours.variants {
       every other in theirs.variants {
         one.value != other.value or records_agree(one.record, other.record)
@@ -85,6 +105,21 @@ proof fn true_layouts_agree(a: Layout, b: Layout, values: [Value]) {
 
 proof fn true_records_agree(a: Record, b: Record, objects: [Value], tag: Text?) {
   require record_describes(a, objects, tag), record_describes(b, objects, tag)
+  claim records_agree(a, b)
+
+  prove every one in a.fields {
+    every other in b.fields { one.name != other.name or agree(one.schema, other.schema) }
+  } by {
+    if one.name == other.name {
+      true_schemas_agree(one.schema, other.schema, members_in(objects, :one(one.name)))
+    }
+  }
+}
+
+proof fn true_fixed_fields_agree(a: Record, b: Record, objects: [Value]) {
+  require fixed_fields_describe(a, objects),
+    fixed_fields_describe(b, objects),
+    names_in(a) == names_in(b)
   claim records_agree(a, b)
 
   prove every one in a.fields {

@@ -2,8 +2,10 @@
 
 import ../queries { Keys, Tagged, values_at }
 import ../schema { Record, Schema }
-import ../truth { describes, items_in, members_in, objects_in, record_describes }
-import ../validity { accepts, record_accepts }
+import ../truth {
+  describes, fixed_fields_describe, items_in, members_in, names_in, objects_in, record_describes,
+}
+import ../validity { accepts, dictionary_accepts, record_accepts }
 import ../values { Member, Value, lookup }
 
 pub proof fn each_is_accepted(schema: Schema, values: [Value], value: Value) {
@@ -25,10 +27,17 @@ pub proof fn each_is_accepted(schema: Schema, values: [Value], value: Value) {
     if schema.object is some(object) {
       if object.layout is :record(record) { object_is_accepted(record, objects, members, none) }
       if object.layout is :dictionary(inner) {
-        prove every member in members { accepts(inner, member.value) } by {
-          member_is_among(objects, members, member, :all_but([]))
-          each_is_accepted(inner, members_in(objects, :all_but([])), member.value)
+        others = Keys.all_but(names_in(object.fixed))
+        prove every member in members {
+          not others.picks(member.name) or accepts(inner, member.value)
+        } by {
+          if others.picks(member.name) {
+            member_is_among(objects, members, member, others)
+            each_is_accepted(inner, members_in(objects, others), member.value)
+          }
         }
+
+        if object.fixed is some(fixed) { entries_are_accepted(fixed, inner, objects, members) }
       }
 
       if object.layout is :union(union) {
@@ -56,6 +65,26 @@ proof fn object_is_accepted(record: Record, objects: [Value], members: [Member],
 
   prove every member in members {
     every field in record.fields {
+      field.name != member.name or accepts(field.schema, member.value)
+    }
+  } by {
+    if field.name == member.name {
+      member_is_among(objects, members, member, :one(field.name))
+      each_is_accepted(field.schema, members_in(objects, :one(field.name)), member.value)
+    }
+  }
+}
+
+proof fn entries_are_accepted(fixed: Record, inner: Schema, objects: [Value], members: [Member]) {
+  require fixed_fields_describe(fixed, objects), objects.has(:object(members))
+  require every member in members {
+    names_in(fixed).has(member.name) or accepts(inner, member.value)
+  }
+
+  claim dictionary_accepts(fixed, inner, members)
+
+  prove every member in members {
+    every field in fixed.fields {
       field.name != member.name or accepts(field.schema, member.value)
     }
   } by {
