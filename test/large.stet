@@ -1,5 +1,5 @@
 // Runs the package on many samples, on a wide one and on the deepest that its limits allow.
-import shapes { Limits, Summary }
+import shapes { Limits, Ruling, Summary }
 
 data Wrong { what: Text }
 
@@ -83,10 +83,49 @@ fn deepest_samples() {
   for sample in samples { schema.check(sample) }
 }
 
+// There are as many names as max_keys allows, and each is a fixed field with a ruling of its own.
+fn fixed_fields_among_ids() {
+  count = 300_000
+  var summary = Summary.new()
+  for n in 0..count { summary.add("\{\"f{n % 1000}\":\{\"a\":1},\"{n}\":1}") }
+
+  names = List.filled_by(1000, n => "f{n}")
+  var rulings = names.map(name => Ruling { path: "$.{name}", decision: :dictionaries([]) })
+  rulings.push(Ruling { path: "$", decision: :dictionaries(names) })
+  schema = summary.infer_with(rulings)
+  ensure(schema.dictionary()?.counts.total() == count, "only the ids' values are the dictionary's")
+  ensure(
+    schema.fixed_fields()?.fields.count(field => field.schema.dictionary()?.counts.integers == 300)
+      == 1000,
+    "every fixed field is counted, and its ruling obeyed",
+  )
+}
+
+// Every level has a ruling, and they're of each kind in turn.
+fn deepest_rulings() {
+  sample = `{"t":"a","in":`.repeat(1000) + "1" + "}".repeat(1000)
+  var summary = Summary.new(Limits { max_depth: 1000 })
+  summary.add(sample)
+  schema = summary.infer_with(List.filled_by(1000, level => Ruling {
+    path: "$" + ".in".repeat(level),
+    decision: match level % 3 {
+      0 => :records
+      1 => :tagged_by("t")
+      else => :dictionaries(["in"])
+    },
+  }))
+
+  ensure(schema.describe().count("the caller said so") == 1000, "every ruling is obeyed")
+  ensure(schema.to_json_schema().count("properties") == 1000, "every ruled level is exported")
+  schema.check(sample)
+}
+
 fn main() {
   many_samples()
   wide_sample()
   uneven_lists()
   many_ids()
   deepest_samples()
+  fixed_fields_among_ids()
+  deepest_rulings()
 }
