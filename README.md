@@ -47,17 +47,75 @@ demo/main.stet merges two batches and checks new events. To try your own samples
 | `summary.add(sample)` | Counts one document. It fails if that isn't JSON, repeats a key, is too deep or is over 1 GiB. |
 | `summary.merge(other)` | Adds another summary's samples. It fails if their limits differ. |
 | `summary.infer(thresholds)` | Returns a `Schema`. The `Thresholds` are optional. |
+| `summary.infer_with(rulings, thresholds)` | The same, but obeys your rulings, or fails with a `Refusal`. |
 | `schema.check(document)` | Fails with a `Mismatch` that says where the document departs from the schema. |
 | `schema.describe()` | Returns an outline with the evidence, as above. |
 | `schema.to_json_schema()` | Returns a JSON Schema (2020-12). |
 
 A `Schema` is plain data (core/schema.stet). It has the `counts` of each type, the `items` of its
-lists, and one of `record()`, `dictionary()` and `union()` for its objects. The evidence is in
-`object.keys` and `object.tags`. core/settings.stet has every limit and threshold.
+lists, and one of `record()`, `dictionary()` and `union()` for its objects. A dictionary may also have
+`fixed_fields()`. The evidence is in `object.keys` and `object.tags`. core/settings.stet has every
+limit and threshold.
 
 The outline, paths and a mismatch's message are safe to print. Control characters, line separators
 and marks that change the direction of text are escaped there, as in `$["a\u009b"]`. The names and
-values in a `Schema`, a `Problem` and the exported JSON Schema have the real characters.
+values in a `Schema`, a `Problem` and the exported JSON Schema have the real characters. A refusal's
+message is safe too, but the path and the field in a `Refusal` are as you wrote them.
+
+## Rulings
+If you know what the samples can't show, say what the objects at a path are. One summary can be tried
+with any number of rulings.
+
+```stet
+import local/shapes { Ruling, Summary }
+
+fn main() {
+  var summary = Summary.new()
+  summary.add(`{"total": 2, "17": {"n": 1}, "18": {"n": 5}}`)
+  summary.add(`{"total": 1, "19": {"n": 2}}`)
+
+  schema = summary.infer_with([Ruling { path: "$", decision: :dictionaries(["total"]) }])
+  Console.print(schema.describe())
+  schema.check(`{"20": {"n": 3}}`) catch e { Console.print("{e}") }
+}
+```
+```text
+$: 2 object
+  # dictionary: the caller said so (4 keys, 5 entries, 3 rare)
+  .total: 2 integer
+  .*: 3 object
+    # record: every object has the same keys (1 key, 3 entries, 0 rare)
+    .n: 3 integer
+
+$.total is missing
+```
+
+| Decision | The objects are |
+|-|-|
+| `:records` | Records, with no tag. |
+| `:tagged_by("kind")` | Variants of that tag, even if it predicts nothing or has one value. |
+| `:dictionaries([])` | Dictionaries, with no tag. |
+| `:dictionaries(["total"])` | The same, with fixed fields, which are counted, required and checked as a record's are. Only the other keys' values are the dictionary's, and if there were none, no other key is valid. |
+
+A path is `$` and then steps as the outline writes them: `.name` or `["any name"]` for a record's field
+or a fixed field, `[*]` for a list's items and `.*` for a dictionary's values. It's read against the
+schema as the rulings above leave it. At a union it goes on into every variant that it can, unless a
+step picks one, as in `$("scores").data`. A path can't end in that step.
+
+A ruling applies separately at each position that it reaches. Other types there stay valid, nothing
+above or beside it changes, and inference goes on below it. The evidence reads "the caller said so",
+or "the caller said otherwise" for a field that would have been the tag.
+
+If any ruling can't be obeyed, you get a `Refusal` with its `path` and the first `reason` that applies:
+
+| Reason | When |
+|-|-|
+| `:malformed_path` | The path isn't written as above. |
+| `:no_objects` | It reaches no objects. |
+| `:conflict` | A different ruling reaches the same objects. The order and repetition of fixed fields don't matter. |
+| `:over_limits` | There are over `max_keys` keys, and you ask for a record, a tag, a fixed field that looks like data, or any fixed field among over `max_keys` names. Or `tag_names` leaves out your tag. Or the tag is text in every object, but over `max_tag_values` or `max_tag_bytes`. |
+| `:tag_not_text(name)` | The tag isn't text in every object. |
+| `:field_never_seen(name)` | No object at one of the positions has the fixed field. |
 
 ## How it decides
 **Too many keys** settle it first. Objects with over 1,000 distinct keys between them (`max_keys`)
@@ -111,12 +169,12 @@ only one object has it, or at most a quarter do.
 - **Repeated samples can make an id the tag.** Counts can't tell a recurring id from a finer tag, so
   the most bits win. Adding a small feed twice can be enough, and then every new id is refused. The
   evidence lists the fields that the id outdid. To rule it out, name the fields that may be tags:
-  `Summary.new(Limits { tag_names: Set<Text>.of(["type"]) })`.
+  `Summary.new(Limits { tag_names: Set<Text>.of(["type"]) })`. Or name the tag in a ruling.
 - **`max_keys` outranks a tag at the same position.** 100 variants with 11 fields each are a
   dictionary, unless you raise it.
-- **An object is a record or a dictionary, never both.** `id` and `name` beside many changing keys
-  become dictionary values, and aren't required. A variant is a record, so ids beside its tag become
-  optional fields, and the next id is refused.
+- **Only a ruling gives a dictionary fixed fields.** Without one, `id` and `name` beside many changing
+  keys become dictionary values, and aren't required. A variant is a record, so ids beside its tag
+  become optional fields, and the next id is refused.
 - **Half a surrogate pair is read as U+FFFD,** so `{"\ud800": 1}` and `{"\ud801": 1}` have the same
   field. Under the exported JSON Schema, another validator may refuse a sample that has one in a key
   or a tag.
@@ -128,6 +186,12 @@ tag. With a few such fields it stays small: a million events (84 MB) took 1.2 s 
 it grows with the samples: 200,000 rows with 20 such fields (59 MB) took 3 s and 700 MB. For a feed
 like that, find the tags in part of it, and then name them in `Limits.tag_names`.
 
+Past `max_keys`, up to `max_keys` names still have their values counted apart, since a ruling may make
+any of them a fixed field. That costs little for a few names or plain values. But 200,000 samples with
+900 names beside their ids, each holding a record with three possible tags (28 MB), took 2 s and
+170 MB, and 11 MB of such dictionaries inside one another took 1.2 s and 250 MB. To pool the names,
+set `max_keys` below their number.
+
 Inferring looks at each value once for each possible tag above it, so it's slow if there's one at
 every level of deep samples. 3,000 samples of 99 such levels (4 MB) took 4 s.
 
@@ -136,16 +200,17 @@ far larger than the samples. With a key of 100 KB above 10,000 predicted fields,
 took 1.9 GB. With 900 fields that predict equally well, 0.4 MB took over 10 s and 590 MB.
 
 ## What's proved, and what's tested
-**Proved,** for any samples, limits, thresholds and batches, and for calls that return:
+**Proved,** for any samples, limits, thresholds, rulings and batches, and for calls that return:
 - Every sample is valid under its schema: `check` never finds a mismatch in one.
 - At every depth, the schema's counts of each type, and of the objects in each record and variant,
   are the true counts in the samples. Every key in a record's objects is one of its fields or its
-  tag, and every object in a union is one of its variants.
+  tag, and every object in a union is one of its variants. A dictionary's fixed fields are counted as
+  a record's are, and its values are just those of the other keys.
 - A field's absences are the objects that lack its key, so it's required exactly when they all have
   it, and a null is never an absence. It's nullable exactly when some object has a null in it.
 - Order and batching never change those counts. Two schemas of the same samples have the same counts
   and absences, down to any position where they decide differently between record, dictionary and
-  tag. That they never do is only tested.
+  tag, or about fixed fields. That they never do under the same rulings is only tested.
 - `check` accepts a document exactly when std's parser takes it and the schema allows it, as
   core/validity.stet defines that.
 - A sample is refused exactly when std's parser refuses it, and a merge exactly when the limits
@@ -155,7 +220,7 @@ took 1.9 GB. With 900 fields that predict equally well, 0.4 MB took over 10 s an
   with the same keys. So it does if some key looks like a name, and there's one object or there are
   few keys. It says dictionary for objects whose keys differ and all look like data. Which keys look
   like data, and that the schema follows the rule, are only tested. The rule isn't asked about
-  objects that have a tag, or over `max_keys` keys.
+  objects that have a tag, a ruling, or over `max_keys` keys.
 - Given the numbers of tagged objects, of lists or dictionaries that aren't empty, and of values, a
   feature is never counted over more objects than the least of those. That the search passes the right
   numbers is only tested, and so is the number of objects that are sure to have a feature.
@@ -166,12 +231,15 @@ what makes a schema true of its samples, and proved.stet has the rules about sev
 
 **Only tested,** on generated feeds with unions, dictionaries and low limits:
 - Order and batching change no decision and none of the evidence.
+- Every ruling is obeyed wherever it reaches, and changes nothing above or beside it, or else the
+  right refusal is given. Both agree with a model that regroups the samples themselves, in any order of
+  the rulings and any order and batching of the samples.
 - A schema has no field or variant that no sample had.
 - The evidence about keys, and the row of the table that applies, agree with a recount of the
   samples. Every row is reached.
 - Each tag's features, score and verdict agree with a model that uses exact arithmetic. A threshold
   that's met exactly counts as met, a tie goes by name, and a field that's different in every object
-  is never the tag.
+  is never the tag without a ruling.
 - `check` and the exported JSON Schema accept the same documents, apart from 1.0 as an integer, and
   a mismatch is where it says. Those tests change samples at any depth, and use a small validator of
   their own.
