@@ -35,6 +35,7 @@ fn audit(schema: Schema, values: [Node], made: Feed) {
   expect (schema.object is none) == objects.is_empty()
   object = schema.object else return
   audit_evidence(object.value, objects, made)
+  expect object.fixed is none
   match object.layout {
     :record(record) => audit_record(record, objects, none, made)
     :dictionary(inner) => audit(inner, entries_in(objects), made)
