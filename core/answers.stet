@@ -306,7 +306,7 @@ spec fn holds(candidates: Candidates, at: Int, position: Int, members: [Member])
 // The true count in the members that aren't candidates.
 spec fn count_outside(candidates: Candidates, members: [Member], keys: Keys, query: Query) -> Int {
   members.sum(member => {
-    if not candidates.has(member.name) and (keys.picks(member.name)) {
+    if not candidates.has(member.name) and keys.picks(member.name) {
       count_in(member.value, query)
     } else {
       0

@@ -205,7 +205,7 @@ proof fn counting_an_object(
 
 spec fn count_besides(names: [Text], members: [Member], keys: Keys, query: Query) -> Int {
   members.sum(member => {
-    if not names.has(member.name) and (keys.picks(member.name)) {
+    if not names.has(member.name) and keys.picks(member.name) {
       count_in(member.value, query)
     } else {
       0
@@ -237,12 +237,12 @@ proof fn counting_texts(names: [Text], members: [Member], keys: Keys, query: Que
       sum_differs_at(
         members,
         at,
-        member => if not rest.has(member.name) and (keys.picks(member.name)) {
+        member => if not rest.has(member.name) and keys.picks(member.name) {
           count_in(member.value, query)
         } else {
           0
         },
-        member => if not names.has(member.name) and (keys.picks(member.name)) {
+        member => if not names.has(member.name) and keys.picks(member.name) {
           count_in(member.value, query)
         } else {
           0
