@@ -33,7 +33,6 @@ fn Pool.add(edit self, members: reading.Members, weight: Weight, limits: Limits)
     spec done = all.size - _rest.remaining().size
 
     invariant 0 <= done and _rest.remaining() == all[done..]
-    invariant @named.count == old @named.count + 1
     invariant if Value.object(all).has_unique_keys() { @has_added(old self, all[..done]) }
 
     @add_member(member, weight, limits)

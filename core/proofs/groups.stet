@@ -119,11 +119,7 @@ proof fn translating_keeps_share(
   require every name, _ in theirs { ours.has(name) }
   claim share(ours, label, group, only, query) == share(theirs, their_label, group, only, query)
 
-  prove ours.size == theirs.size
-
   if query is :in_members(:all_but(skipped), _) { skipping_the_same(ours, theirs, skipped) }
-
-  prove texts_picked(ours, query) == texts_picked(theirs, query)
 }
 
 proof fn skipping_the_same(ours: Candidates, theirs: Candidates, skipped: [Text]) {
@@ -184,22 +180,13 @@ proof fn counting_an_object(
 
   if only is some(tag) and candidates.position(tag.name) is some(at) {
     prove holds(candidates, at, label[at], members)
-    prove lookup(members, tag.name) == :text(candidates.value_at(at).key_at(label[at]))
   }
 
   if query is :in_members(keys, inner) {
-    prove every at, name in candidates.keys() {
-      any member in members { member.name == name and member.value is :text(_) }
-    } by {
-      prove holds(candidates, at, label[at], members)
-    }
-
     counting_texts(candidates.keys(), members, keys, inner)
     prove texts_among(candidates.keys(), query) == texts_picked(candidates, query)
     prove count_outside(candidates, members, keys, inner)
       == count_besides(candidates.keys(), members, keys, inner)
-    prove count_in_all(values_at(members, keys), inner)
-      == count_outside(candidates, members, keys, inner) + texts_picked(candidates, query)
   }
 }
 
@@ -281,11 +268,6 @@ proof fn group_is_a_variant(groups: Groups, tag: Text, at: Int) {
     and groups.has_variant(group, Tagged { name: tag, value })
 
   only = Tagged { name: tag, value: value_for(groups.candidates, label, tag) else "" }
-  prove every other in 0..groups.by_label.size {
-    other == at
-      or (value_for(groups.candidates, groups.by_label.key_at(other), tag) is some(value)
-        and value != only.value)
-  }
 
   prove every query: ObjectQuery {
     not query.avoids(tag) or is_kept(group.answer(query), groups.answer(only, query))

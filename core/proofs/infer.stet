@@ -135,13 +135,9 @@ proof fn dictionary_describes(
     is_kept(pooled.answer(query), count_in_all(members_in(objects, others), query))
   } by {
     prove group.answer(:in_members(others, query)) == 0
-    prove is_about(:in_members(others, query), names)
-    prove answer_with(group, pooled, :in_members(others, query)) == pooled.answer(query)
   }
 
-  prove pooled.summarizes(members_in(objects, others))
   if fixed is some(record) {
-    prove is_about(:itself, names)
     prove answer_with(group, pooled, :itself) == count_in_objects(objects, :itself)
     prove every at, field in record.fields {
       field.absent == objects.count(object => not object.has_key(field.name))
@@ -161,11 +157,7 @@ proof fn fixed_field_is_counted(
   name: Text,
 ) {
   require is_pool_of(group, pooled, names, objects), names.has(name)
-  claim every query: Query { is_counted(group, objects, :in_members(:one(name), query)) } by {
-    prove is_about(:in_members(:one(name), query), names)
-    prove answer_with(group, pooled, :in_members(:one(name), query))
-      == group.answer(:in_members(:one(name), query))
-  }
+  claim every query: Query { is_counted(group, objects, :in_members(:one(name), query)) }
 }
 
 proof fn dictionary_is_true(
@@ -232,9 +224,7 @@ proof fn field_describes(record: Record, group: Group, objects: [Value], at: Int
   tally = group.fields[field.name]
   values = members_in(objects, :one(field.name))
   keys_stay_unique(objects, none, :one(field.name))
-  prove every query: Query { is_kept(tally.answer(query), count_in_all(values, query)) } by {
-    prove group.answer(:in_members(:one(field.name), query)) == tally.answer(query)
-  }
+  prove every query: Query { is_kept(tally.answer(query), count_in_all(values, query)) }
 
   total_is_size(field.schema, values)
   counting_holders(objects, field.name)

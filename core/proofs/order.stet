@@ -3,8 +3,7 @@
 import ../queries { Tagged }
 import ../schema { Object, Record, Schema }
 import ../truth {
-  describes, fixed_fields_describe, items_in, layout_describes, members_in, names_in, objects_in,
-  record_describes,
+  describes, items_in, layout_describes, members_in, names_in, objects_in, record_describes,
 }
 import ../values { Value }
 
@@ -83,9 +82,6 @@ proof fn true_layouts_agree(a: Object, b: Object, values: [Value]) {
       and b.layout is :dictionary(theirs)
       and names_in(a.fixed) == names_in(b.fixed) {
     true_schemas_agree(ours, theirs, members_in(objects, :all_but(names_in(a.fixed))))
-    if a.fixed is some(one) and b.fixed is some(other) {
-      true_fixed_fields_agree(one, other, objects)
-    }
   }
 
   // Variants with the same tag and value are records of the same objects.
@@ -105,21 +101,6 @@ proof fn true_layouts_agree(a: Object, b: Object, values: [Value]) {
 
 proof fn true_records_agree(a: Record, b: Record, objects: [Value], tag: Text?) {
   require record_describes(a, objects, tag), record_describes(b, objects, tag)
-  claim records_agree(a, b)
-
-  prove every one in a.fields {
-    every other in b.fields { one.name != other.name or agree(one.schema, other.schema) }
-  } by {
-    if one.name == other.name {
-      true_schemas_agree(one.schema, other.schema, members_in(objects, :one(one.name)))
-    }
-  }
-}
-
-proof fn true_fixed_fields_agree(a: Record, b: Record, objects: [Value]) {
-  require fixed_fields_describe(a, objects),
-    fixed_fields_describe(b, objects),
-    names_in(a) == names_in(b)
   claim records_agree(a, b)
 
   prove every one in a.fields {
