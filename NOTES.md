@@ -1,13 +1,9 @@
 # Notes
 
 ## Open questions about the spec
-- Which reason is right for a tag that isn't text in every object, and also has too many values or too
-  long a one? I say that it isn't text. A summary stops keeping a field's values once an object lacks
-  it, so naming the limit would depend on the order of the samples, or cost every program memory. A
-  tag that `tag_names` leaves out is always refused for the limit.
-- May a dictionary with over `max_keys` keys, hundreds of which look like names, cost more than it did
-  without rulings? Any of those names may later be ruled a fixed field, so I count each one's values
-  apart, as below `max_keys`. The alternative is to name the possible fixed fields in `Limits`.
+- Which spelling is an end of a range, if the samples write that number in several ways, such as `1`
+  and `1.0`, or `0` and `-0`? The first one seen would depend on the order of the samples, against
+  rule 4. So at both ends I give the one that sorts first by its bytes: `1`, and `-0`.
 
 ## Rules that must always hold
 1. Every sample that I added is valid under the schema, whatever my rulings are.
@@ -22,6 +18,9 @@
 8. The outline says what the schema says.
 9. Every ruling is obeyed wherever it reaches, or inferring is refused. None is silently ignored.
 10. A ruling changes nothing above or beside the objects that it reaches, not even a tag's score.
+11. Both ends of a range are numbers that my samples have at that position, and no number there lies
+    outside them.
+12. Ranges change no decision, and nothing about which documents are valid.
 
 ## Other rules
 - A tag is text in every object at its position.
@@ -35,6 +34,9 @@
 - If several rulings could be refused, I get the first reason in README.md's table, then the path that
   sorts first, then the field that does. A ruling whose path leads through the objects of a refused
   one isn't judged there, and is never said to reach no objects.
+- A ruled tag that isn't text in every object is refused for that, even if it also has too many values
+  or too long a one. A tag that `tag_names` leaves out is always refused for the limit.
+- Past `max_keys` keys, each name's values are still counted apart, and may cost what README.md says.
 - In a ruling's path, `.name` is ASCII letters, digits and `_`, and doesn't start with a digit. No
   space is allowed outside a string. Two steps in a row that pick a variant reach no objects.
 - Half a surrogate pair is read as U+FFFD, since feeds that cut text short are common.
@@ -43,6 +45,8 @@
 - A number is an integer if it's written with no fraction or exponent, however long it is. Where
   floats were seen, integers are valid too. Where only integers were, 1.0 isn't, though the exported
   JSON Schema accepts it.
+- A position has a range exactly when it had a number. Numbers are compared by their exact values,
+  however long their digits or their exponents are, so `-0` equals `0`.
 - With no samples, nothing is valid. Where only empty lists were seen, only an empty list is.
 - A position has at most one tag, with one variant for each value, even if two have the same shape.
 - If two fields predict equally well, the tag is the one whose name sorts first.
@@ -63,4 +67,4 @@
 - Fields, variants and the evidence about tags are sorted by their bytes. Building a `Union` by hand
   panics if its variants aren't, or if it repeats one.
 - A summary holds the samples' keys, and the values of fields that may be tags. A schema holds the
-  names of fields and the values of the chosen tags.
+  names of fields and the values of the chosen tags. Both hold the ends of each range in full.
