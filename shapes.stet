@@ -9,6 +9,7 @@ import ./core/features
 import ./core/infer { Inference }
 import ./core/keys
 import ./core/proofs/validity as validity_proofs { each_is_accepted }
+import ./core/ranges
 import ./core/reading
 import ./core/rulings as ruling { Rulings }
 import ./core/schema
@@ -28,6 +29,7 @@ pub type Thresholds = settings.Thresholds
 pub type Counts = counts.Counts
 pub type Kind = counts.Kind
 pub type Schema = schema.Schema
+pub type Range = ranges.Range
 pub type Object = schema.Object
 pub type Layout = schema.Layout
 pub type Record = schema.Record

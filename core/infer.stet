@@ -34,8 +34,8 @@ pub fn Inference.schema(edit self, take tally: Tally, take place: Place) -> Sche
   claim result.counts == old tally.counts
   claim is_schema_of(result, old tally) by { schema_is_true(result, old tally) }
 
-  Tally { counts, lists, objects, .. } = take tally
-  var schema = Schema { counts }
+  Tally { counts, numbers, lists, objects, .. } = take tally
+  var schema = Schema { counts, range: numbers?.range() }
   if take lists is some(boxed) {
     schema.items = Box.of(@schema(take boxed.value.items, @rulings.below(place, :items)))
   }

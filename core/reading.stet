@@ -73,6 +73,12 @@ pub inline fn Node.as_text(self) -> Str? {
   @inner.as_text()
 }
 
+// Returns a number as it's written.
+pub inline fn Node.number(self) -> Str {
+  :number(written) = @inner.value() else panic("the caller has seen that it's a number")
+  written
+}
+
 pub inline fn Node.items(self) -> Items {
   claim result.remaining() == @value().items()
 

@@ -6,6 +6,7 @@ import json
 import ./counts { Counts, Kind }
 import ./keys { KeyCounts, KeyReason }
 import ./paths
+import ./ranges { Range }
 import ./reading { Member, Members, Node }
 import ./settings
 import ./tags { TagEvidence }
@@ -20,6 +21,7 @@ pub data Schema {
   counts: Counts,
   items: Box<Schema>? = none,   // This is none if no list here had an item.
   object: Box<Object>? = none,  // This is none if there was no object here.
+  range: Range? = none,         // This is none if there was no number here. It's only evidence.
 }
 
 // What the objects at one position are, and why.

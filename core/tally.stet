@@ -15,6 +15,7 @@ import ./proofs/counting { count_in_objects }
 import ./queries {
   Keys, ObjectQuery, Query, Tagged, count_in, count_in_all, is_kept, is_sum, values_at,
 }
+import ./ranges { Ends }
 import ./reading { Node }
 import ./settings { Limits }
 import ./truth { objects_in }
@@ -25,6 +26,7 @@ import ./weights { Amount, Weight, Weights, weight_of_item }
 pub data Tally {
   counts: Counts = Counts {},
   weights: Weights = Weights.new(),
+  numbers: Box<Ends>? = none,
   lists: Box<Lists>? = none,
   objects: Box<Objects>? = none,
 }
@@ -75,7 +77,13 @@ pub fn Tally.add(edit self, node: Node, weight: Weight, limits: Limits) {
     lists.items.add_items(node.items(), weight_of_item(length), limits)
   } else if kind == :object {
     @ensure_objects().add(node.members(), weight, limits)
+  } else if kind is :integer | :float {
+    @add_number(node.number())
   }
+}
+
+fn Tally.add_number(edit self, written: Str) {
+  if edit @numbers is some(ends) { ends.add(written) } else { @numbers = Box.of(Ends.new(written)) }
 }
 
 fn Tally.add_items(edit self, items: reading.Items, weight: Weight, limits: Limits) {
@@ -116,9 +124,13 @@ pub fn Tally.merge(edit self, take other: Tally, limits: Limits) {
 
   claim @counts.total() == (old @counts).total() + (old other.counts).total()
 
-  Tally { counts, weights, lists, objects } = take other
+  Tally { counts, weights, numbers, lists, objects } = take other
   @counts.merge(counts)
   @weights.merge(weights)
+  if take numbers is some(theirs) {
+    if edit @numbers is some(ours) { ours.merge(theirs.value) } else { @numbers = theirs }
+  }
+
   if take lists is some(theirs) {
     if edit @lists is some(ours) {
       ours.lengths.merge(theirs.lengths)

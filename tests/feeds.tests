@@ -1,8 +1,10 @@
 // Makes up feeds for the generated tests. They use few keys and values, so that these overlap, and
 // an object's "t" usually decides its other keys, so that there are tags to find at every depth.
 
+import json { Node }
 import random { Rng }
 import shapes { Limits, Thresholds }
+import ./number_model { close_numbers }
 
 pub data Feed { samples: List<Text>, limits: Limits, thresholds: Thresholds }
 
@@ -195,6 +197,29 @@ pub fn uneven_feed(seed: u64, longest: Size = 1000) -> Feed {
   })
 
   Feed { samples, limits: Limits {}, thresholds: Thresholds {} }
+}
+
+// The same feed with many different numbers, so that each position has a range of its own.
+pub fn with_numbers(made: Feed, seed: u64) -> Feed {
+  var rng = random.new(seed)
+  stock = close_numbers(edit rng, 30)
+  Feed {
+    ..made,
+    samples: made.samples.map(sample => renumbered(edit rng, json.parse(sample).root(), stock)),
+  }
+}
+
+fn renumbered(edit rng: Rng, node: Node, stock: [Text]) -> Text {
+  match node.value() {
+    :number(_) => stock[rng.below(stock.size)]
+    :list(items) => "[{items.map(item => renumbered(edit rng, item, stock)).join(",")}]"
+    :object(members) => {
+      parts =
+        members.map(each => "{json.quote(each.name)}:{renumbered(edit rng, each.value, stock)}")
+      "\{{parts.join(",")}}"
+    }
+    else => node.json()
+  }
 }
 
 fn repeated(item: Str, count: Size, is_list: Bool, key_prefix: Str) -> Text {

@@ -5,9 +5,11 @@ import json { Node, Sample }
 import shapes { Counts, KeyReason, Limits, Object, Question, Record, Schema, Thresholds }
 import ./feeds {
   Feed, feed, ids_feed, keyed_feed, lopsided_feed, split_feed, tagged_feed, uneven_feed,
+  with_numbers,
 }
 import ./helpers { summary_of, verdict }
 import ./key_model { key_counts, key_row }
+import ./number_model { range_of }
 import ./tag_model { audit_tags }
 import ./values { entries_in, items_in, keys_of, objects_in, texts_at }
 
@@ -27,6 +29,8 @@ fn audit(schema: Schema, values: [Node], made: Feed) {
     lists: lists.size,
     objects: objects.size,
   }
+
+  expect schema.range == range_of(values)
 
   items = items_in(lists)
   expect (schema.items is none) == items.is_empty()
@@ -117,6 +121,12 @@ test "so has the schema of a feed with dictionaries of many ids" (seed: u64) {
 
 test "so has the schema of a feed whose dictionaries have about max_keys names" (seed: u64) {
   _ = audit_feed(Feed { ..split_feed(seed), limits: Limits { max_keys: each(30, 40, 60) } })
+}
+
+test "so has the schema of a feed with many numbers, and its ranges are true too" (seed: u64) {
+  _ = audit_feed(
+    with_numbers(each(feed(seed), keyed_feed(seed), tagged_feed(seed), ids_feed(seed)), seed)
+  )
 }
 
 test "so has the schema of any JSON at all" (

@@ -1,7 +1,9 @@
 // Makes up numbers that are hard to tell apart, and compares them with big integers.
 
 import big { Integer }
+import json { Node }
 import random { Rng }
+import shapes { Range }
 
 // The number `units` times 10 to the power of `exponent`.
 data Exact { units: Integer, exponent: Integer }
@@ -29,6 +31,21 @@ pub fn compare_numbers(a: Str, b: Str) -> Int {
   // Once ours has more zeros than theirs has digits, further ones make no difference.
   zeros = min(gap.to_int() else b.size, b.size)
   ours.units.mul(Integer.from_int(10).pow(zeros)).compare(theirs.units)
+}
+
+// Of several spellings of an end, the one that sorts first is given.
+pub fn range_of(values: [Node]) -> Range? {
+  all = values.filter_map(value => if value.value() is :number(written) {
+    some(copy written)
+  } else {
+    none
+  })
+
+  numbers = Set.of(all).keys().sorted()
+  Range {
+    smallest: try numbers.first_where(a => numbers.all(b => compare_numbers(a, b) <= 0)),
+    largest: try numbers.first_where(a => numbers.all(b => compare_numbers(a, b) >= 0)),
+  }
 }
 
 // The numbers have nearly the same digits and size, and each is spelled in any way.

@@ -1,10 +1,10 @@
 import random
 import shapes { Summary }
-import ./feeds { feed, ids_feed, keyed_feed, lopsided_feed, tagged_feed, uneven_feed }
+import ./feeds { feed, ids_feed, keyed_feed, lopsided_feed, tagged_feed, uneven_feed, with_numbers }
 import ./helpers { summary_of }
 
 test "order and batching never change the schema or its evidence" (seed: u64, order: u64) {
-  made = each(
+  plain = each(
     feed(seed),
     keyed_feed(seed),
     tagged_feed(seed),
@@ -12,6 +12,7 @@ test "order and batching never change the schema or its evidence" (seed: u64, or
     ids_feed(seed),
     uneven_feed(seed, longest: 30),
   )
+  made = each(plain, with_numbers(plain, seed))
   var rng = random.new(order), samples = copy made.samples
   rng.shuffle(edit samples)
 

@@ -5,13 +5,14 @@
 import json { Node }
 import random { Rng }
 import shapes {
-  Counts, Decision, KeyEvidence, Record, Refusal, RefusalReason, Ruling, Schema, Summary,
+  Counts, Decision, KeyEvidence, Range, Record, Refusal, RefusalReason, Ruling, Schema, Summary,
   TagEvidence,
 }
 import ./agreement { changed, compare }
-import ./feeds { Feed, feed, ids_feed, keyed_feed, tagged_feed }
+import ./feeds { Feed, feed, ids_feed, keyed_feed, tagged_feed, with_numbers }
 import ./helpers { summary_of }
 import ./key_model { key_counts, looks_like_data }
+import ./number_model { range_of }
 import ./outline { read_back }
 import ./values { items_in, keys_of, members_of, objects_in, texts_at }
 
@@ -24,6 +25,7 @@ data Given { steps: Steps, decision: Decision }
 data Row {
   position: Steps,
   counts: Counts,
+  range: Range?,
   absent: Size,
   keys: KeyEvidence? = none,
   tags: List<TagEvidence> = [],
@@ -88,7 +90,7 @@ fn Model.visit(edit self, position: [Text], values: [Node], absent: Size = 0) {
   unruled = summary_of(values.map(value => value.json()), @made.limits).infer(@made.thresholds)
   if not items_in(values).is_empty() { @visit(then(position, "[*]"), items_in(values)) }
 
-  var row = Row { position, counts: unruled.counts, absent }
+  var row = Row { position, counts: unruled.counts, range: range_of(values), absent }
   object = unruled.object else {
     @rows.push(row)
     return
@@ -183,7 +185,7 @@ table rank(reason: RefusalReason) -> Int {
 fn rows_of(schema: Schema, position: [Text], absent: Size = 0) -> List<Row> {
   var rows = List<Row>()
   if schema.items is some(items) { rows += rows_of(items.value, then(position, "[*]")) }
-  row = Row { position, counts: schema.counts, absent }
+  row = Row { position, counts: schema.counts, range: schema.range, absent }
   object = schema.object else return rows + [row]
   rows.push(Row { ..row, keys: object.keys, tags: object.tags })
   if object.fixed is some(record) { rows += field_rows(record, position) }
@@ -221,9 +223,10 @@ fn ruling_near(edit rng: Rng, site: Site) -> Given {
 
 // Adds rulings one by one, and keeps those that are obeyed and a few that aren't. Returns the
 // outline or the refusal's message for each.
-fn try_rulings(seed: u64) -> List<Text> {
+fn try_rulings(seed: u64, has_many_numbers: Bool = false) -> List<Text> {
   var rng = random.new(seed)
-  made = [feed(seed), keyed_feed(seed), tagged_feed(seed), ids_feed(seed)][Int(seed % 4)]
+  plain = [feed(seed), keyed_feed(seed), tagged_feed(seed), ids_feed(seed)][Int(seed % 4)]
+  made = if has_many_numbers { with_numbers(plain, seed) } else { plain }
   var samples = copy made.samples, merged = Summary.new(made.limits)
   rng.shuffle(edit samples)
   for batch in samples.chunks(1 + rng.below(9)) { merged.merge(summary_of(batch, made.limits)) }
@@ -274,6 +277,10 @@ fn check_samples(edit rng: Rng, schema: Schema, samples: [Text]) {
 
 test "rulings give the model's schema or refusal, in any order and any batches" (seed: u64) {
   _ = try_rulings(seed)
+}
+
+test "so do rulings on a feed with many numbers" (seed: u64) {
+  _ = try_rulings(seed, has_many_numbers: true)
 }
 
 test "the made-up rulings are obeyed, and refused, in every way" {
