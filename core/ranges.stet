@@ -6,35 +6,58 @@ import ./numbers { Rank, rank_of }
 // with 1 and 1.0, it's the one that sorts first, so that their order doesn't matter.
 pub data Range { smallest: Text, largest: Text }
 
-// A Range that's still being gathered.
+// A Range that's still being gathered. A large summary is mostly groups of one object, so a single
+// number is kept without its rank.
+pub type Extent = one(Text) | several(Box<Ends>)
+
 pub type Ends { smallest: End, largest: End }
 
 data End { written: Text, rank: Rank }
 
-pub fn Ends.new(written: Str) -> Ends {
-  end = End { written, rank: rank_of(written) }
-  Ends { smallest: end, largest: end }
+pub fn Extent.add(edit self, written: Str) {
+  match edit self {
+    :several(ends) => ends.widen(written, rank_of(written))
+    :one(only) => if only != written {
+      first = End { written: only, rank: rank_of(only) }
+      var ends = Ends { smallest: first, largest: first }
+      ends.widen(written, rank_of(written))
+      self = :several(Box.of(ends))
+    }
+  }
 }
 
-pub fn Ends.add(edit self, written: Str) { @widen(written, rank_of(written)) }
-
-pub fn Ends.merge(edit self, other: Ends) {
-  @widen(other.smallest.written, other.smallest.rank)
-  @widen(other.largest.written, other.largest.rank)
+pub fn Extent.merge(edit self, other: Extent) {
+  match other {
+    :one(only) => @add(only)
+    :several(ends) => {
+      @add(ends.smallest.written)
+      @add(ends.largest.written)
+    }
+  }
 }
 
-pub fn Ends.range(self) -> Range {
-  Range { smallest: @smallest.written, largest: @largest.written }
+pub fn Extent.range(self) -> Range {
+  match self {
+    :one(only) => Range { smallest: only, largest: only }
+    :several(ends) => Range { smallest: ends.smallest.written, largest: ends.largest.written }
+  }
 }
 
 fn Ends.widen(edit self, written: Str, rank: Rank) {
   if rank.is_below(@smallest.rank) or @smallest.loses_tie(written, rank) {
-    @smallest = End { written, rank }
+    @smallest.set(written, rank)
   }
 
   if @largest.rank.is_below(rank) or @largest.loses_tie(written, rank) {
-    @largest = End { written, rank }
+    @largest.set(written, rank)
   }
 }
 
 fn End.loses_tie(self, written: Str, rank: Rank) -> Bool { rank == @rank and written < @written }
+
+// The text's memory is used again, since a counter or a time has a new end in every sample.
+fn End.set(edit self, written: Str, rank: Rank) {
+  @written.clear()
+  @written.add(written)
+  @rank = rank
+}

@@ -15,7 +15,7 @@ import ./proofs/counting { count_in_objects }
 import ./queries {
   Keys, ObjectQuery, Query, Tagged, count_in, count_in_all, is_kept, is_sum, values_at,
 }
-import ./ranges { Ends }
+import ./ranges { Extent }
 import ./reading { Node }
 import ./settings { Limits }
 import ./truth { objects_in }
@@ -26,7 +26,7 @@ import ./weights { Amount, Weight, Weights, weight_of_item }
 pub data Tally {
   counts: Counts = Counts {},
   weights: Weights = Weights.new(),
-  numbers: Box<Ends>? = none,
+  numbers: Box<Extent>? = none,
   lists: Box<Lists>? = none,
   objects: Box<Objects>? = none,
 }
@@ -83,7 +83,11 @@ pub fn Tally.add(edit self, node: Node, weight: Weight, limits: Limits) {
 }
 
 fn Tally.add_number(edit self, written: Str) {
-  if edit @numbers is some(ends) { ends.add(written) } else { @numbers = Box.of(Ends.new(written)) }
+  if edit @numbers is some(extent) {
+    extent.add(written)
+  } else {
+    @numbers = Box.of(Extent.one(written))
+  }
 }
 
 fn Tally.add_items(edit self, items: reading.Items, weight: Weight, limits: Limits) {

@@ -35,31 +35,43 @@ pub fn Amount.fewest_lists(self) -> Size { Int((@weight + whole_list - 1) / whol
 
 // What the values of each type weigh at one position. Most positions have one type, so the others
 // are chained on as they're seen. A field for each type would more than double the size of a Tally.
-pub type Weights { kind: Kind, weight: Weight, others: Box<Weights>? = none }
+//
+// A link's weight and type share a field, so that a Tally and its key fit in 128 bytes. With any
+// more, a Map of 17 to 32 of them needs a block of twice the size.
+pub type Weights { weight_and_kind: Weight, others: Box<Weights>? = none }
 
-pub fn Weights.new(kind: Kind = :null, weight: Weight = 0) -> Weights { Weights { kind, weight } }
+const kind_slots = 8
+
+pub fn Weights.new(kind: Kind = :null, weight: Weight = 0) -> Weights {
+  Weights { weight_and_kind: weight * kind_slots + Int(kind) }
+}
+
+fn Weights.weight(self) -> Weight { @weight_and_kind / kind_slots }
+
+fn Weights.kind(self) -> Kind { Kind.all[Int(@weight_and_kind % kind_slots)] }
 
 // allow(may-not-terminate): the chain has at most one link for each type.
 pub fn Weights.add(edit self, kind: Kind, weight: Weight) {
   if weight == 0 { return }
 
-  if @weight == 0 or @kind == kind {
-    @kind = kind
-    @weight += weight
+  if @kind() == kind {
+    @weight_and_kind += weight * kind_slots
+  } else if @weight() == 0 {
+    self = Weights.new(kind, weight)
   } else if edit @others is some(others) {
     others.add(kind, weight)
   } else {
-    @others = Box.of(Weights { kind, weight })
+    @others = Box.of(Weights.new(kind, weight))
   }
 }
 
 pub fn Weights.merge(edit self, other: Weights) {
-  @add(other.kind, other.weight)
+  @add(other.kind(), other.weight())
   if other.others is some(others) { @merge(others.value) }
 }
 
 pub fn Weights.of(self, kind: Kind) -> Weight {
-  if @kind == kind { @weight } else { @others?.of(kind) else 0 }
+  if @kind() == kind { @weight() } else { @others?.of(kind) else 0 }
 }
 
-pub fn Weights.total(self) -> Weight { @weight + (@others?.total() else 0) }
+pub fn Weights.total(self) -> Weight { @weight() + (@others?.total() else 0) }
