@@ -21,6 +21,9 @@ const far = 100_000_000_000_000_000
 // An exponent with more digits than this has a far scale, wherever the decimal point is.
 const near_exponent_size = 18
 
+const decimal_digits = ascii_set("0123456789")
+const sign_or_zero = ascii_set("+-0")
+
 pub fn Rank.is_below(self, other: Rank) -> Bool {
   if @tier != other.tier { return @tier < other.tier }
   if @tier < 0 { other.has_lower_digits(self) } else { @has_lower_digits(other) }
@@ -35,68 +38,78 @@ fn Rank.has_lower_digits(self, other: Rank) -> Bool {
 
 // Takes a number that the JSON parser has accepted.
 pub fn rank_of(written: Str) -> Rank {
-  var point: Int? = none, first: Int? = none, last = 0, end = written.size
-  for at, c in written.bytes {
-    match c {
-      '1'..='9' => {
-        if first is none { first = at }
-        last = at
-      }
-      '.' => point = at
-      'e' | 'E' => {
-        end = at
-        break
-      }
-      else => {}
-    }
+  sign = if written[0] == '-' { -1 } else { 1 }
+  point = written.bytes.skip(1, decimal_digits)
+  end = if written.get(point) == '.' {
+    written.bytes.skip(point + 1, decimal_digits)
+  } else {
+    point
   }
 
-  start = first else return Rank { tier: 0 }
-  sign = if written[0] == '-' { -1 } else { 1 }
-  digits = written[start..last + 1]  // These may still have the point among them.
-  whole_end = point else end
-  shift = whole_end - start + Int(start > whole_end)
+  var start = Int(sign < 0)
+  while start < end and written[start] is '0' | '.' { start += 1 }
+  if start == end { return Rank { tier: 0 } }
+
+  digits = if start < point {
+    Digits { whole: written.bytes[start..point], fraction: written.bytes[min(point + 1, end)..end] }
+  } else {
+    Digits { whole: [], fraction: written.bytes[start..end] }
+  }
+
+  shift = point - start + Int(start > point)
   if end == written.size { return near_rank(sign, shift, digits) }
 
-  direction = if written[end + 1] == '-' { -1 } else { 1 }
-  exponent = written[end + 1..].trim_start_chars(sign_or_zero)
-  if exponent.size <= near_exponent_size {
-    scale = shift + (written[end + 1..].to_int() else panic("a short exponent fits in an Int"))
+  exponent = written[end + 1..]
+  distance = exponent.trim_start_chars(sign_or_zero)
+  if distance.size <= near_exponent_size {
+    scale = shift + (exponent.to_int() else panic("a short exponent fits in an Int"))
     if scale.abs() < far { return near_rank(sign, scale, digits) }
   }
 
-  far_rank(sign, direction, plus(exponent, direction * shift), digits)
+  direction = if exponent[0] == '-' { -1 } else { 1 }
+  far_rank(sign, direction, plus(distance, direction * shift), digits)
 }
 
-const sign_or_zero = ascii_set("+-0")
+// A number's digits on each side of the point, from the first that isn't 0.
+data Digits { whole: [u8], fraction: [u8] }
+
+inline fn Digits.head(self) -> u64 {
+  whole = @whole.first_items(head_size)
+  room = head_size - whole.size
+  fraction = @fraction.first_items(room)
+  value_of(whole) * powers_of_ten[room] + value_of(fraction) * powers_of_ten[room - fraction.size]
+}
+
+inline fn value_of(digits: [u8]) -> u64 {
+  if digits.is_empty() { 0 } else { digits.to_u64() else panic("a head's digits fit in a u64") }
+}
+
+// Returns all but the first `skipped` digits, without the zeros at the end.
+fn Digits.after(self, skipped: Size) -> Text {
+  concat([@whole, @fraction])[skipped..].trim_end_chars("0").utf8_lossy()
+}
 
 fn tier_of(sign: Int, scale: Int) -> Int { sign * (scale + far + 1) }
 
-fn near_rank(sign: Int, scale: Int, digits: Str) -> Rank {
-  tier = tier_of(sign, scale)
-  var head: u64 = 0, size = 0
-  for at, c in digits.bytes {
-    if c == '.' { continue }
-    if size == head_size {
-      return Rank { tier, head, tail: Box.of(digits[at..].replace(".", "")) }
-    }
-
-    head = head * 10 + u64(c - '0')
-    size += 1
+inline fn near_rank(sign: Int, scale: Int, digits: Digits) -> Rank {
+  var rank = Rank { tier: tier_of(sign, scale), head: digits.head() }
+  if digits.whole.size + digits.fraction.size > head_size {
+    tail = digits.after(head_size)
+    if not tail.is_empty() { rank.tail = Box.of(tail) }
   }
 
-  Rank { tier, head: head * powers_of_ten[head_size - size] }
+  rank
 }
 
 // The scale is `direction` times `distance`, which is written in decimal.
-fn far_rank(sign: Int, direction: Int, distance: Str, digits: Str) -> Rank {
+fn far_rank(sign: Int, direction: Int, distance: Str, digits: Digits) -> Rank {
   // A longer distance sorts later, since its size comes first. Below 0, that order is turned over.
   var tail = ""
   for c in "{distance.size.zero_pad(head_size)}{distance}".bytes {
     tail.add_int(if direction < 0 { '9' - c } else { c - '0' })
   }
 
-  tail.add(digits.replace(".", ""))
+  tail.add(digits.after(0))
   Rank { tier: tier_of(sign, direction * far), tail: Box.of(tail) }
 }
 
