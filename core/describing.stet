@@ -5,10 +5,11 @@ part of schema
 // An outline names this many of the features that a field predicts. The schema itself has them all.
 const features_shown = 3
 
-type Outline { text: Text = "" }
+type Outline { shows_ranges: Bool, text: Text = "" }
 
-pub fn Schema.describe(self) -> Text {
-  var outline = Outline {}
+// With `ranges`, the line of each position that had a number ends in its smallest and its largest.
+pub fn Schema.describe(self, ranges: Bool = false) -> Text {
+  var outline = Outline { shows_ranges: ranges }
   outline.add_position(0, paths.root, self)
   take outline.text
 }
@@ -19,7 +20,12 @@ fn Outline.add_position(edit self, depth: Int, label: Str, schema: Schema, absen
   seen = Kind.all.filter(kind => schema.counts.count(kind) > 0)
   var parts = seen.map(kind => "{schema.counts.count(kind)} {kind.name}")
   if absent > 0 { parts.push("{absent} absent") }
-  @add_line(depth, "{label}: {if parts.is_empty() { "nothing" } else { parts.join(", ") }}")
+  var line = "{label}: {if parts.is_empty() { "nothing" } else { parts.join(", ") }}"
+  if @shows_ranges and schema.range is some(range) {
+    line += " (from {range.smallest} to {range.largest})"
+  }
+
+  @add_line(depth, line)
 
   if schema.items is some(items) { @add_position(depth + 1, "[*]", items.value) }
   if schema.object is some(object) { @add_object(depth + 1, object.value) }

@@ -1,5 +1,6 @@
 // Reads one JSON sample from each line of standard input, and prints an outline of their schema.
-// With --json-schema, it prints a JSON Schema instead.
+// With --ranges, that has the range of the numbers at each position. With --json-schema, it prints
+// a JSON Schema instead.
 import cli
 import io
 import json
@@ -8,6 +9,7 @@ import shapes { Summary }
 // Infers a schema from the JSON Lines on standard input.
 data Options {
   json_schema: Bool,  // print a JSON Schema, and not an outline
+  ranges: Bool,       // show the smallest and the largest numbers in the outline
 }
 
 Options is cli.Cli
@@ -33,7 +35,7 @@ fn main() -> u8 {
     if options.json_schema {
       json.pretty(schema.to_json_schema())
     } else {
-      schema.describe().trim_end()
+      schema.describe(ranges: options.ranges).trim_end()
     }
   )
   0

@@ -22,3 +22,7 @@ test "each line is a sample, and blank ones are skipped" {
 test "a bad line is an error, and no schema is printed" {
   expect run_on("1\n[\n2\n", []) == (1, "")
 }
+
+test "ranges are shown if they're asked for" {
+  expect run_on("3\n-1\n", ["--ranges"]) == (0, "$: 2 integer (from -1 to 3)\n")
+}

@@ -32,7 +32,7 @@ table words_for_verdict(verdict: TagVerdict) -> Str {
 }
 
 // What's left of an outline.
-type Reader { rest: Text }
+type Reader { rest: Text, has_ranges: Bool }
 
 fn Reader.skips(edit self, words: Str) -> Bool {
   rest = @rest.strip_prefix(words) else return false
@@ -100,6 +100,12 @@ fn Reader.position(edit self, depth: Int, schema: Schema, absent: Size) {
   for at, (word, count) in expected {
     @number(count)
     @skip("{word}{if at < expected.size - 1 { ", " } else { "" }}")
+  }
+
+  if @has_ranges and schema.range is some(range) {
+    @skip(" (from ")
+    expect @until(" to ") == range.smallest
+    expect @until(")") == range.largest
   }
 
   @skip(if expected.is_empty() { "nothing\n" } else { "\n" })
@@ -195,10 +201,12 @@ fn Reader.tag(edit self, tag: TagEvidence) {
 }
 
 pub fn read_back(schema: Schema) {
-  var reader = Reader { rest: schema.describe() }
-  reader.skip("$")
-  reader.position(0, schema, 0)
-  expect reader.rest == ""
+  for (outline, has_ranges) in [(schema.describe(), false), (schema.describe(ranges: true), true)] {
+    var reader = Reader { rest: outline, has_ranges }
+    reader.skip("$")
+    reader.position(0, schema, 0)
+    expect reader.rest == ""
+  }
 }
 
 test "the outline says what the schema says" (seed: u64) {
