@@ -1,5 +1,5 @@
 // Runs the package on many samples, on a wide one and on the deepest that its limits allow.
-import shapes { Limits, Ruling, Summary }
+import shapes { Limits, Range, Ruling, Summary }
 
 data Wrong { what: Text }
 
@@ -39,6 +39,10 @@ fn wide_sample() {
   summary.add(sample)
   schema = summary.infer()
   ensure(schema.dictionary()?.counts.lists == count, "every value is counted")
+  ensure(
+    schema.describe(ranges: true).ends_with("(from 0 to {count - 1})\n"),
+    "their range is shown",
+  )
   schema.check(sample)
 }
 
@@ -120,6 +124,27 @@ fn deepest_rulings() {
   schema.check(sample)
 }
 
+// Each end has ten million digits, in its whole part, its fraction or its exponent. That mustn't
+// slow down the numbers that come after it.
+fn longest_numbers() {
+  zeros = "0".repeat(10_000_000)
+  for long in ["1{zeros}", "1.{zeros}", "1e1{zeros}", "1e{zeros}"] {
+    var summary = Summary.new()
+    for number in ["{long}1", "{long}2", "-{long}2", "-{long}1"] { summary.add(number) }
+    for n in 0..200_000 {
+      var batch = Summary.new()
+      batch.add(["1", "-1"][n % 2])
+      summary.merge(batch)
+      summary.add("1.0")
+    }
+
+    ensure(
+      summary.infer().range == Range { smallest: "-{long}2", largest: "{long}2" },
+      "the last digit decides",
+    )
+  }
+}
+
 fn main() {
   many_samples()
   wide_sample()
@@ -128,4 +153,5 @@ fn main() {
   deepest_samples()
   fixed_fields_among_ids()
   deepest_rulings()
+  longest_numbers()
 }
