@@ -38,6 +38,7 @@ demo/main.stet merges two batches and checks new events. To try your own samples
 
     stet build demo/lines.stet -o tmp/lines
     tmp/lines < samples.jsonl
+    tmp/lines --ranges < samples.jsonl
     tmp/lines --json-schema < samples.jsonl
 
 ## Calls
@@ -50,17 +51,54 @@ demo/main.stet merges two batches and checks new events. To try your own samples
 | `summary.infer_with(rulings, thresholds)` | The same, but obeys your rulings, or fails with a `Refusal`. |
 | `schema.check(document)` | Fails with a `Mismatch` that says where the document departs from the schema. |
 | `schema.describe()` | Returns an outline with the evidence, as above. |
+| `schema.describe(ranges: true)` | The same, with the smallest and the largest number at each position. |
 | `schema.to_json_schema()` | Returns a JSON Schema (2020-12). |
 
-A `Schema` is plain data (core/schema.stet). It has the `counts` of each type, the `items` of its
-lists, and one of `record()`, `dictionary()` and `union()` for its objects. A dictionary may also have
-`fixed_fields()`. The evidence is in `object.keys` and `object.tags`. core/settings.stet has every
-limit and threshold.
+A `Schema` is plain data (core/schema.stet). It has the `counts` of each type, the `range` of its
+numbers, the `items` of its lists, and one of `record()`, `dictionary()` and `union()` for its objects.
+A dictionary may also have `fixed_fields()`. The evidence is in `object.keys` and `object.tags`.
+core/settings.stet has every limit and threshold.
 
 The outline, paths and a mismatch's message are safe to print. Control characters, line separators
 and marks that change the direction of text are escaped there, as in `$["a\u009b"]`. The names and
 values in a `Schema`, a `Problem` and the exported JSON Schema have the real characters. A refusal's
 message is safe too, but the path and the field in a `Refusal` are as you wrote them.
+
+## Ranges
+Each position that had a number has a `range`, with the smallest and the largest number there. A
+variant's fields have the ranges of that variant's own objects.
+
+```stet
+import local/shapes { Summary }
+
+fn main() {
+  var summary = Summary.new()
+  summary.add(`{"at": 1799251200000, "readings": [999, 2E3]}`)
+  summary.add(`{"at": 1799251260000, "readings": [1.50, null, "9999"]}`)
+
+  schema = summary.infer()
+  Console.print(schema.describe(ranges: true))
+  if schema.record()?.field("at")?.schema.range is some(range) {
+    Console.print("{range.smallest} is the first, and {range.largest} the last")
+  }
+}
+```
+```text
+$: 2 object
+  # record: every object has the same keys (2 keys, 4 entries, 0 rare)
+  .at: 2 integer (from 1799251200000 to 1799251260000)
+  .readings: 2 list
+    [*]: 1 null, 1 integer, 2 float, 1 text (from 1.50 to 2E3)
+
+1799251200000 is the first, and 1799251260000 the last
+```
+
+Integers and floats share a range, and are compared by their exact values, however long they are. Each
+end is text, written just as in its sample, so you can search your files for it. If they spell it in
+several ways, such as `1` and `1.0`, you get the one that sorts first by its bytes.
+
+A range is only evidence. A number outside it is still valid, and the exported JSON Schema leaves it
+out.
 
 ## Rulings
 If you know what the samples can't show, say what the objects at a path are. One summary can be tried
