@@ -262,6 +262,9 @@ took 1.9 GB. With 900 fields that predict equally well, 0.4 MB took over 10 s an
 - Given the numbers of tagged objects, of lists or dictionaries that aren't empty, and of values, a
   feature is never counted over more objects than the least of those. That the search passes the right
   numbers is only tested, and so is the number of objects that are sure to have a feature.
+- Given a position's numbers, one by one or in merged batches, both ends of its range are among them,
+  and none of them is ranked outside it. That numbers are ranked by their exact values, and that each
+  position is given just its own, are only tested.
 
 The proofs about samples suppose that no object repeats a key. That the parser refuses one that does
 is only tested, and so is that `check` can parse every sample that `add` could. core/truth.stet says
@@ -273,6 +276,9 @@ what makes a schema true of its samples, and proved.stet has the rules about sev
   right refusal is given. Both agree with a model that regroups the samples themselves, in any order of
   the rulings and any order and batching of the samples.
 - A schema has no field or variant that no sample had.
+- Each position's range, or its lack of one, agrees with a recount of the samples in big integers, with
+  or without rulings, and so does the spelling of its ends. Other numbers of the same types change
+  neither the outline without ranges nor the export, and are valid.
 - The evidence about keys, and the row of the table that applies, agree with a recount of the
   samples. Every row is reached.
 - Each tag's features, score and verdict agree with a model that uses exact arithmetic. A threshold
@@ -293,8 +299,8 @@ what makes a schema true of its samples, and proved.stet has the rules about sev
 - Two objects have each feature that a field predicts, and two lack it, however long their lists
   are. Coincidences stay below 1 in 16 when a few objects hold most of the values.
 - Every character is escaped, or left alone, in the same way in the outline, paths and mismatches.
-- The outline says what the schema says. It's read back, and each count, `?`, reason and verdict is
-  held against the schema, as are the bits and the order of the features that it names.
+- The outline says what the schema says. It's read back, and each count, `?`, range, reason and
+  verdict is held against the schema, as are the bits and the order of the features that it names.
 
 **Checked at run time:** indexes, sums and the order of a union's variants. So a count above 2^56
 would panic. That no other input makes a call panic or run forever is only tested.

@@ -86,7 +86,7 @@ fn Tally.add_number(edit self, written: Str) {
   if edit @numbers is some(extent) {
     extent.add(written)
   } else {
-    @numbers = Box.of(Extent.one(written))
+    @numbers = Box.of(Extent.new(written))
   }
 }
 
