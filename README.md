@@ -230,6 +230,11 @@ any of them a fixed field. That costs little for a few names or plain values. Bu
 170 MB, and 11 MB of such dictionaries inside one another took 1.2 s and 250 MB. To pool the names,
 set `max_keys` below their number.
 
+Ranges are always gathered, at about 25 ns for each number. That adds about a tenth to the time for
+ordinary events, and up to two thirds for samples that are nearly all numbers. Each set of objects
+that's counted apart keeps its own ends, which added 13% to the memory for rows with 20 possible tags
+and 5 numbers, and 45% for 900 names whose records each had a number.
+
 Inferring looks at each value once for each possible tag above it, so it's slow if there's one at
 every level of deep samples. 3,000 samples of 99 such levels (4 MB) took 4 s.
 
