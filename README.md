@@ -243,6 +243,10 @@ far larger than the samples. With a key of 100 KB above 10,000 predicted fields,
 took 1.9 GB. With 900 fields that predict equally well, 0.4 MB took over 10 s and 590 MB.
 
 ## What's proved, and what's tested
+The proofs say that a schema is true of its samples, whatever it decides. They don't say that it has
+the right tag, tells records from dictionaries, or obeys your rulings. That's only tested, and so are
+the outline, the export and what a mismatch says.
+
 **Proved,** for any samples, limits, thresholds, rulings and batches, and for calls that return:
 - Every sample is valid under its schema: `check` never finds a mismatch in one.
 - At every depth, the schema's counts of each type, and of the objects in each record and variant,
@@ -251,29 +255,30 @@ took 1.9 GB. With 900 fields that predict equally well, 0.4 MB took over 10 s an
   a record's are, and its values are just those of the other keys.
 - A field's absences are the objects that lack its key, so it's required exactly when they all have
   it, and a null is never an absence. It's nullable exactly when some object has a null in it.
-- Order and batching never change those counts. Two schemas of the same samples have the same counts
-  and absences, down to any position where they decide differently between record, dictionary and
-  tag, or about fixed fields. That they never do under the same rulings is only tested.
-- `check` accepts a document exactly when std's parser takes it and the schema allows it, as
-  core/validity.stet defines that.
-- A sample is refused exactly when std's parser refuses it, and a merge exactly when the limits
+- Order and batching change none of those counts and absences, as long as the same decisions are
+  made about records, dictionaries, tags and fixed fields. That the decisions stay the same is only
+  tested.
+- `check` accepts a document exactly when Stet's JSON parser takes it, it has every required field,
+  and the schema allows each of its types, fields and tag values.
+- A sample is refused exactly when that parser refuses it, and a merge exactly when the limits
   differ. Either leaves the summary as it was. Each sample that's accepted counts once.
-- Given each key's count, the numbers of entries and of rare, steady and unique keys are right.
-  Given such numbers, and whatever the thresholds, the rule for keys says record for several objects
-  with the same keys. So it does if some key looks like a name, and there's one object or there are
-  few keys. It says dictionary for objects whose keys differ and all look like data. Which keys look
-  like data, and that the schema follows the rule, are only tested. The rule isn't asked about
-  objects that have a tag, a ruling, or over `max_keys` keys.
-- Given the numbers of tagged objects, of lists or dictionaries that aren't empty, and of values, a
-  feature is never counted over more objects than the least of those. That the search passes the right
-  numbers is only tested, and so is the number of objects that are sure to have a feature.
-- Given a position's numbers, one by one or in merged batches, both ends of its range are among them,
-  and none of them is ranked outside it. That numbers are ranked by their exact values, and that each
-  position is given just its own, are only tested.
 
 The proofs about samples suppose that no object repeats a key. That the parser refuses one that does
-is only tested, and so is that `check` can parse every sample that `add` could. core/truth.stet says
-what makes a schema true of its samples, and proved.stet has the rules about several calls.
+is only tested, and so is that `check` can parse every sample that `add` could. core/truth.stet and
+core/validity.stet define "true" and "valid", and proved.stet has the rules about several calls.
+
+**Proved of one step only.** That each of these steps is given the right numbers, and that its answer
+reaches the schema, is only tested.
+- Both ends of a range are among the numbers that were gathered for it, in any batches, and none of
+  those compares as smaller or larger. That the comparison goes by exact value is only tested.
+- The numbers of entries and of rare keys in the evidence follow from each key's count.
+- Where the table in "How it decides" applies, several objects with the same keys are records. If their
+  keys differ and all look like data, they're dictionaries. If some key doesn't look like data, and
+  there's one object or there are few keys, they're records. The table's other cases, and which keys
+  look like data, are only tested.
+- The evidence for a tag is never counted over more objects than could hold it: no more than there are
+  tagged objects, values, or lists or dictionaries that aren't empty. How many of those objects have
+  the feature is only tested.
 
 **Only tested,** on generated feeds with unions, dictionaries and low limits:
 - Order and batching change no decision and none of the evidence.
@@ -297,7 +302,8 @@ what makes a schema true of its samples, and proved.stet has the rules about sev
   each count as evidence, so with those and under 8 samples, a coincidence can be 1 time in 10.
 - From 20 samples of each variant, a tag is found if one always has a record with a field that the
   other lacks, even if that's several levels down, or the other has a dictionary there, with up
-  to `max_keys` names. Forgetting the dictionary's ids changes none of that tag's evidence.
+  to `max_keys` names. Against a dictionary, the field's key mustn't look like data. Forgetting the
+  dictionary's ids changes none of that tag's evidence. REVIEWS.md has two bugs that miss such a tag.
 - From 20 samples of each variant, a tag is found if nine of ten items of one's lists differ from the
   other's by a field or a type, in lists of 1 to 1,000 items. A field that only predicts the lengths
   became the tag less than 1 time in 16.
