@@ -72,3 +72,104 @@ README.md or NOTES.md names each of these. I tried them, and each could hurt a u
   the record's only key looks like data, as `text/plain` does.
 - **Half a surrogate pair is read as U+FFFD,** so `{"\ud801":1}` is valid after the sample
   `{"\ud800":1}`.
+
+## 2027-01-07, at 8970e81
+Four more bugs, numbered on from the three above, which are still open: two missed tags, and two slow
+inputs. I found no panic, and no sample that its schema refused.
+
+### What I tried
+I looked where the review above didn't, with `tmp/lines` and with a project of my own that added the
+package as README.md says.
+- About 1,250 feeds with a known tag, whose only sign lay under one or two of twelve kinds of record,
+  list, dictionary and union, and 480 with a known tag among many rare fields.
+- About 3,450 feeds with an unrelated field. It became the tag 20 times, which is within README.md's
+  1 in 16.
+- The time of `check`, of merging one sample at a time, and of raised limits. Feeds on each side of
+  100 documents, where a unique field stops being a possible tag.
+- A key repeated in another spelling, in objects of 2 to 70,000 keys. Each was refused.
+- One object with 3 million escaped keys, 5 million items under 98 levels, the export of 100 levels of
+  unions, and 1,000 levels of unions or of dictionaries, inferred in two tasks at once.
+
+### Bugs
+**4. Unrelated rare fields hide a tag that always predicts a field.** The input is 20 circles and 20
+boxes, and 30 optional objects, each of which is in two circles and two boxes. This prints it:
+
+    import json
+    rows = [{"type": "circle", "radius": 1} for _ in range(20)] + [{"type": "box"} for _ in range(20)]
+    for k in range(30):
+        a, b = k % 20, (k + 1) % 20
+        for row, keys in (a, "xyz"), (b, "x"), (20 + a, "y"), (20 + b, "z"):
+            rows[row][f"o{k}"] = dict.fromkeys(keys, 1)
+    for row in rows: print(json.dumps(row))
+
+- Right answer: `type` is the tag. Every circle has `radius`, and no box does. README.md says that from
+  20 samples of each variant "a tag is found if one always has a record with a field that the other
+  lacks". Without the optional objects, `type` is the tag, with 36 bits.
+- What it did: `.type isn't the tag: it predicts too little (-12.2 bits: .radius present, …)`, and the
+  root is one record. `check` accepts `{"type":"circle"}` and `{"type":"box","radius":1}`.
+- Random fields do it too. Below, each optional object is in a sample by the same chance whatever its
+  type is, and has each of its own fields half of the time.
+
+| Samples of each variant | Optional objects | Chance of each | Fields in each | Missed, of 30 feeds |
+|-|-|-|-|-|
+| 20 | 20 | 15% | 20 | 8 |
+| 20 | 100 | 15% | 6 | 29 |
+| 200 | 100 | 15% | 6 | 0 |
+| 100 | 500 | 3% | 10 | 30 |
+
+**5. 100 documents take minutes, where 101 take a second.** The input is 100 documents of word counts
+(22 MB). Each has 20 text fields, `h0` to `h19`, whose values are different in every document. It also
+has `words`, with 20 sections, `s0` to `s19`. Each section is an object whose keys are 900 words of
+seven letters, drawn from 100,000, and whose values are 1.
+
+- Right answer: a record whose sections are dictionaries, in seconds, with the default limits.
+  README.md only calls inferring slow where there's a possible tag "at every level of deep samples",
+  and these have them at the root alone. Unlike bug 3, they're neither wide nor many.
+- What it did: `tmp/lines` gave that record after 97 s (104 s in another run). With one more such
+  document it took 1 s. With the words drawn by Zipf's law, as in real text, it was 61 s against 1 s.
+  With 10 text fields and 5 sections (5 MB), it was 14 s against 0.3 s.
+
+**6. A tag is missed if its sign is below a key that one variant's record and the other's dictionary
+both have.** This is like bug 2, but here the record's key is a name. The input is these two lines, 500
+times, with new numbers for N and M each time.
+
+    {"type":"user","d":{"main":{"name":1}}}
+    {"type":"team","d":{"main":{"size":1},"N":{"size":1},"M":{"size":1}}}
+
+- Right answer: `type` is the tag. Every user has `.d.main.name`, and no team has `name` anywhere.
+  README.md says that the tag is found "even if that's several levels down, or the other has a
+  dictionary there". Without N and M, `type` is the tag, with 1,987 bits.
+- What it did: `.type isn't the tag: it predicts too little`, and `d` is a dictionary of records with
+  `.name?` and `.size?`. `check` accepts `{"type":"user","d":{"main":{"size":1}}}`.
+
+**7. With `max_keys` raised, `check` takes minutes over small documents.** The limits are
+`Limits { max_keys: 1_000_000 }`, since README.md says to raise it for ids like `cus_NfFrU`. The input is
+200,000 samples like `{"id":17,"b":1,"c":2,"cus_kqzmwad":1}`, each with seven random letters of its own
+in the last key. Add them, infer, and check each one.
+
+- Right answer: they're all valid, in about a second, since each has four fields. README.md gives no
+  cost for `check`, or for raising the limit.
+- What it did: inferring took 0.4 s, and checking took 132 s. The time grows with the square of the
+  feed: 50,000 samples took 8 s, and 100,000 took 35 s.
+
+### Known gaps, for the owner to decide
+README.md or NOTES.md names each of these, or gives the rule that leads to it. I tried them, and each
+could hurt a user.
+- **Four possible tags can be "many".** README.md says that a summary stays small with "a few". A
+  million events (124 MB) with a type, 100 countries, 100 products and 90 days took 1.7 GB. With only
+  the type and the country they took 13 MB.
+- **A dictionary's ids can make another field outdo the real tag,** though no sample is repeated. In
+  200 events from 20 shops, each shop's `stock` had its own five ids. `shop` outdid `type`, the ids
+  became required fields, and `check` refused a new shop, and a known one with fewer ids.
+- **A sparse record of one type is a dictionary.** Of 1,000 contacts, each had `name`, and each of 12
+  other text fields one time in five. They lost all their fields, and `check` accepts `{}`. If the
+  fields hold objects, a tag whose sign is inside the one that's always there is missed as well.
+- **A sign that's in every sample, but in few of its values, doesn't reveal a tag.** One variant's lists
+  always had one item in four with `x`, and the other's had none: no tag, from 500 samples of each. Nor
+  was there one from 20 samples of each, where the dictionaries had one record and 29 nulls.
+- **An empty list is no evidence,** so `{"type":"ok","errors":[]}` and
+  `{"type":"failed","errors":[{"code":1}]}` have no tag, from 500 samples of each.
+- **One event sent three times can make an id the tag.** It took 50 ordinary events, and three copies
+  of one with two extra fields.
+- **A sample with two keys that differ only in half a surrogate pair is refused** as repeating a key,
+  as `{"\ud800":1,"\ud801":2}` is.
