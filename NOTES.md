@@ -1,9 +1,7 @@
 # Notes
 
 ## Open questions about the spec
-- Which spelling is an end of a range, if the samples write that number in several ways, such as `1`
-  and `1.0`, or `0` and `-0`? The first one seen would depend on the order of the samples, against
-  rule 4. So at both ends I give the one that sorts first by its bytes: `1`, and `-0`.
+None.
 
 ## Rules that must always hold
 1. Every sample that I added is valid under the schema, whatever my rulings are.
@@ -47,6 +45,8 @@
   JSON Schema accepts it.
 - A position has a range exactly when it had a number. Numbers are compared by their exact values,
   however long their digits or their exponents are, so `-0` equals `0`.
+- Of several spellings of a range's end, I get the one that sorts first by its bytes, at both ends:
+  `1` and not `1.0`, and `-0` and not `0`.
 - With no samples, nothing is valid. Where only empty lists were seen, only an empty list is.
 - A position has at most one tag, with one variant for each value, even if two have the same shape.
 - If two fields predict equally well, the tag is the one whose name sorts first.
