@@ -1,0 +1,52 @@
+// Feeds in which one variant always has a field that the other lacks, as README.md promises to
+// find.
+
+import random
+import shapes { Schema }
+import ./helpers { rule, schema_of, summary_of, verdict }
+
+// Returns the schema, once it's seen to have just the variants that ruling `tag` the tag gives.
+fn tagged_schema(samples: [Text], tag: Str) -> Schema {
+  schema = schema_of(samples)
+  expect schema.union()?.tag == tag
+  expect schema.union() == summary_of(samples).infer_with([rule("$", :tagged_by(tag))]).union()
+  schema
+}
+
+// Each of 30 optional objects is in two circles and two boxes.
+fn figures_with_rare_objects(circle: Str) -> List<Text> {
+  var samples = List.filled(20, copy circle) + List.filled(20, copy `"type":"box"`)
+  for k in 0..30 {
+    (a, b) = (k % 20, (k + 1) % 20)
+    samples[a] += ",\"o{k}\":{`{"x":1,"y":1,"z":1}`}"
+    samples[b] += ",\"o{k}\":{`{"x":1}`}"
+    samples[20 + a] += ",\"o{k}\":{`{"y":1}`}"
+    samples[20 + b] += ",\"o{k}\":{`{"z":1}`}"
+  }
+
+  samples.map(members => "\{{members}}")
+}
+
+test "rare objects don't hide the tag, and don't make one" {
+  schema = tagged_schema(figures_with_rare_objects(`"type":"circle","radius":1`), "type")
+  expect verdict(schema, `{"type":"circle"}`) == "$.radius is missing"
+  expect verdict(schema, `{"type":"box","radius":1}`) == "$.radius wasn't in the samples"
+  expect schema_of(figures_with_rare_objects(`"type":"circle"`)).union() is none
+}
+
+test "nor do hundreds that are drawn at random" {
+  (size, objects, percent, fields) = each((20, 100, 15, 6), (100, 500, 3, 10))
+  var rng = random.new(u64(each(0..30)))
+  samples = List.filled_by(2 * size, n => {
+    var sample = copy if n < size { `{"type":"circle","radius":1` } else { `{"type":"box"` }
+    for k in 0..objects {
+      if rng.below(100) >= percent { continue }
+      members = List.filled_by(fields, at => "\"f{at}\":1").filter(_ => rng.below(2) == 0)
+      sample += ",\"o{k}\":\{{members.join(",")}}"
+    }
+
+    sample + "}"
+  })
+
+  _ = tagged_schema(samples, "type")
+}
