@@ -1,7 +1,7 @@
 // Counts how often a tag is found in random feeds. The seeds are fixed, so the counts are too.
 
 import random { Rng }
-import ./feeds { ids_feed, lopsided_feed, split_feed, uneven_feed }
+import ./feeds { ids_feed, lopsided_feed, split_feed, uneven_feed, with_rare_objects }
 import ./helpers { schema_of, summary_of }
 
 const trials = 100
@@ -65,6 +65,21 @@ test "forgetting a dictionary's ids changes neither the tag nor its evidence" (s
 
 test "a difference in nine of ten items is enough, however long the lists are" (seed: u64) {
   expect schema_of(uneven_feed(seed).samples).union()?.tag == "t"
+}
+
+test "no number of unrelated fields hides any of those tags" (seed: u64, noise: u64) {
+  made = each(split_feed(seed), ids_feed(seed), uneven_feed(seed, longest: 30))
+  expect schema_of(with_rare_objects(made, noise).samples).union()?.tag == "t"
+}
+
+test "nor do they often make a tag" {
+  size = each(10, 20, 60)
+  found = List.filled_by(trials, seed => {
+    made = with_rare_objects(lopsided_feed(u64(seed), size), u64(seed))
+    schema_of(made.samples).union() is not none
+  })
+
+  expect found.count(is_found => is_found) * 16 < trials
 }
 
 // The long lists nearly all have a rare field somewhere, and the short ones seldom do.

@@ -199,6 +199,26 @@ pub fn uneven_feed(seed: u64, longest: Size = 1000) -> Feed {
   Feed { samples, limits: Limits {}, thresholds: Thresholds {} }
 }
 
+// The same feed with up to `most` optional objects, which have nothing to do with the rest of it.
+// Their fields differ from one sample to the next, by being there or by their types.
+pub fn with_rare_objects(made: Feed, seed: u64, most: Size = 120) -> Feed {
+  var rng = random.new(seed)
+  (objects, percent) = (1 + rng.below(most), [5, 10, 15, 30][rng.below(4)])
+  (fields, types) = (1 + rng.below(7), 1 + rng.below(2))
+  samples = made.samples.map(sample => {
+    var noisy = copy sample[..sample.size - 1]
+    for at in 0..objects {
+      if rng.below(100) >= percent { continue }
+      members = List.filled_by(fields, n => "\"f{n}\":{scalars[rng.below(types)]}")
+      noisy += ",\"rare{at}\":\{{members.filter(_ => rng.below(2) == 0).join(",")}}"
+    }
+
+    noisy + "}"
+  })
+
+  Feed { ..made, samples }
+}
+
 // The same feed with many different numbers, so that each position has a range of its own.
 pub fn with_numbers(made: Feed, seed: u64) -> Feed {
   var rng = random.new(seed)
