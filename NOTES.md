@@ -52,6 +52,8 @@ None.
 - If two fields predict equally well, the tag is the one whose name sorts first.
 - A threshold that's met exactly counts as met. Bits are rounded, so two amounts are equal if they
   differ by less than about one part in 10^11 of the bits that they were worked out from.
+- A field's bits are those of its strongest features, as many as leave it the most, and at least one.
+  The evidence still lists every feature that it predicts.
 - A feature that only one object has, or only one lacks, is no evidence for a tag.
 - Inside lists and dictionaries, evidence is counted in tagged objects and not in values. Each item
   of a list of n counts as 1/n of that list, an empty list counts for nothing, and any doubt that's

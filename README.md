@@ -164,8 +164,9 @@ values of at most 200 bytes. Each such field is tried against the *features* tha
 objects, at any depth: whether a key is present, and which type a value has. A field predicts a
 feature if it saves half of the bits that it takes to say which objects have it, and it only saves
 bits where some of its values always or never have the feature. The field that saves the most is the
-tag, if that's at least 4 bits after an allowance for chance. Three or four samples of each variant
-are often enough.
+tag, if that's at least 4 bits after an allowance for chance. The allowance grows with each feature
+that a field counts, so it counts only its strongest, as many as leave it the most bits. Three or
+four samples of each variant are often enough.
 
 Inside lists, evidence is counted in tagged objects, and a long list counts for no more than a short
 one. From 20 samples of each of two variants, a field that's in nine of ten items throughout one's
@@ -307,6 +308,8 @@ reaches the schema, is only tested.
 - From 20 samples of each variant, a tag is found if nine of ten items of one's lists differ from the
   other's by a field or a type, in lists of 1 to 1,000 items. A field that only predicts the lengths
   became the tag less than 1 time in 16.
+- Those tags are still found among up to 120 unrelated optional objects, and a field that always
+  predicts another is among 500. With such objects, coincidences stay below 1 in 16.
 - Two objects have each feature that a field predicts, and two lack it, however long their lists
   are. Coincidences stay below 1 in 16 when a few objects hold most of the values.
 - Every character is escaped, or left alone, in the same way in the outline, paths and mismatches.

@@ -25,7 +25,7 @@ pub data TagScore {
   values: Size,  // The number of distinct values.
   features: Size,  // The number of features that differ between the objects.
   predicted: List<Feature>,  // Those that the field predicts.
-  bits: F64,  // What those save in all, less an allowance for having searched for them.
+  bits: F64,  // What the best of those save, less an allowance for having searched for them.
 }
 
 // Returns the evidence about each field that is text in all the objects, sorted by name.
@@ -63,12 +63,18 @@ pub fn overrule(edit tags: List<TagEvidence>, ruled_tag: Str?) {
 }
 
 // With enough features and enough fields to try, some will agree by chance. So a field is charged
-// for saying which field it is, and which features it predicts.
+// for saying which field it is, and which features it predicts. A weak feature can cost more to
+// name than it saves, so the field only names its strongest, as many as give it the most bits.
 fn score_of(values: Size, features: [Feature], rivals: Int, thresholds: Thresholds) -> TagScore {
   predicted = features.filter(feature => is_predicted(feature, thresholds))
-  var bits = -to_choose(rivals, 1) - to_choose(features.size, predicted.size)
-  for feature in predicted { bits += feature.saved_bits() }
-  TagScore { values, features: features.size, predicted, bits }
+  var saved = 0.0, most = 0.0
+  for at, bits in predicted.map(feature => feature.saved_bits()).sorted_by(bits => -bits) {
+    saved += bits
+    net = saved - to_choose(features.size, at + 1)
+    if at == 0 or net > most { most = net }
+  }
+
+  TagScore { values, features: features.size, predicted, bits: most - to_choose(rivals, 1) }
 }
 
 fn is_predicted(feature: Feature, thresholds: Thresholds) -> Bool {

@@ -5,7 +5,7 @@ import json { Node, Sample }
 import shapes { Counts, KeyReason, Limits, Object, Question, Record, Schema, Thresholds }
 import ./feeds {
   Feed, feed, ids_feed, keyed_feed, lopsided_feed, split_feed, tagged_feed, uneven_feed,
-  with_numbers,
+  with_numbers, with_rare_objects,
 }
 import ./helpers { summary_of, verdict }
 import ./key_model { key_counts, key_row }
@@ -121,6 +121,10 @@ test "so has the schema of a feed with dictionaries of many ids" (seed: u64) {
 
 test "so has the schema of a feed whose dictionaries have about max_keys names" (seed: u64) {
   _ = audit_feed(Feed { ..split_feed(seed), limits: Limits { max_keys: each(30, 40, 60) } })
+}
+
+test "so has the schema of a feed with rare objects" (seed: u64) {
+  _ = audit_feed(with_rare_objects(tagged_feed(seed), seed, most: 20))
 }
 
 test "so has the schema of a feed with many numbers, and its ranges are true too" (seed: u64) {

@@ -197,26 +197,38 @@ fn score_of(tag: Str, objects: [Node], rivals: Int, made: Feed) -> Score {
 
   features = field_features("", parts, [], made)
   predicted = features.filter(ways => is_predicted(ways, made.thresholds))
-  var before = whole(1), after = whole(rivals).mul(choose(features.size, predicted.size))
-  for ways in predicted {
-    before = before.mul(ways.without_tag)
-    after = after.mul(ways.with_tag)
-  }
-
-  Score {
+  var best = Score {
     features: features.size,
     predicted: predicted.sorted_by(ways => ways.feature[..]),
-    before,
-    after,
+    before: whole(1),
+    after: whole(rivals),
   }
+
+  // The field counts one or more of the features that it predicts, whichever do the most for it.
+  var strongest = copy predicted, before = whole(1), after = whole(rivals)
+  strongest.sort_with((a, b) => is_greater(a.without_tag, a.with_tag, b.without_tag, b.with_tag))
+  for at, ways in strongest {
+    before = before.mul(ways.without_tag)
+    after = after.mul(ways.with_tag)
+    charged = after.mul(choose(features.size, at + 1))
+    if at == 0 or is_greater(before, charged, best.before, best.after) {
+      best.before = before
+      best.after = charged
+    }
+  }
+
+  best
 }
+
+// True if a / b is greater than c / d.
+fn is_greater(a: Nat, b: Nat, c: Nat, d: Nat) -> Bool { a.mul(d).compare(c.mul(b)) > 0 }
 
 fn Score.is_enough(self, thresholds: Thresholds) -> Bool {
   @predicted.size > 0 and @before.compare(@after.shl(thresholds.min_tag_bits)) >= 0
 }
 
 fn Score.beats(self, other: Score) -> Bool {
-  @before.mul(other.after).compare(other.before.mul(@after)) > 0
+  is_greater(@before, @after, other.before, other.after)
 }
 
 fn log2(ways: Nat) -> F64 {
