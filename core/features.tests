@@ -2,7 +2,7 @@ import ./reading
 
 // Puts each value in the field "v" of two objects, whose tag is its position in `values`.
 fn features_of(values: [Str], limits: Limits = Limits {}) -> Text {
-  var tally = Tally {}
+  var tally = tally.Tally {}
   for tag, value in values {
     sample = "\{\"tag\": \"{tag}\", \"v\": {value}}"
     for _ in 0..2 {

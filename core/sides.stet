@@ -1,0 +1,142 @@
+// A candidate for a tag splits some objects into sides, one for each of its values. This reads what
+// one side has at a position, from the many groups that it's spread over.
+
+import ./bits { Share }
+import ./counts { Counts, Kind }
+import ./keys { count_keys, judge_keys, looks_like_data }
+import ./owners { Owners }
+import ./settings { Limits, Thresholds }
+import ./tally { Groups, Lengths, Pool, Tally }
+import ./weights { Amount, Weights }
+
+// The values at one position. They're borrowed, since merging them for each candidate would copy
+// them all.
+pub data Column {
+  counts: Counts = Counts {},
+  weights: Weights = Weights.new(),
+  nested: List<read Tally> = [],
+}
+
+// A column, with the tagged objects that its values come from.
+pub data Side { column: Column, owners: Owners }
+
+// The objects among a side's values. Only dictionaries can have `forgotten` some keys, and those
+// all look like data for as long as it `has_names`.
+pub data Row {
+  owners: Owners,
+  fields: Map<Str, Column> = Map(),
+  lengths: Lengths = Lengths {},
+  is_dictionary: Bool = false,
+  forgotten: Column = Column {},
+  has_names: Bool = true,
+}
+
+pub fn Column.add(edit self, tally: read Tally) {
+  from tally
+
+  @counts.merge(tally.counts)
+  @weights.merge(tally.weights)
+  if tally.lists is not none or tally.objects is not none { @nested.push(tally) }
+}
+
+pub fn Column.total(self) -> Amount { Amount { count: @counts.total(), weight: @weights.total() } }
+
+pub fn Column.of(self, kind: Kind) -> Amount {
+  Amount { count: @counts.count(kind), weight: @weights.of(kind) }
+}
+
+pub fn Side.items(self) -> Side? {
+  var items = Column {}, lengths = Lengths {}
+  for tally in @column.nested {
+    if tally.lists is some(lists) {
+      items.add(lists.items)
+      lengths.merge(lists.lengths)
+    }
+  }
+
+  if lengths.filled == 0 { return none }
+  Side { owners: @owners.of_items(lengths, items.total()), column: items }
+}
+
+pub fn Side.objects(self, limits: Limits, thresholds: Thresholds) -> Row? {
+  from self
+
+  all = @column.of(:object)
+  if all.count == 0 { return none }
+
+  var row = Row { owners: @owners.of_some(all) }
+  for tally in @column.nested {
+    objects = tally.objects else continue
+    row.lengths.merge(objects.lengths)
+    match objects.members {
+      :pooled(pool) => row.add_pool(pool)
+      :by_key(groups) => {
+        weight = tally.weights.of(:object)
+        row.add_groups(groups, Amount { count: tally.counts.objects, weight })
+      }
+    }
+  }
+
+  if row.is_dictionary or row.fields.size > limits.max_keys {
+    row.is_dictionary = true
+    names = row.fields.count((key, _) => not looks_like_data(key))
+    row.has_names = row.has_names and names <= limits.max_keys
+  } else {
+    by_key = row.fields.map((name, column) => (name, column.counts))
+    counts = count_keys(row.lengths.filled, by_key, thresholds)
+    row.is_dictionary = judge_keys(counts, thresholds).is_dictionary
+  }
+
+  row
+}
+
+fn Row.add_pool(edit self, pool: read Pool) {
+  from pool
+
+  @is_dictionary = true
+  @has_names = @has_names and pool.has_names
+  @forgotten.add(pool.others)
+  for name, field in pool.named.fields { @fields.get_or_insert(name, Column {}).add(field) }
+}
+
+fn Row.add_groups(edit self, groups: read Groups, all: Amount) {
+  from groups
+
+  for name, _ in groups.candidates {
+    edit column = @fields.get_or_insert(name, Column {})
+    column.counts.texts += all.count
+    column.weights.add(:text, all.weight)
+  }
+
+  for _, group in groups.by_label {
+    for name, field in group.fields { @fields.get_or_insert(name, Column {}).add(field) }
+  }
+}
+
+// Which ids a dictionary has is data and not shape, so it's only asked about names.
+fn Row.can_be_asked(self, key: Str) -> Bool {
+  not @is_dictionary or (@has_names and not looks_like_data(key))
+}
+
+pub fn Row.share_with(self, key: Str) -> Share? {
+  if @can_be_asked(key) { @owners.share(@fields.get(key)?.total() else Amount {}) } else { none }
+}
+
+pub fn Row.field(self, key: Str) -> Side? {
+  from self
+
+  column = try @fields.get(key)
+  Side { column, owners: @owners.of_some(column.total()) }
+}
+
+// Returns the values of all the keys.
+pub fn Row.values(self) -> Side {
+  var values = copy @forgotten
+  for _, column in @fields {
+    values.counts.merge(column.counts)
+    values.weights.merge(column.weights)
+    values.nested.extend(column.nested)
+  }
+
+  Side { owners: @owners.of_contents(@lengths, values.total()), column: values }
+}
