@@ -50,3 +50,17 @@ test "nor do hundreds that are drawn at random" {
 
   _ = tagged_schema(samples, "type")
 }
+
+test "a field below a key that a record and a dictionary both have reveals the tag" {
+  samples = List.filled_by(each(20, 500, 5000), n => n).flat_map(n => [
+    copy `{"type":"user","d":{"main":{"name":1}}}`,
+    `{"type":"team","d":{"main":{"size":1},"N":{"size":1},"M":{"size":1}}}`
+      .replace("N", "{2 * n}")
+      .replace("M", "{2 * n + 1}"),
+  ])
+
+  schema = tagged_schema(samples, "type")
+  expect verdict(schema, `{"type":"team","d":{"99999":{"size":2}}}`) == "valid"
+  expect verdict(schema, `{"type":"user","d":{"main":{"size":1}}}`)
+    == "$.d.main.size wasn't in the samples"
+}
