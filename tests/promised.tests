@@ -3,7 +3,9 @@
 
 import random
 import shapes { Schema }
+import ./feeds { with_rare_objects }
 import ./helpers { rule, schema_of, summary_of, verdict }
+import ./signs { signed_feed }
 
 // Returns the schema, once it's seen to have just the variants that ruling `tag` the tag gives.
 fn tagged_schema(samples: [Text], tag: Str) -> Schema {
@@ -11,6 +13,11 @@ fn tagged_schema(samples: [Text], tag: Str) -> Schema {
   expect schema.union()?.tag == tag
   expect schema.union() == summary_of(samples).infer_with([rule("$", :tagged_by(tag))]).union()
   schema
+}
+
+test "the tag is found, however each variant holds the levels above the field" (seed: u64) {
+  made = signed_feed(seed)
+  _ = tagged_schema(each(made, with_rare_objects(made, seed)).samples, "t")
 }
 
 // Each of 30 optional objects is in two circles and two boxes.

@@ -1,0 +1,67 @@
+// Makes up feeds in which the variant "a" always has a field, a few levels down, that "b" has
+// nowhere. Each variant's way of holding each level is drawn apart from the other's, so records and
+// dictionaries meet at any level.
+
+import random { Rng }
+import shapes { Limits, Thresholds }
+import ./feeds { Feed }
+
+// How the way down to the field goes on.
+type Step = items | ids | name
+
+// What a variant's objects have beside a name.
+type Company = nothing | new_ids | rare_names
+
+data Level { step: Step, company: List<Company>, is_in_half_of_b: Bool }
+
+pub fn signed_feed(seed: u64, most_levels: Size = 3) -> Feed {
+  var rng = random.new(seed)
+  levels = List.filled_by(1 + rng.below(most_levels), at => Level {
+    step: Step.all[rng.below(Step.all.size)],
+    company: List.filled_by(2, _ => Company.all[rng.below(Company.all.size)]),
+    is_in_half_of_b: at == 0 and rng.below(3) == 0,
+  })
+
+  samples = List.filled_by(40, at => {
+    sample = Sample { variant: at % 2, number: at / 2 }
+    "\{\"t\":\"{["a", "b"][at % 2]}\",\"v\":{sample.value(edit rng, levels, at % 2 == 0)}}"
+  })
+
+  Feed { samples, limits: Limits {}, thresholds: Thresholds {} }
+}
+
+data Sample { variant: Size, number: Size }
+
+fn Sample.value(self, edit rng: Rng, levels: [Level], has_sign: Bool) -> Text {
+  level = levels.first() else return if has_sign { `{"only":1,"both":1}` } else { `{"both":1}` }
+  rest = levels[1..]
+  if level.step == :items {
+    return "[{List.filled_by(1 + rng.below(2), _ => @value(edit rng, rest, has_sign)).join(",")}]"
+  }
+
+  // Only some of the keys lead to the sign.
+  var leading = List<Text>(), others = List<Text>()
+  if level.step == :ids {
+    leading = new_ids(edit rng, 1 + rng.below(2))
+  } else {
+    is_left_out = level.is_in_half_of_b and @variant == 1 and @number % 2 == 0
+    if not is_left_out { leading.push("main") }
+    others = company_keys(edit rng, level.company[@variant])
+  }
+
+  members = leading.map(key => "\"{key}\":{@value(edit rng, rest, has_sign)}")
+    + others.map(key => "\"{key}\":{@value(edit rng, rest, false)}")
+  "\{{members.join(",")}}"
+}
+
+fn company_keys(edit rng: Rng, company: Company) -> List<Text> {
+  match company {
+    :nothing => []
+    :new_ids => new_ids(edit rng, 2)
+    :rare_names => List.filled_by(2, at => "name{at}x{rng.below(20)}")
+  }
+}
+
+fn new_ids(edit rng: Rng, count: Size) -> List<Text> {
+  List.filled_by(count, at => "{at}-{rng.below(1_000_000)}")
+}
