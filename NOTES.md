@@ -61,6 +61,9 @@ None.
 - If one value of a field has records at a position, and another has dictionaries, a field of the
   records is a feature unless its key looks like data. Dictionaries are left out of that comparison
   if over `max_keys` of their keys look like names. Any number may look like data.
+- A steady name is only compared apart in dictionaries if no value's dictionaries there have over
+  `max_keys` names. It's then left out of their other values. `rare_key_percent` sets the quarter, and
+  `min_changing_objects` the 8 objects, which don't include empty ones.
 - Integers and floats are one type in deciding about tags and dictionaries.
 - A key looks like data if it starts with a digit, or has four digits, a / or an @ that isn't first.
 - In the outline, in paths and in a mismatch's message, a key or a tag's value is a JSON string in

@@ -168,6 +168,11 @@ tag, if that's at least 4 bits after an allowance for chance. The allowance grow
 that a field counts, so it counts only its strongest, as many as leave it the most bits. Three or
 four samples of each variant are often enough.
 
+What one value has at a position may be records, and what another has, dictionaries. Those are asked
+whether they have the records' names, but never which ids they have. A name is *steady* if three
+quarters of one value's objects have it, out of 8 or more. If two values each have a steady name in
+over a quarter of their objects, what it holds is compared apart, even in dictionaries.
+
 Inside lists, evidence is counted in tagged objects, and a long list counts for no more than a short
 one. From 20 samples of each of two variants, a field that's in nine of ten items throughout one's
 lists, and never in the other's, reveals the tag, however the lengths vary. An empty list is no

@@ -50,25 +50,45 @@ pub fn find_features(
 }
 
 // Asks about each key that a record has, and compares the dictionaries' values, whatever their keys
-// are.
+// are, apart from those of the fixed names.
 fn Search.compare_objects(edit self, path: Str, rows: [Row]) {
   if rows.size < 2 { return }
 
-  var keys = Set<Str>()
+  var asked = Set<Str>()
   for row in rows {
     if row.is_dictionary { continue }
-    for key, _ in row.fields { keys.add(key) }
+    for key, _ in row.fields { asked.add(key) }
   }
 
-  for key in keys {
+  fixed = fixed_names(rows, @thresholds)
+  for key in asked.union(fixed) {
     field_path = "{path}{paths.key_step(key)}"
-    @note(field_path, :present, rows.filter_map(row => row.share_with(key)))
-    fields = rows.filter_map(row => if row.is_dictionary { none } else { row.field(key) })
+    if asked.has(key) {
+      @note(field_path, :present, rows.filter_map(row => row.share_with(key)))
+    }
+
+    is_fixed = fixed.has(key)
+    fields =
+      rows.filter_map(row => if is_fixed or not row.is_dictionary { row.field(key) } else { none })
     @compare_values(field_path, fields)
   }
 
-  values = rows.filter_map(row => if row.is_dictionary { some(row.values()) } else { none })
+  values = rows.filter_map(row => if row.is_dictionary { row.values_but(fixed) } else { none })
   @compare_values("{path}.*", values)
+}
+
+// Returns the names whose values are compared apart even in dictionaries, as a fixed field's would
+// be. Those are steady on one side, and can be compared on two. If a dictionary has forgotten its
+// names there are none, since its values would differ from the others' just by including theirs.
+fn fixed_names(rows: [Row], thresholds: Thresholds) -> Set<Str> {
+  from rows
+
+  var names = Set<Str>()
+  if rows.all(row => not row.is_dictionary) or rows.any(row => not row.has_names) { return names }
+
+  for row in rows { names.extend(row.steady_names(thresholds)) }
+  names.retain(name => rows.count(row => row.often_has(name, thresholds)) >= 2)
+  names
 }
 
 // allow(may-not-terminate): each call is a level further down the samples, whose depth is limited.

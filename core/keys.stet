@@ -49,7 +49,6 @@ pub fn count_keys(objects: Size, by_key: [(Str, Counts)], thresholds: Thresholds
       0
     })
 
-  few = objects * thresholds.rare_key_percent / 100
   var values = Counts {}, data_keys = 0, rare_keys = 0, steady_keys = 0
   var rare_entries = 0, unique_entries = 0
   for (name, counts) in by_key {
@@ -57,8 +56,8 @@ pub fn count_keys(objects: Size, by_key: [(Str, Counts)], thresholds: Thresholds
     holders = counts.total()
     if looks_like_data(name) { data_keys += 1 }
     if holders == 1 { unique_entries += 1 }
-    if objects - holders <= few { steady_keys += 1 }
-    if holders == 1 or holders <= few {
+    if is_steady(holders, objects, thresholds) { steady_keys += 1 }
+    if is_rare(holders, objects, thresholds) {
       rare_keys += 1
       rare_entries += holders
     }
@@ -77,6 +76,15 @@ pub fn count_keys(objects: Size, by_key: [(Str, Counts)], thresholds: Thresholds
     unique_entries,
     value_types: by_type.count(count => count > 0),
   }
+}
+
+// `holders` of the `objects` have the key.
+pub fn is_rare(holders: Int, objects: Size, thresholds: Thresholds) -> Bool {
+  holders == 1 or holders <= objects * thresholds.rare_key_percent / 100
+}
+
+pub fn is_steady(holders: Int, objects: Size, thresholds: Thresholds) -> Bool {
+  objects - holders <= objects * thresholds.rare_key_percent / 100
 }
 
 pub fn judge_keys(counts: KeyCounts, thresholds: Thresholds) -> KeyReason {

@@ -3,7 +3,7 @@
 
 import ./bits { Share }
 import ./counts { Counts, Kind }
-import ./keys { count_keys, judge_keys, looks_like_data }
+import ./keys { count_keys, is_rare, is_steady, judge_keys, looks_like_data }
 import ./owners { Owners }
 import ./settings { Limits, Thresholds }
 import ./tally { Groups, Lengths, Pool, Tally }
@@ -37,6 +37,14 @@ pub fn Column.add(edit self, tally: read Tally) {
   @counts.merge(tally.counts)
   @weights.merge(tally.weights)
   if tally.lists is not none or tally.objects is not none { @nested.push(tally) }
+}
+
+fn Column.merge(edit self, other: Column) {
+  from other
+
+  @counts.merge(other.counts)
+  @weights.merge(other.weights)
+  @nested.extend(other.nested)
 }
 
 pub fn Column.total(self) -> Amount { Amount { count: @counts.total(), weight: @weights.total() } }
@@ -129,14 +137,42 @@ pub fn Row.field(self, key: Str) -> Side? {
   Side { column, owners: @owners.of_some(column.total()) }
 }
 
-// Returns the values of all the keys.
-pub fn Row.values(self) -> Side {
-  var values = copy @forgotten
-  for _, column in @fields {
-    values.counts.merge(column.counts)
-    values.weights.merge(column.weights)
-    values.nested.extend(column.nested)
+fn Row.holders(self, key: Str) -> Size { @fields.get(key)?.counts.total() else 0 }
+
+pub fn Row.often_has(self, key: Str, thresholds: Thresholds) -> Bool {
+  not is_rare(@holders(key), @lengths.filled, thresholds)
+}
+
+// Returns the names that are rarely missing, if there are enough objects for that not to be chance.
+pub fn Row.steady_names(self, thresholds: Thresholds) -> List<Str> {
+  from self
+
+  if not @has_names or @lengths.filled < thresholds.min_changing_objects { return [] }
+  @fields.filter_map((key, column) => {
+    is_wanted = is_steady(column.counts.total(), @lengths.filled, thresholds)
+    if is_wanted and not looks_like_data(key) { some(key) } else { none }
+  })
+}
+
+// Returns the values of all the other keys, if there are any.
+pub fn Row.values_but(self, fixed: Set<Str>) -> Side? {
+  from self
+
+  var values = copy @forgotten, all = @forgotten.total(), left_out = 0
+  for key, column in @fields {
+    all = all.plus(column.total())
+    if fixed.has(key) { left_out += 1 } else { values.merge(column) }
   }
 
-  Side { owners: @owners.of_contents(@lengths, values.total()), column: values }
+  kept = values.total()
+  if kept.count == 0 { return none }
+
+  // An object with more keys than were left out is sure to hold some of these values.
+  owners = if @lengths.shortest > left_out {
+    @owners.of_contents(@lengths, kept)
+  } else {
+    @owners.of_contents(@lengths, all).of_some(kept)
+  }
+
+  Side { column: values, owners }
 }

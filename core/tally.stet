@@ -34,15 +34,17 @@ pub data Tally {
 pub data Lists { lengths: Lengths = Lengths {}, items: Tally = Tally {} }
 pub data Objects { lengths: Lengths = Lengths {}, members: Members = :by_key(Groups {}) }
 
-// Of some lists or objects, how many aren't empty, and the most values that one holds.
-pub data Lengths { filled: Size = 0, longest: Size = 0 }
+// Of some lists or objects, how many aren't empty, and the fewest and the most values that one of
+// those holds.
+pub data Lengths { filled: Size = 0, shortest: Size = 0, longest: Size = 0 }
 
 fn Lengths.add(edit self, length: Size) {
-  if length > 0 { @filled += 1 }
-  @longest = max(@longest, length)
+  @merge(Lengths { filled: min(length, 1), shortest: length, longest: length })
 }
 
 pub fn Lengths.merge(edit self, other: Lengths) {
+  if other.filled == 0 { return }
+  @shortest = if @filled == 0 { other.shortest } else { min(@shortest, other.shortest) }
   @filled += other.filled
   @longest = max(@longest, other.longest)
 }

@@ -10,6 +10,7 @@ import ./feeds {
 import ./helpers { summary_of, verdict }
 import ./key_model { key_counts, key_row }
 import ./number_model { range_of }
+import ./signs { signed_feed }
 import ./tag_model { audit_tags }
 import ./values { entries_in, items_in, keys_of, objects_in, texts_at }
 
@@ -121,6 +122,11 @@ test "so has the schema of a feed with dictionaries of many ids" (seed: u64) {
 
 test "so has the schema of a feed whose dictionaries have about max_keys names" (seed: u64) {
   _ = audit_feed(Feed { ..split_feed(seed), limits: Limits { max_keys: each(30, 40, 60) } })
+}
+
+test "so has the schema of a feed whose records and dictionaries meet at any level" (seed: u64) {
+  limits = Limits { max_keys: [3, 20, 40, 1000][Int(seed % 4)] }
+  _ = audit_feed(Feed { ..signed_feed(seed, most_levels: 2), limits })
 }
 
 test "so has the schema of a feed with rare objects" (seed: u64) {

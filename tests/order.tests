@@ -2,6 +2,7 @@ import random
 import shapes { Summary }
 import ./feeds { feed, ids_feed, keyed_feed, lopsided_feed, tagged_feed, uneven_feed, with_numbers }
 import ./helpers { summary_of }
+import ./signs { signed_feed }
 
 test "order and batching never change the schema or its evidence" (seed: u64, order: u64) {
   plain = each(
@@ -10,6 +11,7 @@ test "order and batching never change the schema or its evidence" (seed: u64, or
     tagged_feed(seed),
     lopsided_feed(seed),
     ids_feed(seed),
+    signed_feed(seed, most_levels: 2),
     uneven_feed(seed, longest: 30),
   )
   made = each(plain, with_numbers(plain, seed))

@@ -6,7 +6,7 @@ import json { Node }
 import shapes { Object, TagVerdict, Thresholds }
 import ./feeds { Feed }
 import ./key_model { key_row, looks_like_data }
-import ./values { entries_in, items_in, keys_of, texts_at, type_of }
+import ./values { items_in, keys_of, members_of, texts_at, type_of }
 
 // `length` is that of the nearest list that the value is in, if there's one below the tag.
 data Found { node: Node, length: Int = 0 }
@@ -79,19 +79,49 @@ fn Part.field(self, key: Str) -> Part {
   @keeping(@values.filter_map(value => value.node.get(key).map(node => Found { ..value, node })))
 }
 
-// Goes down to the contents of a part's lists, or else of its dictionaries.
-fn Part.opening(self, is_list: Bool) -> Part {
-  var values = List<Found>(), filled = 0, longest = 0
+// Goes down to the contents of a part's lists, or else of its dictionaries, without `left_out`.
+fn Part.opening(self, is_list: Bool, left_out: [Text] = []) -> Part {
+  from self
+
+  var values = List<Found>(), lengths = List<Int>()
   for value in @values {
-    contents = if is_list { items_in([value.node]) } else { entries_in([value.node]) }
+    members = members_of(value.node)
+    contents = if is_list {
+      items_in([value.node])
+    } else {
+      members.filter(member => not left_out.any(key => key == member.name)).map(each => each.value)
+    }
+
     for node in contents { values.push(Found { node, length: contents.size }) }
-    filled += Int(contents.size > 0)
-    longest = max(longest, contents.size)
+    lengths.push(if is_list { contents.size } else { members.size })
   }
 
-  holders = @bounds.keeping(filled)
-  bounds = Bounds { ..holders, count: values.size, most_each: holders.most_each * longest }
+  lengths.retain(length => length > 0)
+  holders = @bounds.keeping(lengths.size)
+  most_each = holders.most_each * (lengths.max() else 0)
+  all = Bounds { ..holders, count: lengths.sum(), most_each }
+  gone = left_out.count(key => @holders(key) > 0)
+  is_in_each = lengths.all(length => length > gone)
+  bounds = if is_in_each { Bounds { ..all, count: values.size } } else { all.keeping(values.size) }
   Part { values, bounds, lists: if is_list { holders } else { none } }
+}
+
+fn Part.holders(self, key: Str) -> Int { @values.count(value => value.node.get(key) is not none) }
+
+fn Part.filled(self) -> Int {
+  @values.count(value => not members_of(value.node).is_empty())
+}
+
+fn Part.names(self) -> List<Text> { keys_of(@nodes()).filter(key => not looks_like_data(key)) }
+
+fn Part.steady_names(self, thresholds: Thresholds) -> List<Text> {
+  objects = @filled()
+  if objects < thresholds.min_changing_objects { return [] }
+  @names().filter(name => 100 * (objects - @holders(name)) <= thresholds.rare_key_percent * objects)
+}
+
+fn Part.often_has(self, key: Str, thresholds: Thresholds) -> Bool {
+  @holders(key) > 1 and 100 * @holders(key) > thresholds.rare_key_percent * @filled()
 }
 
 // Returns the number of objects that count, and the least and the most that have the feature.
@@ -142,20 +172,35 @@ fn step(key: Str) -> Text {
   if is_plain { ".{key}" } else { "[\"{key}\"]" }
 }
 
-fn field_features(path: Str, parts: [Part], dictionaries: [Part], made: Feed) -> List<Ways> {
-  keys_of(parts.flat_map(part => part.nodes())).flat_map(key => {
-    inner = parts.map(part => part.field(key))
-    asked = if looks_like_data(key) { copy parts } else { parts + dictionaries }
-    ways_for("{path}{step(key)} present", asked, object => object.get(key) is not none)
-      + value_features("{path}{step(key)}", inner, made)
-  })
+fn object_features(path: Str, records: [Part], dictionaries: [Part], made: Feed) -> List<Ways> {
+  all = records + dictionaries
+  named = dictionaries.filter(part => part.names().size <= made.limits.max_keys)
+  var fixed = List<Text>()
+  if 0 < dictionaries.size == named.size {
+    fixed = Set.of(all.flat_map(part => part.steady_names(made.thresholds)))
+      .keys()
+      .filter(name => all.count(part => part.often_has(name, made.thresholds)) > 1)
+  }
+
+  var found = List<Ways>()
+  for key in keys_of(records.flat_map(part => part.nodes())) {
+    asked = if looks_like_data(key) { copy records } else { records + named }
+    found += ways_for("{path}{step(key)} present", asked, object => object.get(key) is not none)
+    if fixed.has(key) { continue }
+    found += value_features("{path}{step(key)}", records.map(part => part.field(key)), made)
+  }
+
+  for name in fixed {
+    found += value_features("{path}{step(name)}", all.map(part => part.field(name)), made)
+  }
+
+  found + value_features("{path}.*", dictionaries.map(part => part.opening(false, fixed)), made)
 }
 
 fn value_features(path: Str, parts: [Part], made: Feed) -> List<Ways> {
   if parts.all(part => part.values.is_empty()) { return [] }
 
-  var found = List<Ways>(), items = List<Part>(), records = List<Part>(), entries = List<Part>()
-  var dictionaries = List<Part>()
+  var found = List<Ways>(), records = List<Part>(), dictionaries = List<Part>()
   for at, type in types[..types.size - 1] {
     found += ways_for("{path} {type}", parts, value => {
       if types[..at].has(type_of(value)) { none } else { some(type_of(value) == type) }
@@ -163,22 +208,14 @@ fn value_features(path: Str, parts: [Part], made: Feed) -> List<Ways> {
   }
 
   for part in parts {
-    items.push(part.opening(is_list: true))
-
     objects = part.only(value => type_of(value) == "object")
-    if key_row(objects.nodes(), made.limits, made.thresholds).1 {
-      entries.push(part.opening(is_list: false))
-      names = keys_of(objects.nodes()).count(key => not looks_like_data(key))
-      if names <= made.limits.max_keys { dictionaries.push(objects) }
-    } else {
-      records.push(objects)
-    }
+    is_dictionary = key_row(objects.nodes(), made.limits, made.thresholds).1
+    if is_dictionary { dictionaries.push(objects) } else { records.push(objects) }
   }
 
   found
-    + value_features("{path}[*]", items, made)
-    + field_features(path, records, dictionaries, made)
-    + value_features("{path}.*", entries, made)
+    + value_features("{path}[*]", parts.map(part => part.opening(is_list: true)), made)
+    + object_features(path, records, dictionaries, made)
 }
 
 // A tag saves p% of the bits if with_tag^100 <= without_tag^(100 - p).
@@ -195,7 +232,7 @@ fn score_of(tag: Str, objects: [Node], rivals: Int, made: Feed) -> Score {
     Part { values: values.map(node => Found { node }), bounds }
   })
 
-  features = field_features("", parts, [], made)
+  features = object_features("", parts, [], made)
   predicted = features.filter(ways => is_predicted(ways, made.thresholds))
   var best = Score {
     features: features.size,

@@ -126,6 +126,29 @@ test "a dictionary isn't taken to lack a field that it has, even once its keys a
   expect verdicts(summary_of(samples, Limits { max_keys: each(10, 1000) }).infer()) == "t too_weak"
 }
 
+// Returns the members of a dictionary that has `count` new ids.
+fn ids(count: Size, value: Str) -> Text {
+  List.filled_by(count, n => "\"#-{n}\":{value}").join(",")
+}
+
+test "a steady name doesn't hide what dictionaries' values differ by, though one is very large" {
+  // In the first row both have the name. In the second, it's all that most of one's dictionaries
+  // have.
+  (usual, other) =
+    each((`"total":{},"#":{"x":1}`, `"total":{},"#":{},"#a":{}`), (`"total":{"x":1}`, `"#":{}`))
+  samples = numbered(19, ["\{\"t\":\"a\",\"v\":\{{usual}}}", "\{\"t\":\"b\",\"v\":\{{other}}}"])
+    + numbered(1, ["\{\"t\":\"a\",\"v\":\{{usual},{ids(500, `{"x":1}`)}}}"])
+  score = try (try schema_of(samples).object).tags[0].score
+  expect score.predicted.map(each => "{each.path} {each.saved_bits().to_fixed(0)}") == [".v.*.x 35"]
+}
+
+test "a dictionary doesn't differ from another just by having forgotten its names" {
+  steady = `"a":1,"b":1,"c":1,"d":1,"e":1`
+  samples = numbered(40, ["\{\"t\":\"ids\",\"v\":\{{steady},\"#\":[]}}"])
+    + numbered(40, ["\{\"t\":\"names\",\"v\":\{{steady},\"k#\":[]}}"])
+  expect verdicts(summary_of(samples, Limits { max_keys: 30 }).infer()) == "t too_weak"
+}
+
 test "the many items of one object's list don't make its id a tag" {
   ones = "1,".repeat(99)
   nulls = "null,".repeat(99)
