@@ -71,3 +71,22 @@ test "a field below a key that a record and a dictionary both have reveals the t
   expect verdict(schema, `{"type":"user","d":{"main":{"size":1}}}`)
     == "$.d.main.size wasn't in the samples"
 }
+
+test "payloads of text with tags of their own reveal the tag above them" {
+  events = List.filled_by(4 * each(5, 50), n => n % 4).flat_map(k => [
+    `{"source":"git","data":{"action":"aK","pK":"x","qK":"x"}}`.replace("K", "{k}"),
+    `{"source":"pay","data":{"event":"eK","rK":"x","sK":"x"}}`.replace("K", "{k}"),
+  ])
+
+  schema = tagged_schema(events, "source")
+  for (source, tag) in [("git", "action"), ("pay", "event")] {
+    payloads = try (try (try (try schema.union()).variant(source)).field("data")).schema.union()
+    expect payloads.tag == tag and payloads.variants.size == 4
+    for variant in payloads.variants {
+      expect variant.record.fields.map(field => field.is_required()) == [true, true]
+    }
+  }
+
+  expect verdict(schema, `{"source":"git","data":{"action":"a1","p1":"y","q1":"z"}}`) == "valid"
+  expect verdict(schema, `{"source":"git","data":{}}`) == "$.data.action is missing"
+}
