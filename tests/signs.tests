@@ -14,26 +14,41 @@ type Company = nothing | new_ids | rare_names
 
 data Level { step: Step, company: List<Company>, is_in_half_of_b: Bool }
 
+// What the objects at the bottom have beside the field. A payload's fields depend on a tag, which
+// is its own or is in an object above it. They're all of one type, and so look like a dictionary's.
+type Payload = plain | own_tag | tag_above
+
 pub fn signed_feed(seed: u64, most_levels: Size = 3) -> Feed {
   var rng = random.new(seed)
-  levels = List.filled_by(1 + rng.below(most_levels), at => Level {
+  levels = List.filled_by(rng.below(most_levels + 1), at => Level {
     step: Step.all[rng.below(Step.all.size)],
     company: List.filled_by(2, _ => Company.all[rng.below(Company.all.size)]),
     is_in_half_of_b: at == 0 and rng.below(3) == 0,
   })
 
+  payload = Payload.all[rng.below(Payload.all.size)]
+  (kinds, sign) = (2 + rng.below(5), [`"x"`, "null"][rng.below(2)])
   samples = List.filled_by(40, at => {
-    sample = Sample { variant: at % 2, number: at / 2 }
+    sample = Sample { variant: at % 2, number: at / 2, payload, kind: at / 2 % kinds, sign }
     "\{\"t\":\"{["a", "b"][at % 2]}\",\"v\":{sample.value(edit rng, levels, at % 2 == 0)}}"
   })
 
   Feed { samples, limits: Limits {}, thresholds: Thresholds {} }
 }
 
-data Sample { variant: Size, number: Size }
+data Sample { variant: Size, number: Size, payload: Payload, kind: Size, sign: Str }
+
+fn Sample.bottom(self, has_sign: Bool) -> Text {
+  only = if has_sign { "\"only\":{@sign}," } else { "" }
+  if @payload == :plain { return "\{{only}\"both\":1}" }
+
+  tag = "\"kind\":\"{@kind}\""
+  fields = List.filled_by(4, at => "\"f{@kind}x{at}\":\"x\"").join(",")
+  if @payload == :own_tag { "\{{only}{tag},{fields}}" } else { "\{{tag},\"in\":\{{only}{fields}}}" }
+}
 
 fn Sample.value(self, edit rng: Rng, levels: [Level], has_sign: Bool) -> Text {
-  level = levels.first() else return if has_sign { `{"only":1,"both":1}` } else { `{"both":1}` }
+  level = levels.first() else return @bottom(has_sign)
   rest = levels[1..]
   if level.step == :items {
     return "[{List.filled_by(1 + rng.below(2), _ => @value(edit rng, rest, has_sign)).join(",")}]"
