@@ -1,7 +1,10 @@
 # Notes
 
 ## Open questions about the spec
-None.
+- Is a key like `ann`, which one value's dictionaries nearly always have, an id or a field? Which id a
+  dictionary has is no evidence, but a field that one variant always has must reveal the tag, even if
+  only a lower tag shows that it's a field. I take it for a field just where there may be such a tag.
+  README.md's "Limits" has the rule.
 
 ## Rules that must always hold
 1. Every sample that I added is valid under the schema, whatever my rulings are.

@@ -171,7 +171,9 @@ four samples of each variant are often enough.
 What one value has at a position may be records, and what another has, dictionaries. Those are asked
 whether they have the records' names, but never which ids they have. A name is *steady* if three
 quarters of one value's objects have it, out of 8 or more. If two values each have a steady name in
-over a quarter of their objects, what it holds is compared apart, even in dictionaries.
+over a quarter of their objects, what it holds is compared apart, even in dictionaries. The keys of
+many variants together look like a dictionary's, so objects with a possible tag of their own, or below
+one, are taken to have their steady names as fields.
 
 Inside lists, evidence is counted in tagged objects, and a long list counts for no more than a short
 one. From 20 samples of each of two variants, a field that's in nine of ten items throughout one's
@@ -205,6 +207,12 @@ only one object has it, or at most a quarter do.
   like data if it starts with a digit, or has four digits, a / or an @ that isn't first. So any number
   of ids like `17` or `u2027` keep the tag. With over 1,000 like `ann` or `cus_NfFrU`, a tag is lost
   if its only sign is that it tells the record from the dictionary, unless you raise `max_keys`.
+- **An id that looks like a name can be taken for a field.** That's so if it's steady, and the
+  dictionaries, or objects between them and the tag, have a possible tag: a field that's text in all of
+  them, within the limits, and neither always the same nor always different. Whether that one predicts
+  anything isn't asked. So if `ann` is in all of one shop's dictionaries as `"yes"` or `"no"`, and
+  in no other's, `shop` is the tag. Without a possible tag, having a steady name is no evidence, even if
+  it's really a field.
 - **A rare variant needs a clear sign.** A field that's in nine of ten objects or items of one variant
   isn't enough if the other has a tenth as many samples, since the tag then saves under half of its
   bits. Lower `min_saved_percent` for such a feed.

@@ -49,16 +49,13 @@ pub fn find_features(
   take search.found
 }
 
-// Asks about each key that a record has, and compares the dictionaries' values, whatever their keys
-// are, apart from those of the fixed names.
+// Asks about each key that may be a field, and compares the dictionaries' values, whatever their
+// keys are, apart from those of the fixed names.
 fn Search.compare_objects(edit self, path: Str, rows: [Row]) {
   if rows.size < 2 { return }
 
   var asked = Set<Str>()
-  for row in rows {
-    if row.is_dictionary { continue }
-    for key, _ in row.fields { asked.add(key) }
-  }
+  for row in rows { asked.extend(row.keys_to_ask(@thresholds)) }
 
   fixed = fixed_names(rows, @thresholds)
   for key in asked.union(fixed) {

@@ -17,8 +17,9 @@ pub data Column {
   nested: List<read Tally> = [],
 }
 
-// A column, with the tagged objects that its values come from.
-pub data Side { column: Column, owners: Owners }
+// A column, with the tagged objects that its values come from. It `may_be_split` if there's a
+// possible tag between those and it, whose variants would each be judged apart.
+pub data Side { column: Column, owners: Owners, may_be_split: Bool = false }
 
 // The objects among a side's values. Only dictionaries can have `forgotten` some keys, and those
 // all look like data for as long as it `has_names`.
@@ -29,6 +30,7 @@ pub data Row {
   is_dictionary: Bool = false,
   forgotten: Column = Column {},
   has_names: Bool = true,
+  may_be_split: Bool = false,
 }
 
 pub fn Column.add(edit self, tally: read Tally) {
@@ -63,7 +65,11 @@ pub fn Side.items(self) -> Side? {
   }
 
   if lengths.filled == 0 { return none }
-  Side { owners: @owners.of_items(lengths, items.total()), column: items }
+  Side {
+    owners: @owners.of_items(lengths, items.total()),
+    column: items,
+    may_be_split: @may_be_split,
+  }
 }
 
 pub fn Side.objects(self, limits: Limits, thresholds: Thresholds) -> Row? {
@@ -72,7 +78,7 @@ pub fn Side.objects(self, limits: Limits, thresholds: Thresholds) -> Row? {
   all = @column.of(:object)
   if all.count == 0 { return none }
 
-  var row = Row { owners: @owners.of_some(all) }
+  var row = Row { owners: @owners.of_some(all), may_be_split: @may_be_split }
   for tally in @column.nested {
     objects = tally.objects else continue
     row.lengths.merge(objects.lengths)
@@ -93,9 +99,28 @@ pub fn Side.objects(self, limits: Limits, thresholds: Thresholds) -> Row? {
     by_key = row.fields.map((name, column) => (name, column.counts))
     counts = count_keys(row.lengths.filled, by_key, thresholds)
     row.is_dictionary = judge_keys(counts, thresholds).is_dictionary
+    row.may_be_split = @may_be_split
+      or row.fields.any(
+        (name, column) => column.counts.texts == all.count and @column.may_have_tag(name, limits)
+      )
   }
 
   row
+}
+
+// True if the field is within the limits for a tag, and is neither the same in all the objects nor
+// different in each. Scoring it here would take twice as long for each level that has such a field.
+fn Column.may_have_tag(self, name: Str, limits: Limits) -> Bool {
+  var values = Set<Str>()
+  for tally in @nested {
+    objects = tally.objects else continue
+    :by_key(groups) = objects.members else return false
+    texts = groups.candidates.get(name) else return false
+    for text in texts { values.add(text) }
+    if values.size > limits.max_tag_values { return false }
+  }
+
+  1 < values.size < @counts.objects
 }
 
 fn Row.add_pool(edit self, pool: read Pool) {
@@ -134,7 +159,7 @@ pub fn Row.field(self, key: Str) -> Side? {
   from self
 
   column = try @fields.get(key)
-  Side { column, owners: @owners.of_some(column.total()) }
+  Side { column, owners: @owners.of_some(column.total()), may_be_split: @may_be_split }
 }
 
 fn Row.holders(self, key: Str) -> Size { @fields.get(key)?.counts.total() else 0 }
@@ -152,6 +177,15 @@ pub fn Row.steady_names(self, thresholds: Thresholds) -> List<Str> {
     is_wanted = is_steady(column.counts.total(), @lengths.filled, thresholds)
     if is_wanted and not looks_like_data(key) { some(key) } else { none }
   })
+}
+
+// Returns the keys whose presence is a feature. The keys of many variants together look like a
+// dictionary's, so objects that may be split are taken to have their steady names as fields.
+pub fn Row.keys_to_ask(self, thresholds: Thresholds) -> List<Str> {
+  from self
+
+  if not @is_dictionary { return @fields.keys() }
+  if @may_be_split { @steady_names(thresholds) } else { [] }
 }
 
 // Returns the values of all the other keys, if there are any.
@@ -174,5 +208,5 @@ pub fn Row.values_but(self, fixed: Set<Str>) -> Side? {
     @owners.of_contents(@lengths, all).of_some(kept)
   }
 
-  Side { column: values, owners }
+  Side { column: values, owners, may_be_split: @may_be_split }
 }

@@ -41,6 +41,25 @@ test "a dictionary is asked about a record's fields until it has more than max_k
   expect summary.infer().union()?.tag == tag
 }
 
+// Every dictionary of the first shop has the id "ann", and all have two rare ones.
+fn tag_with_steady_id(value_of_ann: Str) -> Text {
+  samples = List.filled_by(40, n => {
+    value = value_of_ann.replace("#", "{n}").replace("%", "{n % 3}")
+    ann = if n % 2 == 0 { "\"ann\":{value}," } else { "" }
+    "\{\"shop\":\"{n % 2}\",\"v\":\{{ann}\"a{n}\":\"x\",\"b{n}\":\"x\"}}"
+  })
+
+  schema_of(samples).union()?.tag else ""
+}
+
+// An id that looks like a name is only taken for a field if the dictionaries may be variants.
+test tag_with_steady_id {
+  "1"    => ""
+  `"x"`  => ""
+  `"x#"` => ""
+  `"x%"` => "shop"
+}
+
 test "without a ruling, an object is never part record and part dictionary" {
   mostly_ids = schema_of(numbered(10, [`{"name": 1, "#a": 1, "#b": 1}`]))
   expect verdict(mostly_ids, `{"99": 1}`) == "valid"

@@ -3,7 +3,7 @@
 
 import big { Nat }
 import json { Node }
-import shapes { Object, TagVerdict, Thresholds }
+import shapes { Limits, Object, TagVerdict, Thresholds }
 import ./feeds { Feed }
 import ./key_model { key_row, looks_like_data }
 import ./values { items_in, keys_of, members_of, texts_at, type_of }
@@ -17,7 +17,12 @@ data Bounds { count: Int, fewest: Int, most: Int, most_each: Int }
 
 // The values at one position under one value of the tag. `lists` bounds the nearest lists that
 // they're in, unless a dictionary is nearer.
-data Part { values: List<Found>, bounds: Bounds, lists: Bounds? = none }
+data Part {
+  values: List<Found>,
+  bounds: Bounds,
+  lists: Bounds? = none,
+  has_passed_possible_tag: Bool = false,
+}
 
 // The number of ways to say which values have a feature, without the tag and with it.
 data Ways { feature: Text, without_tag: Nat, with_tag: Nat }
@@ -66,7 +71,7 @@ fn Part.keeping(self, take values: List<Found>) -> Part {
     bounds.fewest = max(bounds.fewest, lists.keeping(lists_filled(values)).fewest)
   }
 
-  Part { values, bounds, lists: @lists }
+  Part { ..self, values, bounds }
 }
 
 fn Part.only(self, is_kept: fn(Node) -> Bool) -> Part {
@@ -103,7 +108,7 @@ fn Part.opening(self, is_list: Bool, left_out: [Text] = []) -> Part {
   gone = left_out.count(key => @holders(key) > 0)
   is_in_each = lengths.all(length => length > gone)
   bounds = if is_in_each { Bounds { ..all, count: values.size } } else { all.keeping(values.size) }
-  Part { values, bounds, lists: if is_list { holders } else { none } }
+  Part { ..self, values, bounds, lists: if is_list { holders } else { none } }
 }
 
 fn Part.holders(self, key: Str) -> Int { @values.count(value => value.node.get(key) is not none) }
@@ -172,6 +177,17 @@ fn step(key: Str) -> Text {
   if is_plain { ".{key}" } else { "[\"{key}\"]" }
 }
 
+fn has_possible_tag(objects: [Node], limits: Limits) -> Bool {
+  keys = keys_of(objects)
+  keys.size <= limits.max_keys and keys.any(key => {
+    texts = texts_at(key, objects)
+    objects.all(object => object.at(key).as_text() is not none)
+      and (limits.tag_names?.has(key) else true)
+      and texts.all(text => text.size <= limits.max_tag_bytes)
+      and 2 <= texts.size <= min(limits.max_tag_values, objects.size - 1)
+  })
+}
+
 fn object_features(path: Str, records: [Part], dictionaries: [Part], made: Feed) -> List<Ways> {
   all = records + dictionaries
   named = dictionaries.filter(part => part.names().size <= made.limits.max_keys)
@@ -182,8 +198,12 @@ fn object_features(path: Str, records: [Part], dictionaries: [Part], made: Feed)
       .filter(name => all.count(part => part.often_has(name, made.thresholds)) > 1)
   }
 
-  var found = List<Ways>()
-  for key in keys_of(records.flat_map(part => part.nodes())) {
+  var found = List<Ways>(), fields = Set.of(keys_of(records.flat_map(part => part.nodes())))
+  for part in named {
+    if part.has_passed_possible_tag { fields.extend(part.steady_names(made.thresholds)) }
+  }
+
+  for key in fields {
     asked = if looks_like_data(key) { copy records } else { records + named }
     found += ways_for("{path}{step(key)} present", asked, object => object.get(key) is not none)
     if fixed.has(key) { continue }
@@ -208,7 +228,8 @@ fn value_features(path: Str, parts: [Part], made: Feed) -> List<Ways> {
   }
 
   for part in parts {
-    objects = part.only(value => type_of(value) == "object")
+    var objects = part.only(value => type_of(value) == "object")
+    if has_possible_tag(objects.nodes(), made.limits) { objects.has_passed_possible_tag = true }
     is_dictionary = key_row(objects.nodes(), made.limits, made.thresholds).1
     if is_dictionary { dictionaries.push(objects) } else { records.push(objects) }
   }
