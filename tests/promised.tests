@@ -90,3 +90,19 @@ test "payloads of text with tags of their own reveal the tag above them" {
   expect verdict(schema, `{"source":"git","data":{"action":"a1","p1":"y","q1":"z"}}`) == "valid"
   expect verdict(schema, `{"source":"git","data":{}}`) == "$.data.action is missing"
 }
+
+fn stock_and_prices(shops: Size, price: Str) -> List<Text> {
+  List.filled_by(shops, n => n).flat_map(n => [
+    copy `{"type":"stock","by_shop":{"1":{"count":1}}}`,
+    "\{\"type\":\"price\",\"by_shop\":\{\"{n}\":{price}}}",
+  ])
+}
+
+test "a field below an id that one variant always has reveals the tag, and the id doesn't" {
+  shops = each(20, 500)
+  schema = tagged_schema(stock_and_prices(shops, `{"cents":1}`), "type")
+  expect verdict(schema, `{"type":"price","by_shop":{"777":{"cents":5}}}`) == "valid"
+  expect verdict(schema, `{"type":"stock","by_shop":{"1":{"cents":1}}}`)
+    == `$.by_shop["1"].cents wasn't in the samples`
+  expect schema_of(stock_and_prices(shops, `{"count":1}`)).union() is none
+}
