@@ -20,6 +20,10 @@ test "the tag is found, however each variant holds the levels above the field" (
   _ = tagged_schema(each(made, with_rare_objects(made, seed)).samples, "t")
 }
 
+test "without the field, the ids and the rare names that each has make no tag" {
+  expect schema_of(signed_feed(u64(each(0..200)), has_sign: false).samples).union() is none
+}
+
 // Each of 30 optional objects is in two circles and two boxes.
 fn figures_with_rare_objects(circle: Str) -> List<Text> {
   var samples = List.filled(20, copy circle) + List.filled(20, copy `"type":"box"`)

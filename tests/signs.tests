@@ -9,28 +9,41 @@ import ./feeds { Feed }
 // How the way down to the field goes on.
 type Step = items | ids | name
 
+// Which ids a variant's objects have. Only new ones make them dictionaries.
+type Ids = new | one | two | one_of_three_names
+
 // What a variant's objects have beside a name.
 type Company = nothing | new_ids | rare_names
 
-data Level { step: Step, company: List<Company>, is_in_half_of_b: Bool }
+// With `has_total`, there's a name beside the ids, which doesn't lead to the field.
+data Level {
+  step: Step,
+  company: List<Company>,
+  is_in_half_of_b: Bool,
+  ids: List<Ids>,
+  has_total: Bool,
+}
 
 // What the objects at the bottom have beside the field. A payload's fields depend on a tag, which
 // is its own or is in an object above it. They're all of one type, and so look like a dictionary's.
 type Payload = plain | own_tag | tag_above
 
-pub fn signed_feed(seed: u64, most_levels: Size = 3) -> Feed {
+pub fn signed_feed(seed: u64, most_levels: Size = 3, has_sign: Bool = true) -> Feed {
   var rng = random.new(seed)
   levels = List.filled_by(rng.below(most_levels + 1), at => Level {
     step: Step.all[rng.below(Step.all.size)],
     company: List.filled_by(2, _ => Company.all[rng.below(Company.all.size)]),
     is_in_half_of_b: at == 0 and rng.below(3) == 0,
+    ids: any_ids(edit rng),
+    has_total: rng.below(3) == 0,
   })
 
   payload = Payload.all[rng.below(Payload.all.size)]
   (kinds, sign) = (2 + rng.below(5), [`"x"`, "null"][rng.below(2)])
   samples = List.filled_by(40, at => {
     sample = Sample { variant: at % 2, number: at / 2, payload, kind: at / 2 % kinds, sign }
-    "\{\"t\":\"{["a", "b"][at % 2]}\",\"v\":{sample.value(edit rng, levels, at % 2 == 0)}}"
+    value = sample.value(edit rng, levels, has_sign and at % 2 == 0)
+    "\{\"t\":\"{["a", "b"][at % 2]}\",\"v\":{value}}"
   })
 
   Feed { samples, limits: Limits {}, thresholds: Thresholds {} }
@@ -57,7 +70,14 @@ fn Sample.value(self, edit rng: Rng, levels: [Level], has_sign: Bool) -> Text {
   // Only some of the keys lead to the sign.
   var leading = List<Text>(), others = List<Text>()
   if level.step == :ids {
-    leading = new_ids(edit rng, 1 + rng.below(2))
+    leading = match level.ids[@variant] {
+      :new => new_ids(edit rng, 2 + rng.below(2))
+      :one => ["1"]
+      :two => ["1", "2"]
+      :one_of_three_names => [["north", "south", "east"][rng.below(3)]]
+    }
+
+    if level.has_total { others.push("total") }
   } else {
     is_left_out = level.is_in_half_of_b and @variant == 1 and @number % 2 == 0
     if not is_left_out { leading.push("main") }
@@ -67,6 +87,13 @@ fn Sample.value(self, edit rng: Rng, levels: [Level], has_sign: Bool) -> Text {
   members = leading.map(key => "\"{key}\":{@value(edit rng, rest, has_sign)}")
     + others.map(key => "\"{key}\":{@value(edit rng, rest, false)}")
   "\{{members.join(",")}}"
+}
+
+// At least one variant has dictionaries.
+fn any_ids(edit rng: Rng) -> List<Ids> {
+  var ids: List<Ids> = [:new, Ids.all[rng.below(Ids.all.size)]]
+  rng.shuffle(edit ids)
+  ids
 }
 
 fn company_keys(edit rng: Rng, company: Company) -> List<Text> {
