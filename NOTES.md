@@ -62,8 +62,10 @@
   of a list of n counts as 1/n of that list, an empty list counts for nothing, and any doubt that's
   left goes against the tag.
 - If one value of a field has records at a position, and another has dictionaries, a field of the
-  records is a feature unless its key looks like data. Dictionaries are left out of that comparison
+  records is a feature unless its key looks like data. Dictionaries aren't asked about those fields
   if over `max_keys` of their keys look like names. Any number may look like data.
+- Two values' records are compared by key, even beside a third's dictionaries. Below such a key, unless
+  it's a steady name, records' values aren't also compared with dictionaries'.
 - A steady name is only compared apart in dictionaries if no value's dictionaries there have over
   `max_keys` names. It's then left out of their other values. `rare_key_percent` sets the quarter, and
   `min_changing_objects` the 8 objects, which don't include empty ones.

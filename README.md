@@ -168,12 +168,15 @@ tag, if that's at least 4 bits after an allowance for chance. The allowance grow
 that a field counts, so it counts only its strongest, as many as leave it the most bits. Three or
 four samples of each variant are often enough.
 
-What one value has at a position may be records, and what another has, dictionaries. Those are asked
-whether they have the records' names, but never which ids they have. A name is *steady* if three
-quarters of one value's objects have it, out of 8 or more. If two values each have a steady name in
-over a quarter of their objects, what it holds is compared apart, even in dictionaries. The keys of
-many variants together look like a dictionary's, so objects with a possible tag of their own, or below
-one, are taken to have their steady names as fields.
+One value may have records at a position, and another dictionaries. The dictionaries are asked whether
+they have the records' names, but never which ids they have. The records may be dictionaries that
+repeat their keys, so their values are compared with the dictionaries' too, unless they always have a
+name that no dictionary does.
+
+A name is *steady* if three quarters of one value's objects have it, out of 8 or more. If two values
+each have a steady name in over a quarter of their objects, what it holds is compared apart, even in
+dictionaries. The keys of many variants together look like a dictionary's, so objects with a possible
+tag of their own, or below one, are taken to have their steady names as fields.
 
 Inside lists, evidence is counted in tagged objects, and a long list counts for no more than a short
 one. From 20 samples of each of two variants, a field that's in nine of ten items throughout one's
@@ -202,11 +205,15 @@ only one object has it, or at most a quarter do.
   outer lists or the dictionaries vary much in size. In trials with 20 samples of each variant, it
   was always found with 1 to 3 inner lists in each, and almost never with 1 to 20 inner lists or
   dictionary entries. The lengths of the innermost lists don't matter.
-- **A dictionary is only compared with a record while it has at most `max_keys` names.** Past
+- **A dictionary is only asked about a name while it has at most `max_keys` names.** Past
   `max_keys` keys, it forgets those that look like data, and goes on counting the others. A key looks
   like data if it starts with a digit, or has four digits, a / or an @ that isn't first. So any number
   of ids like `17` or `u2027` keep the tag. With over 1,000 like `ann` or `cus_NfFrU`, a tag is lost
-  if its only sign is that it tells the record from the dictionary, unless you raise `max_keys`.
+  if its only sign is a name that the dictionary lacks, or is below one name among the others, unless
+  you raise `max_keys`.
+- **A sign has to be in most of a dictionary's values,** unless it's below a steady name that both
+  variants have. Values are never compared id by id, so a field that's only below `"1"`, beside a `"2"`
+  without it, doesn't tell those objects from a dictionary.
 - **An id that looks like a name can be taken for a field.** That's so if it's steady, and the
   dictionaries, or objects between them and the tag, have a possible tag: a field that's text in all of
   them, within the limits, and neither always the same nor always different. Whether that one predicts

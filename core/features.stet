@@ -44,20 +44,25 @@ pub fn find_features(
   }
 
   var search = Search { limits, thresholds }
-  search.compare_objects("", rows)
+  search.compare_objects("", rows, is_second_look: false)
   search.found.sort_by(feature => (feature.path[..], Int(feature.question)))
   take search.found
 }
 
 // Asks about each key that may be a field, and compares the dictionaries' values, whatever their
-// keys are, apart from those of the fixed names.
-fn Search.compare_objects(edit self, path: Str, rows: [Row]) {
+// keys are, apart from those of the fixed names. Records beside dictionaries may be dictionaries
+// that happened to repeat their keys, so their values are compared with those too.
+//
+// Two such records' values are then also compared by key, which `is_second_look`. Below that, no
+// record is taken for a dictionary, or each level could double the work.
+fn Search.compare_objects(edit self, path: Str, rows: [Row], is_second_look: Bool) {
   if rows.size < 2 { return }
 
   var asked = Set<Str>()
   for row in rows { asked.extend(row.keys_to_ask(@thresholds)) }
 
   fixed = fixed_names(rows, @thresholds)
+  is_pooling = not is_second_look and rows.any(row => row.is_dictionary)
   for key in asked.union(fixed) {
     field_path = "{path}{paths.key_step(key)}"
     if asked.has(key) {
@@ -67,11 +72,15 @@ fn Search.compare_objects(edit self, path: Str, rows: [Row]) {
     is_fixed = fixed.has(key)
     fields =
       rows.filter_map(row => if is_fixed or not row.is_dictionary { row.field(key) } else { none })
-    @compare_values(field_path, fields)
+    @compare_values(field_path, fields, is_second_look or (is_pooling and not is_fixed))
   }
 
-  values = rows.filter_map(row => if row.is_dictionary { row.values_but(fixed) } else { none })
-  @compare_values("{path}.*", values)
+  values = rows.filter_map(row => {
+    is_pooled = row.is_dictionary or (is_pooling and not row.has_name_that_dictionaries_lack(rows))
+    if is_pooled { row.values_but(fixed) } else { none }
+  })
+
+  @compare_values("{path}.*", values, is_second_look)
 }
 
 // Returns the names whose values are compared apart even in dictionaries, as a fixed field's would
@@ -89,15 +98,16 @@ fn fixed_names(rows: [Row], thresholds: Thresholds) -> Set<Str> {
 }
 
 // allow(may-not-terminate): each call is a level further down the samples, whose depth is limited.
-fn Search.compare_values(edit self, path: Str, sides: [Side]) {
+fn Search.compare_values(edit self, path: Str, sides: [Side], is_second_look: Bool) {
   if sides.size < 2 { return }
 
   for question in [Question.null, :boolean, :number, :text, :list] {
     @note(path, question, sides.filter_map(side => share_of(side, question)))
   }
 
-  @compare_values("{path}[*]", sides.filter_map(side => side.items()))
-  @compare_objects(path, sides.filter_map(side => side.objects(@limits, @thresholds)))
+  @compare_values("{path}[*]", sides.filter_map(side => side.items()), is_second_look)
+  rows = sides.filter_map(side => side.objects(@limits, @thresholds))
+  @compare_objects(path, rows, is_second_look)
 }
 
 fn Search.note(edit self, path: Str, question: Question, shares: [Share]) {

@@ -168,6 +168,17 @@ pub fn Row.often_has(self, key: Str, thresholds: Thresholds) -> Bool {
   not is_rare(@holders(key), @lengths.filled, thresholds)
 }
 
+// True if these objects always have a name that the dictionaries among `rows` never do, which shows
+// that they're something else.
+pub fn Row.has_name_that_dictionaries_lack(self, rows: [Row]) -> Bool {
+  @fields.any((key, column) => {
+    column.counts.total() == @lengths.filled
+      and rows.all(
+        row => not row.is_dictionary or (row.can_be_asked(key) and row.holders(key) == 0)
+      )
+  })
+}
+
 // Returns the names that are rarely missing, if there are enough objects for that not to be chance.
 pub fn Row.steady_names(self, thresholds: Thresholds) -> List<Str> {
   from self

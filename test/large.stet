@@ -87,6 +87,22 @@ fn deepest_samples() {
   for sample in samples { schema.check(sample) }
 }
 
+// At each level, one value of the tag has dictionaries, and all the others have records with one
+// id.
+fn records_beside_dictionaries() {
+  var summary = Summary.new()
+  for n in 0..180 {
+    var inner = "1"
+    for level in 0..90 {
+      inner = "\{\"1\":{inner}{if level == n / 2 { ",\"{n + 2}\":1" } else { "" }}}"
+    }
+
+    summary.add("\{\"t\":\"{n / 2}\",\"v\":{inner}}")
+  }
+
+  ensure(summary.infer().counts.objects == 180, "comparing them both ways doesn't take forever")
+}
+
 // There are as many names as max_keys allows, and each is a fixed field with a ruling of its own.
 fn fixed_fields_among_ids() {
   count = 300_000
@@ -151,6 +167,7 @@ fn main() {
   uneven_lists()
   many_ids()
   deepest_samples()
+  records_beside_dictionaries()
   fixed_fields_among_ids()
   deepest_rulings()
   longest_numbers()

@@ -4,7 +4,7 @@
 import random
 import shapes { Schema }
 import ./feeds { with_rare_objects }
-import ./helpers { rule, schema_of, summary_of, verdict }
+import ./helpers { numbered, rule, schema_of, summary_of, verdict }
 import ./signs { signed_feed }
 
 // Returns the schema, once it's seen to have just the variants that ruling `tag` the tag gives.
@@ -109,4 +109,15 @@ test "a field below an id that one variant always has reveals the tag, and the i
   expect verdict(schema, `{"type":"stock","by_shop":{"1":{"cents":1}}}`)
     == `$.by_shop["1"].cents wasn't in the samples`
   expect schema_of(stock_and_prices(shops, `{"count":1}`)).union() is none
+}
+
+test "it's the same with a third variant, whichever two of them differ" {
+  (stock, orders, prices) = each(
+    (`{"1":{"n":1}}`, `{"1":{"n":1}}`, `{"#":{"cents":1}}`),
+    (`{"1":{"x":1},"2":{}}`, `{"1":{},"2":{"x":1}}`, `{"#":{}}`),
+  )
+  samples = [("stock", stock), ("order", orders), ("price", prices)].flat_map(
+    ((type, shops)) => numbered(20, ["\{\"type\":\"{type}\",\"by_shop\":{shops}}"])
+  )
+  _ = tagged_schema(samples, "type")
 }

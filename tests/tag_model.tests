@@ -22,6 +22,7 @@ data Part {
   bounds: Bounds,
   lists: Bounds? = none,
   has_passed_possible_tag: Bool = false,
+  may_be_pooled: Bool = true,
 }
 
 // The number of ways to say which values have a feature, without the tag and with it.
@@ -207,14 +208,29 @@ fn object_features(path: Str, records: [Part], dictionaries: [Part], made: Feed)
     asked = if looks_like_data(key) { copy records } else { records + named }
     found += ways_for("{path}{step(key)} present", asked, object => object.get(key) is not none)
     if fixed.has(key) { continue }
-    found += value_features("{path}{step(key)}", records.map(part => part.field(key)), made)
+    by_key = records.map(part => Part {
+      ..part.field(key),
+      may_be_pooled: part.may_be_pooled and dictionaries.is_empty(),
+    })
+
+    found += value_features("{path}{step(key)}", by_key, made)
   }
 
   for name in fixed {
     found += value_features("{path}{step(name)}", all.map(part => part.field(name)), made)
   }
 
-  found + value_features("{path}.*", dictionaries.map(part => part.opening(false, fixed)), made)
+  // A record is also taken for a dictionary, unless a name surely tells it from those.
+  var pooled = copy dictionaries
+  for part in records {
+    is_apart = named.size == dictionaries.size and part.names().any(name => {
+      part.holders(name) == part.filled() and named.all(other => other.holders(name) == 0)
+    })
+
+    if part.may_be_pooled and not dictionaries.is_empty() and not is_apart { pooled.push(part) }
+  }
+
+  found + value_features("{path}.*", pooled.map(part => part.opening(false, fixed)), made)
 }
 
 fn value_features(path: Str, parts: [Part], made: Feed) -> List<Ways> {
