@@ -1,0 +1,59 @@
+// Times the package on wide, flat rows with hundreds of possible tags. Each time is only compared
+// with another on the same machine.
+import random
+import shapes { Schema, Summary }
+
+data Wrong { what: Text }
+
+fn ensure(holds: Bool, what: Str) {
+  if not holds { fail Wrong { what } }
+}
+
+data Run { schema: Schema, adding: Duration, inferring: Duration }
+
+fn Run.total(self) -> Duration { @adding + @inferring }
+
+fn run(rows: [Text]) -> Run {
+  start = Clock.monotonic()
+  var summary = Summary.new()
+  for row in rows { summary.add(row) }
+  added = Clock.monotonic()
+  schema = summary.infer()
+  Run { schema, adding: added - start, inferring: Clock.monotonic() - added }
+}
+
+// The machine may be busy, so a slow run gets one more try.
+fn run_in_time(rows: [Text], is_in_time: fn(Run) -> Bool, what: Str) -> Schema {
+  var last = run(rows)
+  if not is_in_time(last) { last = run(rows) }
+  ensure(is_in_time(last), "{what}: adding took {last.adding}, and inferring {last.inferring}")
+  take last.schema
+}
+
+// The rows take turns to have each of the `endings`.
+fn survey(answers: [Str], endings: [Str]) -> List<Text> {
+  var rng = random.new(1)
+  List.filled_by(25_000, n => {
+    columns =
+      List.filled_by(400, at => "\"q{at}\":{answers[rng.below(2)]},\"n{at}\":{rng.below(10)}")
+    "\{{columns.join(",")}{endings[n % endings.size]}}"
+  })
+}
+
+fn surveys() {
+  limit = run(survey(["true", "false"], [""])).total() * 5
+  answers: List<Str> = [`"yes"`, `"no"`]
+
+  plain = run_in_time(survey(answers, [""]), each => each.total() <= limit, "over {limit}")
+  ensure(plain.record()?.fields.count(field => field.is_required()) == 800, "all are required")
+  ensure(plain.describe().count("it predicts too little\n") == 400, "no answer is the tag")
+
+  forms = survey(answers, [`,"form":"long","extra":1`, `,"form":"short"`])
+  tagged = run_in_time(forms, each => each.total() <= limit, "over {limit}, with a tag")
+  union = tagged.union() else fail Wrong { what: "there's a tag" }
+  ensure(union.tag == "form", "the form is the tag")
+  ensure(union.variant("long")?.field("extra")?.is_required() == true, "long forms have more")
+  ensure(union.variant("short") is some(short) and short.field("extra") is none, "short ones don't")
+}
+
+fn main() { surveys() }
