@@ -56,4 +56,52 @@ fn surveys() {
   ensure(union.variant("short") is some(short) and short.field("extra") is none, "short ones don't")
 }
 
-fn main() { surveys() }
+// A column takes each row's value from one of these lists. A # is a digit, and a % the row's
+// number.
+const tag_columns: List<List<Text>> = [[`"yes"`, `"no"`], [`"#"`], [`"a#"`, `"b#"`, `"c#"`]]
+
+const even_columns: List<List<Text>> = [
+  ["null"],
+  ["true", "false"],
+  ["#", "#.5"],
+  [`"same"`],
+  [`"row %"`],
+  ["[]", "[#]", "[#,#]"],
+  [`{"low":#,"high":[#]}`],
+]
+
+// An empty text leaves the column out.
+const odd_columns: List<List<Text>> = [["#", ""], ["#", "#", "null"], ["true", `"#"`, "#", ""]]
+
+// Half of the columns are possible tags, one in fifty is odd, and the rest are of one even kind.
+fn table(even: [Text], seed: u64) -> List<Text> {
+  var rng = random.new(seed)
+  columns = List.filled_by(800, at => copy match at % 50 {
+    0 => odd_columns[rng.below(odd_columns.size)][..]
+    1..=25 => tag_columns[rng.below(tag_columns.size)][..]
+    else => even
+  })
+
+  (open, close) = [("", ""), ("[", "]"), (`{"row":`, "}")][rng.below(3)]
+  List.filled_by(2000, row => {
+    var members = List<Text>()
+    for at, column in columns {
+      value = column[rng.below(column.size)].replace("%", "{row}").replace("#", "{rng.below(10)}")
+      if not value.is_empty() { members.push("\"c{at}\":{value}") }
+    }
+
+    "{open}\{{members.join(",")}}{close}"
+  })
+}
+
+// Adding looks at each value once, so it's the measure of what's in step with the input.
+fn tables() {
+  for at, even in even_columns {
+    _ = run_in_time(table(even, u64(at)), each => each.inferring <= each.adding * 5, "with {even}")
+  }
+}
+
+fn main() {
+  tables()
+  surveys()
+}
