@@ -256,8 +256,12 @@ ordinary events, and up to two thirds for samples that are nearly all numbers. E
 that's counted apart keeps its own ends, which added 13% to the memory for rows with 20 possible tags
 and 5 numbers, and 45% for 900 names whose records each had a number.
 
-Inferring looks at each value once for each possible tag above it, so it's slow if there's one at
-every level of deep samples. 3,000 samples of 99 such levels (4 MB) took 4 s.
+A field that's in every object, with one type or one shallow shape, is read once for all the possible
+tags beside it. So a survey of 25,000 rows, with 400 yes/no answers and 400 numbers in each (210 MB),
+took 8 s and 3 GB, against 3 s with booleans for the answers. Inferring looks at any other value once
+for each possible tag above it. That survey took four times as long with some nulls in every column of
+numbers. It's also slow if there's a possible tag at every level of deep samples: 3,000 samples of 99
+such levels (4 MB) took 4 s.
 
 The evidence has the whole path of each feature, once for each field that predicts it, so it can be
 far larger than the samples. With a key of 100 KB above 10,000 predicted fields, 0.8 MB of samples

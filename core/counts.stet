@@ -44,21 +44,21 @@ pub fn Counts.total(self) -> Int {
   @nulls + @booleans + @integers + @floats + @texts + @lists + @objects
 }
 
-internal fn Counts.add(edit self, kind: Kind) {
+internal fn Counts.add(edit self, kind: Kind, count: Size = 1) {
   claim every each: Kind {
-    @count(each) == (old self).count(each) + if each == kind { 1 } else { 0 }
+    @count(each) == (old self).count(each) + if each == kind { count } else { 0 }
   }
 
-  claim @total() == (old self).total() + 1
+  claim @total() == (old self).total() + count
 
   match kind {
-    :null => @nulls += 1
-    :boolean => @booleans += 1
-    :integer => @integers += 1
-    :float => @floats += 1
-    :text => @texts += 1
-    :list => @lists += 1
-    :object => @objects += 1
+    :null => @nulls += count
+    :boolean => @booleans += count
+    :integer => @integers += count
+    :float => @floats += count
+    :text => @texts += count
+    :list => @lists += count
+    :object => @objects += count
   }
 }
 

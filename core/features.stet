@@ -5,8 +5,9 @@ import ./bits { Cost, Share, cost_of }
 import ./owners { Owners }
 import ./paths
 import ./settings { Limits, Thresholds }
-import ./sides { Column, Row, Side }
+import ./sides { Row, Side }
 import ./tally { Groups }
+import ./varying { Varying }
 import ./weights { Amount }
 
 // What's asked of a position. Each type is only asked of the values that aren't of an earlier one,
@@ -21,26 +22,28 @@ pub fn Feature.saved_bits(self) -> F64 { @cost.without_tag - @cost.with_tag }
 
 type Search { limits: Limits, thresholds: Thresholds, found: List<Feature> = [] }
 
-// Returns the features in order of their paths. `at` is the candidate's position in `groups`. The
-// other candidates are text in every object, so they have nothing to predict.
+// Returns the features in order of their paths. `at` is the candidate's position in `groups`, and
+// `varying` has their only fields with anything to predict.
 pub fn find_features(
   groups: Groups,
+  varying: Map<Str, Varying>,
   at: Size,
   limits: Limits,
   thresholds: Thresholds,
 ) -> List<Feature> {
   values = groups.candidates.value_at(at).size
-  var objects = List.filled(values, Amount {}), columns = List.filled(values, Map<Str, Column>())
+  var objects = List.filled(values, Amount {}), value_of_group = List<Int>()
   for label, group in groups.by_label {
-    objects[label[at]] =
-      objects[label[at]].plus(Amount { count: group.count, weight: group.weight })
-    edit fields = columns[label[at]]
-    for name, field in group.fields { fields.get_or_insert(name, Column {}).add(field) }
+    value = label[at]
+    objects[value] = objects[value].plus(Amount { count: group.count, weight: group.weight })
+    value_of_group.push(value)
   }
 
-  var rows = List<Row>()
-  for value, fields in take columns {
-    rows.push(Row { fields, owners: Owners.of_one_each(objects[value]) })
+  var rows = objects.map(all => Row { owners: Owners.of_one_each(all) })
+  for name, field in varying {
+    for value, column in field.split(value_of_group, values) {
+      if column.counts.total() > 0 { rows[value].fields[name] = column }
+    }
   }
 
   var search = Search { limits, thresholds }

@@ -12,7 +12,8 @@ fn features_of(values: [Str], limits: Limits = Limits {}) -> Text {
 
   objects = tally.objects else panic("objects were added")
   :by_key(groups) = objects.members else panic("there are two keys")
-  features = find_features(groups, 0, limits, Thresholds {})
+  fields = varying.varying_fields(groups, limits, Thresholds {})
+  features = find_features(groups, fields, 0, limits, Thresholds {})
   features
     .map(each => "{each.path} {each.question.name} {each.cost.without_tag.to_fixed(1)}")
     .join(", ")

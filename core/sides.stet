@@ -38,7 +38,12 @@ pub fn Column.add(edit self, tally: read Tally) {
 
   @counts.merge(tally.counts)
   @weights.merge(tally.weights)
-  if tally.lists is not none or tally.objects is not none { @nested.push(tally) }
+  if tally.is_nested() { @nested.push(tally) }
+}
+
+pub fn Column.add_amount(edit self, kind: Kind, amount: Amount) {
+  @counts.add(kind, amount.count)
+  @weights.add(kind, amount.weight)
 }
 
 fn Column.merge(edit self, other: Column) {
@@ -136,9 +141,7 @@ fn Row.add_groups(edit self, groups: read Groups, all: Amount) {
   from groups
 
   for name, _ in groups.candidates {
-    edit column = @fields.get_or_insert(name, Column {})
-    column.counts.texts += all.count
-    column.weights.add(:text, all.weight)
+    @fields.get_or_insert(name, Column {}).add_amount(:text, all)
   }
 
   for _, group in groups.by_label {

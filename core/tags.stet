@@ -4,6 +4,7 @@ import ./bits { rounding, to_choose }
 import ./features { Feature, find_features }
 import ./settings { Limits, Thresholds }
 import ./tally { Groups }
+import ./varying { Varying, varying_fields }
 
 pub table TagVerdict | explanation: Str {
   chosen             | "it predicts the shape best"
@@ -32,6 +33,12 @@ pub data TagScore {
 pub fn judge_tags(groups: Groups, limits: Limits, thresholds: Thresholds) -> List<TagEvidence> {
   var tags = groups.former_candidates().map(name => TagEvidence { name, verdict: :over_limits })
   rivals = groups.candidates.count((_, values) => values.size > 1)
+  varying = if rivals > 0 {
+    varying_fields(groups, limits, thresholds)
+  } else {
+    Map<Str, Varying>()
+  }
+
   for at in 0..groups.candidates.size {
     name = groups.candidates.key_at(at)
     values = groups.candidates.value_at(at).size
@@ -40,7 +47,8 @@ pub fn judge_tags(groups: Groups, limits: Limits, thresholds: Thresholds) -> Lis
       continue
     }
 
-    score = score_of(values, find_features(groups, at, limits, thresholds), rivals, thresholds)
+    features = find_features(groups, varying, at, limits, thresholds)
+    score = score_of(values, features, rivals, thresholds)
     verdict: TagVerdict = if score.is_enough(thresholds) { :outdone } else { :too_weak }
     tags.push(TagEvidence { name, verdict, score })
   }

@@ -31,6 +31,8 @@ pub data Tally {
   objects: Box<Objects>? = none,
 }
 
+pub fn Tally.is_nested(self) -> Bool { @lists is not none or @objects is not none }
+
 pub data Lists { lengths: Lengths = Lengths {}, items: Tally = Tally {} }
 pub data Objects { lengths: Lengths = Lengths {}, members: Members = :by_key(Groups {}) }
 

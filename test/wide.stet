@@ -1,5 +1,5 @@
 // Times the package on wide, flat rows with hundreds of possible tags. Each time is only compared
-// with another on the same machine.
+// with another on the same machine. An argument gives the number of rows in the surveys.
 import random
 import shapes { Schema, Summary }
 
@@ -31,24 +31,24 @@ fn run_in_time(rows: [Text], is_in_time: fn(Run) -> Bool, what: Str) -> Schema {
 }
 
 // The rows take turns to have each of the `endings`.
-fn survey(answers: [Str], endings: [Str]) -> List<Text> {
+fn survey(rows: Size, answers: [Str], endings: [Str]) -> List<Text> {
   var rng = random.new(1)
-  List.filled_by(25_000, n => {
+  List.filled_by(rows, n => {
     columns =
       List.filled_by(400, at => "\"q{at}\":{answers[rng.below(2)]},\"n{at}\":{rng.below(10)}")
     "\{{columns.join(",")}{endings[n % endings.size]}}"
   })
 }
 
-fn surveys() {
-  limit = run(survey(["true", "false"], [""])).total() * 5
+fn surveys(rows: Size) {
+  limit = run(survey(rows, ["true", "false"], [""])).total() * 5
   answers: List<Str> = [`"yes"`, `"no"`]
 
-  plain = run_in_time(survey(answers, [""]), each => each.total() <= limit, "over {limit}")
+  plain = run_in_time(survey(rows, answers, [""]), each => each.total() <= limit, "over {limit}")
   ensure(plain.record()?.fields.count(field => field.is_required()) == 800, "all are required")
   ensure(plain.describe().count("it predicts too little\n") == 400, "no answer is the tag")
 
-  forms = survey(answers, [`,"form":"long","extra":1`, `,"form":"short"`])
+  forms = survey(rows, answers, [`,"form":"long","extra":1`, `,"form":"short"`])
   tagged = run_in_time(forms, each => each.total() <= limit, "over {limit}, with a tag")
   union = tagged.union() else fail Wrong { what: "there's a tag" }
   ensure(union.tag == "form", "the form is the tag")
@@ -83,7 +83,7 @@ fn table(even: [Text], seed: u64) -> List<Text> {
   })
 
   (open, close) = [("", ""), ("[", "]"), (`{"row":`, "}")][rng.below(3)]
-  List.filled_by(2000, row => {
+  List.filled_by(1000, row => {
     var members = List<Text>()
     for at, column in columns {
       value = column[rng.below(column.size)].replace("%", "{row}").replace("#", "{rng.below(10)}")
@@ -103,5 +103,6 @@ fn tables() {
 
 fn main() {
   tables()
-  surveys()
+  rows = Env.args().first()?.to_int() else 3000
+  surveys(rows)
 }

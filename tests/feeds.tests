@@ -219,6 +219,17 @@ pub fn with_rare_objects(made: Feed, seed: u64, most: Size = 120) -> Feed {
   Feed { ..made, samples }
 }
 
+// The same feed with a field that has one shape in all the samples, or in nearly all.
+pub fn with_even_field(made: Feed, seed: u64) -> Feed {
+  var rng = random.new(seed)
+  (usual, odd, percent) = (shape(edit rng, 3), shape(edit rng, 3), [0, 0, 20][rng.below(3)])
+  samples = made.samples.map(sample => {
+    "{sample[..sample.size - 1]},\"even\":{if rng.below(100) < percent { odd } else { usual }}}"
+  })
+
+  Feed { ..made, samples }
+}
+
 // The same feed with many different numbers, so that each position has a range of its own.
 pub fn with_numbers(made: Feed, seed: u64) -> Feed {
   var rng = random.new(seed)

@@ -5,7 +5,7 @@ import json { Node, Sample }
 import shapes { Counts, KeyReason, Limits, Object, Question, Record, Schema, Thresholds }
 import ./feeds {
   Feed, feed, ids_feed, keyed_feed, lopsided_feed, split_feed, tagged_feed, uneven_feed,
-  with_numbers, with_rare_objects,
+  with_even_field, with_numbers, with_rare_objects,
 }
 import ./helpers { summary_of, verdict }
 import ./key_model { key_counts, key_row }
@@ -127,6 +127,11 @@ test "so has the schema of a feed whose dictionaries have about max_keys names" 
 test "so has the schema of a feed whose records and dictionaries meet at any level" (seed: u64) {
   limits = Limits { max_keys: [3, 20, 40, 1000][Int(seed % 4)] }
   _ = audit_feed(Feed { ..signed_feed(seed, most_levels: 2), limits })
+}
+
+test "so has the schema of a feed with a field that seldom or never varies" {
+  seed = u64(each(0..300))
+  _ = audit_feed(with_even_field(tagged_feed(seed), seed))
 }
 
 test "so has the schema of a feed with rare objects" (seed: u64) {
