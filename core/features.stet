@@ -54,32 +54,36 @@ pub fn find_features(
 
 // Asks about each key that may be a field, and compares the dictionaries' values, whatever their
 // keys are, apart from those of the fixed names. Records beside dictionaries may be dictionaries
-// that happened to repeat their keys, so their values are compared with those too.
+// that happened to repeat their keys, so their values are pooled and compared with those too.
 //
-// Two such records' values are then also compared by key, which `is_second_look`. Below that, no
-// record is taken for a dictionary, or each level could double the work.
+// Comparing such records with each other, by key, is then a second look at their values. No record
+// is pooled in a second look, or each level could double the work.
 fn Search.compare_objects(edit self, path: Str, rows: [Row], is_second_look: Bool) {
   if rows.size < 2 { return }
 
-  var asked = Set<Str>()
-  for row in rows { asked.extend(row.keys_to_ask(@thresholds)) }
-
   fixed = fixed_names(rows, @thresholds)
-  is_pooling = not is_second_look and rows.any(row => row.is_dictionary)
-  for key in asked.union(fixed) {
-    field_path = "{path}{paths.key_step(key)}"
-    if asked.has(key) {
-      @note(field_path, :present, rows.filter_map(row => row.share_with(key)))
-    }
-
-    is_fixed = fixed.has(key)
-    fields =
-      rows.filter_map(row => if is_fixed or not row.is_dictionary { row.field(key) } else { none })
-    @compare_values(field_path, fields, is_second_look or (is_pooling and not is_fixed))
+  for name in fixed {
+    fields = rows.filter_map(row => row.field(name))
+    @compare_values("{path}{paths.key_step(name)}", fields, is_second_look)
   }
 
+  var keys = Set<Str>()
+  for row in rows { keys.extend(row.keys_to_ask(@thresholds)) }
+
+  has_dictionaries = rows.any(row => row.is_dictionary)
+  for key in keys {
+    field_path = "{path}{paths.key_step(key)}"
+    @note(field_path, :present, rows.filter_map(row => row.share_with(key)))
+    if fixed.has(key) { continue }
+
+    fields = rows.filter_map(row => if row.is_dictionary { none } else { row.field(key) })
+    @compare_values(field_path, fields, is_second_look or has_dictionaries)
+  }
+
+  if not has_dictionaries { return }
+
   values = rows.filter_map(row => {
-    is_pooled = row.is_dictionary or (is_pooling and not row.has_name_that_dictionaries_lack(rows))
+    is_pooled = row.is_dictionary or not (is_second_look or row.is_surely_a_record(rows))
     if is_pooled { row.values_but(fixed) } else { none }
   })
 

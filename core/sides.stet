@@ -171,9 +171,8 @@ pub fn Row.often_has(self, key: Str, thresholds: Thresholds) -> Bool {
   not is_rare(@holders(key), @lengths.filled, thresholds)
 }
 
-// True if these objects always have a name that the dictionaries among `rows` never do, which shows
-// that they're something else.
-pub fn Row.has_name_that_dictionaries_lack(self, rows: [Row]) -> Bool {
+// True if these objects always have a name that the dictionaries among `rows` never do.
+pub fn Row.is_surely_a_record(self, rows: [Row]) -> Bool {
   @fields.any((key, column) => {
     column.counts.total() == @lengths.filled
       and rows.all(
