@@ -211,9 +211,12 @@ only one object has it, or at most a quarter do.
   of ids like `17` or `u2027` keep the tag. With over 1,000 like `ann` or `cus_NfFrU`, a tag is lost
   if its only sign is a name that the dictionary lacks, or is below one name among the others, unless
   you raise `max_keys`.
-- **A sign has to be in most of a dictionary's values,** unless it's below a steady name that both
-  variants have. Values are never compared id by id, so a field that's only below `"1"`, beside a `"2"`
-  without it, doesn't tell those objects from a dictionary.
+- **A sign has to be in nearly all of a dictionary's values,** unless it's below a steady name that
+  both variants have. A dictionary's values are never compared id by id, so a field that's only below
+  `"1"`, beside a `"2"` without it, doesn't tell those objects from a dictionary.
+- **A field can only be missing from an object that's there.** If one variant always has `.a.b.c`, and
+  the other has `.a.b` in just a few samples, those few are all the evidence about `c`. The rest is
+  spread over `a` and `b`, and hundreds of unrelated features can then hide the tag.
 - **An id that looks like a name can be taken for a field.** That's so if it's steady, and the
   dictionaries, or objects between them and the tag, have a possible tag: a field that's text in all of
   them, within the limits, and neither always the same nor always different. Whether that one predicts
@@ -325,17 +328,22 @@ reaches the schema, is only tested.
 - In random feeds, a field that's unrelated to the shape became the tag less than 1 time in 16, and
   a real tag with two variants was found every time from 20 samples. Fields that come and go together
   each count as evidence, so with those and under 8 samples, a coincidence can be 1 time in 10.
-- From 20 samples of each variant, a tag is found if one always has a record with a field that the
-  other lacks, even if that's several levels down, or the other has a dictionary there, with up
-  to `max_keys` names. Against a dictionary, the field's key mustn't look like data. Forgetting the
-  dictionary's ids changes none of that tag's evidence. REVIEWS.md has two bugs that miss such a tag.
+- From 20 samples of each of two variants, a tag is found if one always has a record with a field that
+  the other lacks, outside the "Limits" above. That record may be several levels down, below lists, ids
+  or names that either variant holds in records or in dictionaries, and it may be a variant of a lower
+  tag. The other may have a dictionary there, with up to `max_keys` names. Against a dictionary, or keys
+  that look like one's, the field's key mustn't look like data. Forgetting the dictionary's ids changes
+  none of that tag's evidence.
 - From 20 samples of each variant, a tag is found if nine of ten items of one's lists differ from the
   other's by a field or a type, in lists of 1 to 1,000 items. A field that only predicts the lengths
   became the tag less than 1 time in 16.
-- Those tags are still found among up to 120 unrelated optional objects, and a field that always
-  predicts another is among 500. With such objects, coincidences stay below 1 in 16.
+- Those tags are still found among up to 120 unrelated optional objects, and from 100 samples of each
+  variant, a sign beside the tag is found among 500. With such objects, coincidences stay below 1 in 16.
 - Two objects have each feature that a field predicts, and two lack it, however long their lists
   are. Coincidences stay below 1 in 16 when a few objects hold most of the values.
+- With 400 possible tags in 800 columns, nearly all of one shape each, inferring takes at most five
+  times as long as adding. A survey takes at most five times as long as it does with booleans for its
+  answers, which slow/wide.sh checks with 25,000 rows.
 - Every character is escaped, or left alone, in the same way in the outline, paths and mismatches.
 - The outline says what the schema says. It's read back, and each count, `?`, range, reason and
   verdict is held against the schema, as are the bits and the order of the features that it names.

@@ -1,4 +1,5 @@
 # Reviews
+Bugs 1 to 4 and 6 have since been fixed. Bugs 5 and 7 are still open.
 
 ## 2027-01-07, at 298ad07
 Three bugs: two tags that README.md promises and the program misses, and one slow input. I found no
