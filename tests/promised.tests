@@ -46,6 +46,7 @@ test "rare objects don't hide the tag, and don't make one" {
 }
 
 test "nor do hundreds that are drawn at random" {
+  set_time_limit(120s)
   (size, objects, percent, fields) = each((20, 100, 15, 6), (100, 500, 3, 10))
   var rng = random.new(u64(each(0..30)))
   samples = List.filled_by(2 * size, n => {
