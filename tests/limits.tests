@@ -1,7 +1,6 @@
 // The limits that README.md warns of.
 
-import shapes { Limits, Thresholds }
-import ./feeds { Feed, with_rare_objects }
+import shapes { Limits }
 import ./helpers { numbered, schema_of, summary_of, verdict }
 
 test "repeated samples can make an id the tag, and tag_names rules it out" {
@@ -46,21 +45,6 @@ test "a sign below one id among others doesn't tell those objects from a diction
   samples =
     numbered(20, [`{"t": "a", "v": {"1": {"x": 1}, "2": {}}}`, `{"t": "b", "v": {"#": {}}}`])
   expect schema_of(samples).union() is none
-}
-
-test "unrelated fields can hide a sign that few of the other variant's samples have a place for" {
-  samples = numbered(20, [`{"t":"a","a":{"b":{"c":1}}}`])
-    + numbered(12, [`{"t":"b"}`])
-    + numbered(5, [`{"t":"b","a":{}}`])
-    + numbered(3, [`{"t":"b","a":{"b":{}}}`])
-  expect schema_of(samples).union()?.tag == "t"
-
-  made = Feed { samples, limits: Limits {}, thresholds: Thresholds {} }
-  are_missed = List.filled_by(20, seed => {
-    schema_of(with_rare_objects(made, u64(seed)).samples).union() is none
-  })
-
-  expect are_missed.has(true)
 }
 
 // Every dictionary of the first shop has the id "ann", and all have two rare ones.

@@ -2,8 +2,8 @@
 // find.
 
 import random
-import shapes { Schema }
-import ./feeds { with_rare_objects }
+import shapes { Limits, Schema, Thresholds }
+import ./feeds { Feed, split_feed, with_rare_objects }
 import ./helpers { numbered, rule, schema_of, summary_of, verdict }
 import ./signs { signed_feed }
 
@@ -61,6 +61,17 @@ test "nor do hundreds that are drawn at random" {
   })
 
   _ = tagged_schema(samples, "type")
+}
+
+test "nor do they if few of the other variant's samples have a place for the field" {
+  samples = numbered(20, [`{"t":"a","a":{"b":{"c":1}}}`])
+    + numbered(12, [`{"t":"b"}`])
+    + numbered(5, [`{"t":"b","a":{}}`])
+    + numbered(3, [`{"t":"b","a":{"b":{}}}`])
+
+  // In the second feed, few of the values of the other's dictionaries are objects.
+  made = each(Feed { samples, limits: Limits {}, thresholds: Thresholds {} }, split_feed(351))
+  _ = tagged_schema(with_rare_objects(made, u64(each(350..360))).samples, "t")
 }
 
 test "a field below a key that a record and a dictionary both have reveals the tag" {
