@@ -1,7 +1,9 @@
 // Counts how often a tag is found in random feeds. The seeds are fixed, so the counts are too.
 
 import random { Rng }
-import ./feeds { ids_feed, lopsided_feed, split_feed, uneven_feed, with_rare_objects }
+import ./feeds {
+  ids_feed, lopsided_feed, split_feed, thinning_feed, uneven_feed, with_rare_objects,
+}
 import ./helpers { schema_of, summary_of }
 
 const trials = 100
@@ -70,6 +72,10 @@ test "a difference in nine of ten items is enough, however long the lists are" (
 test "no number of unrelated fields hides any of those tags" (seed: u64, noise: u64) {
   made = each(split_feed(seed), ids_feed(seed), uneven_feed(seed, longest: 30))
   expect schema_of(with_rare_objects(made, noise).samples).union()?.tag == "t"
+}
+
+test "nor a tag whose field few of the other variant's samples have a place for" (seed: u64) {
+  expect schema_of(with_rare_objects(thinning_feed(seed), seed).samples).union()?.tag == "t"
 }
 
 test "nor do they often make a tag" {

@@ -120,6 +120,27 @@ pub fn split_feed(seed: u64) -> Feed {
   Feed { samples, limits: Limits {}, thresholds: Thresholds {} }
 }
 
+// The variant "a" always has the field "only", a few levels down. Two to six samples of "b" are
+// sure to go down as far, and the others stop at any level, with any plain value or an empty object.
+pub fn thinning_feed(seed: u64) -> Feed {
+  var rng = random.new(seed)
+  holders = List.filled_by(1 + rng.below(3), _ => (rng.below(3), 1 + rng.below(2)))
+  whole = 2 + rng.below(5)
+  samples = List.filled_by(40, at => {
+    is_whole = at % 2 == 0 or at / 2 < whole
+    skipped = if is_whole { 0 } else { rng.below(holders.size + 1) }
+    var inner = copy if at % 2 == 0 { `{"only":1}` } else { "\{}" }
+    if not is_whole and rng.below(4) > 0 { inner = scalars[rng.below(scalars.size)] }
+    for (holder, count) in holders[skipped..] {
+      inner = if holder == 0 { "\{\"in\":{inner}}" } else { repeated(inner, count, holder == 1, "{at}") }
+    }
+
+    "\{\"t\":\"{["a", "b"][at % 2]}\",\"v\":{inner}}"
+  })
+
+  Feed { samples, limits: Limits {}, thresholds: Thresholds {} }
+}
+
 // The variant "a" has records, and "b" has dictionaries of new ids, up to two levels down. Those
 // may also have the records' fields, but never "only". The field "u" has nothing to do with either,
 // and spreads the dictionaries over groups. There are often more ids than max_keys.
