@@ -60,7 +60,8 @@
 - A feature that only one object has, or only one lacks, is no evidence for a tag.
 - Inside lists and dictionaries, evidence is counted in tagged objects and not in values. Each item
   of a list of n counts as 1/n of that list, an empty list counts for nothing, and any doubt that's
-  left goes against the tag.
+  left goes against the tag. A sure sign is the exception, since it counts all the tagged objects of
+  the values that it's asked of. It takes `min_changing_objects` objects.
 - If one value of a field has records at a position, and another has dictionaries, a field of the
   records is a feature unless its key looks like data. Dictionaries aren't asked about those fields
   if over `max_keys` of their keys look like names. Any number may look like data.

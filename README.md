@@ -168,6 +168,10 @@ tag, if that's at least 4 bits after an allowance for chance. The allowance grow
 that a field counts, so it counts only its strongest, as many as leave it the most bits. Three or
 four samples of each variant are often enough.
 
+A feature is counted among the objects that have a place for it. But if some values have it in all
+their objects, 8 or more, and the others never do, or the other way round, it's a sure sign. All of
+those others' objects then count, even the ones that stop short of that place.
+
 One value may have records at a position, and another dictionaries. The dictionaries are asked whether
 they have the records' names, but never which ids they have. The records may be dictionaries that
 repeat their keys, so their values are compared with the dictionaries' too, unless they always have a
@@ -181,7 +185,7 @@ tag of their own, or below one, are taken to have their steady names as fields.
 Inside lists, evidence is counted in tagged objects, and a long list counts for no more than a short
 one. From 20 samples of each of two variants, a field that's in nine of ten items throughout one's
 lists, and never in the other's, reveals the tag, however the lengths vary. An empty list is no
-evidence, so only samples with items count toward the 20.
+evidence of that, so only samples with items count toward the 20.
 
 **Otherwise** the first row that applies decides. Empty objects aren't counted, and a key is *rare* if
 only one object has it, or at most a quarter do.
@@ -214,9 +218,9 @@ only one object has it, or at most a quarter do.
 - **A sign has to be in nearly all of a dictionary's values,** unless it's below a steady name that
   both variants have. A dictionary's values are never compared id by id, so a field that's only below
   `"1"`, beside a `"2"` without it, doesn't tell those objects from a dictionary.
-- **A field can only be missing from an object that's there.** If one variant always has `.a.b.c`, and
-  the other has `.a.b` in just a few samples, those few are all the evidence about `c`. The rest is
-  spread over `a` and `b`, and hundreds of unrelated features can then hide the tag.
+- **A feature takes two objects that lack it.** If one variant always has `.a.b.c`, and only one of the
+  other's samples is sure to have `.a.b`, `c` is no evidence. The tag then rests on `a` and `b`, and if
+  those are weak signs, hundreds of unrelated features can hide it.
 - **An id that looks like a name can be taken for a field.** That's so if it's steady, and the
   dictionaries, or objects between them and the tag, have a possible tag: a field that's text in all of
   them, within the limits, and neither always the same nor always different. Whether that one predicts
@@ -304,9 +308,9 @@ reaches the schema, is only tested.
   keys differ and all look like data, they're dictionaries. If some key doesn't look like data, and
   there's one object or there are few keys, they're records. The table's other cases, and which keys
   look like data, are only tested.
-- The evidence for a tag is never counted over more objects than could hold it: no more than there are
-  tagged objects, values, or lists or dictionaries that aren't empty. How many of those objects have
-  the feature is only tested.
+- A feature is never asked of more objects than could hold it: no more than there are tagged objects,
+  values, or lists or dictionaries that aren't empty. With the others that a sure sign counts, they're
+  still no more than the tagged objects. How many of them have the feature is only tested.
 
 **Only tested,** on generated feeds with unions, dictionaries and low limits:
 - Order and batching change no decision and none of the evidence.

@@ -9,8 +9,9 @@
 import math { tau }
 
 // Of the `size` objects with one value of the tag, `having` have the feature, and up to `in_doubt`
-// more may. There's no doubt about a value that always or never has it.
-pub data Share { size: Size, having: Size, in_doubt: Size = 0 }
+// more may. There's no doubt about a value that always or never has it. Such a value has
+// `unasked` more objects, which aren't known to have any place for the feature.
+pub data Share { size: Size, having: Size, in_doubt: Size = 0, unasked: Size = 0 }
   where 0 < size and having <= size and (in_doubt == 0 or 0 < having < size - in_doubt)
 
 pub data Cost { without_tag: F64, with_tag: F64 }
@@ -29,6 +30,24 @@ pub fn cost_of(shares: [Share]) -> Cost? {
   to_sort_values = to_choose(shares.size, mixed.size) + to_choose(pure.size, always)
   to_pick_objects = to_choose(mixed_size, mixed_having)
   Cost { without_tag: to_choose(size, having), with_tag: to_sort_values + to_pick_objects }
+}
+
+// A feature is a sure sign if `enough` objects give one answer, which are all that their values
+// have, and the other values never give it. Their objects with no place for the feature then differ
+// too, so this is the cost among all the objects. It's none for any other feature.
+pub fn cost_of_sure_sign(shares: [Share], enough: Size) -> Cost? {
+  if shares.any(share => share.is_mixed()) { return none }
+
+  is_sure = [true, false].any(answer => {
+    giving = shares.filter(share => (share.having > 0) == answer)
+    size_of(giving) >= enough and giving.all(share => share.unasked == 0)
+  })
+
+  if not is_sure { return none }
+  cost_of(shares.map(share => {
+    size = share.size + share.unasked
+    Share { size, having: if share.having > 0 { size } else { 0 } }
+  }))
 }
 
 fn Share.is_mixed(self) -> Bool { 0 < @having < @size }

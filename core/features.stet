@@ -1,7 +1,7 @@
 // Finds the features of some objects, at any depth, that differ from one object to another, and
 // measures how well a candidate for their tag predicts each.
 
-import ./bits { Cost, Share, cost_of }
+import ./bits { Cost, Share, cost_of, cost_of_sure_sign }
 import ./owners { Owners }
 import ./paths
 import ./settings { Limits, Thresholds }
@@ -118,7 +118,9 @@ fn Search.compare_values(edit self, path: Str, sides: [Side], is_second_look: Bo
 }
 
 fn Search.note(edit self, path: Str, question: Question, shares: [Share]) {
-  if cost_of(shares) is some(cost) { @found.push(Feature { path, question, cost }) }
+  among_asked = cost_of(shares) else return
+  cost = cost_of_sure_sign(shares, @thresholds.min_changing_objects) else among_asked
+  @found.push(Feature { path, question, cost })
 }
 
 // Returns none if every value is of an earlier type.

@@ -20,16 +20,17 @@ fn Spread.fewest_holding(self, count: Size) -> Int {
   max(count.ceil_div(@most_each), @fewest - (@values - count))
 }
 
-// The values come from at most `most` objects. Their weight is a share of `lists`. That's none if
-// there's no list between them and the tagged objects, or a dictionary is nearer than any list.
-pub type Owners { spread: Spread, most: Size, weight: Weight, lists: Spread? = none }
-  where spread.fewest <= most <= spread.values
+// The values come from at most `most` of the `tagged` objects. Their weight is a share of `lists`.
+// That's none if there's no list between them and the tagged objects, or a dictionary is nearer
+// than any list.
+pub type Owners { spread: Spread, most: Size, tagged: Size, weight: Weight, lists: Spread? = none }
+  where spread.fewest <= most <= min(spread.values, tagged)
 
 pub fn Owners.of_one_each(all: Amount) -> Owners {
   claim result.most == all.count
 
   spread = Spread { values: all.count, fewest: all.count, most_each: 1 }
-  Owners { spread, most: all.count, weight: all.weight }
+  Owners { spread, most: all.count, tagged: all.count, weight: all.weight }
 }
 
 // Returns the owners of some of these values.
@@ -45,6 +46,7 @@ pub fn Owners.of_some(self, part: Amount) -> Owners {
   Owners {
     spread: Spread { values: part.count, fewest, most_each: @spread.most_each },
     most: min(@most, part.count),
+    tagged: @tagged,
     weight: part.weight,
     lists: @lists,
   }
@@ -71,6 +73,7 @@ pub fn Owners.of_contents(self, lengths: Lengths, contents: Amount) -> Owners {
   Owners {
     spread: Spread { values: contents.count, fewest: filled.spread.fewest, most_each },
     most: filled.most,
+    tagged: @tagged,
     weight: contents.weight,
   }
 }
@@ -93,10 +96,13 @@ pub fn Owners.share(self, having: Amount) -> Share? {
       and share.size == if 0 < having.count < @spread.values { @most } else { @spread.fewest }
   }
 
+  claim if result is some(share) { share.size + share.unasked <= @tagged }
+
   // Each bound is the one that does less for the tag.
   fewest = @spread.fewest
-  if having.count == 0 { return Share { size: fewest, having: 0 } }
-  if having.count == @spread.values { return Share { size: fewest, having: fewest } }
+  unasked = @tagged - fewest
+  if having.count == 0 { return Share { size: fewest, having: 0, unasked } }
+  if having.count == @spread.values { return Share { size: fewest, having: fewest, unasked } }
   if @most == 1 { return none }
 
   lacking = Amount { count: @spread.values, weight: @weight }.minus(having)

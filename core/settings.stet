@@ -34,8 +34,8 @@ pub data Thresholds {
   // A key is rare if no more than this share of the objects have it, or only one does. It's
   // steady if no more than this share lack it.
   rare_key_percent: Percent = 25,
-  // It takes this many objects to conclude that new keys will keep coming, or that a steady one
-  // will.
+  // It takes this many objects to conclude that new keys will keep coming, or that a key or a type
+  // that they keep having isn't chance.
   min_changing_objects: Size = 8,
   // A field predicts a feature if it saves this share of the bits that say which objects have it.
   min_saved_percent: Percent = 50,

@@ -121,7 +121,8 @@ pub fn split_feed(seed: u64) -> Feed {
 }
 
 // The variant "a" always has the field "only", a few levels down. Two to six samples of "b" are
-// sure to go down as far, and the others stop at any level, with any plain value or an empty object.
+// sure to go down as far, and the others stop at any level, with any plain value or an empty
+// object.
 pub fn thinning_feed(seed: u64) -> Feed {
   var rng = random.new(seed)
   holders = List.filled_by(1 + rng.below(3), _ => (rng.below(3), 1 + rng.below(2)))
@@ -132,7 +133,11 @@ pub fn thinning_feed(seed: u64) -> Feed {
     var inner = copy if at % 2 == 0 { `{"only":1}` } else { "\{}" }
     if not is_whole and rng.below(4) > 0 { inner = scalars[rng.below(scalars.size)] }
     for (holder, count) in holders[skipped..] {
-      inner = if holder == 0 { "\{\"in\":{inner}}" } else { repeated(inner, count, holder == 1, "{at}") }
+      inner = if holder == 0 {
+        "\{\"in\":{inner}}"
+      } else {
+        repeated(inner, count, holder == 1, "{at}")
+      }
     }
 
     "\{\"t\":\"{["a", "b"][at % 2]}\",\"v\":{inner}}"

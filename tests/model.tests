@@ -4,8 +4,8 @@
 import json { Node, Sample }
 import shapes { Counts, KeyReason, Limits, Object, Question, Record, Schema, Thresholds }
 import ./feeds {
-  Feed, feed, ids_feed, keyed_feed, lopsided_feed, split_feed, tagged_feed, uneven_feed,
-  with_even_field, with_numbers, with_rare_objects,
+  Feed, feed, ids_feed, keyed_feed, lopsided_feed, split_feed, tagged_feed, thinning_feed,
+  uneven_feed, with_even_field, with_numbers, with_rare_objects,
 }
 import ./helpers { summary_of, verdict }
 import ./key_model { key_counts, key_row }
@@ -109,7 +109,7 @@ test "a feed's schema has the true counts, and every sample is valid" (seed: u64
 }
 
 test "so has the schema of a lopsided feed, or of one whose variants differ deep down" (seed: u64) {
-  _ = audit_feed(each(lopsided_feed(seed, size: 8), split_feed(seed)))
+  _ = audit_feed(each(lopsided_feed(seed, size: 8), split_feed(seed), thinning_feed(seed)))
 }
 
 test "so has the schema of a feed whose lists vary in length" (seed: u64) {

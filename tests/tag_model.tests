@@ -18,6 +18,7 @@ data Bounds { count: Int, fewest: Int, most: Int, most_each: Int }
 // The values at one position under one value of the tag. `lists` bounds the nearest lists that
 // they're in, unless a dictionary is nearer.
 data Part {
+  tagged: Int,
   values: List<Found>,
   bounds: Bounds,
   lists: Bounds? = none,
@@ -141,12 +142,13 @@ fn scaled(having: Bounds, lacking: Bounds, asked: Bounds) -> (Int, Int, Int)? {
 }
 
 // `ask` returns none for a value that the question isn't asked of.
-fn ways_for(feature: Str, parts: [Part], ask: fn(Node) -> Bool?) -> List<Ways> {
+fn ways_for(feature: Str, parts: [Part], made: Feed, ask: fn(Node) -> Bool?) -> List<Ways> {
   shares = parts.filter_map(part => {
     asked = part.only(value => ask(value) is not none)
     having = asked.only(value => ask(value) == true)
     lacking = asked.only(value => ask(value) == false)
-    scaled(having.bounds, lacking.bounds, asked.bounds)
+    (size, least, most) = try scaled(having.bounds, lacking.bounds, asked.bounds)
+    (size, least, most, part.tagged)
   })
 
   never_have = shares.filter(share => share.1 == 0)
@@ -169,7 +171,21 @@ fn ways_for(feature: Str, parts: [Part], ask: fn(Node) -> Bool?) -> List<Ways> {
   with_tag = choose(shares.size, never_have.size)
     .mul(choose(shares.size - never_have.size, mixed.size))
     .mul(choose(mixed_size, mixed_having))
-  [Ways { feature, without_tag: choose(size, having), with_tag }]
+
+  // If some values give one answer in all their objects, and the rest never do, all objects count.
+  always_have = shares.filter(share => share.1 == share.0)
+  is_sure = mixed.is_empty() and [always_have, never_have].any(giving => {
+    tagged = giving.sum(share => share.3)
+    tagged >= made.thresholds.min_changing_objects and giving.sum(share => share.0) == tagged
+  })
+
+  without_tag = if is_sure {
+    choose(shares.sum(share => share.3), always_have.sum(share => share.3))
+  } else {
+    choose(size, having)
+  }
+
+  [Ways { feature, without_tag, with_tag }]
 }
 
 fn step(key: Str) -> Text {
@@ -206,7 +222,12 @@ fn object_features(path: Str, records: [Part], dictionaries: [Part], made: Feed)
 
   for key in fields {
     asked = if looks_like_data(key) { copy records } else { records + named }
-    found += ways_for("{path}{step(key)} present", asked, object => object.get(key) is not none)
+    found += ways_for(
+      "{path}{step(key)} present",
+      asked,
+      made,
+      object => object.get(key) is not none,
+    )
     if fixed.has(key) { continue }
     by_key = records.map(part => Part {
       ..part.field(key),
@@ -238,7 +259,7 @@ fn value_features(path: Str, parts: [Part], made: Feed) -> List<Ways> {
 
   var found = List<Ways>(), records = List<Part>(), dictionaries = List<Part>()
   for at, type in types[..types.size - 1] {
-    found += ways_for("{path} {type}", parts, value => {
+    found += ways_for("{path} {type}", parts, made, value => {
       if types[..at].has(type_of(value)) { none } else { some(type_of(value) == type) }
     })
   }
@@ -266,7 +287,7 @@ fn score_of(tag: Str, objects: [Node], rivals: Int, made: Feed) -> Score {
   parts = texts_at(tag, objects).map(text => {
     values = objects.filter(object => object.at(tag).as_text() == text)
     bounds = Bounds { count: values.size, fewest: values.size, most: values.size, most_each: 1 }
-    Part { values: values.map(node => Found { node }), bounds }
+    Part { tagged: values.size, values: values.map(node => Found { node }), bounds }
   })
 
   features = object_features("", parts, [], made)
