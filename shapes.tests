@@ -34,10 +34,21 @@ test "a repeated key is refused at any depth, in an object of any size" {
 }
 
 test "summaries with different limits aren't merged" {
-  var summary = Summary.new(), other = Summary.new(Limits { max_keys: 5 })
+  limits = each(Limits { max_keys: 5 }, Limits { tag_names: Set<Text>() }, Limits { max_depth: 99 })
+  var summary = Summary.new(), other = Summary.new(limits)
   other.add("1")
-  expect summary.merge(other) fails LimitsDiffer {}
-  expect summary.sample_count() == 0
+  expect summary.merge(copy other) fails LimitsDiffer {}
+  expect other.merge(copy summary) fails LimitsDiffer {}
+  expect summary.sample_count() == 0 and other.sample_count() == 1
+  expect "{LimitsDiffer {}}" == "summaries can only be merged if they have the same limits"
+}
+
+test "the order of tag_names doesn't keep summaries from being merged" {
+  var summary = Summary.new(Limits { tag_names: Set<Text>.of(["a", "b"]) })
+  var other = Summary.new(Limits { tag_names: Set<Text>.of(["b", "a"]) })
+  other.add("1")
+  summary.merge(other)
+  expect summary.sample_count() == 1
 }
 
 test "the deepest sample that can be allowed is valid under its schema" {

@@ -1,11 +1,14 @@
-import ./helpers { numbered, schema_of }
+import shapes { Schema }
+import ./helpers { numbered, rule, schema_of, summary_of }
 
 // Returns the keywords that follow "$schema".
-fn keywords_for(samples: [Str]) -> Text {
-  written = schema_of(numbered(10, samples)).to_json_schema()
+fn keywords_of(schema: Schema) -> Text {
+  written = schema.to_json_schema()
   start = `{"$schema":"https://json-schema.org/draft/2020-12/schema",`
   written.strip_prefix(start)?.strip_suffix("}") else "no dialect in {written}"
 }
+
+fn keywords_for(samples: [Str]) -> Text { keywords_of(schema_of(numbered(10, samples))) }
 
 test keywords_for {
   []                                 => `"not":true`
@@ -32,4 +35,18 @@ test "each variant fixes the tag's value" {
       `"required":["t","x"],"additionalProperties":false},`,
       `{"properties":{"t":{"const":"b"}},"required":["t"],"additionalProperties":false}]`,
     ].join("")
+}
+
+test "fixed fields are properties, and the other keys' values are additional ones" {
+  summary = summary_of([`{"total":1,"17":true}`, `{"total":2,"next":"c"}`])
+  expect keywords_of(summary.infer_with([rule("$", :dictionaries(["total", "next"]))]))
+    == [
+      `"type":"object","properties":{"next":{"type":"string"},"total":{"type":"integer"}},`,
+      `"required":["total"],"additionalProperties":{"type":"boolean"}`,
+    ].join("")
+}
+
+test "a dictionary that only had fixed fields has no additional properties" {
+  schema = summary_of([`{"total":1}`]).infer_with([rule("$", :dictionaries(["total"]))])
+  expect keywords_of(schema).ends_with(`,"additionalProperties":{"not":true}`)
 }
