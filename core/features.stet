@@ -2,10 +2,11 @@
 // measures how well a candidate for their tag predicts each.
 
 import ./bits { Cost, Share, cost_of, cost_of_sure_sign }
+import ./columns { Entries }
 import ./owners { Owners }
 import ./paths
 import ./settings { Limits, Thresholds }
-import ./sides { Row, Side }
+import ./sides { ObjectSide, Side }
 import ./tally { Groups }
 import ./varying { Varying }
 import ./weights { Amount }
@@ -39,15 +40,21 @@ pub fn find_features(
     value_of_group.push(value)
   }
 
-  var rows = objects.map(all => Row { owners: Owners.of_one_each(all) })
+  var entries = List.filled(values, Entries {})
   for name, field in varying {
     for value, column in field.split(value_of_group, values) {
-      if column.counts.total() > 0 { rows[value].fields[name] = column }
+      if column.counts.total() > 0 { entries[value].by_key[name] = column }
     }
   }
 
+  var sides = List<ObjectSide>()
+  for value, own in take entries {
+    owners = Owners.of_one_each(objects[value])
+    sides.push(ObjectSide { entries: own, form: :records, owners })
+  }
+
   var search = Search { limits, thresholds }
-  search.compare_objects("", rows, is_second_look: false)
+  search.compare_objects("", sides, is_second_look: false)
   search.found.sort_by(feature => (feature.path[..], Int(feature.question)))
   take search.found
 }
@@ -58,33 +65,33 @@ pub fn find_features(
 //
 // Comparing such records with each other, by key, is then a second look at their values. No record
 // is pooled in a second look, or each level could double the work.
-fn Search.compare_objects(edit self, path: Str, rows: [Row], is_second_look: Bool) {
-  if rows.size < 2 { return }
+fn Search.compare_objects(edit self, path: Str, sides: [ObjectSide], is_second_look: Bool) {
+  if sides.size < 2 { return }
 
-  fixed = fixed_names(rows, @thresholds)
+  fixed = fixed_names(sides, @thresholds)
   for name in fixed {
-    fields = rows.filter_map(row => row.field(name))
+    fields = sides.filter_map(side => side.field(name))
     @compare_values("{path}{paths.key_step(name)}", fields, is_second_look)
   }
 
   var keys = Set<Str>()
-  for row in rows { keys.extend(row.keys_to_ask(@thresholds)) }
+  for side in sides { keys.extend(side.keys_to_ask(@thresholds)) }
 
-  has_dictionaries = rows.any(row => row.is_dictionary)
+  has_dictionaries = sides.any(side => not side.has_records())
   for key in keys {
     field_path = "{path}{paths.key_step(key)}"
-    @note(field_path, :present, rows.filter_map(row => row.share_with(key)))
+    @note(field_path, :present, sides.filter_map(side => side.share_with(key)))
     if fixed.has(key) { continue }
 
-    fields = rows.filter_map(row => if row.is_dictionary { none } else { row.field(key) })
+    fields = sides.filter_map(side => if side.has_records() { side.field(key) } else { none })
     @compare_values(field_path, fields, is_second_look or has_dictionaries)
   }
 
   if not has_dictionaries { return }
 
-  values = rows.filter_map(row => {
-    is_pooled = row.is_dictionary or not (is_second_look or row.is_surely_a_record(rows))
-    if is_pooled { row.values_but(fixed) } else { none }
+  values = sides.filter_map(side => {
+    is_pooled = not side.has_records() or not (is_second_look or side.is_surely_a_record(sides))
+    if is_pooled { side.values_but(fixed) } else { none }
   })
 
   @compare_values("{path}.*", values, is_second_look)
@@ -93,14 +100,15 @@ fn Search.compare_objects(edit self, path: Str, rows: [Row], is_second_look: Boo
 // Returns the names whose values are compared apart even in dictionaries, as a fixed field's would
 // be. Those are steady on one side, and can be compared on two. If a dictionary has forgotten its
 // names there are none, since its values would differ from the others' just by including theirs.
-fn fixed_names(rows: [Row], thresholds: Thresholds) -> Set<Str> {
-  from rows
+fn fixed_names(sides: [ObjectSide], thresholds: Thresholds) -> Set<Str> {
+  from sides
 
   var names = Set<Str>()
-  if rows.all(row => not row.is_dictionary) or rows.any(row => not row.has_names) { return names }
+  if sides.all(side => side.has_records()) { return names }
+  if sides.any(side => side.form == :nameless_dictionaries) { return names }
 
-  for row in rows { names.extend(row.steady_names(thresholds)) }
-  names.retain(name => rows.count(row => row.often_has(name, thresholds)) >= 2)
+  for side in sides { names.extend(side.steady_names(thresholds)) }
+  names.retain(name => sides.count(side => side.often_has(name, thresholds)) >= 2)
   names
 }
 
@@ -113,8 +121,8 @@ fn Search.compare_values(edit self, path: Str, sides: [Side], is_second_look: Bo
   }
 
   @compare_values("{path}[*]", sides.filter_map(side => side.items()), is_second_look)
-  rows = sides.filter_map(side => side.objects(@limits, @thresholds))
-  @compare_objects(path, rows, is_second_look)
+  objects = sides.filter_map(side => side.objects(@limits, @thresholds))
+  @compare_objects(path, objects, is_second_look)
 }
 
 fn Search.note(edit self, path: Str, question: Question, shares: [Share]) {

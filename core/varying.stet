@@ -2,11 +2,12 @@
 // candidates and a group for each row, so this is done once for all the candidates, and each then
 // reads a short list for each field that varies.
 
+import ./columns { Column }
 import ./counts { Kind }
 import ./keys { looks_like_data }
 import ./owners { Owners }
 import ./settings { Limits, Thresholds }
-import ./sides { Column, Side }
+import ./sides { Side }
 import ./tally { Groups, Tally }
 import ./weights { Amount, Weight }
 
@@ -63,13 +64,13 @@ fn has_one_shape(side: Side, levels: Size, limits: Limits, thresholds: Threshold
   if by_type.count(count => count > 0) > 1 { return false }
   if side.items() is some(items) { return has_one_shape(items, levels - 1, limits, thresholds) }
 
-  row = side.objects(limits, thresholds) else return true
-  not row.is_dictionary
-    and row.fields.all((key, column) => {
+  objects = side.objects(limits, thresholds) else return true
+  objects.has_records()
+    and objects.entries.by_key.all((key, column) => {
       column.counts.total() == counts.objects and not looks_like_data(key)
     })
-    and row.fields.all((key, _) => {
-      field = row.field(key) else panic("it's one of the fields")
+    and objects.entries.by_key.all((key, _) => {
+      field = objects.field(key) else panic("it's one of the fields")
       has_one_shape(field, levels - 1, limits, thresholds)
     })
 }
