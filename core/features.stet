@@ -23,6 +23,13 @@ pub fn Feature.saved_bits(self) -> F64 { @cost.without_tag - @cost.with_tag }
 
 type Search { limits: Limits, thresholds: Thresholds, found: List<Feature> = [] }
 
+// Where the search is. Records that stand beside dictionaries may be dictionaries that happened to
+// repeat their keys, so they're read both ways. Below one of their keys that's no longer done, or
+// each level could double the work.
+data Position { path: Text = "", reads_records_both_ways: Bool = true }
+
+fn Position.below(self, step: Str) -> Position { Position { ..self, path: "{@path}{step}" } }
+
 // Returns the features in order of their paths. `at` is the candidate's position in `groups`, and
 // `varying` has their only fields with anything to predict.
 pub fn find_features(
@@ -32,6 +39,16 @@ pub fn find_features(
   limits: Limits,
   thresholds: Thresholds,
 ) -> List<Feature> {
+  var search = Search { limits, thresholds }
+  search.compare_objects(Position {}, sides_of(groups, varying, at))
+  search.found.sort_by(feature => (feature.path[..], Int(feature.question)))
+  take search.found
+}
+
+// Returns the objects that have each value of a candidate. They'd be variants, which are records.
+fn sides_of(groups: Groups, varying: Map<Str, Varying>, at: Size) -> List<ObjectSide> {
+  from varying
+
   values = groups.candidates.value_at(at).size
   var objects = List.filled(values, Amount {}), value_of_group = List<Int>()
   for label, group in groups.by_label {
@@ -40,71 +57,96 @@ pub fn find_features(
     value_of_group.push(value)
   }
 
-  var entries = List.filled(values, Entries {})
+  var sides = objects.map(all => {
+    ObjectSide { entries: Entries {}, form: :records, owners: Owners.of_one_each(all) }
+  })
+
   for name, field in varying {
     for value, column in field.split(value_of_group, values) {
-      if column.counts.total() > 0 { entries[value].by_key[name] = column }
+      if column.counts.total() > 0 { sides[value].entries.by_key[name] = column }
     }
   }
 
-  var sides = List<ObjectSide>()
-  for value, own in take entries {
-    owners = Owners.of_one_each(objects[value])
-    sides.push(ObjectSide { entries: own, form: :records, owners })
-  }
-
-  var search = Search { limits, thresholds }
-  search.compare_objects("", sides, is_second_look: false)
-  search.found.sort_by(feature => (feature.path[..], Int(feature.question)))
-  take search.found
+  sides
 }
 
-// Asks about each key that may be a field, and compares the dictionaries' values, whatever their
-// keys are, apart from those of the fixed names. Records beside dictionaries may be dictionaries
-// that happened to repeat their keys, so their values are pooled and compared with those too.
-//
-// Comparing such records with each other, by key, is then a second look at their values. No record
-// is pooled in a second look, or each level could double the work.
-fn Search.compare_objects(edit self, path: Str, sides: [ObjectSide], is_second_look: Bool) {
+// allow(may-not-terminate): each call is a level further down the samples, whose depth is limited.
+fn Search.compare_values(edit self, at: Position, sides: [Side]) {
   if sides.size < 2 { return }
 
-  fixed = fixed_names(sides, @thresholds)
-  for name in fixed {
-    fields = sides.filter_map(side => side.field(name))
-    @compare_values("{path}{paths.key_step(name)}", fields, is_second_look)
+  @compare_types(at, sides)
+  @compare_values(at.below("[*]"), sides.filter_map(side => side.items()))
+  @compare_objects(at, sides.filter_map(side => side.objects(@limits, @thresholds)))
+}
+
+fn Search.compare_types(edit self, at: Position, sides: [Side]) {
+  for question in [Question.null, :boolean, :number, :text, :list] {
+    cost = @feature_cost(sides.filter_map(side => share_of(side, question))) else continue
+    @found.push(Feature { path: at.path, question, cost })
   }
+}
+
+// Records are compared key by key. Once there are dictionaries, that's only so for the steady
+// names, and among the records.
+fn Search.compare_objects(edit self, at: Position, sides: [ObjectSide]) {
+  if sides.size < 2 { return }
 
   var keys = Set<Str>()
   for side in sides { keys.extend(side.keys_to_ask(@thresholds)) }
-
-  has_dictionaries = sides.any(side => not side.has_records())
-  for key in keys {
-    field_path = "{path}{paths.key_step(key)}"
-    @note(field_path, :present, sides.filter_map(side => side.share_with(key)))
-    if fixed.has(key) { continue }
-
-    fields = sides.filter_map(side => if side.has_records() { side.field(key) } else { none })
-    @compare_values(field_path, fields, is_second_look or has_dictionaries)
+  @compare_presence(at, sides, keys)
+  if sides.all(side => side.has_records()) {
+    @compare_fields(at, sides, keys)
+    return
   }
 
-  if not has_dictionaries { return }
-
-  values = sides.filter_map(side => {
-    is_pooled = not side.has_records() or not (is_second_look or side.is_surely_a_record(sides))
-    if is_pooled { side.values_but(fixed) } else { none }
-  })
-
-  @compare_values("{path}.*", values, is_second_look)
+  steady = shared_steady_names(sides, @thresholds)
+  @compare_fields(at, sides, steady)
+  @compare_other_values(at, sides, steady)
+  keys.retain(key => not steady.has(key))
+  @compare_records(at, sides, keys)
 }
 
-// Returns the names whose values are compared apart even in dictionaries, as a fixed field's would
-// be. Those are steady on one side, and can be compared on two. If a dictionary has forgotten its
-// names there are none, since its values would differ from the others' just by including theirs.
-fn fixed_names(sides: [ObjectSide], thresholds: Thresholds) -> Set<Str> {
+fn Search.compare_presence(edit self, at: Position, sides: [ObjectSide], keys: Set<Str>) {
+  for key in keys {
+    cost = @feature_cost(sides.filter_map(side => side.share_with(key))) else continue
+    @found.push(Feature { path: at.below(paths.key_step(key)).path, question: :present, cost })
+  }
+}
+
+// Compares what each of these keys holds, on all the sides that have it.
+fn Search.compare_fields(edit self, at: Position, sides: [ObjectSide], keys: Set<Str>) {
+  for key in keys {
+    @compare_values(at.below(paths.key_step(key)), sides.filter_map(side => side.field(key)))
+  }
+}
+
+// The same for just the records that stand beside some dictionaries.
+fn Search.compare_records(edit self, at: Position, sides: [ObjectSide], keys: Set<Str>) {
+  by_key = Position { ..at, reads_records_both_ways: false }
+  for key in keys {
+    fields = sides.filter_map(side => if side.has_records() { side.field(key) } else { none })
+    @compare_values(by_key.below(paths.key_step(key)), fields)
+  }
+}
+
+// Compares the dictionaries' values, whatever their keys are, apart from those of the steady names.
+fn Search.compare_other_values(edit self, at: Position, sides: [ObjectSide], steady: Set<Str>) {
+  values = sides.filter_map(side => {
+    may_be_dictionaries =
+      not side.has_records() or (at.reads_records_both_ways and not side.is_surely_a_record(sides))
+    if may_be_dictionaries { side.values_but(steady) } else { none }
+  })
+
+  @compare_values(at.below(".*"), values)
+}
+
+// Returns the names whose values are compared apart even in dictionaries. Those are steady on one
+// side, and can be compared on two. If some dictionaries are nameless there are none, since their
+// values would differ from the others' just by including those of the names.
+fn shared_steady_names(sides: [ObjectSide], thresholds: Thresholds) -> Set<Str> {
   from sides
 
   var names = Set<Str>()
-  if sides.all(side => side.has_records()) { return names }
   if sides.any(side => side.form == :nameless_dictionaries) { return names }
 
   for side in sides { names.extend(side.steady_names(thresholds)) }
@@ -112,23 +154,10 @@ fn fixed_names(sides: [ObjectSide], thresholds: Thresholds) -> Set<Str> {
   names
 }
 
-// allow(may-not-terminate): each call is a level further down the samples, whose depth is limited.
-fn Search.compare_values(edit self, path: Str, sides: [Side], is_second_look: Bool) {
-  if sides.size < 2 { return }
-
-  for question in [Question.null, :boolean, :number, :text, :list] {
-    @note(path, question, sides.filter_map(side => share_of(side, question)))
-  }
-
-  @compare_values("{path}[*]", sides.filter_map(side => side.items()), is_second_look)
-  objects = sides.filter_map(side => side.objects(@limits, @thresholds))
-  @compare_objects(path, objects, is_second_look)
-}
-
-fn Search.note(edit self, path: Str, question: Question, shares: [Share]) {
-  among_asked = cost_of(shares) else return
-  cost = cost_of_sure_sign(shares, @thresholds.min_changing_objects) else among_asked
-  @found.push(Feature { path, question, cost })
+// Returns none if the sides' answers are no feature.
+fn Search.feature_cost(self, shares: [Share]) -> Cost? {
+  among_asked = try cost_of(shares)
+  cost_of_sure_sign(shares, @thresholds.min_changing_objects) else among_asked
 }
 
 // Returns none if every value is of an earlier type.
