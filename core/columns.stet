@@ -1,7 +1,7 @@
 // Reads what several groups have at one position as if it were one Tally. The groups' tallies are
 // only borrowed, since merging them for each candidate for a tag would copy them all.
 
-import ./counts { Counts, Kind }
+import ./counts { Counts, JsonType, Kind }
 import ./settings { Limits }
 import ./tally { Groups, Lengths, Pool, Tally }
 import ./weights { Amount, Weights }
@@ -36,8 +36,16 @@ pub fn Column.merge(edit self, other: Column) {
 
 pub fn Column.total(self) -> Amount { Amount { count: @counts.total(), weight: @weights.total() } }
 
-pub fn Column.of(self, kind: Kind) -> Amount {
-  Amount { count: @counts.count(kind), weight: @weights.of(kind) }
+pub fn Column.of(self, type: JsonType) -> Amount {
+  var amount = Amount {}
+  for kind in type.kinds {
+    count = @counts.count(kind)
+    if count > 0 {
+      amount = amount.plus(Amount { count, weight: @weights.of(kind) })
+    }
+  }
+
+  amount
 }
 
 // Returns the items of the lists among these values, and the lengths of those lists.

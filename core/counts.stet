@@ -5,6 +5,16 @@ import json
 // A number is an integer if it's written with no fraction and no exponent, so 1.0 is a float.
 pub type Kind = null | boolean | integer | float | text | list | object
 
+// Tags and dictionaries are decided by JSON's own types, in which integers and floats are one.
+internal table JsonType | kinds: List<Kind> {
+  null                  | [:null]
+  boolean               | [:boolean]
+  number                | [:integer, :float]
+  text                  | [:text]
+  list                  | [:list]
+  object                | [:object]
+}
+
 // An absent field has no value, so it isn't counted here at all.
 pub data Counts {
   nulls: Size = 0,
@@ -43,6 +53,8 @@ pub fn Counts.count(self, kind: Kind) -> Size {
 pub fn Counts.total(self) -> Int {
   @nulls + @booleans + @integers + @floats + @texts + @lists + @objects
 }
+
+internal fn Counts.has(self, type: JsonType) -> Bool { type.kinds.any(kind => @count(kind) > 0) }
 
 internal fn Counts.add(edit self, kind: Kind, count: Size = 1) {
   claim every each: Kind {

@@ -3,6 +3,7 @@
 
 import ./bits { Cost, Share, cost_of, cost_of_sure_sign }
 import ./columns { Entries }
+import ./counts { JsonType }
 import ./owners { Owners }
 import ./paths
 import ./settings { Limits, Thresholds }
@@ -14,6 +15,14 @@ import ./weights { Amount }
 // What's asked of a position. Each type is only asked of the values that aren't of an earlier one,
 // so that no difference is counted twice. A value that's none of them is an object.
 pub type Question = present | null | boolean | number | text | list
+
+const type_questions: List<(JsonType, Question)> = [
+  (:null, :null),
+  (:boolean, :boolean),
+  (:number, :number),
+  (:text, :text),
+  (:list, :list),
+]
 
 // The path starts at the object that holds the tag. In it, [*] stands for any item of a list, and
 // .* for any value of a dictionary.
@@ -80,8 +89,9 @@ fn Search.compare_values(edit self, at: Position, sides: [Side]) {
 }
 
 fn Search.compare_types(edit self, at: Position, sides: [Side]) {
-  for question in [Question.null, :boolean, :number, :text, :list] {
-    cost = @feature_cost(sides.filter_map(side => share_of(side, question))) else continue
+  for (type, question) in type_questions {
+    if not sides.any(side => side.column.counts.has(type)) { continue }
+    cost = @feature_cost(sides.filter_map(side => side.share_of(type))) else continue
     @found.push(Feature { path: at.path, question, cost })
   }
 }
@@ -158,22 +168,4 @@ fn shared_steady_names(sides: [ObjectSide], thresholds: Thresholds) -> Set<Str> 
 fn Search.feature_cost(self, shares: [Share]) -> Cost? {
   among_asked = try cost_of(shares)
   cost_of_sure_sign(shares, @thresholds.min_changing_objects) else among_asked
-}
-
-// Returns none if every value is of an earlier type.
-fn share_of(side: Side, question: Question) -> Share? {
-  column = side.column
-  numbers = column.of(:integer).plus(column.of(:float))
-  nested = column.of(:list).plus(column.of(:object))
-  (having, later) = match question {
-    :present => (column.total(), Amount {})
-    :null => (column.of(:null), column.total().minus(column.of(:null)))
-    :boolean => (column.of(:boolean), numbers.plus(column.of(:text)).plus(nested))
-    :number => (numbers, column.of(:text).plus(nested))
-    :text => (column.of(:text), nested)
-    :list => (column.of(:list), column.of(:object))
-  }
-
-  asked = having.plus(later)
-  if asked.count == 0 { none } else { side.owners.of_some(asked).share(having) }
 }

@@ -1,6 +1,6 @@
 // Decides whether the objects at a position have fixed fields or arbitrary keys.
 
-import ./counts { Counts }
+import ./counts { Counts, JsonType }
 import ./settings { Thresholds }
 
 // Why objects were taken for records or for dictionaries. The first row that applies is the reason.
@@ -63,8 +63,6 @@ pub fn count_keys(objects: Size, by_key: [(Str, Counts)], thresholds: Thresholds
     }
   }
 
-  numbers = values.integers + values.floats
-  by_type = [values.booleans, numbers, values.texts, values.lists, values.objects]
   KeyCounts {
     objects,
     keys: by_key.size,
@@ -74,7 +72,7 @@ pub fn count_keys(objects: Size, by_key: [(Str, Counts)], thresholds: Thresholds
     entries: values.total(),
     rare_entries,
     unique_entries,
-    value_types: by_type.count(count => count > 0),
+    value_types: JsonType.all.count(type => type != :null and values.has(type)),
   }
 }
 

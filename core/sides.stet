@@ -3,6 +3,7 @@
 
 import ./bits { Share }
 import ./columns { Column, Entries }
+import ./counts { JsonType }
 import ./keys { count_keys, is_rare, is_steady, judge_keys, looks_like_data }
 import ./owners { Owners }
 import ./settings { Limits, Thresholds }
@@ -18,6 +19,14 @@ pub data ObjectSide { entries: Entries, form: Form, owners: Owners, may_be_split
 // What one side's objects are, judged by themselves. Dictionaries with over `max_keys` names are
 // nameless, since a summary may have forgotten which those were.
 pub type Form = records | dictionaries | nameless_dictionaries
+
+// Counts the values of a type among those that aren't of an earlier one. Returns none if they all
+// are.
+pub fn Side.share_of(self, type: JsonType) -> Share? {
+  var asked = Amount {}
+  for later in JsonType.all[Int(type)..] { asked = asked.plus(@column.of(later)) }
+  if asked.count == 0 { none } else { @owners.of_some(asked).share(@column.of(type)) }
+}
 
 pub fn Side.items(self) -> Side? {
   (items, lengths) = @column.items()
@@ -81,7 +90,8 @@ pub fn ObjectSide.share_with(self, key: Str) -> Share? {
   @owners.share(@entries.by_key.get(key)?.total() else Amount {})
 }
 
-pub fn ObjectSide.field(self, key: Str) -> Side? {
+// This is inline because every side is asked for every key, and most may lack it.
+pub inline fn ObjectSide.field(self, key: Str) -> Side? {
   from self
 
   column = try @entries.by_key.get(key)

@@ -3,7 +3,7 @@
 // reads a short list for each field that varies.
 
 import ./columns { Column }
-import ./counts { Kind }
+import ./counts { JsonType, Kind }
 import ./keys { looks_like_data }
 import ./owners { Owners }
 import ./settings { Limits, Thresholds }
@@ -59,9 +59,7 @@ fn has_one_shape(side: Side, levels: Size, limits: Limits, thresholds: Threshold
   if levels == 0 { return false }
 
   counts = side.column.counts
-  numbers = counts.integers + counts.floats
-  by_type = [counts.nulls, counts.booleans, numbers, counts.texts, counts.lists, counts.objects]
-  if by_type.count(count => count > 0) > 1 { return false }
+  if JsonType.all.count(type => counts.has(type)) > 1 { return false }
   if side.items() is some(items) { return has_one_shape(items, levels - 1, limits, thresholds) }
 
   objects = side.objects(limits, thresholds) else return true
