@@ -7,11 +7,13 @@ import ./tally { Groups, Lengths, Pool, Tally }
 import ./weights { Amount, Weights }
 
 // The values at one position. `nested` has the tallies that have anything below it.
-pub data Column {
-  counts: Counts = Counts {},
+pub type Column {
+  pub readonly counts: Counts = Counts {},
   weights: Weights = Weights.new(),
   nested: List<read Tally> = [],
 }
+
+pub fn Column.new() -> Column { Column {} }
 
 pub fn Column.add(edit self, tally: read Tally) {
   from tally
@@ -21,7 +23,7 @@ pub fn Column.add(edit self, tally: read Tally) {
   if tally.is_nested() { @nested.push(tally) }
 }
 
-pub fn Column.add_amount(edit self, kind: Kind, amount: Amount) {
+fn Column.add_amount(edit self, kind: Kind, amount: Amount) {
   @counts.add(kind, amount.count)
   @weights.add(kind, amount.weight)
 }
@@ -94,6 +96,42 @@ pub fn Column.may_have_tag(self, name: Str, limits: Limits) -> Bool {
   }
 
   1 < values.size < @counts.objects
+}
+
+// A Column that can be split by group. It's what `Column.add` would read from each group's Tally,
+// packed together, since going back to the tallies for each candidate takes four times as long on
+// wide rows.
+pub type GroupedColumn {
+  amounts_by_kind: List<List<(Size, Amount)>> = List.filled(Kind.all.size, []),
+  nested: List<(Size, read Tally)> = [],
+}
+
+pub fn GroupedColumn.new() -> GroupedColumn { GroupedColumn {} }
+
+pub fn GroupedColumn.add(edit self, group: Size, tally: read Tally) {
+  from tally
+
+  for kind in Kind.all {
+    count = tally.counts.count(kind)
+    if count > 0 {
+      @amounts_by_kind[Int(kind)].push((group, Amount { count, weight: tally.weights.of(kind) }))
+    }
+  }
+
+  if tally.is_nested() { @nested.push((group, tally)) }
+}
+
+// Returns a column for each of a candidate's `values`, given the value that each group has.
+pub fn GroupedColumn.split(self, value_of_group: [Int], values: Size) -> List<Column> {
+  var columns = List.filled(values, Column {})
+  for kind in Kind.all {
+    for (group, amount) in @amounts_by_kind[Int(kind)] {
+      columns[value_of_group[group]].add_amount(kind, amount)
+    }
+  }
+
+  for (group, tally) in @nested { columns[value_of_group[group]].nested.push(tally) }
+  columns
 }
 
 // The entries of some objects, as a column for each key. `forgotten` has the values whose keys a

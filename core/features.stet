@@ -2,14 +2,13 @@
 // measures how well a candidate for their tag predicts each.
 
 import ./bits { Cost, Share, cost_of, cost_of_sure_sign }
-import ./columns { Entries }
+import ./columns { Entries, GroupedColumn }
 import ./counts { JsonType }
 import ./owners { Owners }
 import ./paths
 import ./settings { Limits, Thresholds }
 import ./sides { ObjectSide, Side }
 import ./tally { Groups }
-import ./varying { Varying }
 import ./weights { Amount }
 
 // What's asked of a position. Each type is only asked of the values that aren't of an earlier one,
@@ -43,7 +42,7 @@ fn Position.below(self, step: Str) -> Position { Position { ..self, path: "{@pat
 // `varying` has their only fields with anything to predict.
 pub fn find_features(
   groups: Groups,
-  varying: Map<Str, Varying>,
+  varying: Map<Str, GroupedColumn>,
   at: Size,
   limits: Limits,
   thresholds: Thresholds,
@@ -55,7 +54,7 @@ pub fn find_features(
 }
 
 // Returns the objects that have each value of a candidate. They'd be variants, which are records.
-fn sides_of(groups: Groups, varying: Map<Str, Varying>, at: Size) -> List<ObjectSide> {
+fn sides_of(groups: Groups, varying: Map<Str, GroupedColumn>, at: Size) -> List<ObjectSide> {
   from varying
 
   values = groups.candidates.value_at(at).size

@@ -1,4 +1,5 @@
 import ./reading
+import ./varying
 
 // Puts each value in the field "v" of two objects, whose tag is its position in `values`.
 fn features_of(values: [Str], limits: Limits = Limits {}) -> Text {

@@ -1,10 +1,11 @@
 // Decides whether some text field tells variants apart, and which.
 
 import ./bits { rounding, to_choose }
+import ./columns { GroupedColumn }
 import ./features { Feature, find_features }
 import ./settings { Limits, Thresholds }
 import ./tally { Groups }
-import ./varying { Varying, varying_fields }
+import ./varying { varying_fields }
 
 pub table TagVerdict | explanation: Str {
   chosen             | "it predicts the shape best"
@@ -36,7 +37,7 @@ pub fn judge_tags(groups: Groups, limits: Limits, thresholds: Thresholds) -> Lis
   varying = if rivals > 0 {
     varying_fields(groups, limits, thresholds)
   } else {
-    Map<Str, Varying>()
+    Map<Str, GroupedColumn>()
   }
 
   for at in 0..groups.candidates.size {
