@@ -1,5 +1,8 @@
 // Finds the features of some objects, at any depth, that differ from one object to another, and
 // measures how well a candidate for their tag predicts each.
+//
+// The search never sees a field that `has_one_shape`, in varying.stet. So if it's changed to ask
+// anything new, or to read objects in another way, that function has to change with it.
 
 import ./bits { Cost, Share, cost_of, cost_of_sure_sign }
 import ./columns { Entries, GroupedColumn }

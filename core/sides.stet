@@ -51,6 +51,8 @@ pub fn Side.objects(self, limits: Limits, thresholds: Thresholds) -> ObjectSide?
   }
 }
 
+// `has_one_shape` counts on any part of some records being records too, if they all have the same
+// keys and none of those looks like data.
 fn form_of(entries: Entries, limits: Limits, thresholds: Thresholds) -> Form {
   if entries.is_over_max_keys(limits) {
     names = entries.by_key.count((key, _) => not looks_like_data(key))

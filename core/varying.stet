@@ -48,8 +48,8 @@ pub fn varying_fields(
   varying
 }
 
-// True if the values are seen to have no feature, however they're split. Keys that look like data
-// could make one side's objects dictionaries, so those don't count as one shape.
+// True if the search in features.stet would find no feature in these values, however they're split.
+// False is always safe, and only takes longer.
 // allow(may-not-terminate): each call has one level fewer left.
 fn has_one_shape(side: Side, levels: Size, limits: Limits, thresholds: Thresholds) -> Bool {
   if levels == 0 { return false }
@@ -59,12 +59,16 @@ fn has_one_shape(side: Side, levels: Size, limits: Limits, thresholds: Threshold
   if side.items() is some(items) { return has_one_shape(items, levels - 1, limits, thresholds) }
 
   objects = side.objects(limits, thresholds) else return true
-  objects.has_records()
-    and objects.entries.by_key.all((key, column) => {
-      column.counts.total() == counts.objects and not looks_like_data(key)
-    })
-    and objects.entries.by_key.all((key, _) => {
-      field = objects.field(key) else panic("it's one of the fields")
-      has_one_shape(field, levels - 1, limits, thresholds)
-    })
+  fields = objects.entries.by_key
+  if not objects.has_records() { return false }
+  if fields.any((_, column) => column.counts.total() < counts.objects) { return false }
+
+  // If keys look like data, a side that has just one of these objects may take it for a dictionary.
+  // The values of different keys are then compared, though every object is the same.
+  if fields.any((key, _) => looks_like_data(key)) { return false }
+
+  fields.all((key, _) => {
+    field = objects.field(key) else panic("it's one of the fields")
+    has_one_shape(field, levels - 1, limits, thresholds)
+  })
 }
