@@ -33,31 +33,29 @@ pub fn Schema.allows(self, kind: Kind) -> Bool {
   @counts.count(kind) > 0 or (kind == :integer and @counts.floats > 0)
 }
 
-// allow(may-not-terminate): it descends a document, which the parser limits to `deepest` levels.
-fn Schema.check_value(self, node: Node) fails Mismatch {
+// This is inline so that a plain value, as most are, takes no call.
+inline fn Schema.check_value(self, node: Node) fails Mismatch {
   claim succeeds == accepts(self, node.value())
 
-  kind = node.kind()
+  (kind, contents) = node.open()
   if not @allows(kind) { fail Mismatch { path: "", problem: :unexpected_type(kind) } }
 
-  if kind == :list {
-    var index = 0
-    for item in node.items() {
-      @check_item(item) catch mismatch { fail mismatch.under("[{index}]") }
-      index += 1
-    }
-  } else if kind == :object {
-    members = node.members()
-    object = @object else fail Mismatch { path: "", problem: :unexpected_type(kind) }
-    match object.layout {
-      :record(record) => record.check_members(members)
-      :dictionary(values) => if object.fixed is some(record) {
-        record.check_as_fixed(members, values)
-      } else {
-        for member in members { values.check_member(member) }
-      }
-      :union(union) => union.check_members(members)
-    }
+  match contents {
+    :items(items) => @check_list(items)
+    :members(members) => @check_object(members)
+    :nothing => {}
+  }
+}
+
+// allow(may-not-terminate): it descends a document, which the parser limits to `deepest` levels.
+fn Schema.check_list(self, items: Items) fails Mismatch {
+  claim succeeds
+    == every item in items.remaining() { @items is some(inner) and accepts(inner.value, item) }
+
+  var index = 0
+  for item in items {
+    @check_item(item) catch mismatch { fail mismatch.under("[{index}]") }
+    index += 1
   }
 }
 
@@ -66,6 +64,22 @@ fn Schema.check_item(self, item: Node) fails Mismatch {
 
   items = @items else fail Mismatch { path: "", problem: :unexpected_type(item.kind()) }
   items.check_value(item)
+}
+
+// allow(may-not-terminate): as for a list.
+fn Schema.check_object(self, members: Members) fails Mismatch {
+  proved require @allows(:object)
+  claim succeeds == accepts(self, :object(members.remaining()))
+
+  object = @object else fail Mismatch { path: "", problem: :unexpected_type(:object) }
+  match object.layout {
+    :record(record) => record.check_members(members, :nothing)
+    :dictionary(values) => {
+      record = object.fixed else no_fields
+      record.check_members(members, :entries(values))
+    }
+    :union(union) => union.check_members(members)
+  }
 }
 
 fn Schema.check_member(self, member: Member) fails Mismatch {
@@ -80,64 +94,55 @@ fn Union.check_members(self, members: Members) fails Mismatch {
   tag = members.find(@tag) else fail at_key(@tag, :missing_field)
   value = tag.as_text() else fail at_key(@tag, :unexpected_type(tag.kind()))
   record = @variant(value) else fail at_key(@tag, :unknown_variant(value))
-  record.check_members(members, @tag)
+  record.check_members(members, :tag(@tag))
 }
 
-fn Record.check_members(self, members: Members, tag: Str? = none) fails Mismatch {
-  claim succeeds == record_accepts(self, members.remaining(), tag)
+// What an object may have beside a record's fields. A variant has its tag, which has already been
+// checked, and a dictionary has entries with any other keys.
+type Extras = nothing | tag(Str) | entries(read Schema)
 
-  var seen = Set<Str>()
+const no_fields = Record { count: 0, fields: [] }
+
+fn Record.check_members(self, members: Members, extras: Extras) fails Mismatch {
   spec all = members.remaining()
-  for member in members {
-    spec done = all.size - _rest.remaining().size
-
-    invariant 0 <= done and _rest.remaining() == all[done..]
-    invariant every at in 0..done {
-      all[at].name == tag or (seen.has(all[at].name) and is_known(self, all[at]))
-    }
-
-    invariant every name in seen {
-      name != tag and any each in all { each.name == name }
-    }
-
-    if member.name == tag { continue }
-    field = @field(member.name) else fail at_key(member.name, :unknown_field)
-    field.schema.check_member(member)
-    seen.add(member.name)
+  claim succeeds == match extras {
+    :nothing => record_accepts(self, all, none)
+    :tag(name) => record_accepts(self, all, name)
+    :entries(values) => dictionary_accepts(self, values, all)
   }
 
-  @check_required(seen)
-}
-
-// Checks a dictionary that has these fixed fields, and `values` under any other key.
-fn Record.check_as_fixed(self, members: Members, values: Schema) fails Mismatch {
-  claim succeeds == dictionary_accepts(self, values, members.remaining())
-
   var seen = Set<Str>()
-  spec all = members.remaining()
   for member in members {
     spec done = all.size - _rest.remaining().size
 
     invariant 0 <= done and _rest.remaining() == all[done..]
     invariant every at in 0..done {
-      is_entry(self, values, all[at])
-        and (seen.has(all[at].name) or not has_field(self, all[at].name))
+      extras.is_tag(all[at].name)
+        or if has_field(self, all[at].name) {
+          seen.has(all[at].name) and is_known(self, all[at])
+        } else {
+          extras is :entries(values) and accepts(values, all[at].value)
+        }
     }
 
     invariant every name in seen {
-      any each in all { each.name == name }
+      not extras.is_tag(name) and any each in all { each.name == name }
     }
 
+    if extras.is_tag(member.name) { continue }
     if @field(member.name) is some(field) {
       field.schema.check_member(member)
       seen.add(member.name)
     } else {
+      :entries(values) = extras else fail at_key(member.name, :unknown_field)
       values.check_member(member)
     }
   }
 
   @check_required(seen)
 }
+
+fn Extras.is_tag(self, key: Str) -> Bool { self is :tag(name) and name == key }
 
 fn Record.check_required(self, seen: Set<Str>) fails Mismatch {
   if @fields.first_where(field => field.is_required() and not seen.has(field.name)) is some(field) {

@@ -24,6 +24,8 @@ pub type Members { inner: json.Members, spare: SpareLevels }
 
 pub data Member { name: Str, node: Node }
 
+pub type Contents = nothing | items(Items) | members(Members)
+
 pub spec fn Document.value(self) -> Value {
   opaque
   source = @inner.source()
@@ -65,6 +67,22 @@ pub inline fn Node.kind(self) -> Kind {
   claim result == @value().kind()
 
   kind_of(@inner.value())
+}
+
+// Returns a value's kind and what it holds, for the cost of reading just one of them.
+pub inline fn Node.open(self) -> (Kind, Contents) {
+  claim result.0 == @value().kind()
+  claim match result.1 {
+    :items(items) => @value() == :list(items.remaining())
+    :members(members) => @value() == :object(members.remaining())
+    :nothing => @value() is not :list(_) | :object(_)
+  }
+
+  match @inner.value() {
+    :list(inner) => (:list, :items(Items { inner, spare: @spare }))
+    :object(inner) => (:object, :members(Members { inner, spare: @spare }))
+    plain => (kind_of(plain), :nothing)
+  }
 }
 
 pub inline fn Node.as_text(self) -> Str? {

@@ -7,7 +7,7 @@ import ./counts { Counts, Kind }
 import ./keys { KeyCounts, KeyReason }
 import ./paths
 import ./ranges { Range }
-import ./reading { Member, Members, Node }
+import ./reading { Items, Member, Members, Node }
 import ./settings
 import ./tags { TagEvidence }
 import ./validity {
