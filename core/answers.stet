@@ -9,7 +9,7 @@ pub spec fn Tally.summarizes(self, values: [Value]) -> Bool {
     and every query: Query { is_kept(@answer(query), count_in_all(values, query)) }
 }
 
-pub spec fn Members.summarizes(self, values: [Value]) -> Bool {
+pub spec fn Breakdown.summarizes(self, values: [Value]) -> Bool {
   have_unique_keys(values) and every only: Tagged?, query: ObjectQuery {
     is_kept(@answer(only, query), count_in_objects(objects_in(values, only), query))
   }
@@ -41,14 +41,14 @@ pub spec fn Tally.answer(self, query: Query) -> Int? {
     :kind(kind) => @counts.count(kind)
     :in_items(inner) => if @lists is some(lists) { lists.items.answer(inner) } else { 0 }
     :in_object(only, inner) => if @objects is some(objects) {
-      objects.members.answer(only, inner)
+      objects.breakdown.answer(only, inner)
     } else {
       0
     }
   }
 }
 
-pub spec fn Members.answer(self, only: Tagged?, query: ObjectQuery) -> Int? {
+pub spec fn Breakdown.answer(self, only: Tagged?, query: ObjectQuery) -> Int? {
   decreases (query.steps(), 4, 0)
 
   match self {

@@ -71,7 +71,7 @@ pub fn Column.entries(self) -> Entries {
   for tally in @nested {
     objects = tally.objects else continue
     entries.lengths.merge(objects.lengths)
-    match objects.members {
+    match objects.breakdown {
       :pooled(pool) => entries.add_pool(pool)
       :by_key(groups) => {
         weight = tally.weights.of(:object)
@@ -89,7 +89,7 @@ pub fn Column.may_have_tag(self, name: Str, limits: Limits) -> Bool {
   var values = Set<Str>()
   for tally in @nested {
     objects = tally.objects else continue
-    :by_key(groups) = objects.members else return false
+    :by_key(groups) = objects.breakdown else return false
     texts = groups.candidates.get(name) else return false
     for text in texts { values.add(text) }
     if values.size > limits.max_tag_values { return false }

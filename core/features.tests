@@ -12,7 +12,7 @@ fn features_of(values: [Str], limits: Limits = Limits {}) -> Text {
   }
 
   objects = tally.objects else panic("objects were added")
-  :by_key(groups) = objects.members else panic("there are two keys")
+  :by_key(groups) = objects.breakdown else panic("there are two keys")
   fields = varying.varying_fields(groups, limits, Thresholds {})
   features = find_features(groups, fields, 0, limits, Thresholds {})
   features

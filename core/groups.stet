@@ -24,7 +24,7 @@ pub type Groups {
 pub data Group { count: Size = 0, weight: Weight = 0, fields: Map<Text, Tally> = Map() }
 
 // The caller has already put the object's keys in `keys`.
-fn Groups.add(edit self, members: reading.Members, weight: Weight, limits: Limits) {
+fn Groups.add(edit self, members: Members, weight: Weight, limits: Limits) {
   spec object = Value.object(members.remaining())
   claim if object.has_unique_keys() {
     every only: Tagged?, query: ObjectQuery {
@@ -47,7 +47,7 @@ fn Groups.add(edit self, members: reading.Members, weight: Weight, limits: Limit
   }
 }
 
-fn first_candidates(members: reading.Members, limits: Limits) -> Candidates {
+fn first_candidates(members: Members, limits: Limits) -> Candidates {
   var candidates = Candidates()
   for member in members {
     is_allowed = limits.allows_tag(member.name)
@@ -58,13 +58,7 @@ fn first_candidates(members: reading.Members, limits: Limits) -> Candidates {
 }
 
 // Counts one object, apart from its candidates.
-fn Group.add(
-  edit self,
-  members: reading.Members,
-  weight: Weight,
-  candidates: Candidates,
-  limits: Limits,
-) {
+fn Group.add(edit self, members: Members, weight: Weight, candidates: Candidates, limits: Limits) {
   spec all = members.remaining()
   claim @count == old @count + 1
   claim if are_apart(candidates, old self) { are_apart(candidates, self) }
@@ -104,7 +98,7 @@ fn Group.add_member(edit self, member: reading.Member, weight: Weight, limits: L
 }
 
 // Returns an object's label, after dropping the candidates that it rules out.
-fn Groups.label_for(edit self, members: reading.Members, limits: Limits) -> List<Int> {
+fn Groups.label_for(edit self, members: Members, limits: Limits) -> List<Int> {
   claim is_label(@candidates, result)
   claim every at, position in result { holds(@candidates, at, position, members.remaining()) }
   claim every only: Tagged?, query: ObjectQuery {
@@ -124,7 +118,7 @@ fn Groups.label_for(edit self, members: reading.Members, limits: Limits) -> List
 
 // Adds an object's value to each candidate. Returns where each is, or none if it rules the field
 // out.
-fn Groups.note_values(edit self, members: reading.Members, limits: Limits) -> List<Int?> {
+fn Groups.note_values(edit self, members: Members, limits: Limits) -> List<Int?> {
   spec all = members.remaining()
   claim result.size == @candidates.size
   claim every at, found in result {

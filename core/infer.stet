@@ -13,7 +13,7 @@ import ./rulings { Decision, Place, Rulings }
 import ./schema { KeyEvidence, Object, Record, Schema, Union, Variant }
 import ./settings { Limits, Thresholds }
 import ./tags { TagEvidence, judge_tags, overrule }
-import ./tally { Group, Groups, Members, Objects, Pool, Tally, answer_with, share }
+import ./tally { Group, Groups, Breakdown, Objects, Pool, Tally, answer_with, share }
 import ./truth {
   describes, fixed_fields_describe, items_in, layout_describes, members_in, names_in, objects_in,
   record_describes, union_describes,
@@ -46,15 +46,15 @@ pub fn Inference.schema(edit self, take tally: Tally, take place: Place) -> Sche
 }
 
 fn Inference.object(edit self, take objects: Objects, take place: Place) -> Object {
-  claim is_layout_of(result, old objects.members)
+  claim is_layout_of(result, old objects.breakdown)
 
-  Objects { lengths, members } = take objects
-  decision = @rulings.decide(edit place, members, @limits)
-  match take members {
+  Objects { lengths, breakdown } = take objects
+  decision = @rulings.decide(edit place, breakdown, @limits)
+  match take breakdown {
     :pooled(Pool { named, others, .. }) => {
       keys = KeyEvidence { reason: ruled_reason(decision) else :too_many_keys, counts: none }
       names = decision?.fixed_names() else Set()
-      proof pool_is_true(named, others, names, old objects.members)
+      proof pool_is_true(named, others, names, old objects.breakdown)
       (fixed, values) = @dictionary(named, others, names, place)
       Object { layout: :dictionary(values), fixed, keys, tags: [] }
     }
@@ -88,8 +88,8 @@ fn Inference.untagged(
   decision: Decision?,
   place: Place,
 ) -> Object {
-  spec members = Members.by_key(old groups)
-  claim is_layout_of(result, members)
+  spec breakdown = Breakdown.by_key(old groups)
+  claim is_layout_of(result, breakdown)
 
   group = groups.into_one(@limits)
   spec whole = group
@@ -98,12 +98,12 @@ fn Inference.untagged(
   keys = KeyEvidence { reason: ruled_reason(decision) else judge_keys(counts, @thresholds), counts }
   if keys.reason.is_dictionary {
     names = decision?.fixed_names() else Set()
-    proof pool_is_true(group, Tally {}, names, members)
+    proof pool_is_true(group, Tally {}, names, breakdown)
     (fixed, values) = @dictionary(group, Tally {}, names, place)
     Object { layout: :dictionary(values), fixed, keys, tags }
   } else {
     record = @record(group, place)
-    proof record_is_true(record, whole, members)
+    proof record_is_true(record, whole, breakdown)
     Object { layout: :record(record), keys, tags }
   }
 }
@@ -141,7 +141,7 @@ fn Inference.dictionary(
 
 fn Inference.union(edit self, tag: Str, take groups: Groups, place: Place) -> Union {
   claim every seen: Seen {
-    if Members.by_key(old groups).summarizes(seen.values) { union_describes(result, seen.values) }
+    if Breakdown.by_key(old groups).summarizes(seen.values) { union_describes(result, seen.values) }
   }
 
   by_value = groups.into_variants(tag, @limits)

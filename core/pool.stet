@@ -22,7 +22,7 @@ fn Pool.of(take group: Group, limits: Limits) -> Pool {
   pool
 }
 
-fn Pool.add(edit self, members: reading.Members, weight: Weight, limits: Limits) {
+fn Pool.add(edit self, members: Members, weight: Weight, limits: Limits) {
   spec all = members.remaining()
   claim @named.count == old @named.count + 1
   claim if Value.object(all).has_unique_keys() { @has_added(old self, all) }

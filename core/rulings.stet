@@ -3,7 +3,7 @@
 
 import ./paths { Step }
 import ./settings { Limits }
-import ./tally { Members }
+import ./tally { Breakdown }
 
 // Says what the objects at a path are, such as $.orders[*] or $("scores").data.*.
 pub data Ruling { path: Text, decision: Decision }
@@ -123,15 +123,20 @@ pub fn Rulings.below(self, place: Place, step: Step) -> Place {
 // Returns what the objects at a place are ruled to be, or none if that's left to inference. If a
 // ruling on them is refused, the paths that go further have no meaning, and are dropped from
 // `place`.
-pub fn Rulings.decide(edit self, edit place: Place, members: Members, limits: Limits) -> Decision? {
-  claim if result is some(ruled) { has_detail_for(members, ruled) }
+pub fn Rulings.decide(
+  edit self,
+  edit place: Place,
+  breakdown: Breakdown,
+  limits: Limits,
+) -> Decision? {
+  claim if result is some(ruled) { has_detail_for(breakdown, ruled) }
 
   arrived = place.cursors.filter(cursor => @next_step(cursor) is none)
   decision = copy @entries[(try arrived.first()).entry].decision
   for cursor in arrived { @entries[cursor.entry].is_waiting = false }
 
   is_agreed = arrived.all(cursor => @entries[cursor.entry].decision == decision)
-  found: RefusalReason? = if is_agreed { obstacle(decision, members, limits) } else { :conflict }
+  found: RefusalReason? = if is_agreed { obstacle(decision, breakdown, limits) } else { :conflict }
   reason = found else return decision
 
   for cursor in arrived {
@@ -144,11 +149,11 @@ pub fn Rulings.decide(edit self, edit place: Place, members: Members, limits: Li
 }
 
 // True if a summary has kept the counts that it takes to obey a decision.
-pub spec fn has_detail_for(members: Members, decision: Decision) -> Bool {
+pub spec fn has_detail_for(breakdown: Breakdown, decision: Decision) -> Bool {
   match decision {
-    :records => members is :by_key(_)
-    :tagged_by(name) => members is :by_key(groups) and groups.candidates.has(name)
-    :dictionaries(names) => if members is :pooled(pool) {
+    :records => breakdown is :by_key(_)
+    :tagged_by(name) => breakdown is :by_key(groups) and groups.candidates.has(name)
+    :dictionaries(names) => if breakdown is :pooled(pool) {
       every name in names { pool.keeps(name) }
     } else {
       true
@@ -157,23 +162,23 @@ pub spec fn has_detail_for(members: Members, decision: Decision) -> Bool {
 }
 
 // Returns why a decision about some objects can't be obeyed, or none if it can.
-fn obstacle(decision: Decision, members: Members, limits: Limits) -> RefusalReason? {
-  claim if result is none { has_detail_for(members, decision) }
+fn obstacle(decision: Decision, breakdown: Breakdown, limits: Limits) -> RefusalReason? {
+  claim if result is none { has_detail_for(breakdown, decision) }
 
   match decision {
-    :records => if members is :pooled(_) { :over_limits } else { none }
+    :records => if breakdown is :pooled(_) { :over_limits } else { none }
     :tagged_by(name) => {
-      :by_key(groups) = members else return :over_limits
+      :by_key(groups) = breakdown else return :over_limits
       if groups.candidates.has(name) { return none }
       is_ruled_out = not limits.allows_tag(name) or groups.former_candidates().has(name)
       if is_ruled_out { :over_limits } else { :tag_not_text(name) }
     }
     :dictionaries(names) => {
-      if members is :pooled(pool) and not names.all(name => pool.keeps(name)) {
+      if breakdown is :pooled(pool) and not names.all(name => pool.keeps(name)) {
         return :over_limits
       }
 
-      :field_never_seen(try names.first_where(name => not members.counts_key(name)))
+      :field_never_seen(try names.first_where(name => not breakdown.counts_key(name)))
     }
   }
 }

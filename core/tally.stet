@@ -16,13 +16,14 @@ import ./queries {
   Keys, ObjectQuery, Query, Tagged, count_in, count_in_all, is_kept, is_sum, values_at,
 }
 import ./ranges { Extent }
-import ./reading { Node }
+import ./reading { Members, Node }
 import ./settings { Limits }
 import ./truth { objects_in }
 import ./values { Member, Value, are_distinct, have_unique_keys, lookup }
 import ./weights { Amount, Weight, Weights, weight_of_item }
 
-// The values at one position. An empty list or object shows only in `counts`.
+// The values at one position. An empty list shows only in `counts` and `weights`. An empty object
+// is also counted in a group, since it lacks every key.
 pub data Tally {
   counts: Counts = Counts {},
   weights: Weights = Weights.new(),
@@ -34,7 +35,7 @@ pub data Tally {
 pub fn Tally.is_nested(self) -> Bool { @lists is not none or @objects is not none }
 
 pub data Lists { lengths: Lengths = Lengths {}, items: Tally = Tally {} }
-pub data Objects { lengths: Lengths = Lengths {}, members: Members = :by_key(Groups {}) }
+pub data Objects { lengths: Lengths = Lengths {}, breakdown: Breakdown = :by_key(Groups {}) }
 
 // Of some lists or objects, how many aren't empty, and the fewest and the most values that one of
 // those holds.
@@ -51,11 +52,12 @@ pub fn Lengths.merge(edit self, other: Lengths) {
   @longest = max(@longest, other.longest)
 }
 
-// Objects are pooled once they have more than `max_keys` keys.
-pub type Members = by_key(Groups) | pooled(Pool)
+// How the objects at a position are counted. They're pooled once they have more than `max_keys`
+// keys.
+pub type Breakdown = by_key(Groups) | pooled(Pool)
 
 // True if some object has this key, and it hasn't been forgotten.
-pub fn Members.counts_key(self, key: Str) -> Bool {
+pub fn Breakdown.counts_key(self, key: Str) -> Bool {
   match self {
     :by_key(groups) => groups.keys.has(key)
     :pooled(pool) => pool.named.fields.has(key)
@@ -169,13 +171,13 @@ fn Tally.ensure_objects(edit self) -> edit Objects {
   objects.value
 }
 
-fn Objects.add(edit self, members: reading.Members, weight: Weight, limits: Limits) {
+fn Objects.add(edit self, members: Members, weight: Weight, limits: Limits) {
   spec object = Value.object(members.remaining())
   claim if object.has_unique_keys() {
     every only: Tagged?, query: ObjectQuery {
       is_sum(
-        @members.answer(only, query),
-        (old @members).answer(only, query),
+        @breakdown.answer(only, query),
+        (old @breakdown).answer(only, query),
         count_in(object, :in_object(only, query)),
       )
     }
@@ -184,15 +186,15 @@ fn Objects.add(edit self, members: reading.Members, weight: Weight, limits: Limi
   @lengths.add(members.length())
 
   // The keys are noted first, so that one huge dictionary isn't counted key by key.
-  if edit @members is :by_key(groups) { note_keys(edit groups.keys, members, limits) }
+  if edit @breakdown is :by_key(groups) { note_keys(edit groups.keys, members, limits) }
   @pool_if_over(limits)
-  match edit @members {
+  match edit @breakdown {
     :by_key(groups) => groups.add(members, weight, limits)
     :pooled(pool) => pool.add(members, weight, limits)
   }
 }
 
-fn note_keys(edit keys: Set<Text>, members: reading.Members, limits: Limits) {
+fn note_keys(edit keys: Set<Text>, members: Members, limits: Limits) {
   for member in members {
     keys.add(member.name)
     if keys.size > limits.max_keys { break }
@@ -202,43 +204,43 @@ fn note_keys(edit keys: Set<Text>, members: reading.Members, limits: Limits) {
 fn Objects.merge(edit self, take other: Objects, limits: Limits) {
   claim every only: Tagged?, query: ObjectQuery {
     is_sum(
-      @members.answer(only, query),
-      (old @members).answer(only, query),
-      (old other.members).answer(only, query),
+      @breakdown.answer(only, query),
+      (old @breakdown).answer(only, query),
+      (old other.breakdown).answer(only, query),
     )
   }
 
   @lengths.merge(other.lengths)
-  if edit @members is :by_key(ours) and other.members is :by_key(_) {
-    :by_key(theirs) = take other.members else panic("it was just tested")
+  if edit @breakdown is :by_key(ours) and other.breakdown is :by_key(_) {
+    :by_key(theirs) = take other.breakdown else panic("it was just tested")
     ours.merge(theirs, limits)
     @pool_if_over(limits)
   } else {
     var pool = @take_pool(limits)
-    pool.merge(other.members.into_pool(limits), limits)
-    @members = :pooled(pool)
+    pool.merge(other.breakdown.into_pool(limits), limits)
+    @breakdown = :pooled(pool)
   }
 }
 
 fn Objects.pool_if_over(edit self, limits: Limits) {
   claim every only: Tagged?, query: ObjectQuery {
-    is_kept(@members.answer(only, query), (old @members).answer(only, query))
+    is_kept(@breakdown.answer(only, query), (old @breakdown).answer(only, query))
   }
 
-  if @members is :by_key(groups) and groups.keys.size > limits.max_keys {
-    @members = :pooled(@take_pool(limits))
+  if @breakdown is :by_key(groups) and groups.keys.size > limits.max_keys {
+    @breakdown = :pooled(@take_pool(limits))
   }
 }
 
 fn Objects.take_pool(edit self, limits: Limits) -> Pool {
   claim every query: ObjectQuery {
-    is_kept(result.answer(query), (old @members).answer(none, query))
+    is_kept(result.answer(query), (old @breakdown).answer(none, query))
   }
 
-  replace(edit @members, :pooled(Pool {})).into_pool(limits)
+  replace(edit @breakdown, :pooled(Pool {})).into_pool(limits)
 }
 
-fn Members.into_pool(take self, limits: Limits) -> Pool {
+fn Breakdown.into_pool(take self, limits: Limits) -> Pool {
   claim every query: ObjectQuery {
     is_kept(result.answer(query), (old self).answer(none, query))
   }

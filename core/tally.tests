@@ -12,7 +12,7 @@ fn tally_of(samples: [Str], limits: Limits = small) -> Tally {
 // Lists each group's candidates with their values, its other fields and its count.
 fn groups_of(tally: Tally) -> List<Text> {
   objects = tally.objects else return []
-  :by_key(groups) = objects.members else return []
+  :by_key(groups) = objects.breakdown else return []
   groups.by_label
     .map((label, group) => {
       var words = group.fields.keys()
@@ -62,7 +62,7 @@ test "past max_keys, names are counted apart until there are too many, in any tw
   var tally = tally_of(samples[split..], limits)
   tally.merge(tally_of(samples[..split], limits), limits)
 
-  :pooled(pool) = (try tally.objects).members else panic("there are over two keys")
+  :pooled(pool) = (try tally.objects).breakdown else panic("there are over two keys")
   counts = pool.named.fields.map((name, field) => "{name}: {field.counts.total()}")
   expect counts.sorted().join(", ") == named
   expect pool.named.count == 4 and pool.others.counts.total() == others

@@ -16,7 +16,7 @@ fn groups_of(sizes: [Size], first: Str, second: Str, limits: Limits) -> Groups {
   }
 
   objects = root.objects else panic("objects were added")
-  :by_key(groups) = objects.members else panic("there are two keys")
+  :by_key(groups) = objects.breakdown else panic("there are two keys")
   groups
 }
 

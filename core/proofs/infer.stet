@@ -2,9 +2,9 @@
 
 part of infer
 
-spec fn is_layout_of(object: Object, members: Members) -> Bool {
+spec fn is_layout_of(object: Object, breakdown: Breakdown) -> Bool {
   every seen: Seen {
-    if members.summarizes(seen.values) { layout_describes(object, seen.values) }
+    if breakdown.summarizes(seen.values) { layout_describes(object, seen.values) }
   }
 }
 
@@ -28,7 +28,7 @@ spec fn has_parts_of(schema: Schema, tally: Tally) -> Bool {
   }
 
   has_objects = if tally.objects is some(objects) {
-    schema.object is some(object) and is_layout_of(object.value, objects.members)
+    schema.object is some(object) and is_layout_of(object.value, objects.breakdown)
   } else {
     schema.object is none
   }
@@ -75,11 +75,11 @@ proof fn parts_describe(schema: Schema, tally: Tally, values: [Value]) {
   if tally.objects is some(objects) and schema.object is some(object) {
     prove every only: Tagged?, query: ObjectQuery {
       is_kept(
-        objects.members.answer(only, query),
+        objects.breakdown.answer(only, query),
         count_in_objects(objects_in(values, only), query),
       )
     } by {
-      prove tally.answer(:in_object(only, query)) == objects.members.answer(only, query)
+      prove tally.answer(:in_object(only, query)) == objects.breakdown.answer(only, query)
     }
   } else {
     prove tally.answer(:in_object(none, :itself)) == 0
@@ -180,16 +180,16 @@ proof fn dictionary_is_true(
   }
 }
 
-// A group and its pooled values have the true counts if they have kept those of some Members.
-proof fn pool_is_true(group: Group, pooled: Tally, names: Set<Text>, members: Members) {
+// A group and its pooled values have the true counts if they have kept those of a Breakdown.
+proof fn pool_is_true(group: Group, pooled: Tally, names: Set<Text>, breakdown: Breakdown) {
   require every query: ObjectQuery {
     if is_about(query, names) {
-      is_kept(answer_with(group, pooled, query), members.answer(none, query))
+      is_kept(answer_with(group, pooled, query), breakdown.answer(none, query))
     }
   }
 
   claim every seen: Seen {
-    if members.summarizes(seen.values) {
+    if breakdown.summarizes(seen.values) {
       is_pool_of(group, pooled, names, objects_in(seen.values, none))
     }
   }
@@ -272,18 +272,18 @@ proof fn fields_describe(record: Record, group: Group, objects: [Value], tag: Te
 }
 
 // True if a group holds all of some objects.
-spec fn is_whole_of(group: Group, members: Members) -> Bool {
-  every query: ObjectQuery { is_kept(group.answer(query), members.answer(none, query)) }
+spec fn is_whole_of(group: Group, breakdown: Breakdown) -> Bool {
+  every query: ObjectQuery { is_kept(group.answer(query), breakdown.answer(none, query)) }
 }
 
-proof fn record_is_true(record: Record, group: Group, members: Members) {
-  require is_record_of(record, group), is_whole_of(group, members)
+proof fn record_is_true(record: Record, group: Group, breakdown: Breakdown) {
+  require is_record_of(record, group), is_whole_of(group, breakdown)
   claim every seen: Seen {
-    if members.summarizes(seen.values) {
+    if breakdown.summarizes(seen.values) {
       record_describes(record, objects_in(seen.values, none), none)
     }
   } by {
-    if members.summarizes(seen.values) {
+    if breakdown.summarizes(seen.values) {
       fields_describe(record, group, objects_in(seen.values, none), none)
     }
   }
@@ -291,7 +291,7 @@ proof fn record_is_true(record: Record, group: Group, members: Members) {
 
 // Every object has a text in a candidate.
 proof fn objects_have_tag(groups: Groups, tag: Text, values: [Value]) {
-  require groups.candidates.has(tag), Members.by_key(groups).summarizes(values)
+  require groups.candidates.has(tag), Breakdown.by_key(groups).summarizes(values)
   claim every object in objects_in(values, none) { lookup(object.members(), tag) is some(:text(_)) }
 
   objects = objects_in(values, none)
@@ -303,8 +303,8 @@ proof fn objects_have_tag(groups: Groups, tag: Text, values: [Value]) {
 
   prove groups.answer(none, texts) is not none
     and groups.answer(none, texts) == groups.answer(none, :itself)
-  prove Members.by_key(groups).answer(none, texts) == count_in_objects(objects, texts)
-  prove Members.by_key(groups).answer(none, :itself) == count_in_objects(objects, :itself)
+  prove Breakdown.by_key(groups).answer(none, texts) == count_in_objects(objects, texts)
+  prove Breakdown.by_key(groups).answer(none, :itself) == count_in_objects(objects, :itself)
   counting_holders(objects, tag)
 }
 
@@ -323,7 +323,7 @@ proof fn variant_describes(
 ) {
   require is_union_of(union, variants),
     groups.splits_into(variants, union.tag),
-    Members.by_key(groups).summarizes(values)
+    Breakdown.by_key(groups).summarizes(values)
   require 0 <= at < variants.size
 
   spec only = Tagged { name: union.tag, value: union.variants[at].value }
@@ -341,7 +341,7 @@ proof fn variants_describe(
   require is_union_of(union, variants),
     groups.splits_into(variants, union.tag),
     groups.candidates.has(union.tag)
-  require Members.by_key(groups).summarizes(values)
+  require Breakdown.by_key(groups).summarizes(values)
   claim union_describes(union, values)
 
   objects_have_tag(groups, union.tag, values)
@@ -353,7 +353,7 @@ proof fn variants_describe(
     if lookup(object.members(), union.tag) is some(:text(value)) {
       only = Tagged { name: union.tag, value }
       prove is_kept(
-        Members.by_key(groups).answer(only, :itself),
+        Breakdown.by_key(groups).answer(only, :itself),
         count_in_objects(objects_in(values, only), :itself),
       )
     }
@@ -375,9 +375,9 @@ proof fn union_is_true(union: Union, variants: [(Text, Group)], groups: Groups) 
     groups.splits_into(variants, union.tag),
     groups.candidates.has(union.tag)
   claim every seen: Seen {
-    if Members.by_key(groups).summarizes(seen.values) { union_describes(union, seen.values) }
+    if Breakdown.by_key(groups).summarizes(seen.values) { union_describes(union, seen.values) }
   } by {
-    if Members.by_key(groups).summarizes(seen.values) {
+    if Breakdown.by_key(groups).summarizes(seen.values) {
       variants_describe(union, variants, groups, seen.values)
     }
   }
