@@ -13,7 +13,7 @@ import ./rulings { Decision, Place, Rulings }
 import ./schema { KeyEvidence, Object, Record, Schema, Union, Variant }
 import ./settings { Limits, Thresholds }
 import ./tags { TagEvidence, judge_tags, overrule }
-import ./tally { Group, Groups, Breakdown, Objects, Pool, Tally, answer_with, share }
+import ./tally { Breakdown, Group, Groups, Objects, Pool, Tally, answer_with, share }
 import ./truth {
   describes, fixed_fields_describe, items_in, layout_describes, members_in, names_in, objects_in,
   record_describes, union_describes,

@@ -7,7 +7,7 @@
 // Detail is dropped when a limit is passed. Each limit is one that more values can never bring a
 // Tally back under, so the same detail is dropped whichever way the values arrive.
 
-part answers, groups, pool, proofs/groups
+part answers, groups, invariants, pool, proofs/groups
 
 import ./counts { Counts, Kind }
 import ./keys { looks_like_data }
