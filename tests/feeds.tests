@@ -4,9 +4,16 @@
 import json { Node }
 import random { Rng }
 import shapes { Limits, Thresholds }
+import ./holders { Holder, any_holder, list_of, object_of }
 import ./number_model { close_numbers }
 
 pub data Feed { samples: List<Text>, limits: Limits, thresholds: Thresholds }
+
+// Returns twenty samples of each of the variants "a" and "b", in turn. `value` is given a sample's
+// number, and whether it's of "a".
+pub fn two_variants(value: fn(Size, Bool) -> Text) -> List<Text> {
+  List.filled_by(40, at => "\{\"t\":\"{["a", "b"][at % 2]}\",\"v\":{value(at, at % 2 == 0)}}")
+}
 
 const keys: List<Str> = ["a", "b", "c", "1", "2", ""]
 const plain_names: List<Str> = ["a", "b", "c", "d", "e", "f", "g", "h", "i", "", "@id", "sha256"]
@@ -75,13 +82,13 @@ pub fn tagged_feed(seed: u64) -> Feed {
 // and repeat it many times, in lists and dictionaries up to two levels deep.
 pub fn lopsided_feed(seed: u64, size: Size = 20) -> Feed {
   var rng = random.new(seed)
-  are_lists = List.filled_by(1 + rng.below(2), _ => rng.below(3) > 0)
+  holders = List.filled_by(1 + rng.below(2), _ => [Holder.dictionary, :list, :list][rng.below(3)])
   usual = shape(edit rng, 2)
   odd = 1 + rng.below(3)
   samples = List.filled_by(size, at => {
     var inner = if at < odd { shape(edit rng, 2) } else { copy usual }
-    for is_list in are_lists {
-      inner = repeated(inner, 1 + rng.below(if at < odd { 20 } else { 2 }), is_list, "{at}")
+    for holder in holders {
+      inner = holder.wrap_copies(inner, 1 + rng.below(if at < odd { 20 } else { 2 }), "{at}")
     }
 
     "\{\"t\":\"{rng.below(2)}\",\"u\":\"{rng.below(1 + rng.below(6))}\",\"v\":{inner}}"
@@ -90,31 +97,29 @@ pub fn lopsided_feed(seed: u64, size: Size = 20) -> Feed {
   Feed { samples, limits: Limits {}, thresholds: any_thresholds(edit rng) }
 }
 
+type Counterpart = one_shape | many_shapes | ids | names
+
 // At one position, up to three levels down, the variant "a" always has a record with the field
 // "only". The variant "b" has anything else: one shape, many, or a dictionary of ids or of names.
 pub fn split_feed(seed: u64) -> Feed {
   var rng = random.new(seed)
-  holders = List.filled_by(rng.below(4), _ => rng.below(3))
-  (other, usual) = (rng.below(4), shape(edit rng, 2))
-  samples = List.filled_by(40, at => {
-    variant = if at % 2 == 0 { "a" } else { "b" }
+  holders = List.filled_by(rng.below(4), _ => any_holder(edit rng))
+  (other, usual) = (Counterpart.all[rng.below(Counterpart.all.size)], shape(edit rng, 2))
+  samples = two_variants((at, is_a) => {
     var inner = match other {
-      _ if variant == "a" => `{"only":1}`
-      0 => copy usual
-      1 => shape(edit rng, 2)
-      2 => repeated(usual, 1 + rng.below(3), false, "{at}")
-      else => repeated(usual, 1 + rng.below(3), false, "name{at}")
+      _ if is_a => `{"only":1}`
+      :one_shape => copy usual
+      :many_shapes => shape(edit rng, 2)
+      :ids => Holder.dictionary.wrap_copies(usual, 1 + rng.below(3), "{at}")
+      :names => Holder.dictionary.wrap_copies(usual, 1 + rng.below(3), "name{at}")
     }
 
     for holder in holders {
-      inner = if holder == 0 {
-        "\{\"in\":{inner}}"
-      } else {
-        repeated(inner, 1 + rng.below(2), holder == 1, "{at}")
-      }
+      count = if holder == :record { 1 } else { 1 + rng.below(2) }
+      inner = holder.wrap_copies(inner, count, "{at}")
     }
 
-    "\{\"t\":\"{variant}\",\"v\":{inner}}"
+    inner
   })
 
   Feed { samples, limits: Limits {}, thresholds: Thresholds {} }
@@ -125,22 +130,15 @@ pub fn split_feed(seed: u64) -> Feed {
 // object.
 pub fn thinning_feed(seed: u64) -> Feed {
   var rng = random.new(seed)
-  holders = List.filled_by(1 + rng.below(3), _ => (rng.below(3), 1 + rng.below(2)))
+  holders = List.filled_by(1 + rng.below(3), _ => (any_holder(edit rng), 1 + rng.below(2)))
   whole = 2 + rng.below(5)
-  samples = List.filled_by(40, at => {
-    is_whole = at % 2 == 0 or at / 2 < whole
+  samples = two_variants((at, is_a) => {
+    is_whole = is_a or at / 2 < whole
     skipped = if is_whole { 0 } else { rng.below(holders.size + 1) }
-    var inner = copy if at % 2 == 0 { `{"only":1}` } else { "\{}" }
+    var inner = copy if is_a { `{"only":1}` } else { "\{}" }
     if not is_whole and rng.below(4) > 0 { inner = scalars[rng.below(scalars.size)] }
-    for (holder, count) in holders[skipped..] {
-      inner = if holder == 0 {
-        "\{\"in\":{inner}}"
-      } else {
-        repeated(inner, count, holder == 1, "{at}")
-      }
-    }
-
-    "\{\"t\":\"{["a", "b"][at % 2]}\",\"v\":{inner}}"
+    for (holder, count) in holders[skipped..] { inner = holder.wrap_copies(inner, count, "{at}") }
+    inner
   })
 
   Feed { samples, limits: Limits {}, thresholds: Thresholds {} }
@@ -153,7 +151,7 @@ pub fn ids_feed(seed: u64) -> Feed {
   var rng = random.new(seed)
   id = ["#", "user-2027-#", "/users/#", "u#@example.com"][rng.below(4)]
   percents = List.filled_by(2, _ => [0, 0, 10, 90, 100][rng.below(5)])
-  holders = List.filled_by(rng.below(3), _ => rng.below(3))
+  holders = List.filled_by(rng.below(3), _ => any_holder(edit rng))
   groups = 1 + rng.below(4)
   samples = List.filled_by(40, at => {
     var inner = List.filled_by(1 + rng.below(3), copy_at => {
@@ -170,11 +168,7 @@ pub fn ids_feed(seed: u64) -> Feed {
     })
 
     for holder in holders {
-      inner = match holder {
-        0 => ["\{\"in\":{inner[0]}}"]
-        1 => ["[{inner.join(",")}]"]
-        else => ["\{\"{at}\":{inner[0]}}"]
-      }
+      inner = [holder.wrap(if holder == :list { inner[..] } else { inner[..1] }, "{at}")]
     }
 
     "\{\"t\":\"{["a", "b"][at % 2]}\",\"u\":\"{rng.below(groups)}\",\"v\":{inner[0]}}"
@@ -196,30 +190,32 @@ const item_signs: List<(Str, Str, Str)> = [
   ("null", "1", "1"),
 ]
 
+type Spread = short | middling | any_scale | one_long
+
 // Each variant has twenty lists, of any lengths up to `longest`. Nine in ten of the items of "a"
 // differ from those of "b", by a field or by a type, and nothing else does.
 pub fn uneven_feed(seed: u64, longest: Size = 1000) -> Feed {
   var rng = random.new(seed)
   (usual, odd, other) = item_signs[rng.below(item_signs.size)]
-  spreads = [rng.below(4), rng.below(4)]
-  (open, close) = [("", ""), (`{"in":`, "}"), ("[", "]")][rng.below(3)]
-  samples = List.filled_by(40, at => {
+  spreads = List.filled_by(2, _ => Spread.all[rng.below(Spread.all.size)])
+  holder = [none, some(Holder.record), :list][rng.below(3)]
+  samples = two_variants((at, is_a) => {
     length = 1 + match spreads[at % 2] {
-      0 => rng.below(3)
-      1 => rng.below(min(50, longest))
-      2 => rng.below(longest) >> rng.below(10)
-      else => if at >= 38 { longest - 1 } else { rng.below(min(12, longest)) }
+      :short => rng.below(3)
+      :middling => rng.below(min(50, longest))
+      :any_scale => rng.below(longest) >> rng.below(10)
+      :one_long => if at >= 38 { longest - 1 } else { rng.below(min(12, longest)) }
     }
 
     // A tenth is rounded up in the first two lists, so a short one may have only the odd item.
     odd_ones = if at < 4 { length.ceil_div(10) } else { length / 10 }
     var items = List.filled_by(length, n => {
-      item = if at % 2 == 1 { other } else if n < odd_ones { odd } else { usual }
+      item = if not is_a { other } else if n < odd_ones { odd } else { usual }
       item.replace("#", "{rng.below(3)}")
     })
 
     rng.shuffle(edit items)
-    "\{\"t\":\"{["a", "b"][at % 2]}\",\"v\":{open}[{items.join(",")}]{close}}"
+    holder?.wrap([list_of(items)], "{at}") else list_of(items)
   })
 
   Feed { samples, limits: Limits {}, thresholds: Thresholds {} }
@@ -279,24 +275,19 @@ fn renumbered(edit rng: Rng, node: Node, stock: [Text]) -> Text {
   }
 }
 
-fn repeated(item: Str, count: Size, is_list: Bool, key_prefix: Str) -> Text {
-  if is_list { return "[{List.filled(count, copy item).join(",")}]" }
-  "\{{List.filled_by(count, n => "\"{key_prefix}-{n}\":{item}").join(",")}}"
-}
-
 fn shape(edit rng: Rng, levels: Int) -> Text {
   kind = if levels == 0 { 0 } else { rng.below(4) }
   if kind == 0 { return scalars[rng.below(scalars.size)] }
   if kind == 1 {
-    return "[{List.filled_by(rng.below(4), _ => shape(edit rng, levels - 1)).join(",")}]"
+    return list_of(List.filled_by(rng.below(4), _ => shape(edit rng, levels - 1)))
   }
 
-  var members = List<Text>()
+  var members = List<(Text, Text)>()
   for key in keys {
-    if rng.below(3) == 0 { members.push("\"{key}\":{shape(edit rng, levels - 1)}") }
+    if rng.below(3) == 0 { members.push((key, shape(edit rng, levels - 1))) }
   }
 
-  "\{{members.join(",")}}"
+  object_of(members)
 }
 
 fn any_thresholds(edit rng: Rng) -> Thresholds {

@@ -4,10 +4,8 @@
 
 import random { Rng }
 import shapes { Limits, Thresholds }
-import ./feeds { Feed }
-
-// How the way down to the field goes on.
-type Step = items | ids | name
+import ./feeds { Feed, two_variants }
+import ./holders { Holder, list_of, object_of }
 
 // Which ids a variant's objects have. Only new ones make them dictionaries.
 type Ids = new | one | two | one_of_three_names
@@ -15,9 +13,10 @@ type Ids = new | one | two | one_of_three_names
 // What a variant's objects have beside a name.
 type Company = nothing | new_ids | rare_names
 
-// With `has_total`, there's a name beside the ids, which doesn't lead to the field.
+// The way down goes through a list's items, a record's name or a dictionary's ids. With
+// `has_total`, there's a name beside the ids, which doesn't lead to the field.
 data Level {
-  step: Step,
+  holder: Holder,
   company: List<Company>,
   is_in_half_of_b: Bool,
   ids: List<Ids>,
@@ -31,7 +30,7 @@ type Payload = plain | own_tag | tag_above
 pub fn signed_feed(seed: u64, most_levels: Size = 3, has_sign: Bool = true) -> Feed {
   var rng = random.new(seed)
   levels = List.filled_by(rng.below(most_levels + 1), at => Level {
-    step: Step.all[rng.below(Step.all.size)],
+    holder: [Holder.list, :dictionary, :record][rng.below(3)],
     company: List.filled_by(2, _ => Company.all[rng.below(Company.all.size)]),
     is_in_half_of_b: at == 0 and rng.below(3) == 0,
     ids: any_ids(edit rng),
@@ -40,10 +39,9 @@ pub fn signed_feed(seed: u64, most_levels: Size = 3, has_sign: Bool = true) -> F
 
   payload = Payload.all[rng.below(Payload.all.size)]
   (kinds, sign) = (2 + rng.below(5), [`"x"`, "null"][rng.below(2)])
-  samples = List.filled_by(40, at => {
+  samples = two_variants((at, is_a) => {
     sample = Sample { variant: at % 2, number: at / 2, payload, kind: at / 2 % kinds, sign }
-    value = sample.value(edit rng, levels, has_sign and at % 2 == 0)
-    "\{\"t\":\"{["a", "b"][at % 2]}\",\"v\":{value}}"
+    sample.value(edit rng, levels, has_sign and is_a)
   })
 
   Feed { samples, limits: Limits {}, thresholds: Thresholds {} }
@@ -63,13 +61,13 @@ fn Sample.bottom(self, has_sign: Bool) -> Text {
 fn Sample.value(self, edit rng: Rng, levels: [Level], has_sign: Bool) -> Text {
   level = levels.first() else return @bottom(has_sign)
   rest = levels[1..]
-  if level.step == :items {
-    return "[{List.filled_by(1 + rng.below(2), _ => @value(edit rng, rest, has_sign)).join(",")}]"
+  if level.holder == :list {
+    return list_of(List.filled_by(1 + rng.below(2), _ => @value(edit rng, rest, has_sign)))
   }
 
   // Only some of the keys lead to the sign.
   var leading = List<Text>(), others = List<Text>()
-  if level.step == :ids {
+  if level.holder == :dictionary {
     leading = match level.ids[@variant] {
       :new => new_ids(edit rng, 2 + rng.below(2))
       :one => ["1"]
@@ -84,9 +82,10 @@ fn Sample.value(self, edit rng: Rng, levels: [Level], has_sign: Bool) -> Text {
     others = company_keys(edit rng, level.company[@variant])
   }
 
-  members = leading.map(key => "\"{key}\":{@value(edit rng, rest, has_sign)}")
-    + others.map(key => "\"{key}\":{@value(edit rng, rest, false)}")
-  "\{{members.join(",")}}"
+  object_of(
+    leading.map(key => (key, @value(edit rng, rest, has_sign)))
+      + others.map(key => (key, @value(edit rng, rest, false)))
+  )
 }
 
 // At least one variant has dictionaries.
