@@ -5,7 +5,7 @@ import json { Node, Sample }
 import random { Rng }
 import shapes { Mismatch, Problem, Schema }
 import ./feeds { feed, keyed_feed }
-import ./helpers { schema_of, summary_of }
+import ./helpers { schema_of }
 import ./validator { validates }
 import ./values { entries_in, items_in, members_of }
 
@@ -87,7 +87,7 @@ pub fn compare(schema: Schema, exported: Node, document: Str) -> Mismatch? {
 // Returns the outcome for each changed sample, after seeing that a mismatch is where it says.
 fn outcomes(seed: u64) -> List<Problem?> {
   made = if seed % 4 == 0 { keyed_feed(seed) } else { feed(seed) }
-  schema = summary_of(made.samples, made.limits).infer(made.thresholds)
+  schema = made.infer()
   exported = json.parse(schema.to_json_schema())
   var rng = random.new(seed), problems = List<Problem?>()
   for sample in made.samples {

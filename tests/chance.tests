@@ -4,7 +4,7 @@ import random { Rng }
 import ./feeds {
   ids_feed, lopsided_feed, split_feed, thinning_feed, uneven_feed, with_rare_objects,
 }
-import ./helpers { schema_of, summary_of }
+import ./helpers { schema_of }
 
 const trials = 100
 
@@ -59,7 +59,7 @@ test "a field that one variant always has is enough, whatever the other has ther
 
 test "forgetting a dictionary's ids changes neither the tag nor its evidence" (seed: u64) {
   made = ids_feed(seed)
-  limited = summary_of(made.samples, made.limits).infer()
+  limited = made.infer()
   unlimited = schema_of(made.samples)
   expect limited.union()?.tag == "t"
   expect (try limited.object).tags[0] == (try unlimited.object).tags[0]

@@ -3,11 +3,18 @@
 
 import json { Node }
 import random { Rng }
-import shapes { Limits, Thresholds }
+import shapes { Limits, Schema, Thresholds }
+import ./helpers { summary_of }
 import ./holders { Holder, any_holder, list_of, object_of }
 import ./number_model { close_numbers }
 
-pub data Feed { samples: List<Text>, limits: Limits, thresholds: Thresholds }
+pub data Feed {
+  samples: List<Text>,
+  limits: Limits = Limits {},
+  thresholds: Thresholds = Thresholds {},
+}
+
+pub fn Feed.infer(self) -> Schema { summary_of(@samples, @limits).infer(@thresholds) }
 
 // Returns twenty samples of each of the variants "a" and "b", in turn. `value` is given a sample's
 // number, and whether it's of "a".
@@ -94,7 +101,7 @@ pub fn lopsided_feed(seed: u64, size: Size = 20) -> Feed {
     "\{\"t\":\"{rng.below(2)}\",\"u\":\"{rng.below(1 + rng.below(6))}\",\"v\":{inner}}"
   })
 
-  Feed { samples, limits: Limits {}, thresholds: any_thresholds(edit rng) }
+  Feed { samples, thresholds: any_thresholds(edit rng) }
 }
 
 type Counterpart = one_shape | many_shapes | ids | names
@@ -122,7 +129,7 @@ pub fn split_feed(seed: u64) -> Feed {
     inner
   })
 
-  Feed { samples, limits: Limits {}, thresholds: Thresholds {} }
+  Feed { samples }
 }
 
 // The variant "a" always has the field "only", a few levels down. Two to six samples of "b" are
@@ -141,7 +148,7 @@ pub fn thinning_feed(seed: u64) -> Feed {
     inner
   })
 
-  Feed { samples, limits: Limits {}, thresholds: Thresholds {} }
+  Feed { samples }
 }
 
 // The variant "a" has records, and "b" has dictionaries of new ids, up to two levels down. Those
@@ -174,7 +181,7 @@ pub fn ids_feed(seed: u64) -> Feed {
     "\{\"t\":\"{["a", "b"][at % 2]}\",\"u\":\"{rng.below(groups)}\",\"v\":{inner[0]}}"
   })
 
-  Feed { samples, limits: Limits { max_keys: 3 + rng.below(70) }, thresholds: Thresholds {} }
+  Feed { samples, limits: Limits { max_keys: 3 + rng.below(70) } }
 }
 
 // Each has the usual item of the variant "a", its odd one, and the item of "b". A # is 0, 1 or 2,
@@ -218,7 +225,7 @@ pub fn uneven_feed(seed: u64, longest: Size = 1000) -> Feed {
     holder?.wrap([list_of(items)], "{at}") else list_of(items)
   })
 
-  Feed { samples, limits: Limits {}, thresholds: Thresholds {} }
+  Feed { samples }
 }
 
 // The same feed with up to `most` optional objects, which have nothing to do with the rest of it.

@@ -7,7 +7,7 @@ import ./feeds {
   Feed, feed, ids_feed, keyed_feed, lopsided_feed, split_feed, tagged_feed, thinning_feed,
   uneven_feed, with_even_field, with_numbers, with_rare_objects,
 }
-import ./helpers { summary_of, verdict }
+import ./helpers { verdict }
 import ./key_model { key_counts, key_row }
 import ./number_model { range_of }
 import ./signs { signed_feed }
@@ -97,7 +97,7 @@ fn audit_evidence(object: Object, objects: [Node], made: Feed) {
 }
 
 fn audit_feed(made: Feed) -> Schema {
-  schema = summary_of(made.samples, made.limits).infer(made.thresholds)
+  schema = made.infer()
   documents = made.samples.map(sample => json.parse(sample))
   audit(schema, documents.map(document => document.root()), made)
   for sample in made.samples { expect verdict(schema, sample) == "valid" }
@@ -189,6 +189,6 @@ test "the scores agree with exact arithmetic on all the small feeds, which often
   for code in 0..4.pow(kinds.size) {
     var samples = List<Text>()
     for at, kind in kinds { samples.grow_by(code / 4.pow(at) % 4, copy kind) }
-    _ = audit_feed(Feed { samples, limits: Limits {}, thresholds })
+    _ = audit_feed(Feed { samples, thresholds })
   }
 }

@@ -1,7 +1,6 @@
 import random
 import shapes { Summary }
 import ./feeds { feed, ids_feed, keyed_feed, lopsided_feed, tagged_feed, uneven_feed, with_numbers }
-import ./helpers { summary_of }
 import ./signs { signed_feed }
 
 test "order and batching never change the schema or its evidence" (seed: u64, order: u64) {
@@ -33,15 +32,13 @@ test "order and batching never change the schema or its evidence" (seed: u64, or
     batches[rng.below(batches.size)].merge(batch)
   }
 
-  expected = summary_of(made.samples, made.limits).infer(made.thresholds)
-  expect batches[0].infer(made.thresholds) == expected
+  expect batches[0].infer(made.thresholds) == made.infer()
 }
 
 test "the made-up feeds have unions, records and dictionaries to compare" {
   var unions = 0, records = 0, dictionaries = 0
   for seed in 0..40 {
-    made = feed(u64(seed))
-    schema = summary_of(made.samples, made.limits).infer(made.thresholds)
+    schema = feed(u64(seed)).infer()
     unions += Int(schema.union() is not none)
     records += Int(schema.record() is not none)
     dictionaries += Int(schema.dictionary() is not none)

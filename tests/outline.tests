@@ -211,7 +211,7 @@ pub fn read_back(schema: Schema) {
 
 test "the outline says what the schema says" (seed: u64) {
   made = each(feed(seed), keyed_feed(seed), tagged_feed(seed), ids_feed(seed))
-  read_back(summary_of(made.samples, made.limits).infer(made.thresholds))
+  read_back(made.infer())
 }
 
 test "so does the outline of any JSON at all" (values: List<Sample>) {
@@ -222,7 +222,7 @@ test "the outlines that are read back have every reason and every verdict" {
   var outlines = ""
   for seed in 0..300 {
     for made in [keyed_feed(u64(seed)), tagged_feed(u64(seed)), feed(u64(seed % 10))] {
-      schema = summary_of(made.samples, made.limits).infer(made.thresholds)
+      schema = made.infer()
       read_back(schema)
       outlines += schema.describe()
     }

@@ -2,7 +2,7 @@
 // find.
 
 import random
-import shapes { Limits, Schema, Thresholds }
+import shapes { Schema }
 import ./feeds { Feed, split_feed, with_rare_objects }
 import ./helpers { numbered, rule, schema_of, summary_of, verdict }
 import ./signs { signed_feed }
@@ -70,7 +70,7 @@ test "nor do they if few of the other variant's samples have a place for the fie
     + numbered(3, [`{"t":"b","a":{"b":{}}}`])
 
   // In the second feed, few of the values of the other's dictionaries are objects.
-  made = each(Feed { samples, limits: Limits {}, thresholds: Thresholds {} }, split_feed(351))
+  made = each(Feed { samples }, split_feed(351))
   _ = tagged_schema(with_rare_objects(made, u64(each(350..360))).samples, "t")
 }
 

@@ -1,5 +1,5 @@
 import shapes { Range, Schema }
-import ./feeds { feed, ids_feed, keyed_feed, tagged_feed }
+import ./feeds { Feed, feed, ids_feed, keyed_feed, tagged_feed }
 import ./helpers { numbered, rule, schema_of, summary_of, verdict }
 
 const ages: List<Text> = [
@@ -120,8 +120,8 @@ test "other numbers of the same types change nothing but the ranges" (seed: u64)
     made.samples.size,
     n => made.samples[n].replace(":1", ":-{n}").replace("2.5", "{n}e400"),
   )
-  ours = summary_of(made.samples, made.limits).infer(made.thresholds)
-  theirs = summary_of(others, made.limits).infer(made.thresholds)
+  ours = made.infer()
+  theirs = Feed { ..made, samples: others }.infer()
   expect theirs.describe() == ours.describe()
   expect theirs.to_json_schema() == ours.to_json_schema()
   for sample in others { expect verdict(ours, sample) == "valid" }

@@ -87,7 +87,7 @@ fn Model.obstacle(self, decision: Decision, objects: [Node]) -> RefusalReason? {
 }
 
 fn Model.visit(edit self, position: [Text], values: [Node], absent: Size = 0) {
-  unruled = summary_of(values.map(value => value.json()), @made.limits).infer(@made.thresholds)
+  unruled = Feed { ..@made, samples: values.map(value => value.json()) }.infer()
   if not items_in(values).is_empty() { @visit(then(position, "[*]"), items_in(values)) }
 
   var row = Row { position, counts: unruled.counts, range: range_of(values), absent }

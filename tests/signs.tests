@@ -3,7 +3,6 @@
 // dictionaries meet at any level.
 
 import random { Rng }
-import shapes { Limits, Thresholds }
 import ./feeds { Feed, two_variants }
 import ./holders { Holder, list_of, object_of }
 
@@ -44,7 +43,7 @@ pub fn signed_feed(seed: u64, most_levels: Size = 3, has_sign: Bool = true) -> F
     sample.value(edit rng, levels, has_sign and is_a)
   })
 
-  Feed { samples, limits: Limits {}, thresholds: Thresholds {} }
+  Feed { samples }
 }
 
 data Sample { variant: Size, number: Size, payload: Payload, kind: Size, sign: Str }

@@ -4,7 +4,6 @@
 import json { Node }
 import shapes { Feature, Question }
 import ./feeds { feed, ids_feed, lopsided_feed, tagged_feed }
-import ./helpers { summary_of }
 import ./signs { signed_feed }
 import ./values { entries_in, items_in, objects_in, type_of }
 
@@ -37,7 +36,7 @@ fn answers_in(object: Node, feature: Feature) -> List<Bool> {
 
 test "two objects have each feature that's predicted, and two lack it" (seed: u64) {
   made = each(feed(seed), tagged_feed(seed), lopsided_feed(seed), ids_feed(seed), signed_feed(seed))
-  object = summary_of(made.samples, made.limits).infer(made.thresholds).object else return
+  object = made.infer().object else return
   documents = made.samples.map(sample => json.parse(sample))
   for tag in object.tags {
     score = tag.score else continue
