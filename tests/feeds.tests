@@ -228,24 +228,35 @@ pub fn uneven_feed(seed: u64, longest: Size = 1000) -> Feed {
   Feed { samples }
 }
 
-// The same feed with up to `most` optional objects, which have nothing to do with the rest of it.
-// Their fields differ from one sample to the next, by being there or by their types.
-pub fn with_rare_objects(made: Feed, seed: u64, most: Size = 120) -> Feed {
-  var rng = random.new(seed)
-  (objects, percent) = (1 + rng.below(most), [5, 10, 15, 30][rng.below(4)])
-  (fields, types) = (1 + rng.below(7), 1 + rng.below(2))
-  samples = made.samples.map(sample => {
+// There are `count` optional objects, each in `percent` of the samples. Each of their `fields` is
+// there half of the time, and has one of the `values`.
+pub data RareObjects { count: Size, percent: Int, fields: Size, values: List<Text> }
+
+pub fn RareObjects.added_to(self, samples: [Text], edit rng: Rng) -> List<Text> {
+  samples.map(sample => {
     var noisy = copy sample[..sample.size - 1]
-    for at in 0..objects {
-      if rng.below(100) >= percent { continue }
-      members = List.filled_by(fields, n => "\"f{n}\":{scalars[rng.below(types)]}")
-      noisy += ",\"rare{at}\":\{{members.filter(_ => rng.below(2) == 0).join(",")}}"
+    for at in 0..@count {
+      if rng.below(100) >= @percent { continue }
+      members = List.filled_by(@fields, n => ("f{n}", @values[rng.below(@values.size)]))
+      noisy += ",\"rare{at}\":{object_of(members.filter(_ => rng.below(2) == 0))}"
     }
 
     noisy + "}"
   })
+}
 
-  Feed { ..made, samples }
+// The same feed with up to `most` optional objects, which have nothing to do with the rest of it.
+// Their fields differ from one sample to the next, by being there or by their types.
+pub fn with_rare_objects(made: Feed, seed: u64, most: Size = 120) -> Feed {
+  var rng = random.new(seed)
+  rare = RareObjects {
+    count: 1 + rng.below(most),
+    percent: [5, 10, 15, 30][rng.below(4)],
+    fields: 1 + rng.below(7),
+    values: if rng.below(2) == 0 { ["null"] } else { ["null", "true"] },
+  }
+
+  Feed { ..made, samples: rare.added_to(made.samples, edit rng) }
 }
 
 // The same feed with a field that has one shape in all the samples, or in nearly all.

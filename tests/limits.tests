@@ -47,6 +47,15 @@ test "a sign below one id among others doesn't tell those objects from a diction
   expect schema_of(samples).union() is none
 }
 
+// One sample of "b" might hold eight values, as far as a summary can tell.
+test "a sign is missed if all the objects that lack it could be in one sample" {
+  (objects, tag) = each((8, none), (9, some("t")))
+  samples = numbered(20, [`{"t":"a","v":[[{"#":{"only":1}}]]}`])
+    + numbered(objects, [`{"t":"b","v":[[{"#":{}}]]}`])
+    + numbered(20 - objects, [`{"t":"b","v":[[{"#a":1,"#b":1},{"#c":1}],[{"#d":1}]]}`])
+  expect schema_of(samples).union()?.tag == tag
+}
+
 // Every dictionary of the first shop has the id "ann", and all have two rare ones.
 fn tag_with_steady_id(value_of_ann: Str) -> Text {
   samples = List.filled_by(40, n => {

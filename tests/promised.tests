@@ -3,7 +3,7 @@
 
 import random
 import shapes { Schema }
-import ./feeds { Feed, split_feed, with_rare_objects }
+import ./feeds { Feed, RareObjects, with_rare_objects }
 import ./helpers { numbered, rule, schema_of, summary_of, verdict }
 import ./signs { signed_feed }
 
@@ -47,30 +47,35 @@ test "rare objects don't hide the tag, and don't make one" {
 
 test "nor do hundreds that are drawn at random" {
   set_time_limit(120s)
-  (size, objects, percent, fields) = each((20, 100, 15, 6), (100, 500, 3, 10))
+  (size, rare) = each(
+    (20, RareObjects { count: 100, percent: 15, fields: 6, values: ["1"] }),
+    (100, RareObjects { count: 500, percent: 3, fields: 10, values: ["1"] }),
+  )
   var rng = random.new(u64(each(0..30)))
-  samples = List.filled_by(2 * size, n => {
-    var sample = copy if n < size { `{"type":"circle","radius":1` } else { `{"type":"box"` }
-    for k in 0..objects {
-      if rng.below(100) >= percent { continue }
-      members = List.filled_by(fields, at => "\"f{at}\":1").filter(_ => rng.below(2) == 0)
-      sample += ",\"o{k}\":\{{members.join(",")}}"
-    }
-
-    sample + "}"
-  })
-
-  _ = tagged_schema(samples, "type")
+  samples = numbered(size, [`{"type":"circle","radius":1}`, `{"type":"box"}`])
+  _ = tagged_schema(rare.added_to(samples, edit rng), "type")
 }
 
 test "nor do they if few of the other variant's samples have a place for the field" {
-  samples = numbered(20, [`{"t":"a","a":{"b":{"c":1}}}`])
+  in_records = numbered(20, [`{"t":"a","a":{"b":{"c":1}}}`])
     + numbered(12, [`{"t":"b"}`])
     + numbered(5, [`{"t":"b","a":{}}`])
     + numbered(3, [`{"t":"b","a":{"b":{}}}`])
 
-  // In the second feed, few of the values of the other's dictionaries are objects.
-  made = each(Feed { samples }, split_feed(351))
+  // Few of the values of the other variant's dictionaries are objects.
+  in_dictionaries = numbered(10, [
+    `{"t":"a","v":[[{"#":{"only":1}}]]}`,
+    `{"t":"a","v":[[{"#a":{"only":1},"#b":{"only":1}}],[{"#c":{"only":1}}]]}`,
+  ])
+    + numbered(4, [
+      `{"t":"b","v":[[{"#a":"x"},{"#b":"x"}],[{"#c":"x"},{"#d":"x"}]]}`,
+      `{"t":"b","v":[[{"#":1}]]}`,
+      `{"t":"b","v":[[{"#a":[],"#b":[]}]]}`,
+      `{"t":"b","v":[[{"#":{"a":1}}]]}`,
+      `{"t":"b","v":[[{"#a":{},"#b":{}}]]}`,
+    ])
+
+  made = Feed { samples: each(in_records, in_dictionaries) }
   _ = tagged_schema(with_rare_objects(made, u64(each(350..360))).samples, "t")
 }
 
