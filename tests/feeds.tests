@@ -228,6 +228,25 @@ pub fn uneven_feed(seed: u64, longest: Size = 1000) -> Feed {
   Feed { samples }
 }
 
+// Each object has an id, three text fields with few values, and ten optional fields that have
+// nothing to do with those. If `has_variants`, the text field "t1" also decides two more keys.
+pub fn noisy_samples(edit rng: Rng, size: Size, has_variants: Bool) -> List<Text> {
+  var samples = List<Text>()
+  for id in 0..size {
+    variant = rng.below(2)
+    var sample = "\{\"id\":\"{id}\",\"t1\":\"{variant}\""
+    sample += ",\"t2\":\"{rng.below(3)}\",\"t3\":\"{rng.below(1 + rng.below(12))}\""
+    for at, percent in [2, 5, 10, 20, 30, 50, 50, 70, 90, 98] {
+      if rng.below(100) < percent { sample += ",\"optional{at}\":1" }
+    }
+
+    if has_variants { sample += ",\"only{variant}\":1" }
+    samples.push(sample + "}")
+  }
+
+  samples
+}
+
 // There are `count` optional objects, each in `percent` of the samples. Each of their `fields` is
 // there half of the time, and has one of the `values`.
 pub data RareObjects { count: Size, percent: Int, fields: Size, values: List<Text> }

@@ -20,3 +20,14 @@ pub fn verdict(schema: Schema, document: Str) -> Text {
 pub fn numbered(count: Size, samples: [Str]) -> List<Text> {
   List.filled_by(count * samples.size, n => samples[n % samples.size].replace("#", "{n}"))
 }
+
+// Returns a sample for each id from 1 to 1001, which is one more than max_keys. A # is the id.
+pub fn past_max_keys(sample: Str) -> List<Text> {
+  List.filled_by(1001, n => sample.replace("#", "{n + 1}"))
+}
+
+// Lists the verdict on each field that could be the tag at the root.
+pub fn tag_verdicts(schema: Schema) -> Text {
+  object = schema.object else return ""
+  object.tags.map(tag => "{tag.name} {tag.verdict.name}").join(", ")
+}

@@ -1,19 +1,17 @@
-import shapes { Counts, Limits, Schema, TagVerdict, Thresholds }
-import ./helpers { numbered, schema_of, summary_of, verdict }
+// Examples of how a tag is chosen, and of fields that aren't one. The tags that README.md promises
+// to find are in promised.tests.
+
+import shapes { Limits, Thresholds }
+import ./helpers { numbered, past_max_keys, schema_of, summary_of, tag_verdicts, verdict }
 
 const figures: List<Str> = [
   `{"id": "f#", "kind": "circle", "unit": "cm", "radius": 1}`,
   `{"id": "f#", "kind": "box", "unit": "cm", "width": 1, "height": 2}`,
 ]
 
-fn verdicts(schema: Schema) -> Text {
-  object = schema.object else return ""
-  object.tags.map(tag => "{tag.name} {tag.verdict.name}").join(", ")
-}
-
 test "a field that predicts the other fields is the tag, and an id isn't" {
   schema = schema_of(numbered(3, figures))
-  expect verdicts(schema) == "id too_weak, kind chosen, unit one_value"
+  expect tag_verdicts(schema) == "id too_weak, kind chosen, unit one_value"
 
   union = try schema.union()
   expect union.tag == "kind" and union.variants.map(each => each.value) == ["box", "circle"]
@@ -64,66 +62,31 @@ test tag_of {
   [`{"u": "A", "t": "a", "x": 1}`, `{"u": "B", "t": "b"}`]                  => "t"
 }
 
-test "a field that says whether another holds a record or a dictionary is the tag" {
-  schema = schema_of(numbered(10, [
-    `{"type": "user", "data": {"name": "Ann", "age": 31}}`,
-    `{"type": "scores", "data": {"#": 5}}`,
-  ]))
-
-  expect verdicts(schema) == "type chosen"
-  expect verdict(schema, `{"type": "scores", "data": {"999": 1}}`) == "valid"
-  expect verdict(schema, `{"type": "user", "data": {"age": 5}}`) == "$.data.name is missing"
-}
-
-// Returns a sample for each id from 1 to 1001, which is one more than max_keys. A # is the id.
-fn past_max_keys(sample: Str) -> List<Text> {
-  List.filled_by(1001, n => sample.replace("#", "{n + 1}"))
-}
-
-const user = `{"type":"user","data":{"name":"a","age":3}}`
-
-test "it's still the tag once the dictionary has more than max_keys ids" {
-  users = numbered(20, [user])
-  scores = past_max_keys(`{"type":"scores","data":{"#":5}}`)
-  schema = schema_of(users + scores)
-  expect verdicts(schema) == "type chosen"
-
-  union = try schema.union()
-  values = try (try (try union.variant("scores")).field("data")).schema.dictionary()
-  expect values.counts == Counts { integers: 1001 }
-  record = try (try (try union.variant("user")).field("data")).schema.record()
-  expect record.fields.map(field => (field.name, field.absent)) == [("age", 0), ("name", 0)]
-  expect verdict(schema, `{"type":"scores","data":{"5000":1}}`) == "valid"
-  expect verdict(schema, `{"type":"user","data":{"7":5}}`) == `$.data["7"] wasn't in the samples`
-
-  var merged = summary_of(users + scores[..500])
-  merged.merge(summary_of(scores[500..]))
-  expect merged.infer() == schema
-}
-
 test "a dictionary with more than max_keys ids isn't said to lack the fields beside them" {
   scores = past_max_keys(`{"type":"scores","data":{"#":5,"name":"a","age":3}}`)
-  object = try schema_of(numbered(20, [user]) + scores).object
+  object =
+    try schema_of(numbered(20, [`{"type":"user","data":{"name":"a","age":3}}`]) + scores).object
   expect (try object.tags[0].score).predicted.is_empty()
 }
 
 test "nor does it make a tag beside a repeated sample that has one of its ids" {
   samples =
     past_max_keys(`{"region":"a","data":{"#":5}}`) + numbered(2, [`{"region":"b","data":{"7":5}}`])
-  expect verdicts(schema_of(samples)) == "region too_weak"
+  expect tag_verdicts(schema_of(samples)) == "region too_weak"
 }
 
 test "an id that two dictionaries share isn't a field for a tag to predict" {
   samples = numbered(50, [`{"t": "usual", "v": {"#": 1}}`])
     + numbered(2, [`{"t": "rare", "v": {"999": 1}}`])
-  expect verdicts(schema_of(samples)) == "t too_weak"
+  expect tag_verdicts(schema_of(samples)) == "t too_weak"
 }
 
 test "a dictionary isn't taken to lack a field that it has, even once its keys are forgotten" {
   samples =
     numbered(20, [`{"t": "a", "v": {"name": 1}}`, `{"t": "b", "v": {"name": 1, "x#": 1, "y#": 1}}`])
 
-  expect verdicts(summary_of(samples, Limits { max_keys: each(10, 1000) }).infer()) == "t too_weak"
+  expect tag_verdicts(summary_of(samples, Limits { max_keys: each(10, 1000) }).infer())
+    == "t too_weak"
 }
 
 // Returns the members of a dictionary that has `count` new ids.
@@ -146,7 +109,7 @@ test "a dictionary doesn't differ from another just by having forgotten its name
   steady = `"a":1,"b":1,"c":1,"d":1,"e":1`
   samples = numbered(40, ["\{\"t\":\"ids\",\"v\":\{{steady},\"#\":[]}}"])
     + numbered(40, ["\{\"t\":\"names\",\"v\":\{{steady},\"k#\":[]}}"])
-  expect verdicts(summary_of(samples, Limits { max_keys: 30 }).infer()) == "t too_weak"
+  expect tag_verdicts(summary_of(samples, Limits { max_keys: 30 }).infer()) == "t too_weak"
 }
 
 test "the many items of one object's list don't make its id a tag" {
@@ -154,14 +117,14 @@ test "the many items of one object's list don't make its id a tag" {
   nulls = "null,".repeat(99)
   samples =
     numbered(5, ["\{\"id\": \"#\", \"v\": [{ones}1]}", "\{\"id\": \"#\", \"v\": [{nulls}null]}"])
-  expect verdicts(schema_of(samples)) == "id too_weak"
+  expect tag_verdicts(schema_of(samples)) == "id too_weak"
 }
 
 test "one object with a long list or a large dictionary doesn't make an unrelated field the tag" {
   members = List.filled_by(200, n => "\"{n}\": null").join(",")
   (usual, odd) = each(("[1]", "[{"null,".repeat(199)}null]"), (`{"#": 1}`, "\{{members}}"))
   samples = numbered(10, ["\{\"t\": \"a\", \"v\": {usual}}", "\{\"t\": \"b\", \"v\": {usual}}"])
-  expect verdicts(schema_of(samples + ["\{\"t\": \"a\", \"v\": {odd}}"])) == "t too_weak"
+  expect tag_verdicts(schema_of(samples + ["\{\"t\": \"a\", \"v\": {odd}}"])) == "t too_weak"
 }
 
 test "nor does a field that's only in the lists of two objects" {
@@ -170,48 +133,7 @@ test "nor does a field that's only in the lists of two objects" {
     `{"t": "b", "v": [{"x": "1"}, {"x": "2"}, {"x": "3"}, {"x": "4"}, {"x": "5"}]}`,
   ]
 
-  expect verdicts(schema_of(samples)) == "t too_weak"
-}
-
-// Returns an order and a page of users for each length from 1 to 50.
-fn orders_and_users() -> List<Text> {
-  var samples = List<Text>()
-  for length in 1..=50 {
-    for (type, item) in [("orders", `{"sku":"s"}`), ("users", `{"name":"n"}`)] {
-      items = List.filled_by(length, at => if at % 10 == 9 { `{"more":true}` } else { item })
-      samples.push("\{\"type\":\"{type}\",\"items\":[{items.join(",")}]}")
-    }
-  }
-
-  samples
-}
-
-test "a field in nine of ten items reveals the tag, though the lists vary in length" {
-  schema = schema_of(orders_and_users())
-  expect verdicts(schema) == "type chosen"
-  expect (try schema.union()).variants.map(variant => variant.record.count) == [50, 50]
-  expect schema.describe().lines()[2..9].map(line => line.trim()) == [
-    `when .type is "orders": 50 objects`,
-    ".items: 50 list",
-    "[*]: 1275 object",
-    "# record: there are few keys (2 keys, 1,275 entries, 105 rare)",
-    ".more?: 105 boolean, 1170 absent",
-    ".sku?: 1170 text, 105 absent",
-    `when .type is "users": 50 objects`,
-  ]
-
-  expect verdict(schema, `{"type":"orders","items":[{"name":"n"}]}`)
-    == "$.items[0].name wasn't in the samples"
-}
-
-test "it's still the tag if each of those samples is added 100 times" {
-  samples = orders_and_users().flat_map(sample => List.filled(100, copy sample))
-  expect verdicts(schema_of(samples)) == "type chosen"
-}
-
-test "it's also the tag if the tagged objects are themselves items of a list" {
-  schema = schema_of(["[{orders_and_users().join(",")}]"])
-  expect verdicts((try schema.items).value) == "type chosen"
+  expect tag_verdicts(schema_of(samples)) == "t too_weak"
 }
 
 test "each variant has its own nested shapes, and its own nested tags" {
@@ -230,16 +152,16 @@ test "each variant has its own nested shapes, and its own nested tags" {
 
 test "a field that's over a limit is named in the evidence" {
   samples = numbered(3, figures)
-  expect verdicts(summary_of(samples, Limits { max_tag_values: 2 }).infer())
+  expect tag_verdicts(summary_of(samples, Limits { max_tag_values: 2 }).infer())
     == "id over_limits, kind chosen, unit one_value"
-  expect verdicts(summary_of(samples, Limits { max_tag_bytes: 5 }).infer())
+  expect tag_verdicts(summary_of(samples, Limits { max_tag_bytes: 5 }).infer())
     == "id too_weak, kind over_limits, unit one_value"
 }
 
 test "tag_names rules out the other fields, but a field that it names still needs evidence" {
   samples = numbered(3, figures)
-  expect verdicts(summary_of(samples, Limits { tag_names: Set<Text>.of(["kind"]) }).infer())
+  expect tag_verdicts(summary_of(samples, Limits { tag_names: Set<Text>.of(["kind"]) }).infer())
     == "id over_limits, kind chosen, unit over_limits"
-  expect verdicts(summary_of(samples, Limits { tag_names: Set<Text>.of(["id"]) }).infer())
+  expect tag_verdicts(summary_of(samples, Limits { tag_names: Set<Text>.of(["id"]) }).infer())
     == "id too_weak, kind over_limits, unit over_limits"
 }
