@@ -48,7 +48,7 @@ test "to_choose agrees with Pascal's triangle" {
   }
 }
 
-test "to_choose is as close for the largest counts" {
+test "to_choose is accurate for the largest counts" {
   n = each(1000, 1_000_003, 1 << 32, 1 << 56)
   var exact = 0.0
   for k in 1..=100 {

@@ -6,7 +6,7 @@ test "a path is read as its steps" {
     == [Step.field(`a"]\`), :field(""), :field("\u{fffd}")]
 }
 
-test "any other path is malformed" {
+test "a path that breaks the grammar is malformed" {
   path = each(
     "",
     "rates",

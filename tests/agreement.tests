@@ -122,7 +122,10 @@ test "the changed samples are valid, and invalid in every way" {
   expect problems.count(problem => problem is some(:unknown_variant(_))) >= 20
 }
 
-test "they agree on any JSON at all" (values: List<Sample>, others: List<Sample>) {
+test "check and the JSON Schema agree on any JSON at all" (
+  values: List<Sample>,
+  others: List<Sample>,
+) {
   samples = values.map(value => value.tree().json())
   schema = schema_of(samples)
   exported = json.parse(schema.to_json_schema())
@@ -130,7 +133,7 @@ test "they agree on any JSON at all" (values: List<Sample>, others: List<Sample>
   for other in others { _ = compare(schema, exported.root(), other.tree().json()) }
 }
 
-test "the one difference is that JSON Schema takes 1.0 for an integer" {
+test "the JSON Schema takes 1.0 for an integer, and check doesn't" {
   schema = schema_of(["1"])
   exported = json.parse(schema.to_json_schema())
   expect schema.check("1.0") fails Mismatch { problem: :unexpected_type(:float), .. }

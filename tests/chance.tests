@@ -16,13 +16,13 @@ test "by default, fewer than one feed in sixteen gets a tag by coincidence" {
   expect found.size * 16 < trials and not found.has("id")
 }
 
-test "coincidences are as rare when a few objects hold most of the values" {
+test "a coincidence seldom makes a tag, even if a few objects hold most of the values" {
   size = each(10, 20, 60)
   schemas = List.filled_by(trials, seed => schema_of(lopsided_feed(u64(seed), size).samples))
   expect schemas.count(schema => schema.union() is not none) * 16 < trials
 }
 
-test "nor do they often make a tag" {
+test "unrelated rare objects seldom make a tag" {
   size = each(10, 20, 60)
   found = List.filled_by(trials, seed => {
     made = with_rare_objects(lopsided_feed(u64(seed), size), u64(seed))

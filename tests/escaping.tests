@@ -13,11 +13,11 @@ test "the outline escapes control characters in keys, and the schema keeps them"
   expect (try schema.record()).fields.map(field => field.name) == ["a\u{9b}31m", "b\u{202e}c", "é"]
 }
 
-test "a mismatch escapes them in a key" {
+test "a mismatch escapes control characters in a key" {
   expect verdict(schema_of([hostile]), `{"\u009b2J":1}`) == `$["\u009b2J"] wasn't in the samples`
 }
 
-test "a mismatch escapes them in a tag's value" {
+test "a mismatch escapes control characters in a tag's value" {
   schema = schema_of(numbered(20, [
     `{"type":"user","data":{"name":"a","age":3}}`,
     `{"type":"scores","data":{"#":5}}`,

@@ -108,43 +108,41 @@ test "a feed's schema has the true counts, and every sample is valid" (seed: u64
   _ = audit_feed(feed(seed))
 }
 
-test "so has the schema of a lopsided feed, or of one whose variants differ deep down" (seed: u64) {
+test "the recount agrees on lopsided feeds, and on variants that differ deep down" (seed: u64) {
   _ = audit_feed(each(lopsided_feed(seed, size: 8), split_feed(seed), thinning_feed(seed)))
 }
 
-test "so has the schema of a feed whose lists vary in length" (seed: u64) {
+test "the recount agrees on lists that vary in length" (seed: u64) {
   _ = audit_feed(uneven_feed(seed, longest: 30))
 }
 
-test "so has the schema of a feed with dictionaries of many ids" (seed: u64) {
-  _ = audit_feed(ids_feed(seed))
-}
+test "the recount agrees on dictionaries of many ids" (seed: u64) { _ = audit_feed(ids_feed(seed)) }
 
-test "so has the schema of a feed whose dictionaries have about max_keys names" (seed: u64) {
+test "the recount agrees on dictionaries with about max_keys names" (seed: u64) {
   _ = audit_feed(Feed { ..split_feed(seed), limits: Limits { max_keys: each(30, 40, 60) } })
 }
 
-test "so has the schema of a feed whose records and dictionaries meet at any level" (seed: u64) {
+test "the recount agrees on records and dictionaries that meet at any level" (seed: u64) {
   limits = Limits { max_keys: [3, 20, 40, 1000][Int(seed % 4)] }
   _ = audit_feed(Feed { ..signed_feed(seed, most_levels: 2), limits })
 }
 
-test "so has the schema of a feed with a field that seldom or never varies" {
+test "the recount agrees on a field that seldom or never varies" {
   seed = u64(each(0..300))
   _ = audit_feed(with_even_field(tagged_feed(seed), seed))
 }
 
-test "so has the schema of a feed with rare objects" (seed: u64) {
+test "the recount agrees on a feed with rare objects" (seed: u64) {
   _ = audit_feed(with_rare_objects(tagged_feed(seed), seed, most: 20))
 }
 
-test "so has the schema of a feed with many numbers, and its ranges are true too" (seed: u64) {
+test "the recount agrees on a feed with many numbers, and on their ranges" (seed: u64) {
   _ = audit_feed(
     with_numbers(each(feed(seed), keyed_feed(seed), tagged_feed(seed), ids_feed(seed)), seed)
   )
 }
 
-test "so has the schema of any JSON at all" (
+test "the recount agrees on any JSON at all" (
   values: List<Sample>,
   limits: Limits,
   thresholds: Thresholds,

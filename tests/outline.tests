@@ -214,7 +214,7 @@ test "the outline says what the schema says" (seed: u64) {
   read_back(made.infer())
 }
 
-test "so does the outline of any JSON at all" (values: List<Sample>) {
+test "the outline of any JSON at all says what its schema says" (values: List<Sample>) {
   read_back(schema_of(values.map(value => value.tree().json())))
 }
 

@@ -18,16 +18,18 @@ fn tagged_schema(samples: [Text], tag: Str) -> Schema {
   schema
 }
 
-test "a field that one variant always has is enough, whatever the other has there" (seed: u64) {
+test "a field that one variant always has reveals the tag, whatever the other has there" (
+  seed: u64,
+) {
   expect schema_of(split_feed(seed).samples).union()?.tag == "t"
 }
 
-test "the tag is found, however each variant holds the levels above the field" (seed: u64) {
+test "the tag is found, however each variant holds the levels above its sign" (seed: u64) {
   made = signed_feed(seed)
   _ = tagged_schema(each(made, with_rare_objects(made, seed)).samples, "t")
 }
 
-test "without the field, the ids and the rare names that each has make no tag" {
+test "variants that differ only by their ids and rare names make no tag" {
   expect schema_of(signed_feed(u64(each(0..200)), has_sign: false).samples).union() is none
 }
 
@@ -42,7 +44,7 @@ test "a field that says whether another holds a record or a dictionary is the ta
   expect verdict(schema, `{"type": "user", "data": {"age": 5}}`) == "$.data.name is missing"
 }
 
-test "it's still the tag once the dictionary has more than max_keys ids" {
+test "a tag tells a record from a dictionary that has more than max_keys ids" {
   users = numbered(20, [`{"type":"user","data":{"name":"a","age":3}}`])
   scores = past_max_keys(`{"type":"scores","data":{"#":5}}`)
   schema = schema_of(users + scores)
@@ -118,7 +120,7 @@ test "a field below an id that one variant always has reveals the tag, and the i
   expect schema_of(stock_and_prices(shops, `{"count":1}`)).union() is none
 }
 
-test "it's the same with a third variant, whichever two of them differ" {
+test "a field below an id reveals the tag, whichever two of three variants differ" {
   (stock, orders, prices) = each(
     (`{"1":{"n":1}}`, `{"1":{"n":1}}`, `{"#":{"cents":1}}`),
     (`{"1":{"x":1},"2":{}}`, `{"1":{},"2":{"x":1}}`, `{"#":{}}`),
@@ -129,7 +131,7 @@ test "it's the same with a third variant, whichever two of them differ" {
   _ = tagged_schema(samples, "type")
 }
 
-test "a difference in nine of ten items is enough, however long the lists are" (seed: u64) {
+test "a difference in nine of ten items reveals the tag, however long the lists are" (seed: u64) {
   expect schema_of(uneven_feed(seed).samples).union()?.tag == "t"
 }
 
@@ -164,12 +166,12 @@ test "a field in nine of ten items reveals the tag, though the lists vary in len
     == "$.items[0].name wasn't in the samples"
 }
 
-test "it's still the tag if each of those samples is added 100 times" {
+test "a field in nine of ten items reveals the tag if each sample is added 100 times" {
   samples = orders_and_users().flat_map(sample => List.filled(100, copy sample))
   expect tag_verdicts(schema_of(samples)) == "type chosen"
 }
 
-test "it's also the tag if the tagged objects are themselves items of a list" {
+test "a field in nine of ten items reveals the tag of objects that are themselves in a list" {
   schema = schema_of(["[{orders_and_users().join(",")}]"])
   expect tag_verdicts((try schema.items).value) == "type chosen"
 }
@@ -181,12 +183,17 @@ test "twenty samples are enough to find a real tag among the noise" {
   }
 }
 
-test "no number of unrelated fields hides any of those tags" (seed: u64, noise: u64) {
+test "rare objects hide no tag whose sign is a field, or is in nine of ten items" (
+  seed: u64,
+  noise: u64,
+) {
   made = each(split_feed(seed), ids_feed(seed), uneven_feed(seed, longest: 30))
   expect schema_of(with_rare_objects(made, noise).samples).union()?.tag == "t"
 }
 
-test "nor a tag whose field few of the other variant's samples have a place for" (seed: u64) {
+test "rare objects hide no tag, wherever the other variant's samples stop short of its sign" (
+  seed: u64,
+) {
   expect schema_of(with_rare_objects(thinning_feed(seed), seed).samples).union()?.tag == "t"
 }
 
@@ -211,7 +218,7 @@ test "rare objects don't hide the tag, and don't make one" {
   expect schema_of(figures_with_rare_objects(`"type":"circle"`)).union() is none
 }
 
-test "nor do hundreds that are drawn at random" {
+test "hundreds of random rare objects don't hide the tag" {
   set_time_limit(120s)
   (size, rare) = each(
     (20, RareObjects { count: 100, percent: 15, fields: 6, values: ["1"] }),
@@ -222,7 +229,7 @@ test "nor do hundreds that are drawn at random" {
   _ = tagged_schema(rare.added_to(samples, edit rng), "type")
 }
 
-test "nor do they if few of the other variant's samples have a place for the field" {
+test "rare objects don't hide a sign that few of the other variant's samples have a place for" {
   in_records = numbered(20, [`{"t":"a","a":{"b":{"c":1}}}`])
     + numbered(12, [`{"t":"b"}`])
     + numbered(5, [`{"t":"b","a":{}}`])

@@ -279,7 +279,7 @@ test "rulings give the model's schema or refusal, in any order and any batches" 
   _ = try_rulings(seed)
 }
 
-test "so do rulings on a feed with many numbers" (seed: u64) {
+test "rulings on a feed with many numbers give the model's schema or refusal" (seed: u64) {
   _ = try_rulings(seed, has_many_numbers: true)
 }
 

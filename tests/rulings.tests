@@ -3,12 +3,13 @@
 import json
 import shapes { Limits, Refusal, Ruling, Schema, Summary }
 import ./agreement { compare }
-import ./helpers { numbered, rule, summary_of }
+import ./helpers { numbered, rule, summary_of, verdict }
 
-// Returns "valid" or else the mismatch, after seeing that the export agrees.
-fn verdict(schema: Schema, document: Str) -> Text {
+// Returns the `verdict` of `check`, after seeing that the export agrees with it.
+fn agreed_verdict(schema: Schema, document: Str) -> Text {
   exported = json.parse(schema.to_json_schema())
-  if compare(schema, exported.root(), document) is some(mismatch) { "{mismatch}" } else { "valid" }
+  _ = compare(schema, exported.root(), document)
+  verdict(schema, document)
 }
 
 fn message(summary: Summary, rulings: [Ruling]) -> Text {
@@ -40,8 +41,8 @@ test "a record can be ruled a dictionary" {
     "    # dictionary: the caller said so (2 keys, 4 entries, 0 rare)",
     "    .*: 4 float",
   ]
-  expect verdict(schema, `{"base":"EUR","rates":{"JPY":160.5}}`) == "valid"
-  expect verdict(schema, `{"base":"EUR","rates":{"JPY":"x"}}`)
+  expect agreed_verdict(schema, `{"base":"EUR","rates":{"JPY":160.5}}`) == "valid"
+  expect agreed_verdict(schema, `{"base":"EUR","rates":{"JPY":"x"}}`)
     == "$.rates.JPY was never text in the samples"
   expect summary.infer_with([rule(`$["rates"]`, :dictionaries([]))]) == schema
 
@@ -59,8 +60,8 @@ test "a dictionary can be ruled a record, and other types stay valid" {
     `    ["404"]?: 1 integer, 1 absent`,
     `    ["500"]?: 1 null, 1 absent`,
   ]
-  expect verdict(schema, "[null]") == "valid"
-  expect verdict(schema, `[{"404":1}]`) == `$[0]["200"] is missing`
+  expect agreed_verdict(schema, "[null]") == "valid"
+  expect agreed_verdict(schema, `[{"404":1}]`) == `$[0]["200"] is missing`
 }
 
 test "max_keys prevents a record" {
@@ -83,7 +84,7 @@ test "a ruled tag takes the place of the one with the most bits" {
 
   rulings = [rule("$", :tagged_by("kind"))]
   schema = summary.infer_with(rulings)
-  expect verdict(schema, `{"device":"d9","kind":"door","open":false}`) == "valid"
+  expect agreed_verdict(schema, `{"device":"d9","kind":"door","open":false}`) == "valid"
   expect schema.describe() == """
     $: 20 object
       # .device isn't the tag: the caller said otherwise (43.7 bits: .battery present, .kwh present, .open present)
@@ -141,10 +142,11 @@ test "fixed fields are counted beside any number of ids, in any batches" {
     """
 
   expect schema.fixed_fields()?.field("next")?.absent == 1
-  expect verdict(schema, `{"total":1,"9999":{"n":2}}`) == "valid"
-  expect verdict(schema, `{"9999":{"n":2}}`) == "$.total is missing"
-  expect verdict(schema, `{"total":1,"9999":7}`) == `$["9999"] was never integer in the samples`
-  expect verdict(schema, `{"total":{"n":2}}`) == "$.total was never object in the samples"
+  expect agreed_verdict(schema, `{"total":1,"9999":{"n":2}}`) == "valid"
+  expect agreed_verdict(schema, `{"9999":{"n":2}}`) == "$.total is missing"
+  expect agreed_verdict(schema, `{"total":1,"9999":7}`)
+    == `$["9999"] was never integer in the samples`
+  expect agreed_verdict(schema, `{"total":{"n":2}}`) == "$.total was never object in the samples"
 
   var merged = Summary.new()
   for batch in samples.chunks(500) { merged.merge(summary_of(batch)) }
@@ -157,7 +159,7 @@ test "past max_keys, a fixed field can't look like data" {
   expect summary_of(pages(3)).infer_with(rulings).fixed_fields()?.field("1")?.absent == 4
 }
 
-test "nor can it be one of over max_keys names" {
+test "a fixed field can't be one of over max_keys names" {
   samples = numbered(4, [`{"k#":1,"#":1}`])
   var summary = summary_of(samples[..3], Limits { max_keys: 3 })
   expect message(summary, [rule("$", :dictionaries(["k0"]))]) == "obeyed"
@@ -177,8 +179,8 @@ test "nor can it be one of over max_keys names" {
 test "if every key is a fixed field, no other is valid" {
   schema = rates().infer_with([rule("$.rates", :dictionaries(["GBP", "USD"]))])
   expect schema.describe().ends_with("    .USD: 2 float\n    .*: nothing\n")
-  expect verdict(schema, `{"base":"EUR","rates":{"GBP":1.5,"USD":1.5}}`) == "valid"
-  expect verdict(schema, `{"base":"EUR","rates":{"GBP":1.5,"USD":1.5,"JPY":1.5}}`)
+  expect agreed_verdict(schema, `{"base":"EUR","rates":{"GBP":1.5,"USD":1.5}}`) == "valid"
+  expect agreed_verdict(schema, `{"base":"EUR","rates":{"GBP":1.5,"USD":1.5,"JPY":1.5}}`)
     == "$.rates.JPY was never float in the samples"
 }
 
@@ -220,9 +222,9 @@ test "a path can pick a variant, and is read as the rulings above leave the sche
   ]
 
   late = `{"type":"scores","data":{"cy":{"2027":1}}}`
-  expect verdict(schema, late.replace("2027", "2026")) == "valid"
-  expect verdict(schema, late) == `$.data.cy["2026"] is missing`
-  expect verdict(summary.infer_with([outer]), late) == "valid"
+  expect agreed_verdict(schema, late.replace("2027", "2026")) == "valid"
+  expect agreed_verdict(schema, late) == `$.data.cy["2026"] is missing`
+  expect agreed_verdict(summary.infer_with([outer]), late) == "valid"
 }
 
 test "a path goes into every variant that it can" {
@@ -232,7 +234,7 @@ test "a path goes into every variant that it can" {
   expect scores.contains(".*: 20 object\n") and (try user).contains(".*: 10 integer, 10 text\n")
 
   ann = rule("$.data.ann", :dictionaries([]))
-  expect verdict(
+  expect agreed_verdict(
     summary.infer_with([ann]),
     `{"type":"scores","data":{"ann":{"x":1},"bob":{"2026":2,"2027":3}}}`,
   ) == "valid"

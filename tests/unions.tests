@@ -69,7 +69,7 @@ test "a dictionary with more than max_keys ids isn't said to lack the fields bes
   expect (try object.tags[0].score).predicted.is_empty()
 }
 
-test "nor does it make a tag beside a repeated sample that has one of its ids" {
+test "a dictionary past max_keys makes no tag beside a repeated sample with one of its ids" {
   samples =
     past_max_keys(`{"region":"a","data":{"#":5}}`) + numbered(2, [`{"region":"b","data":{"7":5}}`])
   expect tag_verdicts(schema_of(samples)) == "region too_weak"
@@ -127,7 +127,7 @@ test "one object with a long list or a large dictionary doesn't make an unrelate
   expect tag_verdicts(schema_of(samples + ["\{\"t\": \"a\", \"v\": {odd}}"])) == "t too_weak"
 }
 
-test "nor does a field that's only in the lists of two objects" {
+test "a field that's only in the lists of two objects doesn't make a tag" {
   samples = numbered(10, [`{"t": "a", "v": [{}]}`, `{"t": "b", "v": [{}]}`]) + [
     `{"t": "a", "v": [{"x": 1}, {"x": 2}, {"x": 3}, {"x": 4}, {"x": 5}]}`,
     `{"t": "b", "v": [{"x": "1"}, {"x": "2"}, {"x": "3"}, {"x": "4"}, {"x": "5"}]}`,
