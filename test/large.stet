@@ -1,11 +1,6 @@
 // Runs the package on many samples, on a wide one and on the deepest that its limits allow.
 import shapes { Limits, Range, Ruling, Summary }
-
-data Wrong { what: Text }
-
-fn ensure(holds: Bool, what: Str) {
-  if not holds { fail Wrong { what } }
-}
+import ./ensuring { ensure }
 
 fn event(n: Int) -> Text {
   type = n % 20

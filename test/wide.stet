@@ -2,12 +2,7 @@
 // with another on the same machine. An argument gives the number of rows in the surveys.
 import random
 import shapes { Schema, Summary }
-
-data Wrong { what: Text }
-
-fn ensure(holds: Bool, what: Str) {
-  if not holds { fail Wrong { what } }
-}
+import ./ensuring { Wrong, ensure }
 
 data Run { schema: Schema, adding: Duration, inferring: Duration }
 

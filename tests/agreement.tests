@@ -5,7 +5,7 @@ import json { Node, Sample }
 import random { Rng }
 import shapes { Mismatch, Problem, Schema }
 import ./feeds { feed, keyed_feed }
-import ./helpers { schema_of }
+import ./helpers { schema_of, steps_of }
 import ./validator { validates }
 import ./values { entries_in, items_in, members_of }
 
@@ -55,12 +55,12 @@ pub fn changed(edit rng: Rng, value: Node) -> Text {
   if is_list { "[{parts.join(",")}]" } else { "\{{parts.join(",")}}" }
 }
 
-// Follows a mismatch's path, if its keys have no dot or bracket in them.
+// Follows a mismatch's path.
 fn value_at(root: Node, path: Str) -> Node? {
   from root
 
   var value = root
-  for step in path.trim_prefix("$").replace("[", ".[").split('.').list()[1..] {
+  for step in steps_of(path) {
     inside = step.trim_prefix("[").trim_suffix("]")
     value = if inside.to_int() is some(index) {
       value.item(index)

@@ -31,3 +31,8 @@ pub fn tag_verdicts(schema: Schema) -> Text {
   object = schema.object else return ""
   object.tags.map(tag => "{tag.name} {tag.verdict.name}").join(", ")
 }
+
+// Splits a feature's or a mismatch's path, if its keys have no dot or bracket in them.
+pub fn steps_of(path: Str) -> List<Text> {
+  path.replace("[", ".[").split('.').list()[1..].map(step => copy step)
+}

@@ -4,13 +4,9 @@
 import json { Node }
 import shapes { Feature, Question }
 import ./feeds { feed, ids_feed, lopsided_feed, tagged_feed }
+import ./helpers { steps_of }
 import ./signs { signed_feed }
 import ./values { entries_in, items_in, objects_in, type_of }
-
-// Splits a path whose keys have no dot or bracket in them.
-fn steps_of(path: Str) -> List<Text> {
-  path.replace("[", ".[").split('.').list()[1..].map(step => copy step)
-}
 
 fn follow(take values: List<Node>, step: Str) -> List<Node> {
   match step {
