@@ -1,9 +1,14 @@
 # shapes
-A Stet package that learns a structural schema from example JSON documents. It decides which objects
-are records, which are dictionaries, and which text field tells variants apart, and it returns the
-evidence for each decision.
+This Stet package is for when you have a pile of JSON documents and no description of them. It learns
+a schema from those samples, shows you the evidence for it, and checks other documents against it.
 
-Add it with `stet add DIR local/shapes`, where DIR is this folder.
+At each position, it decides what the objects are. *Records* have fixed fields, and *dictionaries* have
+arbitrary keys, such as ids. A *union* has a text field, its *tag*, that says which of several records,
+or *variants*, each object is.
+
+## Infer a schema, and check a document
+Run `stet add DIR local/shapes` in your project, where DIR is this folder. Then add your samples to a
+`Summary`, and infer from that.
 
 ```stet
 import local/shapes { Summary }
@@ -34,75 +39,122 @@ $: 7 object
 $.sides is missing
 ```
 
-demo/main.stet merges two batches and checks new events. To try your own samples, one on each line:
+Each line of this outline counts the types at one position. A `?` marks an optional field, and a `#`
+gives the evidence for a decision.
 
-    stet build demo/lines.stet -o tmp/lines
-    tmp/lines < samples.jsonl
-    tmp/lines --ranges < samples.jsonl
-    tmp/lines --json-schema < samples.jsonl
+Only what was seen is valid. `check` refuses a field, a tag value or a type that no sample had, however
+rare it is in the feed. The exception is that an integer is allowed where floats were seen.
 
-## Calls
 | Call | What it does |
 |-|-|
 | `Summary.new(limits)` | Starts an empty summary. The `Limits` are optional. |
 | `summary.add(sample)` | Counts one document. It fails if that isn't JSON, repeats a key, is too deep or is over 1 GiB. |
 | `summary.merge(other)` | Adds another summary's samples. It fails if their limits differ. |
 | `summary.infer(thresholds)` | Returns a `Schema`. The `Thresholds` are optional. |
-| `summary.infer_with(rulings, thresholds)` | The same, but obeys your rulings, or fails with a `Refusal`. |
-| `schema.check(document)` | Fails with a `Mismatch` that says where the document departs from the schema. |
-| `schema.describe()` | Returns an outline with the evidence, as above. |
-| `schema.describe(ranges: true)` | The same, with the smallest and the largest number at each position. |
+| `summary.infer_with(rulings, thresholds)` | Does the same, but obeys your rulings, or fails with a `Refusal`. |
+| `schema.check(document)` | Fails with a `Mismatch` that says where the document departs from the schema, or with a `json.Error` if it can't be read. |
+| `schema.describe()` | Returns the outline. With `ranges: true`, that also has the range of the numbers at each position. |
 | `schema.to_json_schema()` | Returns a JSON Schema (2020-12). |
 
-A `Schema` is plain data (core/schema.stet). It has the `counts` of each type, the `range` of its
-numbers, the `items` of its lists, and one of `record()`, `dictionary()` and `union()` for its objects.
-A dictionary may also have `fixed_fields()`. The evidence is in `object.keys` and `object.tags`.
-core/settings.stet has every limit and threshold.
+A `Schema` is plain data, defined in core/schema.stet. It has the `counts` of each type, the `range` of
+its numbers, the `items` of its lists, and one of `record()`, `dictionary()` and `union()` for its
+objects. A dictionary may also have `fixed_fields()`. The evidence is in `object.keys` and
+`object.tags`. Every limit and threshold is in core/settings.stet.
 
-The outline, paths and a mismatch's message are safe to print. Control characters, line separators
-and marks that change the direction of text are escaped there, as in `$["a\u009b"]`. The names and
-values in a `Schema`, a `Problem` and the exported JSON Schema have the real characters. A refusal's
-message is safe too, but the path and the field in a `Refusal` are as you wrote them.
+The outline, paths and the messages of mismatches and refusals are safe to print. Control characters,
+line separators and marks that change the direction of text are escaped there, as in `$["a\u009b"]`.
+A `Schema`, a `Problem`, the exported JSON Schema and the fields of a `Refusal` keep the real characters.
+
+demo/main.stet merges two batches and checks new events. To try your own samples, one on each line,
+run these in this folder. The program also takes `--ranges` or `--json-schema`.
+
+    stet build demo/lines.stet -o tmp/lines
+    tmp/lines < samples.jsonl
+
+## What's proved, and what's only tested
+The proofs say that a schema is true of its samples, whatever it decides. They don't say that it
+decides well.
+
+**These are proved** for any samples, limits, thresholds, rulings and batches, in calls that return:
+- `check` never finds a mismatch in a sample that the schema came from.
+- At every depth, the counts of each type, and of the objects in each record and variant, are the true
+  counts. Every key in a record's objects is one of its fields or its tag, and every object in a union
+  is one of its variants. A dictionary's fixed fields are counted as a record's are, and its values are
+  just those of the other keys.
+- A field is required exactly when all its objects have it, and nullable exactly when one has a null
+  in it. Its absences are the objects that lack its key, so a null is never one.
+- Order and batching change none of those counts and absences, as long as the same decisions are made.
+- `check` accepts a document exactly when Stet's JSON parser takes it, it has every required field,
+  and the schema allows each of its types, fields and tag values.
+- A sample is refused exactly when that parser refuses it, and a merge exactly when the limits
+  differ. Either leaves the summary as it was. Each sample that's accepted counts once.
+
+The proofs about samples suppose that no object repeats a key. core/truth.stet and core/validity.stet
+define "true" and "valid", and proved.stet has the rules about several calls.
+
+**These are proved of one step.** That the step is given the right numbers, and that its answer reaches
+the schema, is only tested.
+- Both ends of a range are among the numbers that were gathered for it, and none of those compares as
+  smaller or larger. That the comparison goes by exact value is only tested.
+- The numbers of entries and of rare keys in the evidence follow from each key's count.
+- Where there's no tag, ruling or limit to decide, several objects with the same keys are records. If
+  their keys differ and all look like data, they're dictionaries. If some key doesn't, and there's one
+  object or there are few keys, they're records. The other cases under "How it decides", and which keys
+  look like data, are only tested.
+- In scoring a tag, a feature is never asked of more objects than there are tagged objects, values, or
+  lists or dictionaries that aren't empty. With the others that a sure sign counts, they're still no more
+  than the tagged objects. How many of them have the feature is only tested.
+
+**These are only tested,** mostly on generated feeds with unions, dictionaries and low limits:
+- Order and batching change no decision and none of the evidence.
+- Tags are found as "Which tags it finds" says. Each one's features, score and verdict agree with a
+  model that uses exact arithmetic.
+- The evidence about keys, the choice of record or dictionary, and each range agree with a recount of
+  the samples. A schema has no field or variant that no sample had.
+- Rulings are obeyed or refused as "Rulings" says, in any order. Ranges change nothing else.
+- The outline says what the schema says, a mismatch is where it says, and every character is escaped
+  in the same way wherever it's printed.
+- `check` and the exported JSON Schema accept the same documents, except that only the export takes
+  1.0 for an integer.
+- The parser refuses a repeated key, and `check` can parse every sample that `add` could.
+- With 400 possible tags in 800 columns, nearly all of one shape each, inferring takes at most five
+  times as long as adding. A survey with yes/no answers takes at most five times as long as one with
+  booleans, which slow/wide.sh checks with 25,000 rows.
+
+Indexes, sums and the order of a union's variants are checked at run time, so a count above 2^56 would
+panic. That no other input makes a call panic or run forever is only tested.
 
 ## Ranges
 Each position that had a number has a `range`, with the smallest and the largest number there. A
-variant's fields have the ranges of that variant's own objects.
+variant's fields have the ranges of that variant's own objects. A range is only evidence, so a number
+outside it is still valid, and the exported JSON Schema leaves it out.
 
 ```stet
 import local/shapes { Summary }
 
 fn main() {
   var summary = Summary.new()
-  summary.add(`{"at": 1799251200000, "readings": [999, 2E3]}`)
-  summary.add(`{"at": 1799251260000, "readings": [1.50, null, "9999"]}`)
+  summary.add(`[999, 2E3, 1.50, null]`)
 
   schema = summary.infer()
   Console.print(schema.describe(ranges: true))
-  if schema.record()?.field("at")?.schema.range is some(range) {
-    Console.print("{range.smallest} is the first, and {range.largest} the last")
-  }
+  if schema.items?.range is some(range) { Console.print("The largest is {range.largest}.") }
 }
 ```
 ```text
-$: 2 object
-  # record: every object has the same keys (2 keys, 4 entries, 0 rare)
-  .at: 2 integer (from 1799251200000 to 1799251260000)
-  .readings: 2 list
-    [*]: 1 null, 1 integer, 2 float, 1 text (from 1.50 to 2E3)
+$: 1 list
+  [*]: 1 null, 1 integer, 2 float (from 1.50 to 2E3)
 
-1799251200000 is the first, and 1799251260000 the last
+The largest is 2E3.
 ```
 
 Integers and floats share a range, and are compared by their exact values, however long they are. Each
 end is text, written just as in its sample, so you can search your files for it. If they spell it in
-several ways, such as `1` and `1.0`, you get the one that sorts first by its bytes.
-
-A range is only evidence. A number outside it is still valid, and the exported JSON Schema leaves it
-out.
+several ways, you get the one that sorts first by its bytes: `1` and not `1.0`, and `-0` and not `0`.
 
 ## Rulings
-If you know what the samples can't show, say what the objects at a path are. One summary can be tried
-with any number of rulings.
+If you know what the samples can't show, give a *ruling* that says what the objects at a path are. One
+summary can be tried with any number of rulings.
 
 ```stet
 import local/shapes { Ruling, Summary }
@@ -128,12 +180,12 @@ $: 2 object
 $.total is missing
 ```
 
-| Decision | The objects are |
+| Decision | What the objects are |
 |-|-|
-| `:records` | Records, with no tag. |
-| `:tagged_by("kind")` | Variants of that tag, even if it predicts nothing or has one value. |
-| `:dictionaries([])` | Dictionaries, with no tag. |
-| `:dictionaries(["total"])` | The same, with fixed fields, which are counted, required and checked as a record's are. Only the other keys' values are the dictionary's, and if there were none, no other key is valid. |
+| `:records` | They're records, with no tag. |
+| `:tagged_by("kind")` | They're variants of that tag, even if it predicts nothing or has one value. |
+| `:dictionaries([])` | They're dictionaries, with no tag. |
+| `:dictionaries(["total"])` | They're dictionaries with *fixed fields*, which are required and checked as a record's are. If the samples had no other key, no other is valid. |
 
 A path is `$` and then steps as the outline writes them: `.name` or `["any name"]` for a record's field
 or a fixed field, `[*]` for a list's items and `.*` for a dictionary's values. It's read against the
@@ -152,205 +204,142 @@ If any ruling can't be obeyed, you get a `Refusal` with its `path` and the first
 | `:no_objects` | It reaches no objects. |
 | `:conflict` | A different ruling reaches the same objects. The order and repetition of fixed fields don't matter. |
 | `:over_limits` | There are over `max_keys` keys, and you ask for a record, a tag, a fixed field that looks like data, or any fixed field among over `max_keys` names. Or `tag_names` leaves out your tag. Or the tag is text in every object, but over `max_tag_values` or `max_tag_bytes`. |
-| `:tag_not_text(name)` | The tag isn't text in every object. |
+| `:tag_not_text(name)` | The tag isn't text in every object, whatever its other values are. |
 | `:field_never_seen(name)` | No object at one of the positions has the fixed field. |
 
 ## How it decides
-**Too many keys** settle it first. Objects with over 1,000 distinct keys between them (`max_keys`)
-are dictionaries, even if they have a tag or all have the same keys.
+Objects with over 1,000 distinct keys between them (`max_keys`) are dictionaries, even if they have a
+tag or all have the same keys. So 100 variants with 11 fields each are a dictionary, unless you raise
+the limit. For any other objects, a tag is looked for first.
 
-**A tag** is looked for next. It has to be text in every object at its position, with at most 100
-values of at most 200 bytes. Each such field is tried against the *features* that differ between the
-objects, at any depth: whether a key is present, and which type a value has. A field predicts a
-feature if it saves half of the bits that it takes to say which objects have it, and it only saves
-bits where some of its values always or never have the feature. The field that saves the most is the
-tag, if that's at least 4 bits after an allowance for chance. The allowance grows with each feature
-that a field counts, so it counts only its strongest, as many as leave it the most bits. Three or
-four samples of each variant are often enough.
+A key *looks like data* if it starts with a digit, or has four digits, a / or an @ that isn't first.
+Any other key is a *name*.
+
+### Records and dictionaries
+If there's no tag, the first row that applies decides. Empty objects aren't counted, and a key is
+*rare* if only one object has it, or at most a quarter do.
+
+| If | They're |
+|-|-|
+| There are several objects, all with the same keys | records |
+| Every key looks like data | dictionaries |
+| There's one object, or there are fewer than 8 keys | records |
+| There are 8 objects or more, and most entries have a key that's seen only once | dictionaries |
+| The values are of one type, and most entries have a rare key | dictionaries |
+| The values are of one type, most keys are rare, and none is in three quarters of the objects | dictionaries |
+| None of those applies | records |
+
+### How a tag is scored
+A *possible tag* is text in every object at its position, with at most 100 values of at most 200 bytes.
+Each is tried against the *features* of the objects, at any depth: whether a key is present, and which
+type a value has. It takes two objects that have a feature and two that lack it, however long their
+lists are.
+
+A field predicts a feature if it saves half of the bits that it takes to say which objects have it, and
+it only saves bits where some of its values always or never have the feature. The field that saves the
+most is the tag, if that's at least 4 bits after an allowance for chance. The allowance grows with each
+feature that a field counts, so it counts only its strongest, as many as leave it the most bits. A
+threshold that's met exactly counts as met.
 
 A feature is counted among the objects that have a place for it. But if some values have it in all
-their objects, 8 or more, and the others never do, or the other way round, it's a sure sign. All of
-those others' objects then count, even the ones that stop short of that place.
+their objects, 8 or more, and the others never do, or the other way round, it's a *sure sign*. All of
+those others' objects then count, even the ones that stop short of that place. Inside lists, a long
+list counts for no more than a short one, and an empty one counts for nothing.
 
 One value may have records at a position, and another dictionaries. The dictionaries are asked whether
-they have the records' names, but never which ids they have. The records may be dictionaries that
-repeat their keys, so their values are compared with the dictionaries' too, unless they always have a
-name that no dictionary does.
+they have the records' names, but never about keys that look like data. The records may be dictionaries
+that repeat their keys, so their values are compared with the dictionaries' too, unless they always
+have a name that no dictionary does.
 
 A name is *steady* if three quarters of one value's objects have it, out of 8 or more. If two values
 each have a steady name in over a quarter of their objects, what it holds is compared apart, even in
 dictionaries. The keys of many variants together look like a dictionary's, so objects with a possible
 tag of their own, or below one, are taken to have their steady names as fields.
 
-Inside lists, evidence is counted in tagged objects, and a long list counts for no more than a short
-one. From 20 samples of each of two variants, a field that's in nine of ten items throughout one's
-lists, and never in the other's, reveals the tag, however the lengths vary. An empty list is no
-evidence of that, so only samples with items count toward the 20.
+### Which tags it finds
+Three or four samples of each variant are often enough. In random feeds with two variants, 20 samples
+in all found the tag every time. From 20 samples of each of two variants, and similar numbers of each,
+a tag is found in both of these cases, apart from the "Limits" below:
+- One variant always has a record with a field that the other lacks. That record may be several levels
+  down, below lists, ids or names that either variant holds in records or in dictionaries, and it may be
+  a variant of a lower tag. The other may have a dictionary there. Against a dictionary, or keys that
+  look like one's, the field's key has to be a name.
+- Nine of ten items throughout one variant's lists differ from the other's, by a field or a type. The
+  lists may have from 1 to 1,000 items, and only samples with items count toward the 20.
 
-**Otherwise** the first row that applies decides. Empty objects aren't counted, and a key is *rare* if
-only one object has it, or at most a quarter do.
+Those tags are still found among up to 120 unrelated optional objects. From 100 samples of each
+variant, a sign beside the tag is found among 500.
 
-| If | They're |
-|-|-|
-| There are several objects, all with the same keys | records |
-| Every key looks like an id, a date or an address | dictionaries |
-| There's one object, or there are fewer than 8 keys | records |
-| There are 8 objects or more, and most entries have a key that's seen only once | dictionaries |
-| The values are of one type, and most entries have a rare key | dictionaries |
-| The values are of one type, most keys are rare, and none is in three quarters of the objects | dictionaries |
-| None of those | records |
+Without a ruling, a field that's different in every object is never the tag. In random feeds, a field
+that's unrelated to the shape became the tag less than 1 time in 16. That held among those optional
+objects, where a few objects had most of the values, and where the field only predicted the lengths of
+lists.
 
 ## Limits
-- **One object without the tag removes it.** So does one with something other than text there. A
-  single `{}` among 1,000 tagged objects leaves their position with no tag.
-- **Lists within lists can hide a tag, and so can dictionaries.** A summary doesn't say which outer
-  list an inner one was in, or which dictionary a value was in, and the doubt goes against the tag.
-  So a field that's only in nine of ten items can be missed, however many samples there are, if the
-  outer lists or the dictionaries vary much in size. In trials with 20 samples of each variant, it
-  was always found with 1 to 3 inner lists in each, and almost never with 1 to 20 inner lists or
-  dictionary entries. The lengths of the innermost lists don't matter.
-- **A dictionary is only asked about a name while it has at most `max_keys` names.** Past
-  `max_keys` keys, it forgets those that look like data, and goes on counting the others. A key looks
-  like data if it starts with a digit, or has four digits, a / or an @ that isn't first. So any number
-  of ids like `17` or `u2027` keep the tag. With over 1,000 like `ann` or `cus_NfFrU`, a tag is lost
-  if its only sign is a name that the dictionary lacks, or is below one name among the others, unless
-  you raise `max_keys`.
-- **A sign has to be in nearly all of a dictionary's values,** unless it's below a steady name that
-  both variants have. A dictionary's values are never compared id by id, so a field that's only below
-  `"1"`, beside a `"2"` without it, doesn't tell those objects from a dictionary.
-- **A feature takes two objects that lack it.** If one variant always has `.a.b.c`, and only one of the
-  other's samples is sure to have `.a.b`, `c` is no evidence. The tag then rests on `a` and `b`, and if
-  those are weak signs, hundreds of unrelated features can hide it.
-- **An id that looks like a name can be taken for a field.** That's so if it's steady, and the
-  dictionaries, or objects between them and the tag, have a possible tag: a field that's text in all of
-  them, within the limits, and neither always the same nor always different. Whether that one predicts
-  anything isn't asked. So if `ann` is in all of one shop's dictionaries as `"yes"` or `"no"`, and
-  in no other's, `shop` is the tag. Without a possible tag, having a steady name is no evidence, even if
-  it's really a field.
+- **Fields that come and go together make coincidences likelier,** since each counts as evidence. With
+  under 8 samples, an unrelated field can then be the tag 1 time in 10. With 20 samples, and three
+  optional objects of 30 such fields, it was the tag in 33 feeds of 400.
+- **Repeated samples can make an id the tag.** Counts can't tell a recurring id from a finer tag, so
+  the most bits win. Adding a small feed twice can be enough, and then every new id is refused. The
+  evidence lists the fields that the id outdid. To rule it out, give a ruling, or name the fields that
+  may be tags: `Summary.new(Limits { tag_names: Set<Text>.of(["type"]) })`.
+- **One object without the tag removes it,** even a single `{}` among 1,000. So does one with something
+  other than text there.
 - **A rare variant needs a clear sign.** A field that's in nine of ten objects or items of one variant
   isn't enough if the other has a tenth as many samples, since the tag then saves under half of its
   bits. Lower `min_saved_percent` for such a feed.
-- **Only what was seen is valid.** `check` refuses a field, a tag value or a type that no sample had,
-  however rare it is in the feed. An integer is allowed where floats were seen.
-- **Repeated samples can make an id the tag.** Counts can't tell a recurring id from a finer tag, so
-  the most bits win. Adding a small feed twice can be enough, and then every new id is refused. The
-  evidence lists the fields that the id outdid. To rule it out, name the fields that may be tags:
-  `Summary.new(Limits { tag_names: Set<Text>.of(["type"]) })`. Or name the tag in a ruling.
-- **`max_keys` outranks a tag at the same position.** 100 variants with 11 fields each are a
-  dictionary, unless you raise it.
+- **Lists within lists can hide a tag, and so can dictionaries.** A summary doesn't say which outer
+  list an inner one was in, or which dictionary a value was in, and the doubt goes against the tag.
+  So a field that's only in nine of ten items can be missed, however many samples there are, if the
+  outer lists or the dictionaries vary much in size. With 20 samples of each variant, it was always
+  found with 1 to 3 inner lists in each, and almost never with 1 to 20 inner lists or dictionary
+  entries. The lengths of the innermost lists don't matter.
+- **A sign is missed unless two samples are sure to lack it.** If one variant always has `.a.b.c`, and
+  the summary can only be sure that one of the other's samples has `.a.b`, `c` is no evidence. The tag
+  then rests on `a` and `b`, and if those are weak signs, hundreds of unrelated features can hide it.
+- **A sign has to be in nearly all of a dictionary's values,** unless it's below a steady name that
+  both variants have. A dictionary's values are never compared id by id, so a field that's only below
+  `"1"`, beside a `"2"` without it, doesn't tell those objects from a dictionary.
+- **A dictionary is only asked about a name while it has at most `max_keys` names.** Past that many
+  keys, it forgets those that look like data, so any number of ids like `17` or `u2027` keep the tag and
+  its evidence. With over 1,000 like `ann` or `cus_NfFrU`, a tag is lost if its only sign is a name that
+  the dictionary lacks, or is below one name among the others, unless you raise `max_keys`.
+- **An id that looks like a name can be taken for a field.** That's so if it's steady, and the
+  dictionaries, or objects between them and the tag, have a possible tag that's neither always the same
+  nor always different. Whether that one predicts anything isn't asked. So if `ann` is in all of one
+  shop's dictionaries as `"yes"` or `"no"`, and in no other's, `shop` is the tag. Without such a possible
+  tag, having a steady name is no evidence, even if it's really a field.
 - **Only a ruling gives a dictionary fixed fields.** Without one, `id` and `name` beside many changing
   keys become dictionary values, and aren't required. A variant is a record, so ids beside its tag
   become optional fields, and the next id is refused.
-- **Half a surrogate pair is read as U+FFFD,** so `{"\ud800": 1}` and `{"\ud801": 1}` have the same
-  field. Under the exported JSON Schema, another validator may refuse a sample that has one in a key
-  or a tag.
+- **Half a surrogate pair is read as U+FFFD,** so `"\ud800"` and `"\ud801"` are the same key. Under the
+  exported JSON Schema, another validator may refuse a sample that has one in a key or a tag.
 - **Summaries can't be saved,** so they can only be merged within one process.
 
-## Size
-A summary counts objects apart for each combination of values in the fields that may still be their
-tag. With a few such fields it stays small: a million events (84 MB) took 1.2 s and 37 MB. With many,
-it grows with the samples: 200,000 rows with 20 such fields (59 MB) took 3 s and 700 MB. For a feed
-like that, find the tags in part of it, and then name them in `Limits.tag_names`.
-
-Past `max_keys`, up to `max_keys` names still have their values counted apart, since a ruling may make
-any of them a fixed field. That costs little for a few names or plain values. But 200,000 samples with
-900 names beside their ids, each holding a record with three possible tags (28 MB), took 2 s and
-170 MB, and 11 MB of such dictionaries inside one another took 1.2 s and 250 MB. To pool the names,
-set `max_keys` below their number.
-
-Ranges are always gathered, at about 25 ns for each number. That adds about a tenth to the time for
-ordinary events, and up to two thirds for samples that are nearly all numbers. Each set of objects
-that's counted apart keeps its own ends, which added 13% to the memory for rows with 20 possible tags
-and 5 numbers, and 45% for 900 names whose records each had a number.
-
-A field that's in every object, with one type or one shallow shape, is read once for all the possible
-tags beside it. So a survey of 25,000 rows, with 400 yes/no answers and 400 numbers in each (210 MB),
-took 8 s and 3 GB, against 3 s with booleans for the answers. Inferring looks at any other value once
-for each possible tag above it. That survey took four times as long with some nulls in every column of
-numbers. It's also slow if there's a possible tag at every level of deep samples: 3,000 samples of 99
-such levels (4 MB) took 4 s.
-
-The evidence has the whole path of each feature, once for each field that predicts it, so it can be
-far larger than the samples. With a key of 100 KB above 10,000 predicted fields, 0.8 MB of samples
-took 1.9 GB. With 900 fields that predict equally well, 0.4 MB took over 10 s and 590 MB.
-
-## What's proved, and what's tested
-The proofs say that a schema is true of its samples, whatever it decides. They don't say that it has
-the right tag, tells records from dictionaries, or obeys your rulings. That's only tested, and so are
-the outline, the export and what a mismatch says.
-
-**Proved,** for any samples, limits, thresholds, rulings and batches, and for calls that return:
-- Every sample is valid under its schema: `check` never finds a mismatch in one.
-- At every depth, the schema's counts of each type, and of the objects in each record and variant,
-  are the true counts in the samples. Every key in a record's objects is one of its fields or its
-  tag, and every object in a union is one of its variants. A dictionary's fixed fields are counted as
-  a record's are, and its values are just those of the other keys.
-- A field's absences are the objects that lack its key, so it's required exactly when they all have
-  it, and a null is never an absence. It's nullable exactly when some object has a null in it.
-- Order and batching change none of those counts and absences, as long as the same decisions are
-  made about records, dictionaries, tags and fixed fields. That the decisions stay the same is only
-  tested.
-- `check` accepts a document exactly when Stet's JSON parser takes it, it has every required field,
-  and the schema allows each of its types, fields and tag values.
-- A sample is refused exactly when that parser refuses it, and a merge exactly when the limits
-  differ. Either leaves the summary as it was. Each sample that's accepted counts once.
-
-The proofs about samples suppose that no object repeats a key. That the parser refuses one that does
-is only tested, and so is that `check` can parse every sample that `add` could. core/truth.stet and
-core/validity.stet define "true" and "valid", and proved.stet has the rules about several calls.
-
-**Proved of one step only.** That each of these steps is given the right numbers, and that its answer
-reaches the schema, is only tested.
-- Both ends of a range are among the numbers that were gathered for it, in any batches, and none of
-  those compares as smaller or larger. That the comparison goes by exact value is only tested.
-- The numbers of entries and of rare keys in the evidence follow from each key's count.
-- Where the table in "How it decides" applies, several objects with the same keys are records. If their
-  keys differ and all look like data, they're dictionaries. If some key doesn't look like data, and
-  there's one object or there are few keys, they're records. The table's other cases, and which keys
-  look like data, are only tested.
-- A feature is never asked of more objects than could hold it: no more than there are tagged objects,
-  values, or lists or dictionaries that aren't empty. With the others that a sure sign counts, they're
-  still no more than the tagged objects. How many of them have the feature is only tested.
-
-**Only tested,** on generated feeds with unions, dictionaries and low limits:
-- Order and batching change no decision and none of the evidence.
-- Every ruling is obeyed wherever it reaches, and changes nothing above or beside it, or else the
-  right refusal is given. Both agree with a model that regroups the samples themselves, in any order of
-  the rulings and any order and batching of the samples.
-- A schema has no field or variant that no sample had.
-- Each position's range, or its lack of one, agrees with a recount of the samples in big integers, with
-  or without rulings, and so does the spelling of its ends. Other numbers of the same types change
-  neither the outline without ranges nor the export, and are valid.
-- The evidence about keys, and the row of the table that applies, agree with a recount of the
-  samples. Every row is reached.
-- Each tag's features, score and verdict agree with a model that uses exact arithmetic. A threshold
-  that's met exactly counts as met, a tie goes by name, and a field that's different in every object
-  is never the tag without a ruling.
-- `check` and the exported JSON Schema accept the same documents, apart from 1.0 as an integer, and
-  a mismatch is where it says. Those tests change samples at any depth, and use a small validator of
-  their own.
-- In random feeds, a field that's unrelated to the shape became the tag less than 1 time in 16, and
-  a real tag with two variants was found every time from 20 samples. Fields that come and go together
-  each count as evidence, so with those and under 8 samples, a coincidence can be 1 time in 10.
-- From 20 samples of each of two variants, a tag is found if one always has a record with a field that
-  the other lacks, outside the "Limits" above. That record may be several levels down, below lists, ids
-  or names that either variant holds in records or in dictionaries, and it may be a variant of a lower
-  tag. The other may have a dictionary there, with up to `max_keys` names. Against a dictionary, or keys
-  that look like one's, the field's key mustn't look like data. Forgetting the dictionary's ids changes
-  none of that tag's evidence.
-- From 20 samples of each variant, a tag is found if nine of ten items of one's lists differ from the
-  other's by a field or a type, in lists of 1 to 1,000 items. A field that only predicts the lengths
-  became the tag less than 1 time in 16.
-- Those tags are still found among up to 120 unrelated optional objects, and from 100 samples of each
-  variant, a sign beside the tag is found among 500. With such objects, coincidences stay below 1 in 16.
-- Two objects have each feature that a field predicts, and two lack it, however long their lists
-  are. Coincidences stay below 1 in 16 when a few objects hold most of the values.
-- With 400 possible tags in 800 columns, nearly all of one shape each, inferring takes at most five
-  times as long as adding. A survey takes at most five times as long as it does with booleans for its
-  answers, which slow/wide.sh checks with 25,000 rows.
-- Every character is escaped, or left alone, in the same way in the outline, paths and mismatches.
-- The outline says what the schema says. It's read back, and each count, `?`, range, reason and
-  verdict is held against the schema, as are the bits and the order of the features that it names.
-
-**Checked at run time:** indexes, sums and the order of a union's variants. So a count above 2^56
-would panic. That no other input makes a call panic or run forever is only tested.
+## Time and memory
+A million ordinary events (84 MB) took 1.2 s and 37 MB. These things cost more:
+- **Many possible tags take memory,** since objects are counted apart for each combination of their
+  values. 200,000 rows with 20 of them (59 MB) took 3 s and 700 MB. Four can be many: a million events
+  whose four had 3, 100, 100 and 90 values took 573 MB. For such a feed, find the tags in part of it,
+  and then name them in `tag_names`.
+- **They also take time,** since inferring reads a field once for each possible tag above it, unless
+  it's in every object with one type or one shallow shape. A survey of 25,000 rows, with 400 yes/no
+  answers and 400 numbers in each (210 MB), took 8 s and 3 GB, against 3 s with booleans for the
+  answers. With some nulls in every column of numbers, it took four times as long. With a possible tag
+  at each of 99 levels, 3,000 samples (4 MB) took 4 s.
+- **Up to 100 samples, a field that's different in each is still a possible tag.** 100 documents with
+  20 such fields and 20 dictionaries of 900 words (22 MB) took 143 s, and 101 took 1 s.
+- **Past `max_keys` keys, up to that many names are still counted apart,** since a ruling may make any
+  of them a fixed field. That costs little for a few names or plain values. But 200,000 samples with 900
+  names beside their ids, each holding a record with three possible tags (28 MB), took 2 s and 170 MB.
+  Inside one another, 11 MB of such dictionaries took 1.2 s and 250 MB. To count the names together, set
+  `max_keys` below their number.
+- **`check` takes time for every field of a record,** even those that the document lacks. With
+  `max_keys` at a million, checking 100,000 four-field documents, each with one key of its own, took 35 s.
+- **Ranges are always gathered,** at about 25 ns for a typical number. That adds about a tenth to the
+  time for ordinary events, and about doubled it for lists of 384 full-length floats. It added 13% to
+  the memory for rows with 20 possible tags and 5 numbers, and 45% for 900 names whose records each had
+  a number.
+- **The evidence can be far larger than the samples,** since it has the whole path of each feature, once
+  for each field that predicts it. With a key of 100 KB above 10,000 predicted fields, 0.8 MB of samples
+  took 1.9 GB. With 900 fields that predict equally well, 0.4 MB took over 10 s and 590 MB.
