@@ -91,8 +91,6 @@ pub proof fn counting_holders(objects: [Value], name: Text) {
     rest = objects[..objects.size - 1]
     counting_holders(rest, name)
     one_value_at(last.members(), name)
-    prove members_in(objects, :one(name))
-      == members_in(rest, :one(name)) + values_at(last.members(), :one(name))
     counting_joined(
       members_in(rest, :one(name)),
       values_at(last.members(), :one(name)),

@@ -178,6 +178,7 @@ proof fn counting_an_object(
     count_in(:object(members), :in_object(only, query)),
   )
 
+  // The object has a tag's value just if its label does.
   if only is some(tag) and candidates.position(tag.name) is some(at) {
     prove holds(candidates, at, label[at], members)
   }

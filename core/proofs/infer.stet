@@ -149,6 +149,7 @@ proof fn dictionary_describes(
   }
 }
 
+// A fixed field's values were never pooled, so the group alone has their counts.
 proof fn fixed_field_is_counted(
   group: Group,
   pooled: Tally,
