@@ -41,29 +41,29 @@ data Position { path: Text = "", reads_records_both_ways: Bool = true }
 
 fn Position.below(self, step: Str) -> Position { Position { ..self, path: "{@path}{step}" } }
 
-// Returns the features in order of their paths. `at` is the candidate's position in `groups`, and
-// `varying` has their only fields with anything to predict.
+// Returns the features in order of their paths. `candidate` is a position in the groups'
+// candidates, and `varying` has their only fields with anything to predict.
 pub fn find_features(
   groups: Groups,
   varying: Map<Str, GroupedColumn>,
-  at: Size,
+  candidate: Size,
   limits: Limits,
   thresholds: Thresholds,
 ) -> List<Feature> {
   var search = Search { limits, thresholds }
-  search.compare_objects(Position {}, sides_of(groups, varying, at))
+  search.compare_objects(Position {}, sides_of(groups, varying, candidate))
   search.found.sort_by(feature => (feature.path[..], Int(feature.question)))
   take search.found
 }
 
 // Returns the objects that have each value of a candidate. They'd be variants, which are records.
-fn sides_of(groups: Groups, varying: Map<Str, GroupedColumn>, at: Size) -> List<ObjectSide> {
+fn sides_of(groups: Groups, varying: Map<Str, GroupedColumn>, candidate: Size) -> List<ObjectSide> {
   from varying
 
-  values = groups.candidates.value_at(at).size
+  values = groups.candidates.value_at(candidate).size
   var objects = List.filled(values, Amount {}), value_of_group = List<Int>()
   for label, group in groups.by_label {
-    value = label[at]
+    value = label[candidate]
     objects[value] = objects[value].plus(Amount { count: group.count, weight: group.weight })
     value_of_group.push(value)
   }
